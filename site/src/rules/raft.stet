@@ -1,0 +1,60 @@
+import ./hex { Cell, Heading }
+
+// The snail hangs under the first bubble.
+pub type Raft { pub readonly bubbles: List<Cell> }
+  claim @bubbles.size >= 1
+  // Each bubble touches an earlier one, so a chain of them leads back to the snail.
+  claim every i in 1..@bubbles.size {
+    any j in 0..i { @bubbles[j].touches(@bubbles[i]) }
+  }
+  claim every i in 0..@bubbles.size {
+    every j in 0..i { @bubbles[j] != @bubbles[i] }
+  }
+
+// The raft of a snail, with all of the `foam` that's connected to it.
+pub fn Raft.new(snail: Cell, foam: [Cell]) -> Raft {
+  claim result.snail() == snail
+  claim every bubble in result.bubbles { bubble == snail or foam.has(bubble) }
+  claim every bubble in result.bubbles {
+    every other in foam {
+      if bubble.touches(other) { result.has(other) }
+    }
+  }
+
+  var bubbles: List<Cell> = [snail]
+  var done = 0
+  while done < bubbles.size {
+    bubble = bubbles[done]
+    for other in foam {
+      if bubble.touches(other) and not bubbles.has(other) { bubbles.push(other) }
+    }
+
+    done += 1
+  }
+
+  Raft { bubbles }
+}
+
+pub fn Raft.snail(self) -> Cell { @bubbles[0] }
+
+pub fn Raft.size(self) -> Int { @bubbles.size }
+
+pub fn Raft.has(self, cell: Cell) -> Bool { @bubbles.has(cell) }
+
+// The snail's own bubble is never part of the rim, since it can't be moved or popped.
+pub fn Raft.has_on_rim(self, cell: Cell) -> Bool {
+  cell != @snail() and @has(cell) and cell.neighbors().any(next => not @has(next))
+}
+
+pub fn Raft.touches(self, cell: Cell) -> Bool { @bubbles.any(bubble => bubble.touches(cell)) }
+
+// What stays with the snail once this bubble has gone.
+pub fn Raft.without(self, gone: Cell) -> Raft {
+  Raft(@snail(), @bubbles.filter(bubble => bubble != gone))
+}
+
+pub fn Raft.shifted(self, heading: Heading) -> Raft {
+  claim result.bubbles == @bubbles.map(bubble => bubble.toward(heading))
+
+  Raft { bubbles: @bubbles.map(bubble => bubble.toward(heading)) }
+}
