@@ -1,0 +1,110 @@
+// Where every bubble is. Only this file can change that, and it does so one trim or one step at a
+// time, so its claims hold throughout a race.
+import ./chart { Chart }
+import ./hex { Cell, Heading }
+import ./raft { Raft }
+
+pub type Side = player | rival
+
+pub fn Side.other(self) -> Side {
+  if self == :player { :rival } else { :player }
+}
+
+fn are_apart(some_cells: [Cell], others: [Cell]) -> Bool {
+  some_cells.all(cell => not others.has(cell))
+}
+
+pub type Sea {
+  pub readonly chart: Frozen<Chart>,
+  pub readonly player: Raft,
+  pub readonly rival: Raft,
+  pub readonly loose: List<Cell>,
+}
+  // A raft never overlaps the other raft, or a loose bubble.
+  claim every bubble in @player.bubbles { not @rival.bubbles.has(bubble) }
+  claim every bubble in @loose {
+    not @player.bubbles.has(bubble) and not @rival.bubbles.has(bubble)
+  }
+  // Nothing floats on a reef or on the shore.
+  claim every bubble in @player.bubbles { @chart.is_open(bubble) }
+  claim every bubble in @rival.bubbles { @chart.is_open(bubble) }
+  claim every bubble in @loose { @chart.is_open(bubble) }
+
+// Returns none if anything overlaps, or isn't afloat.
+pub fn Sea.of(
+  take chart: Chart,
+  take player: Raft,
+  take rival: Raft,
+  take loose: List<Cell>,
+) -> Sea? {
+  if not are_apart(player.bubbles, rival.bubbles) { return none }
+  if not (are_apart(loose, player.bubbles) and are_apart(loose, rival.bubbles)) { return none }
+  if not (player.bubbles + rival.bubbles + loose).all(cell => chart.is_open(cell)) { return none }
+  Sea { chart: Frozen.of(chart), player, rival, loose }
+}
+
+pub fn Sea.raft(self, side: Side) -> read Raft {
+  if side == :player { @player } else { @rival }
+}
+
+pub fn Sea.is_feeding(self, side: Side) -> Bool { @chart.ground(@raft(side).snail()) == :food }
+
+// A bubble is snagged if it's up against a reef or the shore, or is queued behind one that is.
+fn is_snagged(chart: Chart, foam: [Cell], bubble: Cell, heading: Heading) -> Bool {
+  claim result or chart.is_open(bubble.toward(heading))
+
+  ahead = bubble.toward(heading)
+  not chart.is_open(ahead) or (foam.has(ahead) and is_snagged(chart, foam, ahead, heading))
+}
+
+pub type Step = moved | aground | blocked
+
+// Moves a raft by one cell. It takes along the loose bubbles that it touches, and leaves behind
+// those that are snagged, with any that hung from them.
+pub fn Sea.step(edit self, side: Side, heading: Heading) -> Step {
+  spec before = old @raft(side)
+  claim if result != :moved { identical(self, old self) }
+  claim @raft(side.other()) == old @raft(side.other())
+
+  // The raft is rigid: each of its bubbles has come one cell, the same way as its snail.
+  claim if result == :moved { @raft(side).snail() == before.snail().toward(heading) }
+  claim if result == :moved {
+    every bubble in @raft(side).bubbles {
+      any source in before.bubbles + old @loose { bubble == source.toward(heading) }
+    }
+  }
+
+  snail = @raft(side).snail()
+  foam = @raft(side).bubbles + @loose
+  if is_snagged(@chart, foam, snail, heading) { return :aground }
+
+  free = foam.filter(bubble => not is_snagged(@chart, foam, bubble, heading))
+  leaving = Raft(snail, free)
+  arrived = leaving.shifted(heading)
+  if not are_apart(arrived.bubbles, @raft(side.other()).bubbles) { return :blocked }
+
+  @replace(side, arrived, foam.filter(bubble => not leaving.has(bubble)))
+  :moved
+}
+
+// Joins to a raft the loose bubbles that touch it, apart from those in `except`.
+pub fn Sea.collect(edit self, side: Side, except: [Cell]) {
+  raft =
+    Raft(@raft(side).snail(), @raft(side).bubbles + @loose.filter(bubble => not except.has(bubble)))
+  @replace(side, raft, @loose.filter(bubble => not raft.has(bubble)))
+}
+
+fn Sea.replace(edit self, side: Side, take raft: Raft, take loose: List<Cell>) {
+  proved require every bubble in raft.bubbles {
+    @chart.is_open(bubble) and not @raft(side.other()).has(bubble)
+  }
+
+  proved require every bubble in loose {
+    @chart.is_open(bubble) and not @raft(side.other()).has(bubble)
+  }
+
+  proved require every bubble in loose { not raft.has(bubble) }
+
+  if side == :player { @player = raft } else { @rival = raft }
+  @loose = loose
+}
