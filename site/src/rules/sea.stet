@@ -3,6 +3,7 @@
 import ./chart { Chart }
 import ./hex { Cell, Heading }
 import ./raft { Raft }
+import ./trim { Trim }
 
 pub type Side = player | rival
 
@@ -47,7 +48,25 @@ pub fn Sea.raft(self, side: Side) -> read Raft {
   if side == :player { @player } else { @rival }
 }
 
+pub fn Sea.is_vacant(self, cell: Cell) -> Bool {
+  @chart.is_open(cell) and not (@player.has(cell) or @rival.has(cell) or @loose.has(cell))
+}
+
 pub fn Sea.is_feeding(self, side: Side) -> Bool { @chart.ground(@raft(side).snail()) == :food }
+
+// Whatever hung from a bubble that's taken away floats loose, and loose bubbles that touch the raft
+// join it. Returns false if the trim isn't allowed.
+pub fn Sea.trim(edit self, side: Side, trim: Trim) -> Bool {
+  claim result == trim.is_allowed(old self, side)
+  claim if not result { identical(self, old self) }
+
+  if not trim.is_allowed(self, side) { return false }
+  var foam = @raft(side).bubbles.filter(bubble => trim.taken() != bubble) + @loose
+  if trim.placed() is some(bubble) { foam.push(bubble) }
+  raft = Raft(@raft(side).snail(), foam)
+  @replace(side, raft, foam.filter(bubble => not raft.has(bubble)))
+  true
+}
 
 // A bubble is snagged if it's up against a reef or the shore, or is queued behind one that is.
 fn is_snagged(chart: Chart, foam: [Cell], bubble: Cell, heading: Heading) -> Bool {
