@@ -54,6 +54,8 @@ pub fn Sea.is_vacant(self, cell: Cell) -> Bool {
 
 pub fn Sea.is_feeding(self, side: Side) -> Bool { @chart.ground(@raft(side).snail()) == :food }
 
+pub fn Sea.has_feeder(self) -> Bool { @is_feeding(:player) or @is_feeding(:rival) }
+
 // Whatever hung from a bubble that's taken away floats loose, and loose bubbles that touch the raft
 // join it. Returns false if the trim isn't allowed.
 pub fn Sea.trim(edit self, side: Side, trim: Trim) -> Bool {

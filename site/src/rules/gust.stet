@@ -1,0 +1,52 @@
+// One turn's wind, which moves both rafts a step at a time.
+import ./hex { Heading }
+import ./sea { Sea, Side, Step }
+import ./wind { Wind }
+
+// What happened in one moment of a gust. A raft whose course has run out takes no step.
+pub type Beat = steps(player: Step?, rival: Step?) | shove(by: Side) | lull
+
+// Calls `watch` after each beat. The wind drops as soon as a snail reaches the food.
+pub fn blow(edit sea: Sea, wind: Wind, watch: fn(Beat, Sea)) {
+  (player_course, rival_course) = (wind.course(sea.player), wind.course(sea.rival))
+  loose_before = copy sea.loose
+  for i in 0..max(player_course.size, rival_course.size) {
+    (player_heading, rival_heading) = (player_course.get(i), rival_course.get(i))
+    (player, rival) = step_both(edit sea, player_heading, rival_heading)
+    watch(:steps(player, rival), sea)
+    if player == :blocked and shove(edit sea, :player, player_course[i]) {
+      watch(:shove(:player), sea)
+    } else if rival == :blocked and shove(edit sea, :rival, rival_course[i]) {
+      watch(:shove(:rival), sea)
+    }
+
+    if sea.has_feeder() { return }
+  }
+
+  // Bubbles that have only just been pinched off don't stick straight back on.
+  torn = sea.loose.filter(bubble => not loose_before.has(bubble))
+  sea.collect(:rival, torn)
+  sea.collect(:player, torn)
+  watch(:lull, sea)
+}
+
+// The rival gets a cell that both are heading for. If the player is in its way, it tries again once
+// the player has had the chance to sail on.
+fn step_both(edit sea: Sea, player_heading: Heading?, rival_heading: Heading?) -> (Step?, Step?) {
+  var rival = step_if_any(edit sea, :rival, rival_heading)
+  player = step_if_any(edit sea, :player, player_heading)
+  if rival == :blocked { rival = step_if_any(edit sea, :rival, rival_heading) }
+  (player, rival)
+}
+
+fn step_if_any(edit sea: Sea, side: Side, heading: Heading?) -> Step? {
+  sea.step(side, try heading)
+}
+
+// A bigger raft pushes a smaller one along, and follows it if that makes room.
+fn shove(edit sea: Sea, side: Side, heading: Heading) -> Bool {
+  if sea.has_feeder() or sea.raft(side).size() <= sea.raft(side.other()).size() { return false }
+  if sea.step(side.other(), heading) != :moved { return false }
+  _ = sea.step(side, heading)
+  true
+}

@@ -1,0 +1,44 @@
+// The record of a gust, from which the page previews it, plays it and reports it.
+import ./gust { Beat, blow }
+import ./hex { Cell }
+import ./sea { Sea, Side, Step }
+import ./wind { Wind }
+
+pub data Leg { beat: Beat, before: Sea, after: Sea }
+pub data Passage { wind: Wind, start: Sea, legs: List<Leg>, end: Sea }
+
+pub fn Passage.new(start: Sea, wind: Wind) -> Passage {
+  var end = start, before = start
+  var legs = List<Leg>()
+  blow(edit end, wind, (beat, after) => {
+    legs.push(Leg { beat, before, after })
+    before = after
+  })
+
+  Passage { wind, start, legs, end }
+}
+
+pub fn Leg.step(self, side: Side) -> Step? {
+  :steps(player, rival) = @beat else return none
+  if side == :player { player } else { rival }
+}
+
+pub fn Leg.moves(self, side: Side) -> Bool {
+  @before.raft(side).snail() != @after.raft(side).snail()
+}
+
+// Where the bubbles that a raft ends this leg with were when it began.
+fn Leg.sources(self, side: Side) -> List<Cell> {
+  (from, to) = (@before.raft(side).snail(), @after.raft(side).snail())
+  @after.raft(side).bubbles
+    .map(cell => Cell { q: cell.q - to.q + from.q, r: cell.r - to.r + from.r })
+}
+
+pub fn Leg.lost(self, side: Side) -> List<Cell> {
+  kept = @sources(side)
+  @before.raft(side).bubbles.filter(bubble => not kept.has(bubble))
+}
+
+pub fn Leg.gained(self, side: Side) -> List<Cell> {
+  @sources(side).filter(bubble => not @before.raft(side).has(bubble))
+}
