@@ -2,16 +2,14 @@
 import ./hex { Heading }
 import ./raft { Raft }
 
-// No wind pushes a raft more cells than this in a turn.
-pub const longest_push = 5
-
 // A sail steers once it has this many more lanes on one side of the snail than on the other.
 pub const lean_to_veer = 2
 
-pub table Force | lanes_per_cell: Int | label: Str {
-  light         | 3                   | "Light air"
-  breeze        | 2                   | "Breeze"
-  gale          | 1                   | "Gale"
+// A wind pushes a raft one cell for each lane of its width, less its `slack`.
+pub table Force | slack: Int | label: Str {
+  light         | 2          | "Light air"
+  breeze        | 1          | "Breeze"
+  gale          | 0          | "Gale"
 }
 
 pub data Wind { heading: Heading, force: Force }
@@ -38,7 +36,7 @@ pub fn Sail.of(raft: Raft, wind: Heading) -> Sail {
 
 pub fn Sail.width(self) -> Int { @left + 1 + @right }
 
-pub fn Sail.push(self, force: Force) -> Int { min(@width() / force.lanes_per_cell, longest_push) }
+pub fn Sail.push(self, force: Force) -> Int { max(@width() - force.slack, 0) }
 
 // This is -1 for a veer to the left, 1 for one to the right, and otherwise 0.
 pub fn Sail.veer(self) -> Int {
