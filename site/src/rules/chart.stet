@@ -4,14 +4,34 @@ import ./hex { Cell }
 pub const columns = 23
 pub const rows = 13
 
+const unreachable = columns * rows
+
 pub type Ground = water | food | reef | shore
 
 // The cells are kept row by row. All that lies beyond them is shore.
-pub type Chart { grounds: List<Ground> }
-  claim @grounds.size == columns * rows
+pub type Chart { grounds: List<Ground>, distances: List<Int> }
 
 pub fn Chart.new(ground_at: fn(Cell) -> Ground) -> Chart {
-  Chart { grounds: all_cells().map(cell => ground_at(cell)) }
+  grounds = all_cells().map(cell => ground_at(cell))
+  Chart { grounds, distances: distances_to_food(grounds) }
+}
+
+// Spreads out from the food, a ring at a time.
+fn distances_to_food(grounds: [Ground]) -> List<Int> {
+  var distances = List.filled(grounds.size, unreachable)
+  var queue = Deque<(Cell, Int)>()
+  for index, cell in all_cells() {
+    if grounds[index] == :food { queue.push_back((cell, 0)) }
+  }
+
+  while queue.pop_front() is some((cell, distance)) {
+    index = index_of(cell) else continue
+    if grounds[index] is :reef | :shore or distances[index] != unreachable { continue }
+    distances[index] = distance
+    for next in cell.neighbors() { queue.push_back((next, distance + 1)) }
+  }
+
+  distances
 }
 
 // Each odd row lies half a cell further east than the even ones.
@@ -33,3 +53,9 @@ pub fn Chart.ground(self, cell: Cell) -> Ground {
 }
 
 pub fn Chart.is_open(self, cell: Cell) -> Bool { @ground(cell) is :water | :food }
+
+// How many cells it is to the food, by the shortest way round the reefs.
+pub fn Chart.distance_to_food(self, cell: Cell) -> Int {
+  index = index_of(cell) else return unreachable
+  @distances[index]
+}

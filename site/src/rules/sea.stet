@@ -52,6 +52,10 @@ pub fn Sea.is_vacant(self, cell: Cell) -> Bool {
   @chart.is_open(cell) and not (@player.has(cell) or @rival.has(cell) or @loose.has(cell))
 }
 
+pub fn Sea.distance_to_food(self, side: Side) -> Int {
+  @chart.distance_to_food(@raft(side).snail())
+}
+
 pub fn Sea.is_feeding(self, side: Side) -> Bool { @chart.ground(@raft(side).snail()) == :food }
 
 pub fn Sea.has_feeder(self) -> Bool { @is_feeding(:player) or @is_feeding(:rival) }

@@ -1,0 +1,17 @@
+import ./sketch { sea_from }
+
+test "every cell is found where it's listed" {
+  for index, cell in all_cells() { expect index_of(cell) == index }
+  expect index_of(each(cell_at(-1, 3), cell_at(columns, 3), cell_at(3, -1), cell_at(3, rows)))
+    is none
+}
+
+test "the distance to the food goes round reefs" {
+  sketch = """
+    P # * . R
+     . # . . .
+    . . . . .
+    """
+  sea = sea_from(sketch)
+  expect (sea.distance_to_food(:player), sea.distance_to_food(:rival)) == (5, 2)
+}

@@ -1,0 +1,103 @@
+// Looks for a good trim, by minimax. It's given the sea and the forecast, and knows nothing else.
+import ./gust { blow }
+import ./sea { Sea, Side }
+import ./trim { Trim, allowed_trims }
+import ./wind { Wind }
+
+// Scores are the rival's, so the player wants a low one.
+const victory = 10_000
+const cell_of_lead = 10
+const extra_bubble = 6
+
+// The search follows only the most promising trims. `breadths` says how many, first of its own,
+// then of the other snail's answers to each, and so on.
+pub table Skill | breadths: [Int] {
+  dozy          | [1]
+  canny         | [6, 1]
+  cunning       | [6, 3, 2, 1]
+}
+
+// The trim is none only if the snail is so hemmed in that it has none to make.
+pub data Plan { trim: Trim?, shapes_tried: Int }
+
+data Option { trim: Trim?, sea: Sea, score: Int }
+
+type Search { shapes_tried: Int = 0 }
+
+pub fn plan(sea: Sea, side: Side, forecast: [Wind], skill: Skill) -> Plan {
+  require not forecast.is_empty()
+
+  var search = Search {}
+  best = search.best(sea, side, forecast, skill.breadths)
+  Plan { trim: best.trim, shapes_tried: search.shapes_tried }
+}
+
+fn Search.best(edit self, sea: Sea, side: Side, forecast: [Wind], breadths: [Int]) -> Option {
+  var options = @ranked(sea, side, forecast)
+  if breadths.size == 1 { return options[0] }
+
+  options.truncate(breadths[0])
+  for edit option in options {
+    option.score = @follow(option.sea, side, forecast, breadths[1..])
+  }
+
+  options.sort_by(option => rank(option, side))
+  options[0]
+}
+
+// The score that best play leads to, once `side` has trimmed.
+fn Search.follow(edit self, take sea: Sea, side: Side, forecast: [Wind], breadths: [Int]) -> Int {
+  if side == :rival { return @best(sea, :player, forecast, breadths).score }
+
+  blow(edit sea, forecast[0], (_, _) => {})
+  if sea.has_feeder() or forecast.size == 1 { return standing(sea, forecast.size) * 2 }
+  @best(sea, :rival, forecast[1..], breadths).score
+}
+
+// Every trim that a snail has, with the most promising first.
+fn Search.ranked(edit self, sea: Sea, side: Side, forecast: [Wind]) -> List<Option> {
+  var options = List<Option>()
+  for trim in allowed_trims(sea, side) {
+    var trimmed = sea
+    _ = trimmed.trim(side, trim)
+    options.push(Option { trim, score: coast(trimmed, forecast), sea: trimmed })
+  }
+
+  @shapes_tried += options.size
+  if options.is_empty() {
+    return [Option { trim: none, sea, score: coast(sea, forecast) }]
+  }
+
+  options.sorted_by(option => rank(option, side))
+}
+
+fn rank(option: Option, side: Side) -> Int {
+  if side == :rival { -option.score } else { option.score }
+}
+
+// A quick guess: how things stand after each of the next two winds, if nobody trims again. A
+// standing that's final is counted twice, to keep it on the same scale.
+fn coast(take sea: Sea, forecast: [Wind]) -> Int {
+  blow(edit sea, forecast[0], (_, _) => {})
+  first = standing(sea, forecast.size)
+  if sea.has_feeder() or forecast.size == 1 { return first * 2 }
+
+  blow(edit sea, forecast[1], (_, _) => {})
+  first + lead(sea)
+}
+
+// A win counts for more the sooner it comes.
+fn standing(sea: Sea, winds_left: Int) -> Int {
+  match (sea.is_feeding(:rival), sea.is_feeding(:player)) {
+    (true, false) => victory * winds_left
+    (false, true) => -victory * winds_left
+    (true, true) => 0
+    (false, false) => lead(sea)
+  }
+}
+
+// Holding the player back a cell is worth as much as gaining one, which is why the rival blocks.
+fn lead(sea: Sea) -> Int {
+  (sea.distance_to_food(:player) - sea.distance_to_food(:rival)) * cell_of_lead
+    + (sea.rival.size() - sea.player.size()) * extra_bubble
+}

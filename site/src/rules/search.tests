@@ -1,0 +1,55 @@
+import ./chart { cell_at }
+import ./hex { Heading }
+import ./passage { Passage }
+import ./sketch { sea_from }
+
+fn breeze(heading: Heading) -> Wind { Wind { heading, force: :breeze } }
+
+fn after_plan(take sea: Sea, forecast: [Wind], skill: Skill) -> Sea {
+  trim = plan(sea, :rival, forecast, skill).trim else panic("the rival has a trim")
+  expect sea.trim(:rival, trim)
+  sea
+}
+
+fn player_can_feed(sea: Sea, wind: Wind) -> Bool {
+  allowed_trims(sea, :player).any(trim => {
+    var trimmed = sea
+    trimmed.trim(:player, trim) and Passage(trimmed, wind).end.is_feeding(:player)
+  })
+}
+
+test "every rival takes a win that's there" {
+  sketch = """
+    . . . . . P
+     . R . * . .
+    . r . . . .
+    """
+  sea = after_plan(sea_from(sketch), [breeze(:east), breeze(:west)], each(Skill.all))
+  expect Passage(sea, breeze(:east)).end.is_feeding(:rival)
+}
+
+test "the rival narrows its raft for a headwind" {
+  sketch = """
+    . . . . . . P
+     . . . R . . *
+    . . . r . . .
+    """
+  sea = after_plan(sea_from(sketch), [breeze(:west)], each(Skill.all))
+  expect breeze(:west).course(sea.rival).is_empty()
+}
+
+test "the rival blocks a channel that would take the player to the food" {
+  sketch = """
+    # # R # #
+     P . . * .
+    p . . . .
+    """
+  (sea, gale) = (sea_from(sketch), Wind { heading: :east, force: :gale })
+  blocked = after_plan(sea, [gale, gale], each(Skill.all))
+  expect player_can_feed(Passage(sea, gale).end, gale)
+  expect not player_can_feed(Passage(blocked, gale).end, gale)
+}
+
+test "a rival that's hemmed in has no trim" {
+  expect plan(sea_from("R # P . *"), :rival, [breeze(:east)], each(Skill.all)).trim is none
+}
