@@ -1,0 +1,91 @@
+// The order of play. In each turn the rival trims, the player trims, and then the wind blows.
+import ./passage { Passage }
+import ./sea { Sea, Side }
+import ./search { Plan, Skill }
+import ./trim { Trim, allowed_trims }
+import ./wind { Wind }
+
+pub const forecast_size = 3
+
+pub type Outcome = won | lost | tied
+
+// The winds are private, so all that anyone can learn of those to come is the forecast.
+pub type Race {
+  pub readonly sea: Sea,
+  pub readonly turns_played: Size = 0,
+  pub readonly to_trim: Side = :rival,
+  winds: List<Wind>,
+}
+  claim @turns_played <= @winds.size
+
+// The sun sets when the winds run out.
+pub fn Race.new(take sea: Sea, take winds: List<Wind>) -> Race { Race { sea, winds } }
+
+// This turn's wind, and those that follow it.
+pub fn Race.forecast(self) -> List<Wind> {
+  claim result.size == min(forecast_size, @winds.size - @turns_played)
+
+  @winds[@turns_played..min(@turns_played + forecast_size, @winds.size)]
+}
+
+pub fn Race.is_over(self) -> Bool { @sea.has_feeder() or @turns_played == @winds.size }
+
+// The snail that's nearer to the food wins, whether or not it has got there.
+pub fn Race.outcome(self) -> Outcome? {
+  if not @is_over() { return none }
+  lead = @sea.distance_to_food(:rival) - @sea.distance_to_food(:player)
+  if lead > 0 { :won } else if lead < 0 { :lost } else { :tied }
+}
+
+// A plan for the snail whose trim it is.
+pub fn Race.plan(self, skill: Skill) -> Plan { search.plan(@sea, @to_trim, @forecast(), skill) }
+
+pub proof fn plans_go_by_the_forecast(one: Race, other: Race, skill: Skill) {
+  require identical(one.sea, other.sea) and one.to_trim == other.to_trim
+  require one.forecast() == other.forecast() and not one.is_over()
+  claim one.plan(skill) == other.plan(skill)
+}
+
+// Returns false if it isn't the rival's trim, or this one isn't allowed.
+pub fn Race.trim_rival(edit self, trim: Trim?) -> Bool {
+  claim @forecast() == old @forecast()
+  claim if not result { identical(self, old self) }
+
+  @take_trim(:rival, trim)
+}
+
+// Makes the player's trim, and lets the wind blow. Returns none if the trim is refused.
+pub fn Race.sail(edit self, trim: Trim?) -> Passage? {
+  claim if result is some(passage) { (old @forecast()).first() == passage.wind }
+
+  // The rest of the forecast holds too.
+  claim if result is not none {
+    every i in 1..(old @forecast()).size { @forecast().get(i - 1) == (old @forecast())[i] }
+  }
+
+  claim if result is none { identical(self, old self) }
+
+  if not @take_trim(:player, trim) { return none }
+  passage = Passage(@sea, @winds[@turns_played])
+  @sea = passage.end
+  @turns_played += 1
+  passage
+}
+
+// A snail may only go without a trim if it has none to make.
+fn Race.take_trim(edit self, side: Side, trim: Trim?) -> Bool {
+  if @is_over() or @to_trim != side { return false }
+  is_taken = match trim {
+    some(chosen) => @sea.trim(side, chosen)
+    none => allowed_trims(@sea, side).is_empty()
+  }
+
+  if is_taken { @to_trim = side.other() }
+  is_taken
+}
+
+// What `sail` would do.
+pub fn Race.preview(self, trim: Trim?) -> Passage? {
+  var trial = copy self
+  trial.sail(trim)
+}
