@@ -1,0 +1,13 @@
+~ ~ ~ ~ . . . . . . . . . . . . . . . ~ ~ ~ ~
+ ~ ~ . . . . . . . . o . . . . . . . . . ~ ~ ~
+~ ~ . . . . . . . . . . . . . . . . . . . ~ ~
+ ~ . . . . . . . . . . . . . . . # . . . . ~ ~
+~ r R . . . . . . # # # . . . . . . . . . . ~
+ . r . . . . . . # . . . . . . . . . . * * . ~
+. . . . . . . . . o o o . . . . . . . * * * .
+ . p . . . . . . # . . . . . . . . . . * * . ~
+~ p P . . . . . . # # # . . . . . . . . . . ~
+ ~ . . . . . . . . . . . . . . . # . . . . ~ ~
+~ ~ . . . . . . . . . . . . . . . . . . . ~ ~
+ ~ ~ . . . . . . . . o . . . . . . . . . ~ ~ ~
+~ ~ ~ ~ . . . . . . . . . . . . . . . ~ ~ ~ ~

@@ -1,0 +1,13 @@
+~ ~ ~ ~ . . . . . . ~ ~ ~ . . . . . . ~ ~ ~ ~
+ ~ ~ . . . . . . . . # # . . . . . . . . ~ ~ ~
+~ ~ . . . o . . . . . . . . . . . . . . . ~ ~
+ ~ . . . . . . . . . . . . o . . . # . . . ~ ~
+~ r R . . . . . # . . . . . . . . # . . . . ~
+ . r . . . . . . . . . . . . . . . . . * * . ~
+. . . . . . o . . . . . # . . . . . . * * * .
+ . p . . . . . . . . . . . . . . . . . * * . ~
+~ p P . . . . . # . . . . . . . . # . . . . ~
+ ~ . . . . . . . . . . . . o . . . # . . . ~ ~
+~ ~ . . . o . . . . . . . . . . . . . . . ~ ~
+ ~ ~ . . . . . . . . # # . . . . . . . . ~ ~ ~
+~ ~ ~ ~ . . . . . . ~ ~ ~ . . . . . . ~ ~ ~ ~

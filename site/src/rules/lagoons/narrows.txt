@@ -1,0 +1,13 @@
+~ ~ ~ ~ . . . . . ~ ~ ~ ~ ~ ~ . . . . ~ ~ ~ ~
+ ~ ~ . . . . . . . ~ ~ ~ ~ ~ . . . . . . ~ ~ ~
+~ ~ . . . . . . . . ~ ~ ~ ~ . . . . . . . ~ ~
+ ~ . . . . . o . . . # # # . . . . . . . . ~ ~
+~ r R . . . . . . . . # # . . . . . . . . . ~
+ . r . . . . . . . . . . . . . . . . . * * . ~
+. . . . . . . . o . . . . . . . . . . * * * .
+ . p . . . . . . . . . . . . . . . . . * * . ~
+~ p P . . . . . . . . # # . . . . . . . . . ~
+ ~ . . . . . o . . . # # # . . . . . . . . ~ ~
+~ ~ . . . . . . . . ~ ~ ~ ~ . . . . . . . ~ ~
+ ~ ~ . . . . . . . ~ ~ ~ ~ ~ . . . . . . ~ ~ ~
+~ ~ ~ ~ . . . . . ~ ~ ~ ~ ~ ~ . . . . ~ ~ ~ ~

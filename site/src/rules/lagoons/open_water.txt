@@ -1,0 +1,13 @@
+~ ~ ~ ~ . . . . . . . . . . . . . . . ~ ~ ~ ~
+ ~ ~ . . . . . . . . . . . . . . . . . . ~ ~ ~
+~ ~ . . . . . . . . . . . . . . . . . . . ~ ~
+ ~ . . . . . . . . . . . . . . . . . . . . ~ ~
+~ r R . . . . . . . . . . . . . . . . . . . ~
+ . r . . . . . . . . . . . . . . . . . * * . ~
+. . . . . . . . . . . . . . . . . . . * * * .
+ . p . . . . . . . . . . . . . . . . . * * . ~
+~ p P . . . . . . . . . . . . . . . . . . . ~
+ ~ . . . . . . . . . . . . . . . . . . . . ~ ~
+~ ~ . . . . . . . . . . . . . . . . . . . ~ ~
+ ~ ~ . . . . . . . . . . . . . . . . . . ~ ~ ~
+~ ~ ~ ~ . . . . . . . . . . . . . . . ~ ~ ~ ~

@@ -1,0 +1,13 @@
+~ ~ ~ ~ . . . . . . . . . . . . . . . ~ ~ ~ ~
+ ~ ~ . . . . . . # . . . . . . . . . . . ~ ~ ~
+~ ~ . . . . . . . . . . . . # . . . . . . ~ ~
+ ~ . . . . . . . . . . . . . . . . . . . ~ ~ ~
+~ r R . . . . . . # . . . . . . o . . . . . ~
+ . r . . . . . . . . . . . . . . . . . * * . ~
+. . . . . o o . . . . . . # . . . . . * * * .
+ . p . . . . . . . . . . . . . . . . . * * . ~
+~ p P . . . . . . # . . . . . . o . . . . . ~
+ ~ . . . . . . . . . . . . . . . . . . . ~ ~ ~
+~ ~ . . . . . . . . . . . . # . . . . . . ~ ~
+ ~ ~ . . . . . . # . . . . . . . . . . . ~ ~ ~
+~ ~ ~ ~ . . . . . . . . . . . . . . . ~ ~ ~ ~

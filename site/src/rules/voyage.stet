@@ -1,0 +1,66 @@
+// The races on offer. Each has its own lagoon, weather and rival.
+import random
+import ./race { Race }
+import ./search { Skill }
+import ./sketch { sea_from }
+import ./weather
+
+pub const turns_to_sunset = 18
+
+pub table Voyage | title: Str    | rival: Skill | weather_seed: Int | blurb: Str {
+  nursery        | "The Nursery" | :dozy        | 12                | "A short, calm run with one rock to miss."
+  teeth          | "The Teeth"   | :dozy        | 10                | "Scattered coral bites at a wide sail."
+  narrows        | "The Narrows" | :canny       | 6                 | "One gap, and no room for both of you."
+  atoll          | "The Atoll"   | :canny       | 3                 | "Go round the ring, or raid it for foam."
+  crown          | "The Crown"   | :cunning     | 8                 | "The food lies behind a gate of reefs."
+  open_water     | "Open Water"  | :cunning     | 0                 | "New reefs and new weather every time."
+}
+
+const nursery: Str = embed "lagoons/nursery.txt"
+const teeth: Str = embed "lagoons/teeth.txt"
+const narrows: Str = embed "lagoons/narrows.txt"
+const atoll: Str = embed "lagoons/atoll.txt"
+const crown: Str = embed "lagoons/crown.txt"
+const open_water: Str = embed "lagoons/open_water.txt"
+
+// Only open water depends on `luck`. The other voyages are puzzles, which are the same each time.
+pub fn Voyage.race(self, luck: Int) -> Race {
+  sketch: Text = match self {
+    :nursery => nursery
+    :teeth => teeth
+    :narrows => narrows
+    :atoll => atoll
+    :crown => crown
+    :open_water => scattered(open_water, luck)
+  }
+
+  seed = if self == :open_water { luck } else { @weather_seed }
+  Race(sea_from(sketch), weather.winds(seed, turns_to_sunset))
+}
+
+// Open water is last, and follows itself.
+pub fn Voyage.next(self) -> Voyage { Voyage.all.get(Int(self) + 1) else self }
+
+// Strews reefs and foam over the middle of a lagoon, the same to north and south. Reefs go only on
+// even rows, so they can never wall off the food.
+fn scattered(sketch: Str, seed: Int) -> Text {
+  lines = sketch.lines()
+  var strewn = ""
+  for row, line in lines {
+    var rng = random.stream(seed, min(row, lines.size - 1 - row))
+    for column, mark in line.words().list() {
+      is_free = mark == "." and 5 <= column <= 17
+      if is_free and row % 2 == 0 and rng.chance(0.09) {
+        strewn.add("# ")
+      } else if is_free and rng.chance(0.04) {
+        strewn.add("o ")
+      } else {
+        strewn.add("{mark} ")
+      }
+    }
+
+    strewn.add("\n")
+  }
+
+  strewn
+}
