@@ -18,6 +18,8 @@ pub fn Passage.new(start: Sea, wind: Wind) -> Passage {
   Passage { wind, start, legs, end }
 }
 
+pub fn Leg.still(sea: Sea) -> Leg { Leg { beat: :lull, before: sea, after: sea } }
+
 pub fn Leg.step(self, side: Side) -> Step? {
   :steps(player, rival) = @beat else return none
   if side == :player { player } else { rival }

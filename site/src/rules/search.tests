@@ -1,4 +1,3 @@
-import ./chart { cell_at }
 import ./hex { Heading }
 import ./passage { Passage }
 import ./sketch { sea_from }

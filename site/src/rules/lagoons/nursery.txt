@@ -1,13 +1,13 @@
 ~ ~ ~ ~ ~ ~ ~ ~ ~ ~ ~ ~ ~ ~ ~ ~ ~ ~ ~ ~ ~ ~ ~
- ~ ~ ~ ~ ~ . . . . . . . . . . . . ~ ~ ~ ~ ~ ~
+ ~ ~ ~ ~ . . . . . . . . . . . . . ~ ~ ~ ~ ~ ~
 ~ ~ ~ . . . . . . . . . . . . . . . . . ~ ~ ~
- ~ ~ . . . . . . . o . . . . . . . . . . ~ ~ ~
-~ ~ r R . . . . . . . . . . . . . . . . . ~ ~
- ~ . r . . . . . . . . . . . . . . * * . . ~ ~
+ ~ ~ r R . . . . . o . . . . . . . . . . ~ ~ ~
+~ ~ . r . . . . . . . . . . . . . . . . . ~ ~
+ ~ . . . . . . . . . . . . . . . . * * . . ~ ~
 ~ . . . . . . o . . . . # . . . . * * * . . ~
- ~ . p . . . . . . . . . . . . . . * * . . ~ ~
-~ ~ p P . . . . . . . . . . . . . . . . . ~ ~
- ~ ~ . . . . . . . o . . . . . . . . . . ~ ~ ~
+ ~ . . . . . . . . . . . . . . . . * * . . ~ ~
+~ ~ . p . . . . . . . . . . . . . . . . . ~ ~
+ ~ ~ p P . . . . . o . . . . . . . . . . ~ ~ ~
 ~ ~ ~ . . . . . . . . . . . . . . . . . ~ ~ ~
- ~ ~ ~ ~ ~ . . . . . . . . . . . . ~ ~ ~ ~ ~ ~
+ ~ ~ ~ ~ . . . . . . . . . . . . . ~ ~ ~ ~ ~ ~
 ~ ~ ~ ~ ~ ~ ~ ~ ~ ~ ~ ~ ~ ~ ~ ~ ~ ~ ~ ~ ~ ~ ~

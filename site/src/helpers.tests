@@ -1,0 +1,63 @@
+// Steps for page tests. They name a cell by its column and row, as in a lagoon's sketch.
+import test_tabs { BoundingBox, BrowserTab, TestColor, css, open_tab, wait }
+
+pub fn sea() -> Text { css("#sea") }
+
+// Opens the page, and waits for the rival's first trim.
+pub fn open_game() -> BrowserTab {
+  tab = open_tab("/")
+  tab.set_frame_rate(4)
+  wait(2s)
+  tab
+}
+
+// Where a cell is on the canvas, worked out without the page's own layout.
+fn pixel(box: BoundingBox, column: Int, row: Int) -> (F64, F64) {
+  scale = max(box.width, box.height) / 24.0
+  east = (1.0 + F64(column) + F64(row % 2) / 2.0) * scale
+  south = (1.0 + F64(row) * 0.866) * scale
+  if box.height > box.width { (south, box.height - east) } else { (east, south) }
+}
+
+pub fn point(tab: BrowserTab, column: Int, row: Int) {
+  (x, y) = pixel(tab.bounding_box(sea()), column, row)
+  tab.point_at(sea(), x, y)
+}
+
+pub fn click(tab: BrowserTab, column: Int, row: Int) {
+  point(tab, column, row)
+  tab.pointer_down()
+  tab.pointer_up()
+}
+
+pub fn touch(tab: BrowserTab, column: Int, row: Int) {
+  (x, y) = pixel(tab.bounding_box(sea()), column, row)
+  tab.finger_down(sea(), x, y)
+}
+
+pub fn tap(tab: BrowserTab, column: Int, row: Int) {
+  touch(tab, column, row)
+  tab.finger_up()
+}
+
+// This is long enough for a gust, and for the rival's next trim.
+pub fn wait_for_turn() { wait(5s) }
+
+// The cells round the player's start whose middles are drawn in a color that passes `is_match`.
+pub fn cells_colored(tab: BrowserTab, is_match: fn(TestColor) -> Bool) -> List<(Int, Int)> {
+  box = tab.bounding_box(sea())
+  var found = List<(Int, Int)>()
+  for row in 6..=10 {
+    for column in 2..=7 {
+      (x, y) = pixel(box, column, row)
+      if is_match(tab.color_at(sea(), x, y)) { found.push((column, row)) }
+    }
+  }
+
+  found
+}
+
+// The player's bubbles as they're drawn, apart from the one that its snail hides.
+pub fn violet_cells(tab: BrowserTab) -> List<(Int, Int)> {
+  cells_colored(tab, color => 150 < color.a < 240 and color.b > color.r > color.g)
+}

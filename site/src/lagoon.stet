@@ -1,0 +1,75 @@
+// The canvases, and the loop that redraws them.
+import browser
+import ./game
+import ./picture/layout { Screen }
+import ./rules/hex { Cell }
+import ./picture/pen { Pen, screen_of }
+import ./picture/scene { Scene }
+import ./picture/scenery
+import ./rules/passage { Leg }
+
+pub view Lagoon() {
+  <div class="lagoon">
+    <canvas id="scenery" aria-hidden="true" on.mount={await keep_painted(element)}></canvas>
+    <canvas
+      id="sea"
+      role="img"
+      aria-label="The lagoon"
+      on.mount={await animate(element)}
+      on.pointermove={game.aim_at(cell_under(event))}
+      on.pointerdown={press(event)}
+      on.pointerup={game.release()}
+      on.pointercancel={game.cancel()}
+      on.pointerleave={if can_hover(event) { game.aim_at(none) }}
+    ></canvas>
+  </div>
+}
+
+fn cell_under(event: PointerEvent) -> Cell? {
+  Screen { width: event.width, height: event.height }.cell_under(event.x, event.y)
+}
+
+fn can_hover(event: PointerEvent) -> Bool { not event.touch and not event.pen }
+
+fn press(event: PointerEvent) {
+  cell = cell_under(event) else return game.cancel()
+  if event.button != 0 { return game.cancel() }
+  if can_hover(event) { game.aim_at(cell) }
+  game.press_on(cell)
+}
+
+// The scenery is slow to paint, so it has a canvas to itself.
+fn keep_painted(canvas: HTMLCanvasElement) {
+  loop {
+    (chart, screen) = (game.race.sea.chart, screen_of(canvas))
+    if Pen.on_blank(canvas) is some(pen) { scenery.paint(pen, chart) }
+    while chart == game.race.sea.chart and screen == screen_of(canvas) {
+      _ = await Window.next_frame()
+    }
+  }
+}
+
+fn animate(canvas: HTMLCanvasElement) {
+  var last_frame = await Window.next_frame()
+  loop {
+    now = await Window.next_frame()
+
+    // A hidden tab gets no frames, so a long gap counts as a short one.
+    game.pass_time(min(now - last_frame, 250.0) / 1000.0)
+    last_frame = now
+    time = if Window.matches_media("(prefers-reduced-motion: reduce)") { 0.0 } else { now / 1000.0 }
+    if Pen.on_blank(canvas) is some(pen) { scene_at(time).draw(pen) }
+  }
+}
+
+fn scene_at(time: F64) -> Scene {
+  replay = game.replay else return Scene {
+    leg: Leg.still(game.race.sea),
+    progress: 1.0,
+    wind: game.race.forecast().first(),
+    time,
+  }
+
+  (leg, progress) = replay.at(game.seconds_since_trim)
+  Scene { leg, progress, wind: replay.passage.wind, time }
+}
