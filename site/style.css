@@ -37,3 +37,25 @@ h1 {
   place-items: center;
   container-type: size;
 }
+
+main > header {
+  display: flex;
+  align-items: center;
+  gap: 0.25rem;
+}
+
+hgroup {
+  display: flex;
+  flex: 1;
+  flex-flow: row wrap;
+  align-items: baseline;
+  gap: 0 1rem;
+}
+
+hgroup p { margin: 0 }
+
+@media (max-width: 58rem) {
+  main { gap: 0.35rem; padding: 0.4rem 0.5rem }
+  h1 { font-size: 1.15rem }
+  hgroup p { font-size: 0.75rem }
+}

@@ -3,7 +3,9 @@ import worker
 import ./hand { Hand }
 import ./replay { Replay }
 import ./rules/hex { Cell }
-import ./rules/trim { Trim }
+import ./rules/passage { Passage }
+import ./rules/search { Plan }
+import ./rules/trim { Trim, allowed_trims }
 import ./rules/voyage { Voyage }
 
 pub type Phase = rivals_trim | players_trim | sailing | finished
@@ -12,7 +14,10 @@ pub var voyage = Voyage.nursery
 pub var race = Voyage.nursery.race(0)
 pub var hand = Hand()
 
-// The race moves on as soon as the player trims. This is the wind that the picture has yet to show.
+pub var last_trim: Trim? = none
+pub var rivals_plan: Plan? = none
+
+// The race only moves on once its replay has been shown, so no figure gives away how that ends.
 pub var replay: Replay? = none
 pub var seconds_since_trim = 0.0
 
@@ -26,6 +31,18 @@ pub live phase: Phase = if @replay is not none {
   :players_trim
 }
 
+pub live lined_up: Trim? = if @phase == :players_trim { @hand.trim(@race.sea) } else { none }
+pub live is_hemmed_in = @phase == :players_trim and allowed_trims(@race.sea, :player).is_empty()
+
+// What this turn's wind would do with the trim that's lined up, or else with the rafts as they are.
+pub live outlook = look_ahead()
+
+fn look_ahead() -> Passage? {
+  if @replay is some(replay) { return replay.passage }
+  if @race.is_over() { return none }
+  @race.preview(@lined_up) else Passage(@race.sea, @race.forecast()[0])
+}
+
 task play_rival {
   run while @phase == :rivals_trim
   restart on @race
@@ -35,16 +52,25 @@ task play_rival {
   (position, skill) = (@race, @voyage.rival)
   plan = await worker.run(() => position.plan(skill)) else position.plan(skill)
   if not @race.trim_rival(plan.trim) { panic("the rival only plans trims that are allowed") }
+  @rivals_plan = plan
+  @last_trim = plan.trim
   @seconds_since_trim = 0.0
 }
 
 pub fn pass_time(seconds: F64) {
   @seconds_since_trim += seconds
-  if @replay is some(replay) and @seconds_since_trim >= replay.duration() { @replay = none }
+  if @replay is some(replay) and @seconds_since_trim >= replay.duration() { end_turn() }
 }
 
-fn sail(trim: Trim?) {
-  passage = @race.sail(trim) else return
+fn end_turn() {
+  _ = @race.sail(@last_trim) else panic("a trim that could be previewed is allowed")
+  @replay = none
+}
+
+pub fn sail(trim: Trim?) {
+  if @phase != :players_trim { return }
+  passage = @race.preview(trim) else return
+  @last_trim = trim
   @replay = Replay(passage)
   @seconds_since_trim = 0.0
   @hand = Hand()

@@ -1,7 +1,7 @@
 // Turns what the player points at and presses into trims.
 import ./rules/hex { Cell }
 import ./rules/sea { Sea }
-import ./rules/trim { Trim }
+import ./rules/trim { Trim, allowed_trims }
 
 // A press that picks a bubble up, or that first aims at a cell, only shows what a trim would do.
 // That gives a finger, which can't hover, the same look ahead that a mouse has.
@@ -27,6 +27,13 @@ pub fn Hand.trim(self, sea: Sea) -> Trim? {
   }
 
   if trim.is_allowed(sea, :player) { trim } else { none }
+}
+
+// The cells where the held bubble, or else a new one, could go.
+pub fn Hand.berths(self, sea: Sea) -> List<Cell> {
+  allowed_trims(sea, :player)
+    .filter(trim => trim.taken() == @held)
+    .filter_map(trim => trim.placed())
 }
 
 pub fn Hand.aim_at(edit self, cell: Cell?) { @aim = cell }

@@ -12,10 +12,10 @@ pub fn open_game() -> BrowserTab {
 }
 
 // Where a cell is on the canvas, worked out without the page's own layout.
-fn pixel(box: BoundingBox, column: Int, row: Int) -> (F64, F64) {
+fn pixel(box: BoundingBox, column: Int, row: Int, north: F64 = 0.0) -> (F64, F64) {
   scale = max(box.width, box.height) / 24.0
   east = (1.0 + F64(column) + F64(row % 2) / 2.0) * scale
-  south = (1.0 + F64(row) * 0.866) * scale
+  south = (1.0 + F64(row) * 0.866 - north) * scale
   if box.height > box.width { (south, box.height - east) } else { (east, south) }
 }
 
@@ -43,13 +43,14 @@ pub fn tap(tab: BrowserTab, column: Int, row: Int) {
 // This is long enough for a gust, and for the rival's next trim.
 pub fn wait_for_turn() { wait(5s) }
 
-// The cells round the player's start whose middles are drawn in a color that passes `is_match`.
+// The cells round the player's start that are drawn in a color that passes `is_match`. It looks
+// near each one's northern edge, where no snail or arrow is in the way.
 pub fn cells_colored(tab: BrowserTab, is_match: fn(TestColor) -> Bool) -> List<(Int, Int)> {
   box = tab.bounding_box(sea())
   var found = List<(Int, Int)>()
   for row in 6..=10 {
     for column in 2..=7 {
-      (x, y) = pixel(box, column, row)
+      (x, y) = pixel(box, column, row, north: 0.44)
       if is_match(tab.color_at(sea(), x, y)) { found.push((column, row)) }
     }
   }
@@ -57,7 +58,7 @@ pub fn cells_colored(tab: BrowserTab, is_match: fn(TestColor) -> Bool) -> List<(
   found
 }
 
-// The player's bubbles as they're drawn, apart from the one that its snail hides.
+// The player's bubbles as they're drawn.
 pub fn violet_cells(tab: BrowserTab) -> List<(Int, Int)> {
-  cells_colored(tab, color => 150 < color.a < 240 and color.b > color.r > color.g)
+  cells_colored(tab, color => color.a > 190 and color.b > color.r > color.g)
 }

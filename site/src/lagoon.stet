@@ -1,12 +1,14 @@
 // The canvases, and the loop that redraws them.
 import browser
 import ./game
+import ./picture/guides { Guides }
 import ./picture/layout { Screen }
+import ./replay { Replay }
 import ./rules/hex { Cell }
 import ./picture/pen { Pen, screen_of }
 import ./picture/scene { Scene }
 import ./picture/scenery
-import ./rules/passage { Leg }
+import ./rules/passage { Leg, Passage }
 
 pub view Lagoon() {
   <div class="lagoon">
@@ -58,18 +60,28 @@ fn animate(canvas: HTMLCanvasElement) {
     game.pass_time(min(now - last_frame, 250.0) / 1000.0)
     last_frame = now
     time = if Window.matches_media("(prefers-reduced-motion: reduce)") { 0.0 } else { now / 1000.0 }
-    if Pen.on_blank(canvas) is some(pen) { scene_at(time).draw(pen) }
+    if Pen.on_blank(canvas) is some(pen) { draw(pen, time) }
   }
 }
 
-fn scene_at(time: F64) -> Scene {
-  replay = game.replay else return Scene {
-    leg: Leg.still(game.race.sea),
-    progress: 1.0,
-    wind: game.race.forecast().first(),
-    time,
+fn draw(pen: Pen, time: F64) {
+  if game.replay is some(replay) {
+    draw_sailing(pen, replay, time)
+  } else if game.phase == :players_trim and game.outlook is some(outlook) {
+    draw_choosing(pen, outlook, time)
+  } else {
+    Scene { leg: Leg.still(game.race.sea), wind: game.outlook?.wind, time }.draw(pen)
   }
+}
 
+fn draw_choosing(pen: Pen, outlook: Passage, time: F64) {
+  guides = Guides { sea: game.race.sea, hand: game.hand, outlook, time }
+  guides.draw_under_rafts(pen)
+  Scene { leg: Leg.still(outlook.start), wind: outlook.wind, time }.draw(pen)
+  guides.draw_over_rafts(pen)
+}
+
+fn draw_sailing(pen: Pen, replay: Replay, time: F64) {
   (leg, progress) = replay.at(game.seconds_since_trim)
-  Scene { leg, progress, wind: replay.passage.wind, time }
+  Scene { leg, progress, wind: replay.passage.wind, time }.draw(pen)
 }

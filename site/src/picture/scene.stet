@@ -10,7 +10,7 @@ import ./scenery { centers_of }
 
 // A moment in a leg, of which `progress` is done. `time` is in seconds, and drives all that bobs
 // and sways.
-pub data Scene { leg: Leg, progress: F64, wind: Wind?, time: F64 }
+pub data Scene { leg: Leg, progress: F64 = 1.0, wind: Wind?, time: F64 }
 
 pub fn Scene.draw(self, pen: Pen) {
   for food in centers_of(@sea().chart, :food) { draw_blue_button(pen, food, @time) }

@@ -44,3 +44,16 @@ pub fn Leg.lost(self, side: Side) -> List<Cell> {
 pub fn Leg.gained(self, side: Side) -> List<Cell> {
   @sources(side).filter(bubble => not @before.raft(side).has(bubble))
 }
+
+// Whether a raft was held up by the other in this leg, and didn't then shove its way on.
+pub fn Passage.is_blocked(self, side: Side, index: Int) -> Bool {
+  gets_through =
+    @legs.get(index + 1) is some(next) and next.beat == :shove(side) and next.moves(side)
+  @legs[index].step(side) == :blocked and not gets_through
+}
+
+// The cells that a snail visits, from where it starts.
+pub fn Passage.track(self, side: Side) -> List<Cell> {
+  [@start.raft(side).snail()]
+    + @legs.filter(leg => leg.moves(side)).map(leg => leg.after.raft(side).snail())
+}

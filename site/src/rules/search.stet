@@ -11,10 +11,10 @@ const extra_bubble = 6
 
 // The search follows only the most promising trims. `breadths` says how many, first of its own,
 // then of the other snail's answers to each, and so on.
-pub table Skill | breadths: [Int] {
-  dozy          | [1]
-  canny         | [6, 1]
-  cunning       | [6, 3, 2, 1]
+pub table Skill | snail: Str | breadths: [Int] {
+  dozy          | "Mauve"    | [1]
+  canny         | "Indigo"   | [6, 1]
+  cunning       | "Tyrian"   | [6, 3, 2, 1]
 }
 
 // The trim is none only if the snail is so hemmed in that it has none to make.

@@ -1,17 +1,19 @@
-import test_tabs
-import ./helpers { click, open_game, point, sea, tap, touch, violet_cells, wait_for_turn }
+import test_tabs { wait }
+import ./helpers {
+  cells_colored, click, open_game, point, sea, tap, touch, violet_cells, wait_for_turn,
+}
 
 with test_tabs
 
 // The player's snail starts at (3, 9), and the first wind is a breeze to the east.
-const at_start: List<(Int, Int)> = [(3, 8), (2, 9)]
+const at_start: List<(Int, Int)> = [(3, 8), (2, 9), (3, 9)]
 
 test "a click beside the raft adds a bubble, and three lanes sail two cells" {
   tab = open_game()
   expect violet_cells(tab) == at_start
   click(tab, 4, 10)
   wait_for_turn()
-  expect violet_cells(tab) == [(5, 8), (4, 9), (6, 10)]
+  expect violet_cells(tab) == [(5, 8), (4, 9), (5, 9), (6, 10)]
 }
 
 test "a bubble is moved by a drag, or by two clicks" {
@@ -27,14 +29,14 @@ test "a bubble is moved by a drag, or by two clicks" {
   }
 
   wait_for_turn()
-  expect violet_cells(tab) == [(5, 8), (6, 10)]
+  expect violet_cells(tab) == [(5, 8), (5, 9), (6, 10)]
 }
 
 test "a second click on a bubble pops it, and a third does nothing" {
   tab = open_game()
   for _ in 0..3 { click(tab, 2, 9) }
   wait_for_turn()
-  expect violet_cells(tab) == [(4, 8)]
+  expect violet_cells(tab) == [(4, 8), (4, 9)]
 }
 
 test "a bubble that's dropped far away, or off the canvas, goes back" {
@@ -58,5 +60,13 @@ test "a finger has to tap twice, and an interrupted touch counts for nothing" {
   tap(tab, 4, 10)
   tap(tab, 4, 10)
   wait_for_turn()
-  expect violet_cells(tab) == [(5, 8), (4, 9), (6, 10)]
+  expect violet_cells(tab) == [(5, 8), (4, 9), (5, 9), (6, 10)]
+}
+
+test "the shadow of a lined-up raft lies where it then sails to" {
+  tab = open_game()
+  point(tab, 4, 10)
+  wait(1s)
+  expect cells_colored(tab, color => 60 < color.a < 140 and color.r > color.g)
+    == [(5, 8), (4, 9), (5, 9), (6, 10)]
 }

@@ -1,0 +1,58 @@
+// The strip above the lagoon: how each snail stands, and the forecast that both go by.
+import icons { Icon }
+import ./game
+import ./rules/raft { Raft }
+import ./rules/sea { Side }
+import ./rules/wind { Sail, Wind }
+import ./words
+
+const times: List<Text> = ["Now", "Next", "Then"]
+
+pub view Dashboard() {
+  <div class="dashboard">
+    <Standing side={:player} name="You"/>
+    <ol aria-label="Forecast">
+      if game.outlook is some(outlook) {
+        for i, wind in game.race.forecast() key i {
+          <Forecast
+            time={times[i]}
+            wind={wind}
+            raft={if i == 0 { outlook.start.player } else { outlook.end.player }}
+          />
+        }
+      }
+    </ol>
+    <Standing side={:rival} name={game.voyage.rival.snail}/>
+  </div>
+}
+
+view Standing(side: Side, name: Str) {
+  <p class="standing {side.name}">
+    <strong>{name}</strong>
+    <span>
+      "{game.race.sea.distance_to_food(side)} to go · {words.bubbles(game.race.sea.raft(side).size())}"
+    </span>
+  </p>
+}
+
+// A wind, and how far it would push this raft.
+view Forecast(time: Str, wind: Wind, raft: Raft) {
+  sail = Sail.of(raft, wind.heading)
+
+  <li class="force-{wind.force.name}">
+    <span
+      class="vane"
+      role="img"
+      aria-label="To the {wind.heading.label}"
+      style.rotate="{Int(wind.heading) * 60}deg"
+    >
+      <Icon name={icons.arrow_right}/>
+    </span>
+    <div>
+      <div><small>"{time} "</small><strong>{wind.force.label}</strong></div>
+      <div class="push">
+        "{sail.width()} wide → {sail.push(wind.force).with_noun("cell", "cells")}"
+      </div>
+    </div>
+  </li>
+}

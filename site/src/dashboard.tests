@@ -1,0 +1,30 @@
+import test_tabs { css }
+import ./helpers { click, open_game, point, wait_for_turn }
+
+with test_tabs
+
+test "the forecast follows the shape that's lined up, and moves on after a turn" {
+  tab = open_game()
+  expect tab.texts(css("li")) == [
+    "Now Breeze 2 wide → 1 cell",
+    "Next Breeze 2 wide → 1 cell",
+    "Then Light air 2 wide → 0 cells",
+  ]
+  expect tab.name_of(css("li:nth-child(2) .vane")) == "To the south-east"
+
+  // A bubble to the south-east of the snail widens the raft for every wind but that one.
+  point(tab, 4, 10)
+  expect tab.texts(css(".push")) == ["3 wide → 2 cells", "2 wide → 1 cell", "3 wide → 1 cell"]
+  click(tab, 4, 10)
+  wait_for_turn()
+  expect tab.name_of(css("li:first-child .vane")) == "To the south-east"
+}
+
+test "the standings count each snail's bubbles, and its cells to the food" {
+  tab = open_game()
+  expect tab.texts(css(".standing")) == ["You 15 to go · 3 bubbles", "Mauve 15 to go · 4 bubbles"]
+  for _ in 0..2 { click(tab, 3, 8) }
+  wait_for_turn()
+  expect tab.texts(css(".standing")) == ["You 15 to go · 2 bubbles", "Mauve 13 to go · 5 bubbles"]
+  expect tab.texts(css("#turn")) == ["The Nursery · turn 2 of 18"]
+}

@@ -1,0 +1,60 @@
+// The strip below the lagoon: what to do next, and the buttons that do it.
+import ./game
+import ./rules/trim { Trim, full_raft }
+import ./words
+
+live rival = game.voyage.rival.snail
+live passage = game.outlook.map(outlook => words.players_passage(outlook, @rival)) else ""
+
+fn verb(trim: Trim) -> Text {
+  match trim {
+    :add(_) => "Add"
+    :move(_, _) => "Move"
+    :pop(_) => "Pop"
+  }
+}
+
+fn headline() -> Text {
+  match game.phase {
+    :rivals_trim => "{@rival} is reading the forecast…"
+    :players_trim => prompt()
+    :sailing => "You {@passage}."
+    :finished => "The race is over."
+  }
+}
+
+fn prompt() -> Text {
+  if game.lined_up is some(trim) { return "{verb(trim)} it, and you {@passage}." }
+  if game.hand.held is not none { return "Choose a ring to move this bubble to." }
+  if game.is_hemmed_in { return "You have no room to trim, so you can only drift." }
+  if game.race.sea.player.size() >= full_raft {
+    return "Your raft is full. Pick up a bubble to move or pop it."
+  }
+
+  "Choose a ring to add a bubble, or pick one up to move or pop it."
+}
+
+fn detail() -> Text {
+  if game.phase != :players_trim { return "" }
+  if game.hand.held is not none {
+    return "Choose a ring to move it, the bubble again to pop it, or open water to put it back."
+  }
+
+  game.rivals_plan.map(plan => words.rivals_trim(plan, @rival)) else ""
+}
+
+pub view Helm() {
+  <footer>
+    <div class="words" role="status">
+      <p id="headline">{headline()}</p>
+      <p id="detail">{detail()}</p>
+    </div>
+    <div class="buttons">
+      if game.lined_up is some(trim) {
+        <button class="primary" on.click={game.sail(trim)}>"{verb(trim)} it"</button>
+      } else if game.is_hemmed_in {
+        <button class="primary" on.click={game.sail(none)}>"Drift"</button>
+      }
+    </div>
+  </footer>
+}

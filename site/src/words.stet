@@ -1,0 +1,66 @@
+// Puts what happens in a turn into words.
+import ./rules/passage { Passage }
+import ./rules/search { Plan }
+import ./rules/wind { Sail }
+
+// What the wind does to the player, as in "sail 3 cells, veer left and lose 1 bubble".
+pub fn players_passage(passage: Passage, rival: Str) -> Text {
+  var parts = movement(passage) + meetings(passage, rival) + winnings(passage)
+  if passage.end.is_feeding(:player) { parts.push("reach the food") }
+  if passage.end.is_feeding(:rival) { parts.push("see {rival} reach the food") }
+  listed(parts)
+}
+
+fn movement(passage: Passage) -> List<Text> {
+  cells = passage.legs.count(leg => leg.moves(:player) and leg.beat != :shove(:rival))
+  if cells == 0 { return ["make no way"] }
+
+  var parts: List<Text> = ["sail {cells.with_noun("cell", "cells")}"]
+  veer = Sail.of(passage.start.player, passage.wind.heading).veer()
+  takes_first_step =
+    passage.legs[0].step(:player) != :aground and not passage.is_blocked(:player, 0)
+  if veer != 0 and takes_first_step {
+    parts.push(if veer < 0 { "veer left" } else { "veer right" })
+  }
+
+  parts
+}
+
+fn meetings(passage: Passage, rival: Str) -> List<Text> {
+  var parts = Set<Text>()
+  for index, leg in passage.legs {
+    if leg.beat == :shove(:player) { parts.add("shove {rival}") }
+    if leg.beat == :shove(:rival) { parts.add("get shoved") }
+    if leg.step(:player) == :aground { parts.add("run aground") }
+    if passage.is_blocked(:player, index) { parts.add("get blocked") }
+  }
+
+  parts.keys()
+}
+
+fn winnings(passage: Passage) -> List<Text> {
+  lost = passage.legs.sum(leg => leg.lost(:player).size)
+  gained = passage.legs.sum(leg => leg.gained(:player).size)
+  var parts = List<Text>()
+  if lost > 0 { parts.push("lose {bubbles(lost)}") }
+  if gained > 0 { parts.push("collect {bubbles(gained)}") }
+  parts
+}
+
+pub fn bubbles(count: Int) -> Text { count.with_noun("bubble", "bubbles") }
+
+fn listed(parts: [Text]) -> Text {
+  if parts.size == 1 { return parts[0] }
+  "{parts[..parts.size - 1].join(", ")} and {parts[parts.size - 1]}"
+}
+
+pub fn rivals_trim(plan: Plan, rival: Str) -> Text {
+  verb = match plan.trim {
+    some(:add(_)) => "added"
+    some(:move(_, _)) => "moved"
+    some(:pop(_)) => "popped"
+    none => return "{rival} has no room to trim."
+  }
+
+  "{rival} tried {plan.shapes_tried.with_noun("shape", "shapes")} and {verb} a bubble."
+}

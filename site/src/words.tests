@@ -1,0 +1,24 @@
+import ./rules/sketch { sea_from }
+import ./rules/wind { Wind }
+
+fn in_a_breeze(sketch: Str) -> Text {
+  players_passage(Passage(sea_from(sketch), Wind { heading: :east, force: :breeze }), "Mauve")
+}
+
+expect in_a_breeze("P . R") == "make no way"
+expect in_a_breeze("P # R\n p . .") == "make no way and run aground"
+expect in_a_breeze("P R r\n p . .") == "make no way and get blocked"
+expect in_a_breeze("P R .\n p . .") == "sail 1 cell and shove Mauve"
+expect in_a_breeze("R P .\n r . .") == "make no way and get shoved"
+expect in_a_breeze("P * R\n p . .") == "sail 1 cell and reach the food"
+expect in_a_breeze("R * P\n r . .") == "make no way and see Mauve reach the food"
+
+expect in_a_breeze("P . o o . R\n p # . . . .")
+  == "sail 1 cell, lose 1 bubble and collect 2 bubbles"
+
+expect in_a_breeze("P . . R\n p . . .\np . . .\n . . . .") == "sail 2 cells and veer right"
+expect in_a_breeze(". . . R\n p . . .\np . . .\n P . . .") == "sail 2 cells and veer left"
+
+test "a veer that a reef stops isn't reported as one" {
+  expect in_a_breeze(". P . R\n p # . .\np . . .") == "sail 1 cell, run aground and lose 2 bubbles"
+}
