@@ -4,10 +4,10 @@
 
 :root {
   --font-heading: "Iowan Old Style", Palatino, Georgia, serif;
-  --background: #071a2e;
-  --card: #0f2b47;
-  --popover: #0f2b47;
-  --muted-foreground: #a5c0d6;
+  --background: light-dark(white, #071a2e);
+  --card: light-dark(white, #0f2b47);
+  --popover: light-dark(white, #0f2b47);
+  --muted-foreground: light-dark(#456, #a5c0d6);
   --player: #cdb6ff;
   --rival: #ffc670;
 }

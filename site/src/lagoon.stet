@@ -3,6 +3,7 @@ import browser
 import ./game
 import ./picture/guides { Guides }
 import ./picture/layout { Screen }
+import ./picture/splashes
 import ./replay { Replay }
 import ./rules/hex { Cell }
 import ./picture/pen { Pen, screen_of }
@@ -72,6 +73,8 @@ fn draw(pen: Pen, time: F64) {
   } else {
     Scene { leg: Leg.still(game.race.sea), wind: game.outlook?.wind, time }.draw(pen)
   }
+
+  if game.last_trim is some(trim) { splashes.draw_trim(pen, trim, game.seconds_since_trim) }
 }
 
 fn draw_choosing(pen: Pen, outlook: Passage, time: F64) {
@@ -84,4 +87,5 @@ fn draw_choosing(pen: Pen, outlook: Passage, time: F64) {
 fn draw_sailing(pen: Pen, replay: Replay, time: F64) {
   (leg, progress) = replay.at(game.seconds_since_trim)
   Scene { leg, progress, wind: replay.passage.wind, time }.draw(pen)
+  for cue in replay.cues { splashes.draw_incident(pen, cue.incident, game.seconds_since_trim - cue.seconds) }
 }

@@ -2,10 +2,8 @@
 import browser
 import math { tau }
 import ../rules/sea { Side }
-import ./layout { Point }
+import ./layout { Point, origin }
 import ./pen { Pen }
-
-const origin = Point { x: 0.0, y: 0.0 }
 
 pub table Tint | middle: Str | edge: Str   | line: Str {
   violet       | "#ad85ffa0" | "#c9b0ffee" | "#e6d9ff"

@@ -9,6 +9,8 @@ pub const lane_width = 0.8660254
 
 pub data Point { x: F64, y: F64 }
 
+pub const origin = Point { x: 0.0, y: 0.0 }
+
 pub fn center(cell: Cell) -> Point {
   Point { x: 1.0 + F64(cell.q) + F64(cell.r) / 2.0, y: 1.0 + F64(cell.r) * lane_width }
 }
