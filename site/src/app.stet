@@ -1,5 +1,6 @@
 // Rafts of Bubbles, a race between two sea snails. The game itself is in rules/.
 import ./dashboard { Dashboard }
+import ./finish { Finish }
 import ./game
 import ./helm { Helm }
 import ./lagoon { Lagoon }
@@ -16,7 +17,10 @@ view Page() {
       </hgroup>
     </header>
     <Dashboard/>
-    <div class="stage"><Lagoon/></div>
+    <div class="stage">
+      <Lagoon/>
+      if game.race.outcome() is some(outcome) { <Finish outcome={outcome}/> }
+    </div>
     <Helm/>
   </main>
 }

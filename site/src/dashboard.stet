@@ -50,9 +50,7 @@ view Forecast(time: Str, wind: Wind, raft: Raft) {
     </span>
     <div>
       <div><small>"{time} "</small><strong>{wind.force.label}</strong></div>
-      <div class="push">
-        "{sail.width()} wide → {sail.push(wind.force).with_noun("cell", "cells")}"
-      </div>
+      <div class="push">"{sail.width()} wide → {words.cells(sail.push(wind.force))}"</div>
     </div>
   </li>
 }

@@ -1,14 +1,22 @@
 // The race that's on the screen, and the player's part in it.
 import worker
+import extra/undo { History }
 import ./hand { Hand }
 import ./replay { Replay }
 import ./rules/hex { Cell }
 import ./rules/passage { Passage }
+import ./rules/race { Race }
 import ./rules/search { Plan }
 import ./rules/trim { Trim, allowed_trims }
 import ./rules/voyage { Voyage }
 
 pub type Phase = rivals_trim | players_trim | sailing | finished
+
+// Where the player stood before a trim, which Undo goes back to.
+data Turn { race: Race, rivals_plan: Plan? = none }
+
+var history = History<Turn>.new()
+var luck = 0
 
 pub var voyage = Voyage.nursery
 pub var race = Voyage.nursery.race(0)
@@ -31,6 +39,7 @@ pub live phase: Phase = if @replay is not none {
   :players_trim
 }
 
+pub live can_undo = @history.can_undo()
 pub live lined_up: Trim? = if @phase == :players_trim { @hand.trim(@race.sea) } else { none }
 pub live is_hemmed_in = @phase == :players_trim and allowed_trims(@race.sea, :player).is_empty()
 
@@ -70,9 +79,34 @@ fn end_turn() {
 pub fn sail(trim: Trim?) {
   if @phase != :players_trim { return }
   passage = @race.preview(trim) else return
+  @history.record(Turn { race: @race, rivals_plan: @rivals_plan })
   @last_trim = trim
   @replay = Replay(passage)
   @seconds_since_trim = 0.0
+  @hand = Hand()
+}
+
+pub fn undo() {
+  var turn = Turn { race: @race, rivals_plan: @rivals_plan }
+  if @history.undo(edit turn) { go_to(turn) }
+}
+
+pub fn restart() {
+  @history.clear()
+  go_to(Turn { race: @voyage.race(@luck) })
+}
+
+pub fn begin(chosen: Voyage) {
+  @voyage = chosen
+  @luck = Random.below(1_000_000_000)
+  restart()
+}
+
+fn go_to(turn: Turn) {
+  @race = turn.race
+  @rivals_plan = turn.rivals_plan
+  @last_trim = none
+  @replay = none
   @hand = Hand()
 }
 

@@ -1,4 +1,5 @@
 // The strip below the lagoon: what to do next, and the buttons that do it.
+import icons { Icon }
 import ./game
 import ./rules/trim { Trim, full_raft }
 import ./words
@@ -55,6 +56,12 @@ pub view Helm() {
       } else if game.is_hemmed_in {
         <button class="primary" on.click={game.sail(none)}>"Drift"</button>
       }
+      <button disabled={not game.can_undo} on.click={game.undo()}>
+        <Icon name={icons.undo_2}/>"Undo"
+      </button>
+      <button disabled={not game.can_undo} on.click={game.restart()}>
+        <Icon name={icons.rotate_ccw}/>"Restart"
+      </button>
     </div>
   </footer>
 }

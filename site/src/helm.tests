@@ -1,5 +1,5 @@
 import test_tabs { css }
-import ./helpers { open_game, tap }
+import ./helpers { click, open_game, tap, wait_for_turn }
 
 with test_tabs
 
@@ -9,4 +9,20 @@ test "a tap says what a trim would do, and the button then makes it" {
   expect tab.texts(css("#headline")) == ["Add it, and you sail 2 cells."]
   tab.click("Add it")
   expect tab.texts(css("#headline")) == ["You sail 2 cells."]
+}
+
+test "Undo and Restart bring back the first turn, even in the middle of a gust" {
+  set_time_limit(3m)
+  tab = open_game()
+  first_turn = tab.screen()
+  for button in ["Undo", "Restart"] {
+    for lets_it_end in [false, true] {
+      expect tab.is_disabled(button)
+      click(tab, 4, 10)
+      if lets_it_end { wait_for_turn() }
+      tab.click(button)
+      wait_for_turn()
+      expect tab.screen() == first_turn
+    }
+  }
 }

@@ -7,7 +7,8 @@ pub fn sea() -> Text { css("#sea") }
 pub fn open_game() -> BrowserTab {
   tab = open_tab("/")
   tab.set_frame_rate(4)
-  wait(2s)
+  tab.resize(960, 600)
+  wait(1s)
   tab
 }
 
@@ -41,7 +42,7 @@ pub fn tap(tab: BrowserTab, column: Int, row: Int) {
 }
 
 // This is long enough for a gust, and for the rival's next trim.
-pub fn wait_for_turn() { wait(5s) }
+pub fn wait_for_turn() { wait(4s) }
 
 // The cells round the player's start that are drawn in a color that passes `is_match`. It looks
 // near each one's northern edge, where no snail or arrow is in the way.

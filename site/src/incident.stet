@@ -3,12 +3,12 @@ import ./rules/hex { Cell }
 import ./rules/passage { Passage }
 import ./rules/sea { Side }
 
-pub table Kind | word: Str | color: Str {
-  pinch | "Pinched!" | "#ff9aa8"
-  pickup | "Got it!" | "#b6ffc9"
-  shove | "Shove!" | "#ffe27a"
-  block | "Blocked!" | "#ffffff"
-  grounding | "Aground!" | "#ff9aa8"
+pub table Kind | word: Str  | color: Str {
+  pinch        | "Pinched!" | "#ff9aa8"
+  pickup       | "Got it!"  | "#b6ffc9"
+  shove        | "Shove!"   | "#ffe27a"
+  block        | "Blocked!" | "#ffffff"
+  grounding    | "Aground!" | "#ff9aa8"
 }
 
 pub data Incident { kind: Kind, cells: List<Cell> } where cells.size >= 1

@@ -87,5 +87,7 @@ fn draw_choosing(pen: Pen, outlook: Passage, time: F64) {
 fn draw_sailing(pen: Pen, replay: Replay, time: F64) {
   (leg, progress) = replay.at(game.seconds_since_trim)
   Scene { leg, progress, wind: replay.passage.wind, time }.draw(pen)
-  for cue in replay.cues { splashes.draw_incident(pen, cue.incident, game.seconds_since_trim - cue.seconds) }
+  for cue in replay.cues {
+    splashes.draw_incident(pen, cue.incident, game.seconds_since_trim - cue.seconds)
+  }
 }

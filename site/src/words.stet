@@ -1,5 +1,6 @@
 // Puts what happens in a turn into words.
 import ./rules/passage { Passage }
+import ./rules/race { Race }
 import ./rules/search { Plan }
 import ./rules/wind { Sail }
 
@@ -12,10 +13,10 @@ pub fn players_passage(passage: Passage, rival: Str) -> Text {
 }
 
 fn movement(passage: Passage) -> List<Text> {
-  cells = passage.legs.count(leg => leg.moves(:player) and leg.beat != :shove(:rival))
-  if cells == 0 { return ["make no way"] }
+  sailed = passage.legs.count(leg => leg.moves(:player) and leg.beat != :shove(:rival))
+  if sailed == 0 { return ["make no way"] }
 
-  var parts: List<Text> = ["sail {cells.with_noun("cell", "cells")}"]
+  var parts: List<Text> = ["sail {cells(sailed)}"]
   veer = Sail.of(passage.start.player, passage.wind.heading).veer()
   takes_first_step =
     passage.legs[0].step(:player) != :aground and not passage.is_blocked(:player, 0)
@@ -47,6 +48,8 @@ fn winnings(passage: Passage) -> List<Text> {
   parts
 }
 
+pub fn cells(count: Int) -> Text { count.with_noun("cell", "cells") }
+
 pub fn bubbles(count: Int) -> Text { count.with_noun("bubble", "bubbles") }
 
 fn listed(parts: [Text]) -> Text {
@@ -63,4 +66,16 @@ pub fn rivals_trim(plan: Plan, rival: Str) -> Text {
   }
 
   "{rival} tried {plan.shapes_tried.with_noun("shape", "shapes")} and {verb} a bubble."
+}
+
+// How a race that's over came to its end.
+pub fn ending(race: Race, rival: Str) -> Text {
+  turns = race.turns_played.with_noun("turn", "turns")
+  match (race.sea.distance_to_food(:player), race.sea.distance_to_food(:rival)) {
+    (0, 0) => "You and {rival} reached the food together, in {turns}."
+    (0, theirs) => "You reached the food in {turns}, with {rival} {cells(theirs)} away."
+    (yours, 0) => "{rival} reached the food in {turns}, with you {cells(yours)} away."
+    (yours, theirs) =>
+      "The sun set with you {cells(yours)} from the food, and {rival} {cells(theirs)}."
+  }
 }

@@ -22,3 +22,8 @@ expect in_a_breeze(". . . R\n p . . .\np . . .\n P . . .") == "sail 2 cells and 
 test "a veer that a reef stops isn't reported as one" {
   expect in_a_breeze(". P . R\n p # . .\np . . .") == "sail 1 cell, run aground and lose 2 bubbles"
 }
+
+test "a race that ends at sunset gives both distances" {
+  expect ending(Race(sea_from("P * . R"), []), "Mauve")
+    == "The sun set with you 1 cell from the food, and Mauve 2 cells."
+}

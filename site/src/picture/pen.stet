@@ -107,13 +107,18 @@ pub fn Pen.line(self, points: [Point], color: Str, width: F64, is_dashed: Bool =
 // Writes a word this far above the origin, the right way up on any screen.
 pub fn Pen.label(self, word: Str, rise: F64, color: Str) {
   // Browsers won't draw a font that's under a pixel high, so this scales a large one down.
-  @at(layout.origin, turn: if @screen.is_upright() { tau / 4.0 } else { 0.0 }, size: 0.01, draw: () => {
-    @context.font = "800 44px system-ui, sans-serif"
-    @context.text_align = :center
-    @context.line_width = 11
-    @context.stroke_style = "#071a2e"
-    @context.stroke_text(word, 0, -rise * 100.0)
-    @context.fill_style = color
-    @context.fill_text(word, 0, -rise * 100.0)
-  })
+  @at(
+    layout.origin,
+    turn: if @screen.is_upright() { tau / 4.0 } else { 0.0 },
+    size: 0.01,
+    draw: () => {
+      @context.font = "800 44px system-ui, sans-serif"
+      @context.text_align = :center
+      @context.line_width = 11
+      @context.stroke_style = "#071a2e"
+      @context.stroke_text(word, 0, -rise * 100.0)
+      @context.fill_style = color
+      @context.fill_text(word, 0, -rise * 100.0)
+    },
+  )
 }

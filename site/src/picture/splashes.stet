@@ -11,9 +11,13 @@ const ripple_seconds = 0.7
 pub fn draw_incident(pen: Pen, incident: Incident, age: F64) {
   if not (0.0 <= age < seconds_per_incident) { return }
   for cell in incident.cells { draw_ripple(pen, center(cell), incident.kind.color, age) }
-  pen.at(center(incident.cells[0]), opacity: min((seconds_per_incident - age) * 5.0, 1.0), draw: () => {
-    pen.label(incident.kind.word, 0.55 + age * 0.4, incident.kind.color)
-  })
+  pen.at(
+    center(incident.cells[0]),
+    opacity: min((seconds_per_incident - age) * 5.0, 1.0),
+    draw: () => {
+      pen.label(incident.kind.word, 0.55 + age * 0.4, incident.kind.color)
+    },
+  )
 }
 
 pub fn draw_trim(pen: Pen, trim: Trim, age: F64) {
