@@ -1,10 +1,14 @@
 // Rafts of Bubbles, a race between two sea snails. The game itself is in rules/.
+import icons { Icon }
 import ./dashboard { Dashboard }
 import ./finish { Finish }
 import ./game
 import ./helm { Helm }
 import ./lagoon { Lagoon }
 import ./rules/voyage { turns_to_sunset }
+import ./voyages { Voyages }
+
+var shows_voyages = false
 
 live turn = game.race.turns_played + (if game.race.is_over() { 0 } else { 1 })
 
@@ -15,6 +19,9 @@ view Page() {
         <h1>"Rafts of Bubbles"</h1>
         <p id="turn">"{game.voyage.title} · turn {@turn} of {turns_to_sunset}"</p>
       </hgroup>
+      <button class="ghost" aria-label="Voyages" on.click={@shows_voyages = true}>
+        <Icon name={icons.map}/><span class="wide-only">"Voyages"</span>
+      </button>
     </header>
     <Dashboard/>
     <div class="stage">
@@ -22,5 +29,6 @@ view Page() {
       if game.race.outcome() is some(outcome) { <Finish outcome={outcome}/> }
     </div>
     <Helm/>
+    if @shows_voyages { <Voyages on.close={@shows_voyages = false}/> }
   </main>
 }

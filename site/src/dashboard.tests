@@ -10,21 +10,21 @@ test "the forecast follows the shape that's lined up, and moves on after a turn"
     "Next Breeze 2 wide → 1 cell",
     "Then Light air 2 wide → 0 cells",
   ]
-  expect tab.name_of(css("li:nth-child(2) .vane")) == "To the south-east"
+  expect tab.name_of(css("li:nth-child(2) .vane")) == "To the north-east"
 
-  // A bubble to the south-east of the snail widens the raft for every wind but that one.
-  point(tab, 4, 10)
-  expect tab.texts(css(".push")) == ["3 wide → 2 cells", "2 wide → 1 cell", "3 wide → 1 cell"]
+  // A bubble due east of the snail widens the raft only for the wind that isn't to the east.
+  point(tab, 4, 9)
+  expect tab.texts(css(".push")) == ["2 wide → 1 cell", "3 wide → 2 cells", "2 wide → 0 cells"]
   click(tab, 4, 10)
-  wait_for_turn()
-  expect tab.name_of(css("li:first-child .vane")) == "To the south-east"
+  wait_for_turn(tab)
+  expect tab.name_of(css("li:first-child .vane")) == "To the north-east"
 }
 
 test "the standings count each snail's bubbles, and its cells to the food" {
   tab = open_game()
-  expect tab.texts(css(".standing")) == ["You 15 to go · 3 bubbles", "Mauve 15 to go · 4 bubbles"]
+  expect tab.texts(css(".standing")) == ["You 15 to go · 3 bubbles", "Mauve 15 to go · 3 bubbles"]
   for _ in 0..2 { click(tab, 3, 8) }
-  wait_for_turn()
-  expect tab.texts(css(".standing")) == ["You 15 to go · 2 bubbles", "Mauve 13 to go · 5 bubbles"]
+  wait_for_turn(tab)
+  expect tab.texts(css(".standing")) == ["You 15 to go · 2 bubbles", "Mauve 13 to go · 4 bubbles"]
   expect tab.texts(css("#turn")) == ["The Nursery · turn 2 of 18"]
 }

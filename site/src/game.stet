@@ -2,6 +2,7 @@
 import worker
 import extra/undo { History }
 import ./hand { Hand }
+import ./logbook
 import ./replay { Replay }
 import ./rules/hex { Cell }
 import ./rules/passage { Passage }
@@ -10,16 +11,18 @@ import ./rules/search { Plan }
 import ./rules/trim { Trim, allowed_trims }
 import ./rules/voyage { Voyage }
 
+const kinds_of_luck = 1_000_000_000
+
 pub type Phase = rivals_trim | players_trim | sailing | finished
 
 // Where the player stood before a trim, which Undo goes back to.
 data Turn { race: Race, rivals_plan: Plan? = none }
 
 var history = History<Turn>.new()
-var luck = 0
+var luck = Random.below(kinds_of_luck)
 
-pub var voyage = Voyage.nursery
-pub var race = Voyage.nursery.race(0)
+pub var voyage = logbook.first_not_won()
+pub var race = @voyage.race(@luck)
 pub var hand = Hand()
 
 pub var last_trim: Trim? = none
@@ -74,6 +77,7 @@ pub fn pass_time(seconds: F64) {
 fn end_turn() {
   _ = @race.sail(@last_trim) else panic("a trim that could be previewed is allowed")
   @replay = none
+  if @race.outcome() == :won { logbook.record_win(@voyage, @race.turns_played) }
 }
 
 pub fn sail(trim: Trim?) {
@@ -98,7 +102,7 @@ pub fn restart() {
 
 pub fn begin(chosen: Voyage) {
   @voyage = chosen
-  @luck = Random.below(1_000_000_000)
+  @luck = Random.below(kinds_of_luck)
   restart()
 }
 

@@ -19,9 +19,9 @@ test "Undo and Restart bring back the first turn, even in the middle of a gust" 
     for lets_it_end in [false, true] {
       expect tab.is_disabled(button)
       click(tab, 4, 10)
-      if lets_it_end { wait_for_turn() }
+      if lets_it_end { wait_for_turn(tab) }
       tab.click(button)
-      wait_for_turn()
+      wait_for_turn(tab)
       expect tab.screen() == first_turn
     }
   }

@@ -1,5 +1,5 @@
 // Steps for page tests. They name a cell by its column and row, as in a lagoon's sketch.
-import test_tabs { BoundingBox, BrowserTab, TestColor, css, open_tab, wait }
+import test_tabs { BoundingBox, BrowserTab, TestColor, becomes_true, css, open_tab, wait }
 
 pub fn sea() -> Text { css("#sea") }
 
@@ -41,8 +41,11 @@ pub fn tap(tab: BrowserTab, column: Int, row: Int) {
   tab.finger_up()
 }
 
-// This is long enough for a gust, and for the rival's next trim.
-pub fn wait_for_turn() { wait(4s) }
+// Waits out any gust and the rival's next trim, and then for its ripples to fade.
+pub fn wait_for_turn(tab: BrowserTab) {
+  expect becomes_true(20s, () => tab.attribute(sea(), "aria-busy") == "false")
+  wait(1s)
+}
 
 // The cells round the player's start that are drawn in a color that passes `is_match`. It looks
 // near each one's northern edge, where no snail or arrow is in the way.

@@ -14,6 +14,11 @@ canvas {
   touch-action: pinch-zoom;
 }
 
+.pointing { cursor: pointer }
+
+/* The look dims whatever is busy, but a gust is there to be watched. */
+[aria-busy="true"] { opacity: 1; cursor: default }
+
 @media (orientation: portrait) {
   .lagoon {
     width: min(100cqw, 100cqh * 12.4 / 24);

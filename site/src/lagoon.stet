@@ -11,6 +11,9 @@ import ./picture/scene { Scene }
 import ./picture/scenery
 import ./rules/passage { Leg, Passage }
 
+live is_pointing =
+  game.lined_up is not none or (game.hand.aim is some(aim) and game.race.sea.player.has_on_rim(aim))
+
 pub view Lagoon() {
   <div class="lagoon">
     <canvas id="scenery" aria-hidden="true" on.mount={await keep_painted(element)}></canvas>
@@ -18,6 +21,8 @@ pub view Lagoon() {
       id="sea"
       role="img"
       aria-label="The lagoon"
+      aria-busy={game.phase is :sailing | :rivals_trim}
+      class.pointing={@is_pointing}
       on.mount={await animate(element)}
       on.pointermove={game.aim_at(cell_under(event))}
       on.pointerdown={press(event)}

@@ -12,7 +12,7 @@ test "a click beside the raft adds a bubble, and three lanes sail two cells" {
   tab = open_game()
   expect violet_cells(tab) == at_start
   click(tab, 4, 10)
-  wait_for_turn()
+  wait_for_turn(tab)
   expect violet_cells(tab) == [(5, 8), (4, 9), (5, 9), (6, 10)]
 }
 
@@ -28,14 +28,14 @@ test "a bubble is moved by a drag, or by two clicks" {
     click(tab, 4, 10)
   }
 
-  wait_for_turn()
+  wait_for_turn(tab)
   expect violet_cells(tab) == [(5, 8), (5, 9), (6, 10)]
 }
 
 test "a second click on a bubble pops it, and a third does nothing" {
   tab = open_game()
   for _ in 0..3 { click(tab, 2, 9) }
-  wait_for_turn()
+  wait_for_turn(tab)
   expect violet_cells(tab) == [(4, 8), (4, 9)]
 }
 
@@ -45,7 +45,7 @@ test "a bubble that's dropped far away, or off the canvas, goes back" {
   tab.pointer_down()
   tab.point_at(sea(), 500.0, each(300.0, -20.0))
   tab.pointer_up()
-  wait_for_turn()
+  wait_for_turn(tab)
   expect violet_cells(tab) == at_start
 }
 
@@ -55,11 +55,11 @@ test "a finger has to tap twice, and an interrupted touch counts for nothing" {
   tap(tab, 4, 10)
   touch(tab, 4, 10)
   tab.cancel_touch()
-  wait_for_turn()
+  wait_for_turn(tab)
   expect violet_cells(tab) == at_start
   tap(tab, 4, 10)
   tap(tab, 4, 10)
-  wait_for_turn()
+  wait_for_turn(tab)
   expect violet_cells(tab) == [(5, 8), (4, 9), (5, 9), (6, 10)]
 }
 

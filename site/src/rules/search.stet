@@ -11,10 +11,12 @@ const extra_bubble = 6
 
 // The search follows only the most promising trims. `breadths` says how many, first of its own,
 // then of the other snail's answers to each, and so on.
-pub table Skill | snail: Str | breadths: [Int] {
-  dozy          | "Mauve"    | [1]
-  canny         | "Indigo"   | [6, 1]
-  cunning       | "Tyrian"   | [6, 3, 2, 1]
+// With a `stride` of 4, it only notices every fourth trim.
+pub table Skill | snail: Str | stride: Int | breadths: [Int] {
+  dozy          | "Mauve"    | 4           | [1]
+  keen          | "Lilac"    | 1           | [1]
+  canny         | "Indigo"   | 1           | [6, 1]
+  cunning       | "Tyrian"   | 1           | [6, 3, 2, 1]
 }
 
 // The trim is none only if the snail is so hemmed in that it has none to make.
@@ -22,12 +24,12 @@ pub data Plan { trim: Trim?, shapes_tried: Int }
 
 data Option { trim: Trim?, sea: Sea, score: Int }
 
-type Search { shapes_tried: Int = 0 }
+type Search { stride: Int, shapes_tried: Int = 0 }
 
 pub fn plan(sea: Sea, side: Side, forecast: [Wind], skill: Skill) -> Plan {
   require not forecast.is_empty()
 
-  var search = Search {}
+  var search = Search { stride: skill.stride }
   best = search.best(sea, side, forecast, skill.breadths)
   Plan { trim: best.trim, shapes_tried: search.shapes_tried }
 }
@@ -50,14 +52,15 @@ fn Search.follow(edit self, take sea: Sea, side: Side, forecast: [Wind], breadth
   if side == :rival { return @best(sea, :player, forecast, breadths).score }
 
   blow(edit sea, forecast[0], (_, _) => {})
-  if sea.has_feeder() or forecast.size == 1 { return standing(sea, forecast.size) * 2 }
+  if sea.has_feeder() or forecast.size == 1 { return standing(sea, forecast.size) }
   @best(sea, :rival, forecast[1..], breadths).score
 }
 
 // Every trim that a snail has, with the most promising first.
 fn Search.ranked(edit self, sea: Sea, side: Side, forecast: [Wind]) -> List<Option> {
   var options = List<Option>()
-  for trim in allowed_trims(sea, side) {
+  for i, trim in allowed_trims(sea, side) {
+    if i % @stride != 0 { continue }
     var trimmed = sea
     _ = trimmed.trim(side, trim)
     options.push(Option { trim, score: coast(trimmed, forecast), sea: trimmed })
@@ -75,15 +78,20 @@ fn rank(option: Option, side: Side) -> Int {
   if side == :rival { -option.score } else { option.score }
 }
 
-// A quick guess: how things stand after each of the next two winds, if nobody trims again. A
-// standing that's final is counted twice, to keep it on the same scale.
+// A quick guess: how things stand after each wind of the forecast, if nobody trims again. That gets
+// less likely as time goes on, so later winds count for less.
 fn coast(take sea: Sea, forecast: [Wind]) -> Int {
-  blow(edit sea, forecast[0], (_, _) => {})
-  first = standing(sea, forecast.size)
-  if sea.has_feeder() or forecast.size == 1 { return first * 2 }
+  var score = 0
+  for i, wind in forecast {
+    if not sea.has_feeder() {
+      blow(edit sea, wind, (_, _) => {})
+    }
 
-  blow(edit sea, forecast[1], (_, _) => {})
-  first + lead(sea)
+    if i == 0 and sea.has_feeder() { return standing(sea, forecast.size) }
+    score += lead(sea) * (forecast.size - i)
+  }
+
+  score
 }
 
 // A win counts for more the sooner it comes.

@@ -2,6 +2,9 @@ import ./hex { Heading }
 import ./passage { Passage }
 import ./sketch { sea_from }
 
+// A dozy rival overlooks most trims, so it may miss the one that these tests look for.
+const awake: List<Skill> = [:keen, :canny, :cunning]
+
 fn breeze(heading: Heading) -> Wind { Wind { heading, force: :breeze } }
 
 fn after_plan(take sea: Sea, forecast: [Wind], skill: Skill) -> Sea {
@@ -17,13 +20,13 @@ fn player_can_feed(sea: Sea, wind: Wind) -> Bool {
   })
 }
 
-test "every rival takes a win that's there" {
+test "the rival takes a win that's there" {
   sketch = """
     . . . . . P
      . R . * . .
     . r . . . .
     """
-  sea = after_plan(sea_from(sketch), [breeze(:east), breeze(:west)], each(Skill.all))
+  sea = after_plan(sea_from(sketch), [breeze(:east), breeze(:west)], each(awake))
   expect Passage(sea, breeze(:east)).end.is_feeding(:rival)
 }
 
@@ -33,7 +36,7 @@ test "the rival narrows its raft for a headwind" {
      . . . R . . *
     . . . r . . .
     """
-  sea = after_plan(sea_from(sketch), [breeze(:west)], each(Skill.all))
+  sea = after_plan(sea_from(sketch), [breeze(:west)], each(awake))
   expect breeze(:west).course(sea.rival).is_empty()
 }
 
@@ -44,7 +47,7 @@ test "the rival blocks a channel that would take the player to the food" {
     p . . . .
     """
   (sea, gale) = (sea_from(sketch), Wind { heading: :east, force: :gale })
-  blocked = after_plan(sea, [gale, gale], each(Skill.all))
+  blocked = after_plan(sea, [gale, gale], each(awake))
   expect player_can_feed(Passage(sea, gale).end, gale)
   expect not player_can_feed(Passage(blocked, gale).end, gale)
 }

@@ -1,0 +1,43 @@
+import test_tabs { css }
+import ./helpers { click, open_game, wait_for_turn }
+
+with test_tabs
+
+// The cells to click in each turn, to win the first voyage.
+const winning_turns: List<List<(Int, Int)>> = [
+  [(4, 10)],
+  [(4, 8)],
+  [(7, 5), (7, 4)],
+  [(8, 6), (9, 2)],
+  [(8, 7), (10, 3)],
+  [(5, 2), (5, 10)],
+  [(12, 8), (11, 8)],
+]
+
+test "a win is announced and logged, and leads on to the next voyage" {
+  set_time_limit(5m)
+  tab = open_game()
+  for cells in winning_turns {
+    for (column, row) in cells { click(tab, column, row) }
+    wait_for_turn(tab)
+  }
+
+  expect tab.is_visible("Dinner is yours!")
+  expect tab.is_visible("You reached the food in 7 turns, with Mauve 10 cells away.")
+  tab.click("Next voyage")
+  expect tab.texts(css("#turn")) == ["The Teeth · turn 1 of 18"]
+  tab.reload()
+  expect tab.texts(css("#turn")) == ["The Teeth · turn 1 of 18"]
+  tab.click("Voyages")
+  expect tab.texts(css(".record")) == ["Won in 7 turns"]
+}
+
+test "choosing a voyage in the middle of a gust starts it afresh" {
+  tab = open_game()
+  click(tab, 4, 10)
+  tab.click("Voyages")
+  tab.click(css("button", showing: "The Narrows"))
+  wait_for_turn(tab)
+  expect tab.texts(css("#turn")) == ["The Narrows · turn 1 of 18"]
+  expect tab.has_text(css("#detail"), "Indigo tried") and tab.is_disabled("Undo")
+}
