@@ -4,6 +4,7 @@ import ./dashboard { Dashboard }
 import ./finish { Finish }
 import ./game
 import ./helm { Helm }
+import ./keys
 import ./lagoon { Lagoon }
 import ./rules/voyage { turns_to_sunset }
 import ./voyages { Voyages }
@@ -13,7 +14,7 @@ var shows_voyages = false
 live turn = game.race.turns_played + (if game.race.is_over() { 0 } else { 1 })
 
 view Page() {
-  <main class="dark">
+  <main class="dark" on.keydown={keys.press(event)}>
     <header>
       <hgroup>
         <h1>"Rafts of Bubbles"</h1>

@@ -19,7 +19,10 @@ pub view Lagoon() {
     <canvas id="scenery" aria-hidden="true" on.mount={await keep_painted(element)}></canvas>
     <canvas
       id="sea"
-      role="img"
+      role="application"
+      tabindex="0"
+      on.keydown.enter.prevent={press_by_key(event)}
+      on.keydown.space.prevent={press_by_key(event)}
       aria-label="The lagoon"
       aria-busy={game.phase is :sailing | :rivals_trim}
       class.pointing={@is_pointing}
@@ -44,6 +47,13 @@ fn press(event: PointerEvent) {
   if event.button != 0 { return game.cancel() }
   if can_hover(event) { game.aim_at(cell) }
   game.press_on(cell)
+}
+
+// A key that's held down would pick a bubble up, and then pop it.
+fn press_by_key(event: KeyEvent) {
+  if event.repeat { return }
+  game.press_on(game.hand.aim else return)
+  game.release()
 }
 
 // The scenery is slow to paint, so it has a canvas to itself.

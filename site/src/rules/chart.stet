@@ -37,13 +37,15 @@ fn distances_to_food(grounds: [Ground]) -> List<Int> {
 // Each odd row lies half a cell further east than the even ones.
 pub fn cell_at(column: Int, row: Int) -> Cell { Cell { q: column - row.floor_div(2), r: row } }
 
+pub fn column_of(cell: Cell) -> Int { cell.q + cell.r.floor_div(2) }
+
 pub fn all_cells() -> List<Cell> {
   List.filled_by(columns * rows, i => cell_at(i % columns, i / columns))
 }
 
 // A cell's position in `all_cells`.
 pub fn index_of(cell: Cell) -> Int? {
-  column = cell.q + cell.r / 2
+  column = column_of(cell)
   if 0 <= cell.r < rows and 0 <= column < columns { cell.r * columns + column } else { none }
 }
 
