@@ -4,12 +4,14 @@ import ./dashboard { Dashboard }
 import ./finish { Finish }
 import ./game
 import ./helm { Helm }
+import ./help { Help }
 import ./keys
 import ./lagoon { Lagoon }
 import ./rules/voyage { turns_to_sunset }
 import ./voyages { Voyages }
 
 var shows_voyages = false
+var shows_help = false
 
 live turn = game.race.turns_played + (if game.race.is_over() { 0 } else { 1 })
 
@@ -23,6 +25,9 @@ view Page() {
       <button class="ghost" aria-label="Voyages" on.click={@shows_voyages = true}>
         <Icon name={icons.map}/><span class="wide-only">"Voyages"</span>
       </button>
+      <button class="ghost" aria-label="How to play" on.click={@shows_help = true}>
+        <Icon name={icons.life_buoy}/><span class="wide-only">"How to play"</span>
+      </button>
     </header>
     <Dashboard/>
     <div class="stage">
@@ -31,5 +36,6 @@ view Page() {
     </div>
     <Helm/>
     if @shows_voyages { <Voyages on.close={@shows_voyages = false}/> }
+    if @shows_help { <Help on.close={@shows_help = false}/> }
   </main>
 }

@@ -41,3 +41,14 @@ test "choosing a voyage in the middle of a gust starts it afresh" {
   expect tab.texts(css("#turn")) == ["The Narrows · turn 1 of 18"]
   expect tab.has_text(css("#detail"), "Indigo tried") and tab.is_disabled("Undo")
 }
+
+test "the help opens and closes, and the page fits a phone" {
+  tab = open_game()
+  tab.resize(360, 700)
+  tab.click("How to play")
+  wait_for_turn(tab)
+  expect tab.is_visible("Reefs pinch")
+  tab.press("escape")
+  expect not tab.is_visible("Reefs pinch")
+  expect not tab.overflows_horizontally(css("html, .dashboard li"))
+}

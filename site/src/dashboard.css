@@ -77,5 +77,6 @@ li:first-child {
 @media (max-width: 42rem) {
   .dashboard { grid-template-columns: 1fr 1fr }
   ol { grid-area: 2 / 1 / 3 / 3 }
-  li { flex: 1; width: 0 }
+  li { flex: 1; width: 0; font-size: min(0.8rem, 2.7vw) }
+  .vane { font-size: 1.2em }
 }

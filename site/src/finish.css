@@ -7,9 +7,10 @@ section {
   width: min(24rem, 94%);
   padding: 1.5rem;
   border-radius: 20px;
-  background: #0b2440f0;
+  background: #0b2440;
   box-shadow: 0 0 0 2px var(--winner), 0 1rem 3rem #000a;
   text-align: center;
+  text-wrap: balance;
   font-size: 1rem;
 }
 
@@ -20,7 +21,7 @@ section {
 h2, p { margin: 0 }
 
 h2 {
-  font-size: 1.9rem;
+  font: 700 2rem var(--font-heading);
   color: var(--winner);
 }
 

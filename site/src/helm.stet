@@ -41,7 +41,9 @@ fn detail() -> Text {
     return "Choose a ring to move it, the bubble again to pop it, or open water to put it back."
   }
 
-  game.rivals_plan.map(plan => words.rivals_trim(plan, @rival)) else ""
+  news = game.rivals_plan.map(plan => words.rivals_trim(plan, @rival)) else ""
+  if game.race.turns_played > 0 { return news }
+  "The wider you are across the wind, the further you sail. {news}"
 }
 
 pub view Helm() {

@@ -87,6 +87,7 @@ fn draw(pen: Pen, time: F64) {
     draw_choosing(pen, outlook, time)
   } else {
     Scene { leg: Leg.still(game.race.sea), wind: game.outlook?.wind, time }.draw(pen)
+    splashes.draw_feast(pen, game.race.sea, time)
   }
 
   if game.last_trim is some(trim) { splashes.draw_trim(pen, trim, game.seconds_since_trim) }
@@ -97,6 +98,9 @@ fn draw_choosing(pen: Pen, outlook: Passage, time: F64) {
   guides.draw_under_rafts(pen)
   Scene { leg: Leg.still(outlook.start), wind: outlook.wind, time }.draw(pen)
   guides.draw_over_rafts(pen)
+  if game.race.turns_played == 0 {
+    splashes.draw_names(pen, game.race.sea, game.voyage.rival.snail)
+  }
 }
 
 fn draw_sailing(pen: Pen, replay: Replay, time: F64) {

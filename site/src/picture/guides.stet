@@ -26,6 +26,12 @@ pub fn Guides.draw_over_rafts(self, pen: Pen) {
     }
   }
 
+  @draw_courses(pen)
+  @draw_hand(pen)
+}
+
+// An arrow for each snail, and a cross wherever a bubble would be pinched off.
+pub fn Guides.draw_courses(self, pen: Pen) {
   for side in Side.all {
     draw_track(pen, @outlook.track(side).map(cell => center(cell)), tint_of(side).line)
   }
@@ -33,8 +39,6 @@ pub fn Guides.draw_over_rafts(self, pen: Pen) {
   for leg in @outlook.legs {
     for bubble in leg.lost(:player) + leg.lost(:rival) { draw_cross(pen, center(bubble)) }
   }
-
-  @draw_hand(pen)
 }
 
 // One band of wind for each lane that the player's raft catches.

@@ -11,13 +11,12 @@ const corals: List<Text> = ["#ff7a8a", "#f2557a", "#ff9e8f", "#d94473"]
 pub fn paint(pen: Pen, chart: Chart) {
   var rng = random.new(1)
   shore = centers_of(chart, :shore).map(cell => near(cell, 0.13, edit rng))
-  reefs = centers_of(chart, :reef)
-  paint_water(pen, shore + reefs)
+  paint_water(pen, shore + centers_of(chart, :reef))
   pen.circles(centers_of(chart, :water), 0.035)
   pen.fill("#bfefff38")
   paint_food_patch(pen, centers_of(chart, :food))
   paint_shore(pen, shore, centers_of(chart, :water), edit rng)
-  paint_reefs(pen, reefs, edit rng)
+  paint_reefs(pen, chart)
 }
 
 // This takes in a border around the chart, so that the shore runs off the canvas.
@@ -91,7 +90,9 @@ fn paint_palm(pen: Pen, trunk: Point, edit rng: Rng) {
   }
 }
 
-fn paint_reefs(pen: Pen, reefs: [Point], edit rng: Rng) {
+pub fn paint_reefs(pen: Pen, chart: Chart) {
+  var rng = random.new(2)
+  reefs = centers_of(chart, :reef)
   paint_land(pen, reefs, 0.54, "#c9fff555")
   paint_land(pen, reefs, 0.45, "#6d2850")
   for reef in reefs {

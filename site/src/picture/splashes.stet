@@ -1,10 +1,13 @@
-// Ripples and words that mark a moment, and then fade. Each is drawn from its age in seconds.
+// Ripples and words that mark a moment. Ages and times are in seconds.
 import math { tau }
 import ../incident { Incident }
 import ../replay { seconds_per_incident }
+import ../rules/sea { Sea, Side }
 import ../rules/trim { Trim }
+import ./creatures { tint_of }
 import ./layout { Point, center, origin }
 import ./pen { Pen }
+import ./scenery { centers_of }
 
 const ripple_seconds = 0.7
 
@@ -23,6 +26,26 @@ pub fn draw_incident(pen: Pen, incident: Incident, age: F64) {
 pub fn draw_trim(pen: Pen, trim: Trim, age: F64) {
   if trim.taken() is some(cell) { draw_ripple(pen, center(cell), "#ffffff88", age) }
   if trim.placed() is some(cell) { draw_ripple(pen, center(cell), "white", age) }
+}
+
+// Says who is who, and where they're going.
+pub fn draw_names(pen: Pen, sea: Sea, rival: Str) {
+  pen.at(center(sea.player.snail()), () => pen.label("You", -1.75, tint_of(:player).line))
+  pen.at(
+    center(sea.rival.snail()),
+    () => pen.label(rival, if pen.screen.is_upright() { -1.75 } else { 1.0 }, tint_of(:rival).line),
+  )
+  food = centers_of(sea.chart, :food)
+  pen.at(food[food.size / 2], () => pen.label("First to the food wins", 1.8, "#c8ffb8"))
+}
+
+pub fn draw_feast(pen: Pen, sea: Sea, time: F64) {
+  for side in Side.all.filter(it => sea.is_feeding(it)) {
+    pen.at(center(sea.raft(side).snail()), size: 1.6, draw: () => {
+      draw_ripple(pen, origin, tint_of(side).line, time - time.floor())
+      pen.label("Yum!", 0.5 + (time * 5.0).sin().abs() * 0.12, tint_of(side).line)
+    })
+  }
 }
 
 fn draw_ripple(pen: Pen, at: Point, color: Str, age: F64) {

@@ -8,9 +8,9 @@ import ./weather
 pub const turns_to_sunset = 18
 
 pub table Voyage | title: Str    | rival: Skill | weather_seed: Int | blurb: Str {
-  nursery        | "The Nursery" | :dozy        | 8                 | "A short, calm run with one rock to miss."
+  nursery        | "The Nursery" | :dozy        | 8                 | "A short run, with one rock to miss."
   teeth          | "The Teeth"   | :keen        | 10                | "Scattered coral bites at a wide sail."
-  narrows        | "The Narrows" | :canny       | 6                 | "One gap, and no room for both of you."
+  narrows        | "The Narrows" | :canny       | 6                 | "One gap, and you both want it."
   atoll          | "The Atoll"   | :canny       | 12                | "Go round the ring, or raid it for foam."
   crown          | "The Crown"   | :cunning     | 2                 | "The food lies behind a gate of reefs."
   open_water     | "Open Water"  | :cunning     | 0                 | "New reefs and new weather every time."

@@ -1,0 +1,57 @@
+// The dialog that explains the game.
+import browser
+import widgets/dialog
+import widgets/shortcuts
+import ./hand { Hand }
+import ./keys
+import ./lessons { Lesson, lessons }
+import ./picture/guides { Guides }
+import ./picture/layout { origin }
+import ./picture/pen { Pen }
+import ./picture/scene { Scene }
+import ./picture/scenery
+import ./rules/passage { Leg }
+import ./rules/voyage { turns_to_sunset }
+
+pub view Help(on.close) {
+  <dialog.Dialog class="help" aria-label="How to play" on.close={on.close()}>
+    <header class="row">
+      <h2>"How to play"</h2>
+      <button class="ghost end" on.click={on.close()}>"Close"</button>
+    </header>
+    <p>
+      "Get your snail onto the food first, or be nearer to it when the sun sets after turn {turns_to_sunset}. "
+      "Each turn your rival adds, moves or pops one bubble on its raft's rim. Then you do the same, and the wind blows. "
+      "Your rival sees the same forecast as you, and no further."
+    </p>
+    <div class="lessons">
+      for lesson in lessons {
+        <article>
+          <canvas aria-hidden="true" on.mount={await illustrate(element, lesson)}></canvas>
+          <h3>{lesson.title}</h3>
+          <p>{lesson.words}</p>
+        </article>
+      }
+    </div>
+    <details>
+      <summary>"Keys"</summary>
+      <p>"Enter or Space does what a click would, on the cell that you're aiming at."</p>
+      <shortcuts.Sheet commands={keys.commands}/>
+    </details>
+  </dialog.Dialog>
+}
+
+fn illustrate(canvas: HTMLCanvasElement, lesson: Lesson) {
+  passage = lesson.passage()
+
+  // The canvas has no size until its dialog has opened.
+  _ = await Window.next_frame()
+  pen = Pen.on_blank(canvas) else return
+  guides = Guides { sea: passage.start, hand: Hand(), outlook: passage, time: 0.0 }
+  pen.at(origin, size: 2.5, draw: () => {
+    guides.draw_under_rafts(pen)
+    scenery.paint_reefs(pen, passage.start.chart)
+    Scene { leg: Leg.still(passage.start), wind: none, time: 0.0 }.draw(pen)
+    guides.draw_courses(pen)
+  })
+}
