@@ -9,6 +9,7 @@ import ./keys
 import ./lagoon { Lagoon }
 import ./rules/voyage { turns_to_sunset }
 import ./voyages { Voyages }
+import ./sound
 
 var shows_voyages = false
 var shows_help = false
@@ -27,6 +28,13 @@ view Page() {
       </button>
       <button class="ghost" aria-label="How to play" on.click={@shows_help = true}>
         <Icon name={icons.life_buoy}/><span class="wide-only">"How to play"</span>
+      </button>
+      <button
+        class="ghost icon"
+        aria-label={if sound.is_on { "Mute" } else { "Unmute" }}
+        on.click={sound.toggle()}
+      >
+        <Icon name={if sound.is_on { icons.volume_2 } else { icons.volume_x }}/>
       </button>
     </header>
     <Dashboard/>

@@ -52,3 +52,10 @@ test "the help opens and closes, and the page fits a phone" {
   expect not tab.is_visible("Reefs pinch")
   expect not tab.overflows_horizontally(css("html, .dashboard li"))
 }
+
+test "muting lasts after a reload" {
+  tab = open_game()
+  tab.click("Mute")
+  tab.reload()
+  expect tab.is_visible("Unmute")
+}

@@ -10,6 +10,7 @@ import ./rules/race { Race }
 import ./rules/search { Plan }
 import ./rules/trim { Trim, allowed_trims }
 import ./rules/voyage { Voyage }
+import ./sound
 
 const kinds_of_luck = 1_000_000_000
 
@@ -70,20 +71,29 @@ task play_rival {
 }
 
 pub fn pass_time(seconds: F64) {
-  @seconds_since_trim += seconds
-  if @replay is some(replay) and @seconds_since_trim >= replay.duration() { end_turn() }
+  (before, after) = (@seconds_since_trim, @seconds_since_trim + seconds)
+  @seconds_since_trim = after
+  showing = @replay else return
+  for cue in showing.cues {
+    if before <= cue.seconds < after { sound.play_incident(cue.incident.kind) }
+  }
+
+  if after >= showing.duration() { end_turn() }
 }
 
 fn end_turn() {
   _ = @race.sail(@last_trim) else panic("a trim that could be previewed is allowed")
   @replay = none
-  if @race.outcome() == :won { logbook.record_win(@voyage, @race.turns_played) }
+  outcome = @race.outcome() else return
+  sound.play_outcome(outcome)
+  if outcome == :won { logbook.record_win(@voyage, @race.turns_played) }
 }
 
 pub fn sail(trim: Trim?) {
   if @phase != :players_trim { return }
   passage = @race.preview(trim) else return
   @history.record(Turn { race: @race, rivals_plan: @rivals_plan })
+  if trim is some(made) { sound.play_trim(made) }
   @last_trim = trim
   @replay = Replay(passage)
   @seconds_since_trim = 0.0
