@@ -8,9 +8,10 @@
   --card: light-dark(white, #0f2b47);
   --popover: light-dark(white, #0f2b47);
   --muted-foreground: light-dark(#456, #a5c0d6);
-  --secondary: light-dark(#eef, #1a3f63);
-  --accent: light-dark(#eef, #1a3f63);
-  --muted: light-dark(#eef, #1a3f63);
+  --secondary: light-dark(#eef, #173a5c);
+  --accent: light-dark(#eef, #173a5c);
+  --muted: light-dark(#eef, #173a5c);
+  --input: light-dark(#567, #7d9bb5);
   --player: #cdb6ff;
   --rival: #ffc670;
 }

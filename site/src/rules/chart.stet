@@ -10,6 +10,7 @@ pub type Ground = water | food | reef | shore
 
 // The cells are kept row by row. All that lies beyond them is shore.
 pub type Chart { grounds: List<Ground>, distances: List<Int> }
+  claim @grounds.size == columns * rows and @distances.size == @grounds.size
 
 pub fn Chart.new(ground_at: fn(Cell) -> Ground) -> Chart {
   grounds = all_cells().map(cell => ground_at(cell))
@@ -18,6 +19,8 @@ pub fn Chart.new(ground_at: fn(Cell) -> Ground) -> Chart {
 
 // Spreads out from the food, a ring at a time.
 fn distances_to_food(grounds: [Ground]) -> List<Int> {
+  claim result.size == grounds.size
+
   var distances = List.filled(grounds.size, unreachable)
   var queue = Deque<(Cell, Int)>()
   for index, cell in all_cells() {
@@ -45,8 +48,8 @@ pub fn all_cells() -> List<Cell> {
 
 // A cell's position in `all_cells`.
 pub fn index_of(cell: Cell) -> Int? {
-  column = column_of(cell)
-  if 0 <= cell.r < rows and 0 <= column < columns { cell.r * columns + column } else { none }
+  is_charted = 0 <= cell.r < rows and -(cell.r / 2) <= cell.q < columns - cell.r / 2
+  if is_charted { cell.r * columns + column_of(cell) } else { none }
 }
 
 pub fn Chart.ground(self, cell: Cell) -> Ground {

@@ -24,6 +24,7 @@ pub fn Race.new(take sea: Sea, take winds: List<Wind>) -> Race { Race { sea, win
 // This turn's wind, and those that follow it.
 pub fn Race.forecast(self) -> List<Wind> {
   claim result.size == min(forecast_size, @winds.size - @turns_played)
+  claim every i in 0..result.size { result[i] == @winds[@turns_played + i] }
 
   @winds[@turns_played..min(@turns_played + forecast_size, @winds.size)]
 }
@@ -38,12 +39,11 @@ pub fn Race.outcome(self) -> Outcome? {
 }
 
 // A plan for the snail whose trim it is.
-pub fn Race.plan(self, skill: Skill) -> Plan { search.plan(@sea, @to_trim, @forecast(), skill) }
+pub fn Race.plan(self, skill: Skill) -> Plan {
+  require not @is_over()
+  claim before search.plan(_, _, winds, _) { winds == @forecast() }
 
-pub proof fn plans_go_by_the_forecast(one: Race, other: Race, skill: Skill) {
-  require identical(one.sea, other.sea) and one.to_trim == other.to_trim
-  require one.forecast() == other.forecast() and not one.is_over()
-  claim one.plan(skill) == other.plan(skill)
+  search.plan(@sea, @to_trim, @forecast(), skill)
 }
 
 // Returns false if it isn't the rival's trim, or this one isn't allowed.

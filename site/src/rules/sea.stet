@@ -1,6 +1,6 @@
 // Where every bubble is. Only this file can change that, and it does so one trim or one step at a
 // time, so its claims hold throughout a race.
-import ./chart { Chart }
+import ./chart { Chart, columns }
 import ./hex { Cell, Heading }
 import ./raft { Raft }
 import ./trim { Trim }
@@ -65,6 +65,8 @@ pub fn Sea.has_feeder(self) -> Bool { @is_feeding(:player) or @is_feeding(:rival
 pub fn Sea.trim(edit self, side: Side, trim: Trim) -> Bool {
   claim result == trim.is_allowed(old self, side)
   claim if not result { identical(self, old self) }
+  claim @raft(side).snail() == old @raft(side).snail()
+  claim @raft(side.other()) == old @raft(side.other())
 
   if not trim.is_allowed(self, side) { return false }
   var foam = @raft(side).bubbles.filter(bubble => trim.taken() != bubble) + @loose
@@ -74,12 +76,28 @@ pub fn Sea.trim(edit self, side: Side, trim: Trim) -> Bool {
   true
 }
 
-// A bubble is snagged if it's up against a reef or the shore, or is queued behind one that is.
-fn is_snagged(chart: Chart, foam: [Cell], bubble: Cell, heading: Heading) -> Bool {
-  claim result or chart.is_open(bubble.toward(heading))
+// Whether a line of foam runs all the way from this cell to a reef or the shore.
+fn is_snagged(chart: Chart, foam: [Cell], cell: Cell, heading: Heading) -> Bool {
+  decreases max(3 * columns - cell.q * heading.q - cell.r * heading.r, 0)
 
-  ahead = bubble.toward(heading)
-  not chart.is_open(ahead) or (foam.has(ahead) and is_snagged(chart, foam, ahead, heading))
+  not chart.is_open(cell)
+    or (foam.has(cell) and is_snagged(chart, foam, cell.toward(heading), heading))
+}
+
+// The bubbles that can go with a snail.
+fn free_part(chart: Chart, foam: [Cell], snail: Cell, heading: Heading) -> Raft {
+  proved require foam.has(snail) and not is_snagged(chart, foam, snail, heading)
+  claim result.snail() == snail
+  claim every bubble in result.bubbles {
+    foam.has(bubble) and chart.is_open(bubble.toward(heading))
+  }
+
+  // None of them is behind a bubble that stays.
+  claim every bubble in result.bubbles {
+    if foam.has(bubble.toward(heading)) { result.has(bubble.toward(heading)) }
+  }
+
+  Raft(snail, foam.filter(bubble => not is_snagged(chart, foam, bubble, heading)))
 }
 
 pub type Step = moved | aground | blocked
@@ -99,12 +117,18 @@ pub fn Sea.step(edit self, side: Side, heading: Heading) -> Step {
     }
   }
 
+  // No bubble vanishes, and those that are left behind stay where they were.
+  claim if result == :moved {
+    every bubble in before.bubbles + old @loose {
+      @raft(side).has(bubble.toward(heading)) or @loose.has(bubble)
+    }
+  }
+
   snail = @raft(side).snail()
   foam = @raft(side).bubbles + @loose
   if is_snagged(@chart, foam, snail, heading) { return :aground }
 
-  free = foam.filter(bubble => not is_snagged(@chart, foam, bubble, heading))
-  leaving = Raft(snail, free)
+  leaving = free_part(@chart, foam, snail, heading)
   arrived = leaving.shifted(heading)
   if not are_apart(arrived.bubbles, @raft(side.other()).bubbles) { return :blocked }
 

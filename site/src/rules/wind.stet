@@ -45,7 +45,8 @@ pub fn Sail.veer(self) -> Int {
 
 // The steps that this wind gives a raft. Only the first one veers.
 pub fn Wind.course(self, raft: Raft) -> List<Heading> {
-  claim result.size == Sail.of(raft, @heading).push(@force)
+  spec reach = Sail.of(raft, @heading)
+  claim result.size == max(reach.left + 1 + reach.right - @force.slack, 0)
   claim every i in 1..result.size { result[i] == @heading }
 
   sail = Sail.of(raft, @heading)
