@@ -8,10 +8,9 @@
   --card: light-dark(white, #0f2b47);
   --popover: light-dark(white, #0f2b47);
   --muted-foreground: light-dark(#456, #a5c0d6);
-  --secondary: light-dark(#eef, #173a5c);
-  --accent: light-dark(#eef, #173a5c);
-  --muted: light-dark(#eef, #173a5c);
-  --input: light-dark(#567, #7d9bb5);
+  --secondary: light-dark(#eef, #0f2b47);
+  --accent: light-dark(#eef, #0f2b47);
+  --muted: light-dark(#eef, #0f2b47);
   --player: #cdb6ff;
   --rival: #ffc670;
 }

@@ -58,3 +58,19 @@ pub fn Raft.shifted(self, heading: Heading) -> Raft {
 
   Raft { bubbles: @bubbles.map(bubble => bubble.toward(heading)) }
 }
+
+// If `whole` has a raft's snail, and every bubble of it that it touches, then it has the
+// first `count` of them, whatever that is.
+pub proof fn holds_all_of(whole: Raft, raft: Raft, count: Int) {
+  require 1 <= count <= raft.bubbles.size
+  require whole.has(raft.snail())
+  require every bubble in whole.bubbles {
+    every other in raft.bubbles {
+      if bubble.touches(other) { whole.has(other) }
+    }
+  }
+
+  claim every i in 0..count { whole.has(raft.bubbles[i]) }
+
+  if count > 1 { holds_all_of(whole, raft, count - 1) }
+}

@@ -2,7 +2,7 @@
 // time, so its claims hold throughout a race.
 import ./chart { Chart, columns }
 import ./hex { Cell, Heading }
-import ./raft { Raft }
+import ./raft { Raft, holds_all_of }
 import ./trim { Trim }
 
 pub type Side = player | rival
@@ -85,9 +85,15 @@ fn is_snagged(chart: Chart, foam: [Cell], cell: Cell, heading: Heading) -> Bool 
 }
 
 // The bubbles that can go with a snail.
-fn free_part(chart: Chart, foam: [Cell], snail: Cell, heading: Heading) -> Raft {
-  proved require foam.has(snail) and not is_snagged(chart, foam, snail, heading)
-  claim result.snail() == snail
+fn free_part(chart: Chart, foam: [Cell], raft: Raft, heading: Heading) -> Raft {
+  proved require every bubble in raft.bubbles { foam.has(bubble) }
+  proved require not is_snagged(chart, foam, raft.snail(), heading)
+  spec is_clear = every bubble in raft.bubbles { not is_snagged(chart, foam, bubble, heading) }
+  claim if is_clear {
+    every bubble in raft.bubbles { result.has(bubble) }
+  }
+
+  claim result.snail() == raft.snail()
   claim every bubble in result.bubbles {
     foam.has(bubble) and chart.is_open(bubble.toward(heading))
   }
@@ -97,8 +103,17 @@ fn free_part(chart: Chart, foam: [Cell], snail: Cell, heading: Heading) -> Raft 
     if foam.has(bubble.toward(heading)) { result.has(bubble.toward(heading)) }
   }
 
-  Raft(snail, foam.filter(bubble => not is_snagged(chart, foam, bubble, heading)))
+  part = Raft(raft.snail(), foam.filter(bubble => not is_snagged(chart, foam, bubble, heading)))
+  proof if is_clear { holds_all_of(part, raft, raft.size()) }
+  part
 }
+
+spec fn Sea.has_snag(self, side: Side, heading: Heading) -> Bool {
+  any bubble in @raft(side).bubbles { is_snagged(@chart, @foam(side), bubble, heading) }
+}
+
+// All that could go with a snail.
+fn Sea.foam(self, side: Side) -> List<Cell> { @raft(side).bubbles + @loose }
 
 pub type Step = moved | aground | blocked
 
@@ -117,6 +132,11 @@ pub fn Sea.step(edit self, side: Side, heading: Heading) -> Step {
     }
   }
 
+  // Nothing is left behind unless something is snagged.
+  claim if result == :moved and not old @has_snag(side, heading) {
+    every bubble in before.bubbles { @raft(side).has(bubble.toward(heading)) }
+  }
+
   // No bubble vanishes, and those that are left behind stay where they were.
   claim if result == :moved {
     every bubble in before.bubbles + old @loose {
@@ -125,10 +145,10 @@ pub fn Sea.step(edit self, side: Side, heading: Heading) -> Step {
   }
 
   snail = @raft(side).snail()
-  foam = @raft(side).bubbles + @loose
+  foam = @foam(side)
   if is_snagged(@chart, foam, snail, heading) { return :aground }
 
-  leaving = free_part(@chart, foam, snail, heading)
+  leaving = free_part(@chart, foam, @raft(side), heading)
   arrived = leaving.shifted(heading)
   if not are_apart(arrived.bubbles, @raft(side.other()).bubbles) { return :blocked }
 
