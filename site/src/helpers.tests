@@ -13,7 +13,7 @@ pub fn open_game() -> BrowserTab {
 }
 
 // Where a cell is on the canvas, worked out without the page's own layout.
-fn pixel(box: BoundingBox, column: Int, row: Int, north: F64 = 0.0) -> (F64, F64) {
+pub fn pixel(box: BoundingBox, column: Int, row: Int, north: F64 = 0.0) -> (F64, F64) {
   scale = max(box.width, box.height) / 24.0
   east = (1.0 + F64(column) + F64(row % 2) / 2.0) * scale
   south = (1.0 + F64(row) * 0.866 - north) * scale

@@ -2,7 +2,7 @@
 import browser
 import ./game
 import ./picture/guides { Guides }
-import ./picture/layout { Screen }
+import ./picture/layout { Point, Screen }
 import ./picture/splashes
 import ./replay { Replay }
 import ./rules/hex { Cell }
@@ -10,6 +10,11 @@ import ./picture/pen { Pen, screen_of }
 import ./picture/scene { Scene }
 import ./picture/scenery
 import ./rules/passage { Leg, Passage }
+
+// A press has to move this many pixels to become a drag, or a shaky tap would move a bubble.
+const shake = 8.0
+
+var pressed_at: Point? = none
 
 live is_pointing =
   game.lined_up is not none or (game.hand.aim is some(aim) and game.race.sea.player.has_on_rim(aim))
@@ -27,7 +32,7 @@ pub view Lagoon() {
       aria-busy={game.phase is :sailing | :rivals_trim}
       class.pointing={@is_pointing}
       on.mount={await animate(element)}
-      on.pointermove={game.aim_at(cell_under(event))}
+      on.pointermove={follow(event)}
       on.pointerdown={press(event)}
       on.pointerup={game.release()}
       on.pointercancel={game.cancel()}
@@ -42,7 +47,17 @@ fn cell_under(event: PointerEvent) -> Cell? {
 
 fn can_hover(event: PointerEvent) -> Bool { not event.touch and not event.pen }
 
+fn follow(event: PointerEvent) {
+  if @pressed_at is some(start) and start.distance_to(Point { x: event.x, y: event.y }) < shake {
+    return
+  }
+
+  @pressed_at = none
+  game.aim_at(cell_under(event))
+}
+
 fn press(event: PointerEvent) {
+  @pressed_at = Point { x: event.x, y: event.y }
   cell = cell_under(event) else return game.cancel()
   if event.button != 0 { return game.cancel() }
   if can_hover(event) { game.aim_at(cell) }

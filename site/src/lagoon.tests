@@ -1,6 +1,6 @@
 import test_tabs { wait }
 import ./helpers {
-  cells_colored, click, open_game, point, sea, tap, touch, violet_cells, wait_for_turn,
+  cells_colored, click, open_game, pixel, point, sea, tap, touch, violet_cells, wait_for_turn,
 }
 
 with test_tabs
@@ -69,4 +69,15 @@ test "the shadow of a lined-up raft lies where it then sails to" {
   wait(1s)
   expect cells_colored(tab, color => 60 < color.a < 140 and color.r > color.g)
     == [(5, 8), (4, 9), (5, 9), (6, 10)]
+}
+
+test "a press that slips over a bubble's edge doesn't move it" {
+  tab = open_game()
+  (x, y) = pixel(tab.bounding_box(sea()), 3, 8)
+  edge = (x + pixel(tab.bounding_box(sea()), 4, 8).0) / 2.0
+  tab.point_at(sea(), edge - 2.0, y)
+  tab.pointer_down()
+  tab.point_at(sea(), edge + 3.0, y)
+  tab.pointer_up()
+  expect tab.is_visible("Pop it")
 }
