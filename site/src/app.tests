@@ -1,5 +1,8 @@
 import test_tabs { css }
 import ./helpers { click, open_game, wait_for_turn }
+import ./rules/chart { column_of }
+import ./rules/trim { allowed_trims }
+import ./rules/voyage { Voyage }
 
 with test_tabs
 
@@ -58,4 +61,24 @@ test "muting lasts after a reload" {
   tab.click("Mute")
   tab.reload()
   expect tab.is_visible("Unmute")
+}
+
+test "a snail that pops whenever it can loses, and can undo its last turn" {
+  set_time_limit(5m)
+  tab = open_game()
+  var race = Voyage.nursery.race(0)
+  while not race.is_over() {
+    expect race.trim_rival(race.plan(:dozy).trim)
+    trim = allowed_trims(race.sea, :player).last() else panic("the player has room")
+    cell = trim.taken() else trim.placed() else panic("a trim has a cell")
+    for _ in 0..2 { click(tab, column_of(cell), cell.r) }
+    wait_for_turn(tab)
+    expect race.sail(trim) is not none
+  }
+
+  expect tab.is_visible("Mauve dines tonight")
+  tab.click("Undo")
+  expect not tab.is_visible("Mauve dines tonight")
+  tab.click("Voyages")
+  expect tab.count(css(".record")) == 0
 }

@@ -42,7 +42,7 @@ fn detail() -> Text {
   }
 
   news = game.rivals_plan.map(plan => words.rivals_trim(plan, @rival)) else ""
-  if game.race.turns_played > 0 { return news }
+  if game.race.turns_played > 0 { return "{news} As you are, you'd {@passage}." }
   "The wider you are across the wind, the further you sail. {news}"
 }
 

@@ -9,6 +9,10 @@ test "a tap says what a trim would do, and the button then makes it" {
   expect tab.texts(css("#headline")) == ["Add it, and you sail 2 cells."]
   tab.click("Add it")
   expect tab.texts(css("#headline")) == ["You sail 2 cells."]
+
+  // The raft is three lanes wide for the next breeze too.
+  wait_for_turn(tab)
+  expect tab.has_text(css("#detail"), "As you are, you'd sail 2 cells")
 }
 
 test "Undo and Restart bring back the first turn, even in the middle of a gust" {
