@@ -20,7 +20,13 @@ const winning_turns: List<List<(Int, Int)>> = [
 test "a win is announced and logged, and leads on to the next voyage" {
   set_time_limit(5m)
   tab = open_game()
-  for cells in winning_turns {
+  tab.store(:local, "logbook", `{"fewest_turns":{"nursery":9}}`)
+  for turn, cells in winning_turns {
+    // The rock is about to take half of the raft, and the next wind's figure allows for that.
+    if turn == 6 {
+      expect tab.texts(css(".push"))[..2] == ["8 wide → 6 cells", "3 wide → 3 cells"]
+    }
+
     for (column, row) in cells { click(tab, column, row) }
     wait_for_turn(tab)
   }
@@ -36,6 +42,7 @@ test "a win is announced and logged, and leads on to the next voyage" {
 }
 
 test "choosing a voyage in the middle of a gust starts it afresh" {
+  set_time_limit(3m)
   tab = open_game()
   click(tab, 4, 10)
   tab.click("Voyages")
@@ -46,6 +53,7 @@ test "choosing a voyage in the middle of a gust starts it afresh" {
 }
 
 test "the help opens and closes, and the page fits a phone" {
+  set_time_limit(3m)
   tab = open_game()
   tab.resize(360, 700)
   tab.click("How to play")
@@ -57,6 +65,7 @@ test "the help opens and closes, and the page fits a phone" {
 }
 
 test "muting lasts after a reload" {
+  set_time_limit(3m)
   tab = open_game()
   tab.click("Mute")
   tab.reload()

@@ -4,6 +4,7 @@ import ./helpers { click, open_game, point, wait_for_turn }
 with test_tabs
 
 test "the forecast follows the shape that's lined up, and moves on after a turn" {
+  set_time_limit(3m)
   tab = open_game()
   expect tab.texts(css("li")) == [
     "Now Breeze 2 wide → 1 cell",
@@ -21,6 +22,7 @@ test "the forecast follows the shape that's lined up, and moves on after a turn"
 }
 
 test "the standings count each snail's bubbles, and its cells to the food" {
+  set_time_limit(3m)
   tab = open_game()
   expect tab.texts(css(".standing")) == ["You 15 to go · 3 bubbles", "Mauve 15 to go · 3 bubbles"]
   for _ in 0..2 { click(tab, 3, 8) }

@@ -4,6 +4,7 @@ import ./helpers { click, open_game, tap, wait_for_turn }
 with test_tabs
 
 test "a tap says what a trim would do, and the button then makes it" {
+  set_time_limit(3m)
   tab = open_game()
   tap(tab, 4, 10)
   expect tab.texts(css("#headline")) == ["Add it, and you sail 2 cells."]

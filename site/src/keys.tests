@@ -4,6 +4,7 @@ import ./helpers { open_game, violet_cells, wait_for_turn }
 with test_tabs
 
 test "the arrows aim, Enter adds and U undoes" {
+  set_time_limit(3m)
   tab = open_game()
   for key in ["right", "down", "enter"] { tab.press(key) }
   wait_for_turn(tab)
@@ -13,6 +14,7 @@ test "the arrows aim, Enter adds and U undoes" {
 }
 
 test "holding Enter doesn't pop the bubble that it picked up, and Escape puts it back" {
+  set_time_limit(3m)
   tab = open_game()
 
   // With the lagoon on end, the bubble to the west of the snail is below it.

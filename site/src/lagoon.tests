@@ -9,6 +9,7 @@ with test_tabs
 const at_start: List<(Int, Int)> = [(3, 8), (2, 9), (3, 9)]
 
 test "a click beside the raft adds a bubble, and three lanes sail two cells" {
+  set_time_limit(3m)
   tab = open_game()
   expect violet_cells(tab) == at_start
   click(tab, 4, 10)
@@ -17,6 +18,7 @@ test "a click beside the raft adds a bubble, and three lanes sail two cells" {
 }
 
 test "a bubble is moved by a drag, or by two clicks" {
+  set_time_limit(3m)
   tab = open_game()
   if each(true, false) {
     point(tab, 2, 9)
@@ -33,6 +35,7 @@ test "a bubble is moved by a drag, or by two clicks" {
 }
 
 test "a second click on a bubble pops it, and a third does nothing" {
+  set_time_limit(3m)
   tab = open_game()
   for _ in 0..3 { click(tab, 2, 9) }
   wait_for_turn(tab)
@@ -40,6 +43,7 @@ test "a second click on a bubble pops it, and a third does nothing" {
 }
 
 test "a bubble that's dropped far away, or off the canvas, goes back" {
+  set_time_limit(3m)
   tab = open_game()
   point(tab, 2, 9)
   tab.pointer_down()
@@ -50,6 +54,7 @@ test "a bubble that's dropped far away, or off the canvas, goes back" {
 }
 
 test "a finger has to tap twice, and an interrupted touch counts for nothing" {
+  set_time_limit(3m)
   tab = open_game()
   tab.resize(390, 800)
   tap(tab, 4, 10)
@@ -64,6 +69,7 @@ test "a finger has to tap twice, and an interrupted touch counts for nothing" {
 }
 
 test "the shadow of a lined-up raft lies where it then sails to" {
+  set_time_limit(3m)
   tab = open_game()
   point(tab, 4, 10)
   wait(1s)
@@ -72,6 +78,7 @@ test "the shadow of a lined-up raft lies where it then sails to" {
 }
 
 test "a press that slips over a bubble's edge doesn't move it" {
+  set_time_limit(3m)
   tab = open_game()
   (x, y) = pixel(tab.bounding_box(sea()), 3, 8)
   edge = (x + pixel(tab.bounding_box(sea()), 4, 8).0) / 2.0

@@ -41,10 +41,11 @@ test "the rival narrows its raft for a headwind" {
 }
 
 test "the rival blocks a channel that would take the player to the food" {
+  // The rival is aground whatever it does, so all that a trim can gain it is the block.
   sketch = """
-    # # R # #
-     P . . * .
     p . . . .
+     P . . * .
+    # . R # #
     """
   (sea, gale) = (sea_from(sketch), Wind { heading: :east, force: :gale })
   blocked = after_plan(sea, [gale, gale], each(awake))
