@@ -62,3 +62,18 @@ hgroup p { margin: 0 }
   h1 { font-size: 1.15rem }
   hgroup p { font-size: 0.75rem }
 }
+
+/* On a phone that's held sideways, everything else goes in a column beside the lagoon. */
+@media (orientation: landscape) and (max-height: 30rem) {
+  main {
+    display: grid;
+    grid-template: auto auto minmax(0, 1fr) / 1fr 14rem;
+    max-width: none;
+    min-height: 20rem;
+  }
+
+  main > header { flex-wrap: wrap }
+  main > header .wide-only { display: none }
+  h1 { position: absolute; opacity: 0 }
+  .stage { grid-area: 1 / 1 / 4 / 2 }
+}

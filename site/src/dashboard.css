@@ -80,3 +80,12 @@ li:first-child {
   li { flex: 1; width: 0; font-size: min(0.8rem, 2.7vw) }
   .vane { font-size: 1.2em }
 }
+
+@media (orientation: landscape) and (max-height: 30rem) {
+  .dashboard { grid-template-columns: 1fr 1fr; column-gap: 0 }
+  .standing { font-size: 0.7rem }
+  ol { grid-area: 2 / 1 / 3 / 3; flex-direction: column; height: 5.6rem }
+  li { flex: none; width: auto; height: 1.7rem; font-size: 0.7rem }
+  li > div { display: flex; flex: 1; justify-content: space-between }
+  .vane { font-size: 0.8rem }
+}

@@ -37,3 +37,11 @@ p { margin: 0 }
   .buttons { justify-content: end }
   .primary { flex: 1 }
 }
+
+@media (orientation: landscape) and (max-height: 30rem) {
+  footer { flex-direction: column; align-items: stretch; height: auto }
+  .words { min-height: 0; overflow-y: auto }
+  .buttons { flex-wrap: wrap }
+  .buttons button { flex: 1 }
+  .buttons .primary { flex-basis: 100% }
+}

@@ -36,7 +36,7 @@ pub fn draw_names(pen: Pen, sea: Sea, rival: Str) {
     () => pen.label(rival, if pen.screen.is_upright() { -1.75 } else { 1.0 }, tint_of(:rival).line),
   )
   food = centers_of(sea.chart, :food)
-  pen.at(food[food.size / 2], () => pen.label("First to the food wins", 1.8, "#c8ffb8"))
+  pen.at(food[food.size / 2], () => pen.label("First here wins", 1.8, "#c8ffb8"))
 }
 
 pub fn draw_feast(pen: Pen, sea: Sea, time: F64) {
