@@ -12,6 +12,17 @@ pub fn open_game() -> BrowserTab {
   tab
 }
 
+// Plays up to the player's third trim, when a bubble at (3, 6) would hook the rafts.
+pub fn open_third_turn() -> BrowserTab {
+  tab = open_game()
+  for row in [10, 9] {
+    click(tab, 3, row)
+    wait_for_turn(tab)
+  }
+
+  tab
+}
+
 // Where a cell is on the canvas, worked out without the page's own layout.
 pub fn pixel(box: BoundingBox, column: Int, row: Int, north: F64 = 0.0) -> (F64, F64) {
   scale = max(box.width, box.height) / 24.0

@@ -1,6 +1,7 @@
-import test_tabs { wait }
+import test_tabs { css, wait }
 import ./helpers {
-  cells_colored, click, open_game, pixel, point, sea, tap, touch, violet_cells, wait_for_turn,
+  cells_colored, click, open_game, open_third_turn, pixel, point, sea, tap, touch, violet_cells,
+  wait_for_turn,
 }
 
 with test_tabs
@@ -87,4 +88,17 @@ test "a press that slips over a bubble's edge doesn't move it" {
   tab.point_at(sea(), edge + 3.0, y)
   tab.pointer_up()
   expect tab.is_visible("Pop it")
+}
+
+test "hooked rafts are previewed as sailing together, and then do" {
+  set_time_limit(3m)
+  tab = open_third_turn()
+  arrived: List<(Int, Int)> = [(4, 6), (6, 6), (7, 6), (4, 7), (5, 7), (6, 7), (6, 8)]
+  point(tab, 3, 6)
+  wait(1s)
+  expect tab.texts(css("#headline")) == ["Add it, and you sail 1 cell and collect 1 bubble."]
+  click(tab, 3, 6)
+  wait_for_turn(tab)
+  expect violet_cells(tab) == arrived
+  expect tab.texts(css(".standing")) == ["You 11 to go · 7 bubbles", "Mauve 12 to go · 6 bubbles"]
 }

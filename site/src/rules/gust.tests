@@ -1,4 +1,5 @@
 import ./helpers { drawn }
+import ./passage { Passage }
 import ./sketch { sea_from }
 import ./wind { Force }
 
@@ -6,6 +7,16 @@ fn blown(sketch: Str, heading: Heading = :east, force: Force = :gale) -> Text {
   var sea = sea_from(sketch)
   blow(edit sea, Wind { heading, force }, (_, _) => {})
   drawn(sea)
+}
+
+fn beats(sketch: Str, force: Force) -> List<Beat> {
+  Passage(sea_from(sketch), Wind { heading: :east, force }).legs.map(leg => leg.beat)
+}
+
+// Gives each snail the other's raft.
+fn swapped(sketch: Str) -> Text {
+  sea = sea_from(sketch)
+  drawn(Sea.of(sea.chart, sea.rival, sea.player, sea.loose) else panic("no bubble has moved"))
 }
 
 test "the wider raft goes further" {
@@ -59,4 +70,101 @@ test "a bubble that has just been pinched off stays loose, though it touches" {
 
 test "a snail isn't blown past the food" {
   expect blown("P * . R\n p . . .") == ". P . R\n . p . ."
+}
+
+test "hooked rafts that are blown the same way sail together" {
+  before = """
+    . . R r r . . .
+     p r p . . . . .
+    . P p . . . . .
+    """
+  after = """
+    . . . . R r r .
+     . . p r p . . .
+    . . . P p . . .
+    """
+  expect blown(before) == after
+  expect beats(before, :gale) == [:steps(:moved, :moved), :steps(:moved, :moved), :lull]
+}
+
+test "the bigger of two hooked rafts shoves, once the other has no step" {
+  before = """
+    . . R . . . .
+     p r p . . . .
+    . P p . . . .
+     . p . . . . .
+    """
+  after = """
+    . . . . R . .
+     . . p r p . .
+    . . . P p . .
+     . . . p . . .
+    """
+  expect blown(before, force: :breeze) == after
+  expect beats(before, :breeze)
+    == [:steps(:moved, :moved), :steps(:blocked, none), :shove(:player), :lull]
+  expect blown(swapped(before), force: :breeze) == swapped(after)
+  expect beats(swapped(before), :breeze)
+    == [:steps(:moved, :moved), :steps(none, :blocked), :shove(:rival), :lull]
+}
+
+test "a hooked raft that's no bigger is blocked, if the other has no step" {
+  sketch = """
+    . . R r r r . .
+     p r p . . . . .
+    . P p . . . . .
+     . p . . . . . .
+    """
+  expect blown(sketch, force: :light) == sketch
+  expect beats(sketch, :light) == [:steps(:blocked, none), :lull]
+}
+
+test "hooked rafts jam on a reef, and lose nothing" {
+  before = """
+    . . R r r . .
+     p r p . # . .
+    . P p . . . .
+    """
+  after = """
+    . . . R r r .
+     . p r p # . .
+    . . P p . . .
+    """
+  expect blown(before) == after
+  expect beats(before, :gale) == [:steps(:moved, :moved), :steps(:blocked, :blocked), :lull]
+}
+
+test "hooked rafts take along what they touch, and the rival gets what both touch" {
+  before = """
+    . . R o . . .
+     p r p . . . .
+    . P p o . . .
+    """
+  after = """
+    . . . R r . .
+     . p r p . . .
+    . . P p p . .
+    """
+  expect blown(before, force: :breeze) == after
+}
+
+test "rafts can be hooked by a loose piece that each would carry into the other" {
+  before = """
+    o R .
+     o . .
+    o P .
+    """
+  after = """
+    . r R
+     . r .
+    . r P
+    """
+  expect blown(before) == after
+}
+
+test "a snagged loose bubble stays behind, and only jams the pair if it holds up a raft" {
+  expect blown(". . R . .\n p r p . .\n. P p . .\n o # . . .", force: :breeze)
+    == ". . . R .\n . p r p .\n. . P p .\n o # . . ."
+  jammed = ". . R . .\n p r p o #\n. P p . ."
+  expect beats(jammed, :breeze) == [:steps(:blocked, :blocked), :lull]
 }
