@@ -33,6 +33,13 @@ pub fn blow(edit sea: Sea, wind: Wind, watch: fn(Beat, Sea)) {
 // The rival gets a cell that both are heading for. If the player is in its way, it tries again once
 // the player has had the chance to sail on.
 fn step_both(edit sea: Sea, player_heading: Heading?, rival_heading: Heading?) -> (Step?, Step?) {
+  // Rafts that are blown the same way, with clear water ahead, never hold each other up.
+  claim if player_heading is some(way) and rival_heading == way and not (old sea).is_jammed(way) {
+    result == (:moved, :moved) and every side: Side {
+      sea.raft(side).snail() == (old sea).raft(side).snail().toward(way)
+    }
+  }
+
   var rival = step_if_any(edit sea, :rival, rival_heading)
   player = step_if_any(edit sea, :player, player_heading)
   if rival == :blocked { rival = step_if_any(edit sea, :rival, rival_heading) }
@@ -45,6 +52,16 @@ fn step_if_any(edit sea: Sea, side: Side, heading: Heading?) -> Step? {
 
 // A bigger raft pushes a smaller one along, and follows it if that makes room.
 fn shove(edit sea: Sea, side: Side, heading: Heading) -> Bool {
+  spec is_bigger = (old sea).raft(side).size() > (old sea).raft(side.other()).size()
+  claim if not is_bigger { not result and identical(sea, old sea) }
+
+  // In clear water, a smaller raft never pins a bigger one.
+  claim if is_bigger and not (old sea).has_feeder() and not (old sea).is_jammed(heading) {
+    result and every either: Side {
+      sea.raft(either).snail() == (old sea).raft(either).snail().toward(heading)
+    }
+  }
+
   if sea.has_feeder() or sea.raft(side).size() <= sea.raft(side.other()).size() { return false }
   if sea.step(side.other(), heading) != :moved { return false }
   _ = sea.step(side, heading)

@@ -115,6 +115,12 @@ spec fn Sea.has_snag(self, side: Side, heading: Heading) -> Bool {
 // All that could go with a snail.
 fn Sea.foam(self, side: Side) -> List<Cell> { @raft(side).bubbles + @loose }
 
+// Whether its snail is free, and the other raft is clear of all that could go with it.
+pub spec fn Sea.has_way(self, side: Side, heading: Heading) -> Bool {
+  not is_snagged(@chart, @foam(side), @raft(side).snail(), heading)
+    and every bubble in @foam(side) { not @raft(side.other()).has(bubble.toward(heading)) }
+}
+
 pub type Step = moved | aground | blocked
 
 // Moves a raft by one cell. It takes along the loose bubbles that it touches, and leaves behind
@@ -144,8 +150,16 @@ pub fn Sea.step(edit self, side: Side, heading: Heading) -> Step {
     }
   }
 
+  // In clear water a raft doesn't run aground, and once it has gone, the other can follow.
+  claim if old @has_way(side, heading) { result == :moved }
+  claim if not old @is_jammed(heading) {
+    result == :blocked or (result == :moved and @has_way(side.other(), heading))
+  }
+
+  spec start = self
   snail = @raft(side).snail()
   foam = @foam(side)
+  proof if not start.is_jammed(heading) { no_new_snag(start, foam, snail, heading) }
   if is_snagged(@chart, foam, snail, heading) { return :aground }
 
   leaving = free_part(@chart, foam, @raft(side), heading)
@@ -153,7 +167,29 @@ pub fn Sea.step(edit self, side: Side, heading: Heading) -> Step {
   if not are_apart(arrived.bubbles, @raft(side.other()).bubbles) { return :blocked }
 
   @replace(side, arrived, foam.filter(bubble => not leaving.has(bubble)))
+  prove every bubble in @foam(side.other()) { not leaving.has(bubble) }
+  proof if not start.is_jammed(heading) {
+    no_new_snag(start, @foam(side.other()), @raft(side.other()).snail(), heading)
+  }
+
   :moved
+}
+
+// Whether a reef or the shore would hold up any bubble of either raft. It's enough to look through
+// loose bubbles, since a line that's held up has a foremost bubble that's a raft's.
+pub fn Sea.is_jammed(self, heading: Heading) -> Bool {
+  @player.bubbles.any(bubble => is_snagged(@chart, @loose, bubble.toward(heading), heading))
+    or @rival.bubbles.any(bubble => is_snagged(@chart, @loose, bubble.toward(heading), heading))
+}
+
+// Unless the rafts are jammed, counting their bubbles as foam snags nothing more.
+proof fn no_new_snag(sea: Sea, foam: [Cell], cell: Cell, heading: Heading) {
+  require not sea.is_jammed(heading) and not is_snagged(sea.chart, sea.loose, cell, heading)
+  require every bubble in foam { not sea.is_vacant(bubble) }
+  claim not is_snagged(sea.chart, foam, cell, heading)
+  decreases max(3 * columns - cell.q * heading.q - cell.r * heading.r, 0)
+
+  if foam.has(cell) { no_new_snag(sea, foam, cell.toward(heading), heading) }
 }
 
 // Joins to a raft the loose bubbles that touch it, apart from those in `except`.
