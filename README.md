@@ -27,6 +27,13 @@ that and the second confirms it. The arrow keys and Enter work too, and U undoes
   Coming to rest doesn't collect one that was pinched off in the same turn.
 - **Shoves.** A raft with more bubbles pushes the other along, and otherwise it's blocked. The rival
   gets a cell that both are heading for. You can only add bubbles while you have fewer than six.
+- **Hooks.** Two rafts are hooked for a heading when each is in the way of the other's step that way,
+  counting the loose bubbles that the step would take along. If both have a step that way at the same
+  moment, both take it, whatever their sizes. If only one has, and it has more bubbles, it shoves, and
+  both go one cell. Otherwise it's blocked. As with any shove, the other raft first tries any step
+  that it has another way. Loose bubbles come along, and the rival gets a piece that both touch.
+- **Jams.** If a reef or the shore would hold up any bubble of either hooked raft, even through loose
+  ones, they don't take that step together. Each tries it alone, by the rules for reefs and shoves.
 - You can't pass, unless you have no change to make. After 18 turns the nearer snail wins.
 
 The browser keeps your quickest win on each voyage, with or without Undo. It doesn't keep a race that's
@@ -39,15 +46,22 @@ These hold for every call that returns. Nothing is proved about panics.
 - A raft never overlaps the other raft, a loose bubble, a reef or the shore.
 - Every bubble of a raft is connected to its snail. The number of steps that a wind gives a raft is the
   span of those bubbles across it, less that wind's slack.
-- In a step, a raft's bubbles all go one cell the same way, and the other raft stays as it is. None
-  vanishes, and none is left behind unless one is snagged. A step that's refused changes nothing.
+- When a raft steps alone, its bubbles all go one cell the same way, and the other raft stays as it is.
+  None vanishes, and none is left behind unless one is snagged. A step that's refused changes nothing.
+- When rafts step together, all of their bubbles go one cell the same way. Each keeps its own and gains
+  only loose ones, and none of those vanishes.
+- Two rafts that have a step the same way at the same moment both take it, unless a reef or the shore
+  would hold up a bubble of either. With that same exception, a shove that a bigger raft tries moves
+  both, until a snail is feeding. A raft that's no bigger never shoves.
 - The only winds that the rival's search is given are the race's forecast. The rival's trim doesn't
   change that forecast, and the winds that then come are the ones that it gave.
 
 ## What's only tested
 
 - When a bubble is snagged, when a step is refused, and which trims are allowed.
-- Veering, shoving, collecting, how a gust strings its steps together, and who wins.
+- Veering, when a shove is tried, collecting, how a gust strings its steps together, and who wins.
+- That only hooked rafts go as a pair, what happens in a jam, and who gets which loose bubbles. Gusts in
+  crowded, random seas are compared with a plain model.
 - That the rival takes a win and blocks yours, and that each charted voyage can be won.
 - That only adding and popping change the number of bubbles, over whole races of random trims.
 - The page: that it shows that same forecast, its figures and sentences, where it draws your raft and

@@ -47,6 +47,8 @@ pub const lessons: List<Lesson> = [
   Lesson {
     title: "The bigger raft shoves",
     words: "A raft with more bubbles pushes the other along, even against coral. Otherwise it's blocked. "
+      + "Rafts that are hooked, each in the other's way, go together if both are blown that way or the "
+      + "bigger one shoves, unless coral or sand jams either. "
       + "You can only add bubbles until you have six, so steal the rest.",
     sketch: """
       . . . . . . . . . .

@@ -17,6 +17,13 @@ test "incidents are cued as their legs begin" {
     == [("Pinched!", "0.30"), ("Aground!", "0.30"), ("Got it!", "0.98")]
 }
 
+test "hooked rafts glide at the same time, with a splash only for a shove" {
+  replay = replay_of(". . R . . .\n p r p . . .\n. P p . . .\n . p . . . .", :breeze)
+  expect replay.legs.count(leg => leg.moves(:player)) == 2
+  expect replay.legs.all(leg => leg.moves(:player) == leg.moves(:rival))
+  expect replay.cues.map(cue => cue.incident.kind) == [:shove]
+}
+
 test "a replay runs from the passage's start to its end, even in a calm" {
   replay = replay_of("P . . . R\n p . . . .", each(Force.all))
   (first, begun) = replay.at(0.0)

@@ -19,6 +19,14 @@ expect in_a_breeze("P . o o . R\n p # . . . .")
 expect in_a_breeze("P . . R\n p . . .\np . . .\n . . . .") == "sail 2 cells and veer right"
 expect in_a_breeze(". . . R\n p . . .\np . . .\n P . . .") == "sail 2 cells and veer left"
 
+test "a step that hooked rafts share is sailed, and isn't a shove or a block" {
+  expect in_a_breeze(". . R . . .\n p r p . . .\n. P p . . .") == "sail 1 cell"
+  expect in_a_breeze(". . R . . .\n p r p . . .\n. P p . . .\n . p . . . .")
+    == "sail 2 cells and shove Mauve"
+  expect in_a_breeze(". . P . . .\n r p r . . .\n. R r . . .\n . r . . . .")
+    == "sail 1 cell and get shoved"
+}
+
 test "a veer that a reef stops isn't reported as one" {
   expect in_a_breeze(". P . R\n p # . .\np . . .") == "sail 1 cell, run aground and lose 2 bubbles"
 }

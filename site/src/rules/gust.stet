@@ -31,7 +31,8 @@ pub fn blow(edit sea: Sea, wind: Wind, watch: fn(Beat, Sea)) {
 }
 
 // The rival gets a cell that both are heading for. If the player is in its way, it tries again once
-// the player has had the chance to sail on.
+// the player has had the chance to sail on. Rafts that block each other's step the same way are
+// hooked, and take it together.
 fn step_both(edit sea: Sea, player_heading: Heading?, rival_heading: Heading?) -> (Step?, Step?) {
   // Rafts that are blown the same way, with clear water ahead, never hold each other up.
   claim if player_heading is some(way) and rival_heading == way and not (old sea).is_jammed(way) {
@@ -42,6 +43,11 @@ fn step_both(edit sea: Sea, player_heading: Heading?, rival_heading: Heading?) -
 
   var rival = step_if_any(edit sea, :rival, rival_heading)
   player = step_if_any(edit sea, :player, player_heading)
+  are_hooked = player == :blocked and rival == :blocked and player_heading == rival_heading
+  if are_hooked and player_heading is some(heading) and sea.step_together(heading) {
+    return (:moved, :moved)
+  }
+
   if rival == :blocked { rival = step_if_any(edit sea, :rival, rival_heading) }
   (player, rival)
 }
@@ -50,7 +56,8 @@ fn step_if_any(edit sea: Sea, side: Side, heading: Heading?) -> Step? {
   sea.step(side, try heading)
 }
 
-// A bigger raft pushes a smaller one along, and follows it if that makes room.
+// A raft that has been blocked by a smaller one pushes it along, and follows if that makes room. If
+// it's in the smaller one's way too, they're hooked, and go together.
 fn shove(edit sea: Sea, side: Side, heading: Heading) -> Bool {
   spec is_bigger = (old sea).raft(side).size() > (old sea).raft(side.other()).size()
   claim if not is_bigger { not result and identical(sea, old sea) }
@@ -63,7 +70,12 @@ fn shove(edit sea: Sea, side: Side, heading: Heading) -> Bool {
   }
 
   if sea.has_feeder() or sea.raft(side).size() <= sea.raft(side.other()).size() { return false }
-  if sea.step(side.other(), heading) != :moved { return false }
-  _ = sea.step(side, heading)
-  true
+  match sea.step(side.other(), heading) {
+    :moved => {
+      _ = sea.step(side, heading)
+      true
+    }
+    :blocked => sea.step_together(heading)
+    :aground => false
+  }
 }

@@ -53,6 +53,22 @@ pub fn Raft.without(self, gone: Cell) -> Raft {
   Raft(@snail(), @bubbles.filter(bubble => bubble != gone))
 }
 
+// This raft, with all of the `foam` that's connected to it.
+pub fn Raft.joined(self, foam: [Cell]) -> Raft {
+  claim result.snail() == @snail()
+  claim every bubble in @bubbles { result.has(bubble) }
+  claim every bubble in result.bubbles { @has(bubble) or foam.has(bubble) }
+  claim every bubble in result.bubbles {
+    every other in foam {
+      if bubble.touches(other) { result.has(other) }
+    }
+  }
+
+  whole = Raft(@snail(), @bubbles + foam)
+  proof holds_all_of(whole, self, @size())
+  whole
+}
+
 pub fn Raft.shifted(self, heading: Heading) -> Raft {
   claim result.bubbles == @bubbles.map(bubble => bubble.toward(heading))
 

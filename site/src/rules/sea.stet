@@ -192,6 +192,62 @@ proof fn no_new_snag(sea: Sea, foam: [Cell], cell: Cell, heading: Heading) {
   if foam.has(cell) { no_new_snag(sea, foam, cell.toward(heading), heading) }
 }
 
+// Moves both rafts by one cell at once. They take along the loose bubbles that they touch, and the
+// rival gets a piece that both touch. Returns false if they're jammed.
+pub fn Sea.step_together(edit self, heading: Heading) -> Bool {
+  claim result == not old @is_jammed(heading)
+  claim if not result { identical(self, old self) }
+
+  // Each raft is rigid, keeps all of its bubbles, and gains only loose ones.
+  claim if result {
+    every side: Side {
+      @raft(side).snail() == (old self).raft(side).snail().toward(heading)
+    }
+  }
+
+  claim if result {
+    every side: Side {
+      every bubble in (old self).raft(side).bubbles { @raft(side).has(bubble.toward(heading)) }
+    }
+  }
+
+  claim if result {
+    every side: Side {
+      every bubble in @raft(side).bubbles {
+        any source in (old self).raft(side).bubbles + old @loose {
+          bubble == source.toward(heading)
+        }
+      }
+    }
+  }
+
+  // No loose bubble vanishes.
+  claim every bubble in old @loose {
+    @loose.has(bubble) or @player.has(bubble.toward(heading)) or @rival.has(bubble.toward(heading))
+  }
+
+  if @is_jammed(heading) { return false }
+  free = @loose.filter(bubble => not is_snagged(@chart, @loose, bubble, heading))
+  rival = @rival.joined(free)
+  player = @player.joined(free.filter(bubble => not rival.has(bubble)))
+  @loose = @loose.filter(bubble => not rival.has(bubble) and not player.has(bubble))
+
+  // Nothing that goes is behind a bubble that stays.
+  prove every bubble in rival.bubbles {
+    not is_snagged(@chart, old @loose, bubble.toward(heading), heading)
+  }
+
+  prove every bubble in player.bubbles {
+    not is_snagged(@chart, old @loose, bubble.toward(heading), heading)
+  }
+
+  prove every bubble in rival.bubbles { not @loose.has(bubble.toward(heading)) }
+  prove every bubble in player.bubbles { not @loose.has(bubble.toward(heading)) }
+  @rival = rival.shifted(heading)
+  @player = player.shifted(heading)
+  true
+}
+
 // Joins to a raft the loose bubbles that touch it, apart from those in `except`.
 pub fn Sea.collect(edit self, side: Side, except: [Cell]) {
   raft =

@@ -53,6 +53,17 @@ test "the rival blocks a channel that would take the player to the food" {
   expect not player_can_feed(Passage(blocked, gale).end, gale)
 }
 
+test "the rival takes a win that needs the rafts to sail hooked" {
+  // It needs a second lane to move at all, and has room for one only between the player's bubbles.
+  sketch = """
+    . . R * .
+     p . p . .
+    . P p . .
+    """
+  sea = after_plan(sea_from(sketch), [breeze(:east)], each(awake))
+  expect Passage(sea, breeze(:east)).end.is_feeding(:rival)
+}
+
 test "a rival that's hemmed in has no trim" {
   expect plan(sea_from("R # P . *"), :rival, [breeze(:east)], each(Skill.all)).trim is none
 }
