@@ -1,5 +1,5 @@
 import test_tabs { css }
-import ./helpers { click, open_game, tap, wait_for_turn }
+import ./helpers { click, open_game, open_third_turn, point, tap, wait_for_turn }
 
 with test_tabs
 
@@ -14,6 +14,17 @@ test "a tap says what a trim would do, and the button then makes it" {
   // The raft is three lanes wide for the next breeze too.
   wait_for_turn(tab)
   expect tab.has_text(css("#detail"), "As you are, you'd sail 2 cells")
+}
+
+test "the headline follows a ring that's pointed at or tapped, and the line below doesn't" {
+  set_time_limit(3m)
+  tab = open_third_turn()
+  detail =
+    "Mauve tried 9 shapes and added a bubble. As you are, you'd sail 1 cell and collect 1 bubble."
+  expect tab.texts(css("#detail")) == [detail]
+  if each(true, false) { point(tab, 5, 9) } else { tap(tab, 5, 9) }
+  expect tab.texts(css("#headline")) == ["Add it, and you sail 2 cells and collect 1 bubble."]
+  expect tab.texts(css("#detail")) == [detail]
 }
 
 test "Undo and Restart bring back the first turn, even in the middle of a gust" {
