@@ -1,5 +1,9 @@
-import test_tabs { css }
+import test_tabs { BrowserTab, css }
 import ./helpers { click, open_game, open_third_turn, point, tap, wait_for_turn }
+import ./rules/chart { cell_at, column_of }
+import ./rules/hex { Cell }
+import ./rules/trim { allowed_trims }
+import ./rules/voyage { Voyage }
 
 with test_tabs
 
@@ -25,6 +29,57 @@ test "the headline follows a ring that's pointed at or tapped, and the line belo
   if each(true, false) { point(tab, 5, 9) } else { tap(tab, 5, 9) }
   expect tab.texts(css("#headline")) == ["Add it, and you sail 2 cells and collect 1 bubble."]
   expect tab.texts(css("#detail")) == [detail]
+}
+
+type Input = mouse | finger | keys
+
+// Lines a trim up without making it. The arrow keys start from the `snail`.
+fn line_up(tab: BrowserTab, trim: Trim, input: Input, snail: Cell) {
+  if trim.taken() is some(bubble) {
+    aim(tab, input, snail, bubble)
+    if input == :mouse { click(tab, column_of(bubble), bubble.r) }
+    if input == :keys { tab.press("enter") }
+  }
+
+  if trim.placed() is some(ring) { aim(tab, input, trim.taken() else snail, ring) }
+}
+
+fn aim(tab: BrowserTab, input: Input, from: Cell, to: Cell) {
+  match input {
+    :mouse => point(tab, column_of(to), to.r)
+    :finger => tap(tab, column_of(to), to.r)
+    :keys => {
+      (east, south) = (column_of(to) - column_of(from), to.r - from.r)
+      for _ in 0..east.abs() {
+        tab.press(if east > 0 { "right" } else { "left" })
+      }
+
+      for _ in 0..south.abs() {
+        tab.press(if south > 0 { "down" } else { "up" })
+      }
+    }
+  }
+}
+
+test "whatever is lined up, the line below says what the wind would do with no trim" {
+  set_time_limit(5m)
+  var race = Voyage.nursery.race(0)
+  for row in [10, 9] {
+    expect race.trim_rival(race.plan(:dozy).trim)
+    expect race.sail(:add(cell_at(3, row))) is not none
+  }
+
+  expect race.trim_rival(race.plan(:dozy).trim)
+  (tab, input) = (open_third_turn(), each(Input.all))
+  for trim in allowed_trims(race.sea, :player) {
+    line_up(tab, trim, input, race.sea.player.snail())
+    trimmed = race.preview(trim) else panic("the trim is allowed")
+    expect tab.texts(css("#headline"))
+      == ["{verb(trim)} it, and you {words.players_passage(trimmed, "Mauve")}."]
+    expect tab.texts(css("#detail"))[0]
+      .ends_with("As you are, you'd sail 1 cell and collect 1 bubble.")
+    tab.press("escape")
+  }
 }
 
 test "Undo and Restart bring back the first turn, even in the middle of a gust" {
