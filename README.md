@@ -15,7 +15,8 @@ It's written in Stet, whose pages are experimental. It has been tried only in Ch
 Each turn the rival changes one bubble on its raft's rim, you change one on yours, and the wind
 blows. Click a ring to **add** a bubble. Click or drag one of your own to **move** it, or click it
 twice to **pop** it. Pointing shows where both rafts would end up. With a finger, the first tap shows
-that and the second confirms it. The arrow keys and Enter work too, and U undoes a turn.
+that and the second confirms it. The arrow keys and Enter work too, and U undoes a turn. From the
+second turn on, "As you are" says what the wind would do with no trim, whatever you have lined up.
 
 - **Sail.** A gale pushes a raft a cell for each lane of wind that it covers. A breeze gives one cell
   fewer, and light air two fewer. Every fifth wind blows away from the food.

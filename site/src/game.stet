@@ -47,13 +47,19 @@ pub live can_undo = @history.can_undo()
 pub live lined_up: Trim? = if @phase == :players_trim { @hand.trim(@race.sea) } else { none }
 pub live is_hemmed_in = @phase == :players_trim and allowed_trims(@race.sea, :player).is_empty()
 
+// What this turn's wind would do to the rafts as they are.
+pub live untrimmed_outlook: Passage? = if @race.is_over() {
+  none
+} else {
+  Passage(@race.sea, @race.forecast()[0])
+}
+
 // What this turn's wind would do with the trim that's lined up, or else with the rafts as they are.
 pub live outlook = look_ahead()
 
 fn look_ahead() -> Passage? {
   if @replay is some(replay) { return replay.passage }
-  if @race.is_over() { return none }
-  @race.preview(@lined_up) else Passage(@race.sea, @race.forecast()[0])
+  @race.preview(@lined_up) else @untrimmed_outlook
 }
 
 task play_rival {

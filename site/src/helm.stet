@@ -7,6 +7,9 @@ import ./words
 live rival = game.voyage.rival.snail
 live passage = game.outlook.map(outlook => words.players_passage(outlook, @rival)) else ""
 
+live untrimmed_passage =
+  game.untrimmed_outlook.map(outlook => words.players_passage(outlook, @rival)) else ""
+
 fn verb(trim: Trim) -> Text {
   match trim {
     :add(_) => "Add"
@@ -37,12 +40,17 @@ fn prompt() -> Text {
 
 fn detail() -> Text {
   if game.phase != :players_trim { return "" }
+  if game.race.turns_played == 0 { return hint() }
+  "{hint()} As you are, you'd {@untrimmed_passage}."
+}
+
+fn hint() -> Text {
   if game.hand.held is not none {
     return "Choose a ring to move it, the bubble again to pop it, or open water to put it back."
   }
 
   news = game.rivals_plan.map(plan => words.rivals_trim(plan, @rival)) else ""
-  if game.race.turns_played > 0 { return "{news} As you are, you'd {@passage}." }
+  if game.race.turns_played > 0 { return news }
   "The wider you are across the wind, the further you sail. {news}"
 }
 
