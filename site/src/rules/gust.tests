@@ -1,4 +1,6 @@
-import ./helpers { drawn }
+import random
+import ./helpers { Waters, drawn, random_sea }
+import ./model { Model, listing }
 import ./passage { Passage }
 import ./sketch { sea_from }
 import ./wind { Force }
@@ -167,4 +169,19 @@ test "a snagged loose bubble stays behind, and only jams the pair if it holds up
     == ". . . R .\n . p r p .\n. . P p .\n o # . . ."
   jammed = ". . R . .\n p r p o #\n. P p . ."
   expect beats(jammed, :breeze) == [:steps(:blocked, :blocked), :lull]
+}
+
+test "in any wind and any sea, each beat is the same as the model's" (seed: Int) {
+  set_time_limit(2m)
+  var rng = random.new(seed)
+  sea = random_sea(edit rng, each(Waters.all))
+  start = Model.of(sea)
+  for heading in Heading.all {
+    for force in Force.all {
+      wind = Wind { heading, force }
+      var model = copy start
+      legs = Passage(sea, wind).legs.filter(leg => leg.beat != :lull)
+      expect legs.map(leg => (leg.beat, listing(leg.after))) == model.blow(wind)
+    }
+  }
 }

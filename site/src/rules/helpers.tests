@@ -1,5 +1,7 @@
-import ./chart { cell_at, columns, rows }
+import random
+import ./chart { Chart, Ground, cell_at, columns, rows }
 import ./hex { Cell }
+import ./raft { Raft }
 import ./sea { Sea }
 
 fn mark_at(sea: Sea, cell: Cell) -> Text {
@@ -25,4 +27,46 @@ pub fn drawn(sea: Sea) -> Text {
   }
 
   lines.join("\n")
+}
+
+// The kinds of random sea. `reefs`, `foam` and `food` are each one's share of the cells, in percent.
+// Rafts that start side by side grow round each other, and so get hooked.
+pub table Waters | reefs: Int | foam: Int | food: Int | rivals_row: Int {
+  crowded        | 4          | 10        | 0         | 5
+  littered       | 9          | 22        | 0         | 7
+  rich           | 4          | 10        | 12        | 5
+}
+
+const random_size = 9
+
+// Neither snail starts on the food, though any other bubble may.
+pub fn random_sea(edit rng: random.Rng, waters: Waters) -> Sea {
+  snails: List<Cell> = [cell_at(4, 4), cell_at(4, waters.rivals_row)]
+  var grounds = Map<Cell, Ground>()
+  var vacant = List<Cell>()
+  for i in 0..random_size * random_size {
+    (cell, roll) = (cell_at(i % random_size, i / random_size), rng.below(100))
+    if snails.has(cell) {
+      grounds[cell] = :water
+    } else if roll >= waters.reefs {
+      grounds[cell] = if roll < waters.reefs + waters.food { :food } else { :water }
+      vacant.push(cell)
+    }
+  }
+
+  var rafts: List<List<Cell>> = [[snails[0]], [snails[1]]]
+  for _ in 0..rng.between(3, 14) {
+    edit raft = rafts[rng.below(2)]
+    berths = vacant.filter(cell => raft.any(bubble => bubble.touches(cell)))
+    added = rng.choice(berths) else continue
+    raft.push(added)
+    vacant.retain(cell => cell != added)
+  }
+
+  Sea.of(
+    Chart(cell => grounds.get(cell) else :reef),
+    Raft(snails[0], rafts[0]),
+    Raft(snails[1], rafts[1]),
+    vacant.filter(_ => rng.below(100) < waters.foam),
+  ) else panic("each cell was used once")
 }
