@@ -9,11 +9,15 @@ pub type Beat = steps(player: Step?, rival: Step?) | shove(by: Side) | lull
 // Calls `watch` after each beat. The wind drops as soon as a snail reaches the food.
 pub fn blow(edit sea: Sea, wind: Wind, watch: fn(Beat, Sea)) {
   (player_course, rival_course) = (wind.course(sea.player), wind.course(sea.rival))
-  loose_before = copy sea.loose
+
+  // A loose bubble may be picked up, and another be pinched off in its place. So this keeps only
+  // the cells that have held a loose one after every beat.
+  var undisturbed = copy sea.loose
   for i in 0..max(player_course.size, rival_course.size) {
     (player_heading, rival_heading) = (player_course.get(i), rival_course.get(i))
     (player, rival) = step_both(edit sea, player_heading, rival_heading)
     watch(:steps(player, rival), sea)
+    undisturbed.retain(bubble => sea.loose.has(bubble))
     if player == :blocked and shove(edit sea, :player, player_course[i]) {
       watch(:shove(:player), sea)
     } else if rival == :blocked and shove(edit sea, :rival, rival_course[i]) {
@@ -21,10 +25,11 @@ pub fn blow(edit sea: Sea, wind: Wind, watch: fn(Beat, Sea)) {
     }
 
     if sea.has_feeder() { return }
+    undisturbed.retain(bubble => sea.loose.has(bubble))
   }
 
   // Bubbles that have only just been pinched off don't stick straight back on.
-  torn = sea.loose.filter(bubble => not loose_before.has(bubble))
+  torn = sea.loose.filter(bubble => not undisturbed.has(bubble))
   sea.collect(:rival, torn)
   sea.collect(:player, torn)
   watch(:lull, sea)

@@ -70,6 +70,25 @@ test "a bubble that has just been pinched off stays loose, though it touches" {
   expect blown(". p # R\n P . . .", force: :breeze) == ". o # R\n . P . ."
 }
 
+test "a pinched bubble stays loose even where a loose one lay when the gust began" {
+  // The veer takes the loose bubble along, and puts one of the raft's own in front of the reef.
+  before = """
+    P . . . R
+     p . . . .
+    . p . . .
+     . o # . .
+    . . . . .
+    """
+  after = """
+    . . . . R
+     . P . . .
+    . . p . .
+     . o # . .
+    . . o . .
+    """
+  expect blown(before, force: :breeze) == after
+}
+
 test "a snail isn't blown past the food" {
   expect blown("P * . R\n p . . .") == ". P . R\n . p . ."
 }
@@ -180,8 +199,7 @@ test "in any wind and any sea, each beat is the same as the model's" (seed: Int)
     for force in Force.all {
       wind = Wind { heading, force }
       var model = copy start
-      legs = Passage(sea, wind).legs.filter(leg => leg.beat != :lull)
-      expect legs.map(leg => (leg.beat, listing(leg.after))) == model.blow(wind)
+      expect Passage(sea, wind).legs.map(leg => (leg.beat, listing(leg.after))) == model.blow(wind)
     }
   }
 }

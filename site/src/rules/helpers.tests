@@ -29,8 +29,8 @@ pub fn drawn(sea: Sea) -> Text {
   lines.join("\n")
 }
 
-// The kinds of random sea. `reefs`, `foam` and `food` are each one's share of the cells, in percent.
-// Rafts that start side by side grow round each other, and so get hooked.
+// The kinds of random sea. `reefs`, `foam` and `food` are each one's share of the cells, in
+// percent. Rafts that start side by side grow round each other, and so get hooked.
 pub table Waters | reefs: Int | foam: Int | food: Int | rivals_row: Int {
   crowded        | 4          | 10        | 0         | 5
   littered       | 9          | 22        | 0         | 7

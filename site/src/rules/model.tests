@@ -34,8 +34,8 @@ fn Spot.next(self, heading: Heading) -> Spot {
   Spot { x: @x + x, y: @y + y }
 }
 
-// A loose bubble has no owner.
-data Bubble { at: Spot, owner: Side?, has_snail: Bool = false }
+// A loose bubble has no owner. `was_pinched` is about this turn alone.
+data Bubble { at: Spot, owner: Side?, has_snail: Bool = false, was_pinched: Bool = false }
 
 // A bubble is known by its position in `bubbles`, which it keeps wherever it goes.
 pub type Model { water: Set<Spot>, food: Set<Spot>, bubbles: List<Bubble> }
@@ -124,9 +124,9 @@ fn Model.chained(self, side: Side, among: [Int]) -> List<Int> {
 
 pub fn Model.course(self, side: Side, wind: Wind) -> List<Heading> {
   (snail, (x, y)) = (@bubbles[@snail(side)].at, offset(wind.heading))
-  lanes = Set
-    .of(@raft(side).map(i => x * (@bubbles[i].at.y - snail.y) - y * (@bubbles[i].at.x - snail.x)))
-    .keys()
+  lanes = Set.of(
+    @raft(side).map(i => x * (@bubbles[i].at.y - snail.y) - y * (@bubbles[i].at.x - snail.x))
+  ).keys()
   cells = match wind.force {
     :gale => lanes.size
     :breeze => lanes.size - 1
@@ -163,7 +163,9 @@ fn Model.runs_into(self, going: [Int], heading: Heading, other: Side) -> Bool {
 // The bubbles that are `going` move, and are then the whole of that side's raft.
 fn Model.carry(edit self, side: Side, going: [Int], heading: Heading) {
   for i in @raft(side) {
-    if not going.has(i) { @bubbles[i].owner = none }
+    if going.has(i) { continue }
+    @bubbles[i].owner = none
+    @bubbles[i].was_pinched = true
   }
 
   for i in going {
@@ -220,8 +222,14 @@ fn Model.has_feeder(self) -> Bool {
   @bubbles.any(bubble => bubble.has_snail and @food.has(bubble.at))
 }
 
-// Each beat of a gust before the lull, with the listing after it.
+fn Model.come_to_rest(edit self, side: Side) {
+  foam = @which(bubble => bubble.owner == side or (bubble.owner is none and not bubble.was_pinched))
+  for i in @chained(side, foam) { @bubbles[i].owner = side }
+}
+
+// Each beat of a gust, with the listing after it.
 pub fn Model.blow(edit self, wind: Wind) -> List<(Beat, Text)> {
+  for edit bubble in @bubbles { bubble.was_pinched = false }
   (players, rivals) = (@course(:player, wind), @course(:rival, wind))
   var beats = List<(Beat, Text)>()
   for i in 0..max(players.size, rivals.size) {
@@ -240,5 +248,8 @@ pub fn Model.blow(edit self, wind: Wind) -> List<(Beat, Text)> {
     if @has_feeder() { return beats }
   }
 
+  @come_to_rest(:rival)
+  @come_to_rest(:player)
+  beats.push((:lull, @listing()))
   beats
 }
