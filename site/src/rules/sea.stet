@@ -1,5 +1,9 @@
 // Where every bubble is. Only this file can change that, and it does so one trim or one step at a
 // time, so its claims hold throughout a race.
+import ./cells {
+  all_but, are_apart, are_distinct, filter_has_no_double, has_double, join_has_no_double,
+  regrouping_keeps_count,
+}
 import ./chart { Chart, columns }
 import ./hex { Cell, Heading }
 import ./raft { Raft, holds_all_of }
@@ -9,10 +13,6 @@ pub type Side = player | rival
 
 pub fn Side.other(self) -> Side {
   if self == :player { :rival } else { :player }
-}
-
-fn are_apart(some_cells: [Cell], others: [Cell]) -> Bool {
-  some_cells.all(cell => not others.has(cell))
 }
 
 pub type Sea {
@@ -26,6 +26,8 @@ pub type Sea {
   claim every bubble in @loose {
     not @player.bubbles.has(bubble) and not @rival.bubbles.has(bubble)
   }
+  // No two loose bubbles share a cell.
+  claim are_distinct(@loose)
   // Nothing floats on a reef or on the shore.
   claim every bubble in @player.bubbles { @chart.is_open(bubble) }
   claim every bubble in @rival.bubbles { @chart.is_open(bubble) }
@@ -40,6 +42,7 @@ pub fn Sea.of(
 ) -> Sea? {
   if not are_apart(player.bubbles, rival.bubbles) { return none }
   if not (are_apart(loose, player.bubbles) and are_apart(loose, rival.bubbles)) { return none }
+  if has_double(loose) { return none }
   if not (player.bubbles + rival.bubbles + loose).all(cell => chart.is_open(cell)) { return none }
   Sea { chart: Frozen.of(chart), player, rival, loose }
 }
@@ -51,6 +54,9 @@ pub fn Sea.raft(self, side: Side) -> read Raft {
 pub fn Sea.is_vacant(self, cell: Cell) -> Bool {
   @chart.is_open(cell) and not (@player.has(cell) or @rival.has(cell) or @loose.has(cell))
 }
+
+// Those of both rafts, and the loose ones.
+pub spec fn Sea.bubble_count(self) -> Int { @player.size() + @rival.size() + @loose.size }
 
 pub fn Sea.distance_to_food(self, side: Side) -> Int {
   @chart.distance_to_food(@raft(side).snail())
@@ -67,13 +73,44 @@ pub fn Sea.trim(edit self, side: Side, trim: Trim) -> Bool {
   claim if not result { identical(self, old self) }
   claim @raft(side).snail() == old @raft(side).snail()
   claim @raft(side.other()) == old @raft(side.other())
+  claim if result { @bubble_count() == old @bubble_count() + trim.growth() }
 
   if not trim.is_allowed(self, side) { return false }
-  var foam = @raft(side).bubbles.filter(bubble => trim.taken() != bubble) + @loose
-  if trim.placed() is some(bubble) { foam.push(bubble) }
+  foam = @trimmed_foam(side, trim)
   raft = Raft(@raft(side).snail(), foam)
-  @replace(side, raft, foam.filter(bubble => not raft.has(bubble)))
+  @replace(side, raft, left_over(foam, raft))
   true
+}
+
+fn Sea.trimmed_foam(self, side: Side, trim: Trim) -> List<Cell> {
+  proved require trim.is_allowed(self, side)
+  claim are_distinct(result)
+  claim result.size == @raft(side).size() + @loose.size + trim.growth()
+  claim result.has(@raft(side).snail())
+  claim every cell: Cell {
+    result.has(cell)
+      == (trim.placed() == cell
+        or @loose.has(cell)
+        or (@raft(side).has(cell) and trim.taken() != cell))
+  }
+
+  var foam = all_but(@raft(side).bubbles, trim.taken()) + @loose
+  if trim.placed() is some(bubble) { foam.push(bubble) }
+  foam
+}
+
+// The foam that a raft which was made from it didn't use.
+fn left_over(foam: [Cell], raft: Raft) -> List<Cell> {
+  proved require are_distinct(foam)
+  proved require every bubble in raft.bubbles { foam.has(bubble) }
+  claim are_distinct(result)
+  claim result.size == foam.size - raft.size()
+  claim every cell: Cell { result.has(cell) == (foam.has(cell) and not raft.has(cell)) }
+
+  rest = foam.filter(bubble => not raft.has(bubble))
+  proof filter_has_no_double(foam, bubble => not raft.has(bubble))
+  proof regrouping_keeps_count(foam, [], raft.bubbles, rest)
+  rest
 }
 
 // Whether a line of foam runs all the way from this cell to a reef or the shore.
@@ -113,7 +150,14 @@ spec fn Sea.has_snag(self, side: Side, heading: Heading) -> Bool {
 }
 
 // All that could go with a snail.
-fn Sea.foam(self, side: Side) -> List<Cell> { @raft(side).bubbles + @loose }
+fn Sea.foam(self, side: Side) -> List<Cell> {
+  claim are_distinct(result)
+  claim every cell: Cell {
+    result.has(cell) == (@raft(side).has(cell) or @loose.has(cell))
+  }
+
+  @raft(side).bubbles + @loose
+}
 
 // Whether its snail is free, and the other raft is clear of all that could go with it.
 pub spec fn Sea.has_way(self, side: Side, heading: Heading) -> Bool {
@@ -143,7 +187,8 @@ pub fn Sea.step(edit self, side: Side, heading: Heading) -> Step {
     every bubble in before.bubbles { @raft(side).has(bubble.toward(heading)) }
   }
 
-  // No bubble vanishes, and those that are left behind stay where they were.
+  // No bubble appears or vanishes, and those that are left behind stay where they were.
+  claim @bubble_count() == old @bubble_count()
   claim if result == :moved {
     every bubble in before.bubbles + old @loose {
       @raft(side).has(bubble.toward(heading)) or @loose.has(bubble)
@@ -164,9 +209,14 @@ pub fn Sea.step(edit self, side: Side, heading: Heading) -> Step {
 
   leaving = free_part(@chart, foam, @raft(side), heading)
   arrived = leaving.shifted(heading)
+  prove every bubble in leaving.bubbles { not @raft(side.other()).has(bubble) }
   if not are_apart(arrived.bubbles, @raft(side.other()).bubbles) { return :blocked }
 
-  @replace(side, arrived, foam.filter(bubble => not leaving.has(bubble)))
+  @replace(side, arrived, left_over(foam, leaving))
+  prove every bubble in leaving.bubbles {
+    not @raft(side.other()).has(bubble) and not @loose.has(bubble)
+  }
+
   prove every bubble in @foam(side.other()) { not leaving.has(bubble) }
   proof if not start.is_jammed(heading) {
     no_new_snag(start, @foam(side.other()), @raft(side.other()).snail(), heading)
@@ -221,7 +271,8 @@ pub fn Sea.step_together(edit self, heading: Heading) -> Bool {
     }
   }
 
-  // No loose bubble vanishes.
+  // No bubble appears, and no loose one vanishes.
+  claim @bubble_count() == old @bubble_count()
   claim every bubble in old @loose {
     @loose.has(bubble) or @player.has(bubble.toward(heading)) or @rival.has(bubble.toward(heading))
   }
@@ -230,7 +281,7 @@ pub fn Sea.step_together(edit self, heading: Heading) -> Bool {
   free = @loose.filter(bubble => not is_snagged(@chart, @loose, bubble, heading))
   rival = @rival.joined(free)
   player = @player.joined(free.filter(bubble => not rival.has(bubble)))
-  @loose = @loose.filter(bubble => not rival.has(bubble) and not player.has(bubble))
+  @loose = left_over(@player.bubbles + left_over(@foam(:rival), rival), player)
 
   // Nothing that goes is behind a bubble that stays.
   prove every bubble in rival.bubbles {
@@ -250,9 +301,11 @@ pub fn Sea.step_together(edit self, heading: Heading) -> Bool {
 
 // Joins to a raft the loose bubbles that touch it, apart from those in `except`.
 pub fn Sea.collect(edit self, side: Side, except: [Cell]) {
+  claim @bubble_count() == old @bubble_count()
+
   raft =
     Raft(@raft(side).snail(), @raft(side).bubbles + @loose.filter(bubble => not except.has(bubble)))
-  @replace(side, raft, @loose.filter(bubble => not raft.has(bubble)))
+  @replace(side, raft, left_over(@foam(side), raft))
 }
 
 fn Sea.replace(edit self, side: Side, take raft: Raft, take loose: List<Cell>) {
@@ -265,6 +318,7 @@ fn Sea.replace(edit self, side: Side, take raft: Raft, take loose: List<Cell>) {
   }
 
   proved require every bubble in loose { not raft.has(bubble) }
+  proved require are_distinct(loose)
 
   if side == :player { @player = raft } else { @rival = raft }
   @loose = loose

@@ -1,3 +1,4 @@
+import ./chart { cell_at }
 import ./helpers { drawn }
 import ./sketch { sea_from }
 
@@ -5,6 +6,15 @@ fn step_east(sketch: Str) -> (Step, Text) {
   var sea = sea_from(sketch)
   step = sea.step(:player, :east)
   (step, drawn(sea))
+}
+
+test "a sea can't be made with two bubbles in a cell, or one on a reef" {
+  sea = sea_from("P R . #")
+  (player, rival, water, reef) =
+    (sea.player.snail(), sea.rival.snail(), cell_at(2, 0), cell_at(3, 0))
+  expect Sea.of(sea.chart, sea.player, sea.rival, [water]) is not none
+  expect Sea.of(sea.chart, sea.player, sea.player, []) is none
+  expect Sea.of(sea.chart, sea.player, sea.rival, [water, each(water, player, rival, reef)]) is none
 }
 
 test "a raft in open water keeps its shape" {

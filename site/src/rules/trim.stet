@@ -22,6 +22,15 @@ pub fn Trim.placed(self) -> Cell? {
   }
 }
 
+// How many more bubbles there are afterward.
+pub spec fn Trim.growth(self) -> Int {
+  match self {
+    :add(_) => 1
+    :move(_, _) => 0
+    :pop(_) => -1
+  }
+}
+
 pub fn Trim.is_allowed(self, sea: Sea, side: Side) -> Bool {
   raft = sea.raft(side)
   match self {

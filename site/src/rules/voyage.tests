@@ -21,7 +21,9 @@ test "both snails start level, with a way to the food" (voyage: Voyage, luck: In
 }
 
 fn bubble_count(sea: Sea) -> Int {
-  Set.of(sea.player.bubbles + sea.rival.bubbles + sea.loose).size
+  bubbles = sea.player.bubbles + sea.rival.bubbles + sea.loose
+  expect Set.of(bubbles).size == bubbles.size
+  bubbles.size
 }
 
 fn growth(trim: Trim?) -> Int {
