@@ -20,7 +20,14 @@ pub fn Heading.turned(self, sixths: Int) -> Heading {
 
 pub fn Cell.toward(self, heading: Heading) -> Cell { Cell { q: @q + heading.q, r: @r + heading.r } }
 
-pub fn Cell.neighbors(self) -> List<Cell> { Heading.all.map(heading => @toward(heading)) }
+pub fn Cell.neighbors(self) -> List<Cell> {
+  claim every cell: Cell {
+    result.has(cell)
+      == any heading: Heading { cell.q == @q + heading.q and cell.r == @r + heading.r }
+  }
+
+  Heading.all.map(heading => @toward(heading))
+}
 
 pub fn Cell.touches(self, other: Cell) -> Bool {
   claim result == any heading: Heading { other.q == @q + heading.q and other.r == @r + heading.r }

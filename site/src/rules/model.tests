@@ -4,6 +4,7 @@ import ./chart { cell_at, columns, rows }
 import ./gust { Beat }
 import ./hex { Cell, Heading }
 import ./sea { Sea, Side, Step }
+import ./trim { Trim }
 import ./wind { Wind }
 
 // `x` counts half cells to the east, and `y` counts rows to the south.
@@ -37,7 +38,7 @@ fn Spot.next(self, heading: Heading) -> Spot {
 // A loose bubble has no owner. `was_pinched` is about this turn alone.
 data Bubble { at: Spot, owner: Side?, has_snail: Bool = false, was_pinched: Bool = false }
 
-// A bubble is known by its position in `bubbles`, which it keeps wherever it goes.
+// A bubble is known by its position in `bubbles`, which it keeps throughout a gust.
 pub type Model { water: Set<Spot>, food: Set<Spot>, bubbles: List<Bubble> }
 
 pub fn Model.of(sea: Sea) -> Model {
@@ -120,6 +121,48 @@ fn Model.chained(self, side: Side, among: [Int]) -> List<Int> {
   }
 
   found
+}
+
+fn Model.is_on_rim(self, side: Side, bubble: Int) -> Bool {
+  (raft, at) = (@raft(side), @bubbles[bubble].at)
+  bubble != @snail(side) and Heading.all.any(heading => @bubble_at(at.next(heading), raft) is none)
+}
+
+// Whether a bubble could go in this spot, to join those in `raft`.
+fn Model.is_berth(self, spot: Spot, raft: [Int]) -> Bool {
+  @water.has(spot)
+    and @bubbles.all(bubble => bubble.at != spot)
+    and Heading.all.any(heading => @bubble_at(spot.next(heading), raft) is not none)
+}
+
+// Returns false if the trim isn't allowed.
+pub fn Model.trim(edit self, side: Side, trim: Trim) -> Bool {
+  raft = @raft(side)
+  match trim {
+    :add(to) => {
+      if raft.size >= 6 or not @is_berth(spot_of(to), raft) { return false }
+      @bubbles.push(Bubble { at: spot_of(to), owner: side })
+    }
+    :move(from, to) => {
+      moved = @bubble_at(spot_of(from), raft) else return false
+      rest = @chained(side, raft.filter(i => i != moved))
+      if not (@is_on_rim(side, moved) and @is_berth(spot_of(to), rest)) { return false }
+      @bubbles[moved].at = spot_of(to)
+    }
+    :pop(from) => {
+      popped = @bubble_at(spot_of(from), raft) else return false
+      if not @is_on_rim(side, popped) { return false }
+      @bubbles.remove(popped)
+    }
+  }
+
+  foam = @which(bubble => bubble.owner != opponent(side))
+  joined = @chained(side, foam)
+  for i in foam {
+    @bubbles[i].owner = if joined.has(i) { side } else { none }
+  }
+
+  true
 }
 
 pub fn Model.course(self, side: Side, wind: Wind) -> List<Heading> {

@@ -55,6 +55,10 @@ pub fn Sea.is_vacant(self, cell: Cell) -> Bool {
   @chart.is_open(cell) and not (@player.has(cell) or @rival.has(cell) or @loose.has(cell))
 }
 
+pub spec fn Sea.has_bubble(self, cell: Cell) -> Bool {
+  @player.has(cell) or @rival.has(cell) or @loose.has(cell)
+}
+
 // Those of both rafts, and the loose ones.
 pub spec fn Sea.bubble_count(self) -> Int { @player.size() + @rival.size() + @loose.size }
 
@@ -73,7 +77,23 @@ pub fn Sea.trim(edit self, side: Side, trim: Trim) -> Bool {
   claim if not result { identical(self, old self) }
   claim @raft(side).snail() == old @raft(side).snail()
   claim @raft(side.other()) == old @raft(side.other())
+
+  // Just one bubble is added, moved or popped. Every other stays in its cell.
   claim if result { @bubble_count() == old @bubble_count() + trim.growth() }
+  claim if result {
+    every cell: Cell {
+      @has_bubble(cell) == match trim {
+        :add(to) => cell == to or (old self).has_bubble(cell)
+        :move(from, to) => cell == to or (cell != from and (old self).has_bubble(cell))
+        :pop(from) => cell != from and (old self).has_bubble(cell)
+      }
+    }
+  }
+
+  // The raft is then all that's connected to its snail.
+  claim if result {
+    every bubble in @loose { not @raft(side).touches(bubble) }
+  }
 
   if not trim.is_allowed(self, side) { return false }
   foam = @trimmed_foam(side, trim)

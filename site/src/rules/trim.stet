@@ -32,6 +32,14 @@ pub spec fn Trim.growth(self) -> Int {
 }
 
 pub fn Trim.is_allowed(self, sea: Sea, side: Side) -> Bool {
+  // No trim takes a snail's own bubble or someone else's, or puts one where there's no room.
+  claim if result and @taken() is some(from) {
+    sea.raft(side).has(from) and from != sea.raft(side).snail()
+  }
+
+  claim if result and @placed() is some(to) { sea.chart.is_open(to) and not sea.has_bubble(to) }
+  claim if result and self is :add(_) { sea.raft(side).size() < 6 }
+
   raft = sea.raft(side)
   match self {
     :add(to) => raft.size() < full_raft and sea.is_vacant(to) and raft.touches(to)
@@ -43,8 +51,21 @@ pub fn Trim.is_allowed(self, sea: Sea, side: Side) -> Bool {
 
 // The vacant cells around a raft, where a bubble could join it.
 pub fn berths(sea: Sea, raft: Raft) -> List<Cell> {
+  claim every cell: Cell {
+    result.has(cell) == (sea.is_vacant(cell) and raft.touches(cell))
+  }
+
   var found = List<Cell>()
-  for cell in raft.bubbles.flat_map(bubble => bubble.neighbors()) {
+  around = raft.bubbles.flat_map(bubble => bubble.neighbors())
+  prove every cell: Cell {
+    if sea.is_vacant(cell) { around.has(cell) == raft.touches(cell) }
+  }
+
+  for i, cell in around {
+    invariant every other: Cell {
+      found.has(other) == (around[..i].has(other) and sea.is_vacant(other))
+    }
+
     if not found.has(cell) and sea.is_vacant(cell) { found.push(cell) }
   }
 
@@ -52,16 +73,37 @@ pub fn berths(sea: Sea, raft: Raft) -> List<Cell> {
 }
 
 pub fn allowed_trims(sea: Sea, side: Side) -> List<Trim> {
+  claim every trim: Trim { result.has(trim) == trim.is_allowed(sea, side) }
+
   raft = sea.raft(side)
   var trims = List<Trim>()
   if raft.size() < full_raft {
     for to in berths(sea, raft) { trims.push(:add(to)) }
   }
 
-  for from in raft.bubbles.filter(bubble => raft.has_on_rim(bubble)) {
-    for to in berths(sea, raft.without(from)) { trims.push(:move(from, to)) }
-    trims.push(:pop(from))
+  for i, from in raft.bubbles {
+    invariant every trim: Trim {
+      trims.has(trim)
+        == (trim.is_allowed(sea, side)
+          and if trim.taken() is some(cell) { raft.bubbles[..i].has(cell) })
+    }
+
+    trims.append(trims_taking(sea, side, from))
   }
 
   trims
+}
+
+// The ways to move or pop one bubble.
+fn trims_taking(sea: Sea, side: Side, from: Cell) -> List<Trim> {
+  claim every trim: Trim {
+    result.has(trim) == (trim.taken() == from and trim.is_allowed(sea, side))
+  }
+
+  if not sea.raft(side).has_on_rim(from) { return [] }
+  places = berths(sea, sea.raft(side).without(from))
+  moves = places.map(to => Trim.move(from, to))
+  prove every to: Cell { places.has(to) == Trim.move(from, to).is_allowed(sea, side) }
+  prove every to in places { moves.has(:move(from, to)) }
+  moves + [Trim.pop(from)]
 }

@@ -1,5 +1,7 @@
+import random
 import ./chart { cell_at }
-import ./helpers { drawn }
+import ./helpers { Waters, drawn, random_sea }
+import ./model { Model, listing }
 import ./sketch { sea_from }
 
 fn at(column: Int) -> Cell { cell_at(column, 0) }
@@ -54,4 +56,36 @@ test "the list of trims has every one that's allowed, once" {
   expected.retain(trim => trim.is_allowed(sea, side))
   listed = allowed_trims(sea, side)
   expect listed.size == expected.size and expected.all(trim => listed.has(trim))
+}
+
+// Every trim between cells that either raft holds or touches, allowed or not.
+fn nearby_trims(sea: Sea) -> List<Trim> {
+  bubbles = sea.player.bubbles + sea.rival.bubbles
+  cells = Set.of(bubbles + bubbles.flat_map(bubble => bubble.neighbors())).keys()
+  cells.flat_map(from => cells.map(to => Trim.move(from, to)) + [Trim.add(from), Trim.pop(from)])
+}
+
+test "in any sea, the model allows the same trims, and they do the same" (
+  seed: Int,
+  waters: Waters,
+  side: Side,
+) {
+  set_time_limit(2m)
+  var rng = random.new(seed)
+  start = random_sea(edit rng, waters)
+  listed = allowed_trims(start, side)
+  untrimmed = Model.of(start)
+  var sea = copy start, model = copy untrimmed, allowed = 0
+  for trim in nearby_trims(start) {
+    is_allowed = model.trim(side, trim)
+    expect (trim, sea.trim(side, trim)) == (trim, is_allowed)
+    if not is_allowed { continue }
+    expect (trim, listing(sea)) == (trim, model.listing())
+    expect listed.has(trim)
+    allowed += 1
+    sea = copy start
+    model = copy untrimmed
+  }
+
+  expect listed.size == allowed
 }
