@@ -50,3 +50,11 @@ pub fn Cell.lane(self, wind: Heading) -> Int {
     :north_east => @q + @r
   }
 }
+
+// How many lanes of a wind a step this way crosses, to the right.
+pub spec fn Heading.lanes_crossed(self, wind: Heading) -> Int { wind.q * @r - wind.r * @q }
+
+// Whether this is less than a right angle from the wind.
+pub spec fn Heading.is_downwind(self, wind: Heading) -> Bool {
+  2 * @q * wind.q + @q * wind.r + @r * wind.q + 2 * @r * wind.r > 0
+}

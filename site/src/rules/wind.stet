@@ -46,8 +46,22 @@ pub fn Sail.veer(self) -> Int {
 // The steps that this wind gives a raft. Only the first one veers.
 pub fn Wind.course(self, raft: Raft) -> List<Heading> {
   spec reach = Sail.of(raft, @heading)
-  claim result.size == max(reach.left + 1 + reach.right - @force.slack, 0)
+  spec slack = match @force {
+    :gale => 0
+    :breeze => 1
+    :light => 2
+  }
+
+  claim result.size == max(reach.left + 1 + reach.right - slack, 0)
   claim every i in 1..result.size { result[i] == @heading }
+
+  // The first step goes into the next lane on a side that has at least two more, and otherwise
+  // keeps its lane. Either way, it goes downwind.
+  spec lean = reach.right - reach.left
+  claim if result.first() is some(first) {
+    first.lanes_crossed(@heading) == (if lean >= 2 { 1 } else if lean <= -2 { -1 } else { 0 })
+      and first.is_downwind(@heading)
+  }
 
   sail = Sail.of(raft, @heading)
   List.filled_by(sail.push(@force), i => if i == 0 {
