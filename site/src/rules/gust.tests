@@ -66,6 +66,10 @@ test "a raft collects what it comes to rest against" {
   expect blown("P . o o . R") == ". P p p . R"
 }
 
+test "the rival collects a piece that both come to rest against" {
+  expect blown("P o R", force: :breeze) == "P r R"
+}
+
 test "a bubble that has just been pinched off stays loose, though it touches" {
   expect blown(". p # R\n P . . .", force: :breeze) == ". o # R\n . P . ."
 }

@@ -155,6 +155,14 @@ fn free_part(chart: Chart, foam: [Cell], raft: Raft, heading: Heading) -> Raft {
     foam.has(bubble) and chart.is_open(bubble.toward(heading))
   }
 
+  // None of them is snagged, and they touch no other that's free.
+  claim every bubble in result.bubbles { not is_snagged(chart, foam, bubble, heading) }
+  claim every bubble in foam {
+    if result.touches(bubble) and not result.has(bubble) {
+      is_snagged(chart, foam, bubble, heading)
+    }
+  }
+
   // None of them is behind a bubble that stays.
   claim every bubble in result.bubbles {
     if foam.has(bubble.toward(heading)) { result.has(bubble.toward(heading)) }
@@ -163,6 +171,10 @@ fn free_part(chart: Chart, foam: [Cell], raft: Raft, heading: Heading) -> Raft {
   part = Raft(raft.snail(), foam.filter(bubble => not is_snagged(chart, foam, bubble, heading)))
   proof if is_clear { holds_all_of(part, raft, raft.size()) }
   part
+}
+
+spec fn Sea.snags(self, side: Side, bubble: Cell, heading: Heading) -> Bool {
+  is_snagged(@chart, @foam(side), bubble, heading)
 }
 
 spec fn Sea.has_snag(self, side: Side, heading: Heading) -> Bool {
@@ -202,6 +214,21 @@ pub fn Sea.step(edit self, side: Side, heading: Heading) -> Step {
     }
   }
 
+  // It runs aground just if its snail is snagged. Otherwise a snagged bubble is left loose, and a
+  // free one goes if it touches any that go.
+  claim (result == :aground) == (old self).snags(side, before.snail(), heading)
+  claim if result == :moved {
+    every bubble in old @foam(side) {
+      if (old self).snags(side, bubble, heading) { @loose.has(bubble) }
+    }
+  }
+
+  claim if result == :moved {
+    every bubble in @loose {
+      if @raft(side).touches(bubble.toward(heading)) { (old self).snags(side, bubble, heading) }
+    }
+  }
+
   // Nothing is left behind unless something is snagged.
   claim if result == :moved and not old @has_snag(side, heading) {
     every bubble in before.bubbles { @raft(side).has(bubble.toward(heading)) }
@@ -233,6 +260,11 @@ pub fn Sea.step(edit self, side: Side, heading: Heading) -> Step {
   if not are_apart(arrived.bubbles, @raft(side.other()).bubbles) { return :blocked }
 
   @replace(side, arrived, left_over(foam, leaving))
+  prove every bubble in @loose { foam.has(bubble) and not leaving.has(bubble) }
+  prove every bubble in @loose {
+    if @raft(side).touches(bubble.toward(heading)) { leaving.touches(bubble) }
+  }
+
   prove every bubble in leaving.bubbles {
     not @raft(side.other()).has(bubble) and not @loose.has(bubble)
   }
@@ -321,10 +353,22 @@ pub fn Sea.step_together(edit self, heading: Heading) -> Bool {
 
 // Joins to a raft the loose bubbles that touch it, apart from those in `except`.
 pub fn Sea.collect(edit self, side: Side, except: [Cell]) {
-  claim @bubble_count() == old @bubble_count()
+  claim @raft(side).snail() == old @raft(side).snail()
+  claim @raft(side.other()) == old @raft(side.other())
 
-  raft =
-    Raft(@raft(side).snail(), @raft(side).bubbles + @loose.filter(bubble => not except.has(bubble)))
+  // No bubble appears, vanishes or moves, and the raft keeps its own.
+  claim @bubble_count() == old @bubble_count()
+  claim every cell: Cell { @has_bubble(cell) == (old self).has_bubble(cell) }
+  claim every bubble in (old self).raft(side).bubbles { @raft(side).has(bubble) }
+
+  // The exceptions stay loose, and no other bubble that touches the raft does.
+  claim every bubble in old @loose {
+    if except.has(bubble) { @loose.has(bubble) }
+  }
+
+  claim every bubble in @loose { except.has(bubble) or not @raft(side).touches(bubble) }
+
+  raft = @raft(side).joined(@loose.filter(bubble => not except.has(bubble)))
   @replace(side, raft, left_over(@foam(side), raft))
 }
 
