@@ -29,11 +29,24 @@ pub fn Cell.neighbors(self) -> List<Cell> {
   Heading.all.map(heading => @toward(heading))
 }
 
+// This is `touches` for the claim on Raft, which mustn't be able to overflow.
+pub spec fn Cell.is_beside(self, other: Cell) -> Bool {
+  (q, r) = (other.q - @q, other.r - @r)
+  -1 <= q <= 1 and -1 <= r <= 1 and q != r
+}
+
 pub fn Cell.touches(self, other: Cell) -> Bool {
+  claim result == @is_beside(other)
   claim result == any heading: Heading { other.q == @q + heading.q and other.r == @r + heading.r }
 
   (q, r) = (other.q - @q, other.r - @r)
   -1 <= q <= 1 and -1 <= r <= 1 and q != r
+}
+
+// The fewest steps from here to there.
+pub spec fn Cell.distance_to(self, other: Cell) -> Int {
+  (q, r) = (other.q - @q, other.r - @r)
+  max(max(q.abs(), r.abs()), (q + r).abs())
 }
 
 // A lane is a line of cells that runs with the wind. Looking downwind, their numbers rise from left

@@ -5,7 +5,7 @@ pub type Raft { pub readonly bubbles: List<Cell> }
   claim @bubbles.size >= 1
   // Each bubble touches an earlier one, so a chain of them leads back to the snail.
   claim every i in 1..@bubbles.size {
-    any j in 0..i { @bubbles[j].touches(@bubbles[i]) }
+    any j in 0..i { @bubbles[j].is_beside(@bubbles[i]) }
   }
   claim every i in 0..@bubbles.size {
     every j in 0..i { @bubbles[j] != @bubbles[i] }
