@@ -1,3 +1,7 @@
+import random
+import ./helpers { random_sea }
+import ./model { Model }
+import ./sea { Side }
 import ./sketch { sea_from }
 
 test "every cell is found where it's listed" {
@@ -14,4 +18,10 @@ test "the distance to the food goes round reefs" {
     """
   sea = sea_from(sketch)
   expect (sea.distance_to_food(:player), sea.distance_to_food(:rival)) == (5, 2)
+}
+
+test "in any sea, the distance to the food is the model's" (seed: Int, side: Side) {
+  var rng = random.new(seed)
+  sea = random_sea(edit rng, :rich)
+  expect sea.distance_to_food(side) == (Model.of(sea).distance_to_food(side) else unreachable)
 }

@@ -261,8 +261,22 @@ fn Model.shove(edit self, side: Side, heading: Heading) -> Bool {
   gives_way
 }
 
-fn Model.has_feeder(self) -> Bool {
+pub fn Model.has_feeder(self) -> Bool {
   @bubbles.any(bubble => bubble.has_snail and @food.has(bubble.at))
+}
+
+// Spreads out from the snail. It's none if the reefs wall the food off.
+pub fn Model.distance_to_food(self, side: Side) -> Int? {
+  var reached = Set.of([@bubbles[@snail(side)].at]), distance = 0
+  while not reached.has_any(@food) {
+    around = reached.keys().flat_map(spot => Heading.all.map(heading => spot.next(heading)))
+    further = around.filter(spot => @water.has(spot) and not reached.has(spot))
+    if further.is_empty() { return none }
+    reached.extend(further)
+    distance += 1
+  }
+
+  distance
 }
 
 fn Model.come_to_rest(edit self, side: Side) {

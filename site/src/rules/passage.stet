@@ -8,6 +8,9 @@ pub data Leg { beat: Beat, before: Sea, after: Sea }
 pub data Passage { wind: Wind, start: Sea, legs: List<Leg>, end: Sea }
 
 pub fn Passage.new(start: Sea, wind: Wind) -> Passage {
+  claim result.wind == wind and result.start == start
+  claim result.end.bubble_count() == start.bubble_count()
+
   var end = start, before = start
   var legs = List<Leg>()
   blow(edit end, wind, (beat, after) => {

@@ -2,7 +2,7 @@
 import ./passage { Passage }
 import ./sea { Sea, Side }
 import ./search { Plan, Skill }
-import ./trim { Trim, allowed_trims }
+import ./trim { Trim, allowed_trims, is_playable }
 import ./wind { Wind }
 
 pub const forecast_size = 3
@@ -33,21 +33,45 @@ pub fn Race.is_over(self) -> Bool { @sea.has_feeder() or @turns_played == @winds
 
 // The snail that's nearer to the food wins, whether or not it has got there.
 pub fn Race.outcome(self) -> Outcome? {
+  spec yours = @sea.distance_to_food(:player)
+  spec theirs = @sea.distance_to_food(:rival)
+  claim (result is none)
+    == (@turns_played < @winds.size and not (@sea.is_feeding(:player) or @sea.is_feeding(:rival)))
+  claim if result is some(outcome) {
+    (outcome == :won) == (yours < theirs) and (outcome == :lost) == (yours > theirs)
+  }
+
   if not @is_over() { return none }
   lead = @sea.distance_to_food(:rival) - @sea.distance_to_food(:player)
   if lead > 0 { :won } else if lead < 0 { :lost } else { :tied }
+}
+
+// Whether this trim would be made now. None is a pass.
+pub spec fn Race.accepts(self, side: Side, trim: Trim?) -> Bool {
+  not @is_over() and @to_trim == side and is_playable(trim, @sea, side)
 }
 
 // A plan for the snail whose trim it is.
 pub fn Race.plan(self, skill: Skill) -> Plan {
   require not @is_over()
   claim before search.plan(_, _, winds, _) { winds == @forecast() }
+  claim @accepts(@to_trim, result.trim)
 
   search.plan(@sea, @to_trim, @forecast(), skill)
 }
 
+// Nothing that the player can't see, such as a later wind, makes any difference to a plan.
+pub proof fn plans_by_the_forecast_alone(race: Race, other: Race, skill: Skill) {
+  require not race.is_over() and not other.is_over()
+  require identical(race.sea, other.sea) and race.to_trim == other.to_trim
+  require identical(race.forecast(), other.forecast())
+  claim if race.plan(skill) returns plan and other.plan(skill) returns others { plan == others }
+}
+
 // Returns false if it isn't the rival's trim, or this one isn't allowed.
 pub fn Race.trim_rival(edit self, trim: Trim?) -> Bool {
+  claim result == (old self).accepts(:rival, trim)
+  claim if result { @to_trim == :player and @turns_played == old @turns_played }
   claim @forecast() == old @forecast()
   claim if not result { identical(self, old self) }
 
@@ -56,6 +80,11 @@ pub fn Race.trim_rival(edit self, trim: Trim?) -> Bool {
 
 // Makes the player's trim, and lets the wind blow. Returns none if the trim is refused.
 pub fn Race.sail(edit self, trim: Trim?) -> Passage? {
+  claim (result is not none) == (old self).accepts(:player, trim)
+  claim if result is some(passage) {
+    @sea == passage.end and @to_trim == :rival and @turns_played == old @turns_played + 1
+  }
+
   claim if result is some(passage) { (old @forecast()).first() == passage.wind }
 
   // The rest of the forecast holds too.

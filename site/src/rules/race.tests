@@ -1,5 +1,9 @@
+import random
 import ./chart { cell_at }
+import ./helpers { random_sea }
+import ./model { Model, listing }
 import ./sketch { sea_from }
+import ./voyage { Voyage }
 
 const gale = Wind { heading: :east, force: :gale }
 
@@ -39,4 +43,43 @@ test "each snail trims once in a turn, the rival first, and can't pass" {
 test "a snail that's hemmed in goes without a trim" {
   var race = Race(sea_from("P # R # *"), [gale])
   expect race.trim_rival(none) and race.sail(none) is not none
+}
+
+// Plays random trims in both the race and the model, until a snail feeds or the sun sets.
+fn expect_same_as_model(take race: Race, turns_to_sunset: Int, edit rng: random.Rng) {
+  var model = Model.of(race.sea)
+  for _ in 0..turns_to_sunset {
+    expect race.outcome() is none
+    wind = race.forecast()[0]
+    for side in [Side.rival, :player] {
+      trim = rng.choice(allowed_trims(race.sea, side))
+      if trim is some(chosen) { expect model.trim(side, chosen) }
+      expect if side == :rival { race.trim_rival(trim) } else { race.sail(trim) is not none }
+    }
+
+    _ = model.blow(wind)
+    expect listing(race.sea) == model.listing()
+    if model.has_feeder() { break }
+  }
+
+  expect race.is_over() and not race.trim_rival(allowed_trims(race.sea, :rival).first())
+  yours = model.distance_to_food(:player) else Int.max_value()
+  theirs = model.distance_to_food(:rival) else Int.max_value()
+  expect race.outcome()
+    == if yours < theirs { :won } else if yours > theirs { :lost } else { :tied }
+}
+
+test "a voyage of random trims goes as in the model, and lasts up to 18 turns" (
+  voyage: Voyage,
+  luck: Int,
+) {
+  set_time_limit(2m)
+  var rng = random.new(luck)
+  expect_same_as_model(voyage.race(luck), 18, edit rng)
+}
+
+test "so does a short race in a crowded sea, whatever the winds" (seed: Int, winds: [Wind; 4]) {
+  set_time_limit(2m)
+  var rng = random.new(seed)
+  expect_same_as_model(Race(random_sea(edit rng, :rich), winds), winds.size, edit rng)
 }

@@ -1,7 +1,7 @@
 // Looks for a good trim, by minimax. It's given the sea and the forecast, and knows nothing else.
 import ./gust { blow }
 import ./sea { Sea, Side }
-import ./trim { Trim, allowed_trims }
+import ./trim { Trim, allowed_trims, is_playable }
 import ./wind { Wind }
 
 // Scores are the rival's, so the player wants a low one.
@@ -28,6 +28,7 @@ type Search { stride: Int, shapes_tried: Int = 0 }
 
 pub fn plan(sea: Sea, side: Side, forecast: [Wind], skill: Skill) -> Plan {
   require not forecast.is_empty()
+  claim is_playable(result.trim, sea, side)
 
   var search = Search { stride: skill.stride }
   best = search.best(sea, side, forecast, skill.breadths)
@@ -35,6 +36,8 @@ pub fn plan(sea: Sea, side: Side, forecast: [Wind], skill: Skill) -> Plan {
 }
 
 fn Search.best(edit self, sea: Sea, side: Side, forecast: [Wind], breadths: [Int]) -> Option {
+  claim is_playable(result.trim, sea, side)
+
   var options = @ranked(sea, side, forecast)
   if breadths.size == 1 { return options[0] }
 
@@ -58,8 +61,13 @@ fn Search.follow(edit self, take sea: Sea, side: Side, forecast: [Wind], breadth
 
 // Every trim that a snail has, with the most promising first.
 fn Search.ranked(edit self, sea: Sea, side: Side, forecast: [Wind]) -> List<Option> {
+  claim every option in result { is_playable(option.trim, sea, side) }
+
   var options = List<Option>()
   for i, trim in allowed_trims(sea, side) {
+    invariant i == 0 or not options.is_empty()
+    invariant every option in options { is_playable(option.trim, sea, side) }
+
     if i % @stride != 0 { continue }
     var trimmed = sea
     _ = trimmed.trim(side, trim)

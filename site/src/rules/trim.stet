@@ -49,6 +49,14 @@ pub fn Trim.is_allowed(self, sea: Sea, side: Side) -> Bool {
   }
 }
 
+// None is a pass, which is only for a snail that has no trim to make.
+pub spec fn is_playable(trim: Trim?, sea: Sea, side: Side) -> Bool {
+  match trim {
+    some(chosen) => chosen.is_allowed(sea, side)
+    none => allowed_trims(sea, side).is_empty()
+  }
+}
+
 // The vacant cells around a raft, where a bubble could join it.
 pub fn berths(sea: Sea, raft: Raft) -> List<Cell> {
   claim every cell: Cell {
