@@ -7,9 +7,14 @@ import ./helm { Helm }
 import ./help { Help }
 import ./keys
 import ./lagoon { Lagoon }
+import ./rules/race { Race }
+import ./rules/search
 import ./rules/voyage { turns_to_sunset }
 import ./voyages { Voyages }
 import ./sound
+
+// No part of the page can hand the search other winds than the race's forecast.
+claim never uses search.plan except [Race.plan]
 
 var shows_voyages = false
 var shows_help = false

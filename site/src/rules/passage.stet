@@ -11,14 +11,30 @@ pub fn Passage.new(start: Sea, wind: Wind) -> Passage {
   claim result.wind == wind and result.start == start
   claim result.end.bubble_count() == start.bubble_count()
 
+  // The legs lead from the start to the end with no gap, and none begins once a snail is feeding.
+  claim are_linked(start, result.legs, result.end)
+  claim start.has_feeder() or every leg in result.legs { not leg.before.has_feeder() }
+
   var end = start, before = start
   var legs = List<Leg>()
   blow(edit end, wind, (beat, after) => {
+    invariant are_linked(start, legs, before)
+    invariant start.has_feeder() or every leg in legs { not leg.before.has_feeder() }
+    invariant start.has_feeder() or not before.has_feeder()
+
     legs.push(Leg { beat, before, after })
     before = after
   })
 
   Passage { wind, start, legs, end }
+}
+
+spec fn are_linked(start: Sea, legs: [Leg], end: Sea) -> Bool {
+  (if legs.is_empty() {
+    start == end
+  } else {
+    legs[0].before == start and legs[legs.size - 1].after == end
+  }) and every i in 1..legs.size { legs[i].before == legs[i - 1].after }
 }
 
 pub fn Leg.still(sea: Sea) -> Leg { Leg { beat: :lull, before: sea, after: sea } }
