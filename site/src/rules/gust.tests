@@ -203,7 +203,8 @@ test "in any wind and any sea, each beat is the same as the model's" (seed: Int)
     for force in Force.all {
       wind = Wind { heading, force }
       var model = copy start
-      expect Passage(sea, wind).legs.map(leg => (leg.beat, listing(leg.after))) == model.blow(wind)
+      expect Passage(sea, wind).legs.map(leg => (leg.beat, listing(leg.after)))
+        == model.blow(wind).map(frame => (frame.beat, frame.listing()))
     }
   }
 }

@@ -29,8 +29,9 @@ pub fn drawn(sea: Sea) -> Text {
   lines.join("\n")
 }
 
-// The kinds of random sea. `reefs`, `foam` and `food` are each one's share of the cells, in
-// percent. Rafts that start side by side grow round each other, and so get hooked.
+// The kinds of random sea. `reefs` (some of which are shore), `foam` and `food` are each one's
+// share of the cells, in percent. Rafts that start side by side grow round each other, and so get
+// hooked.
 pub table Waters | reefs: Int | foam: Int | food: Int | rivals_row: Int {
   crowded        | 4          | 10        | 0         | 5
   littered       | 9          | 22        | 0         | 7
@@ -48,7 +49,9 @@ pub fn random_sea(edit rng: random.Rng, waters: Waters) -> Sea {
     (cell, roll) = (cell_at(i % random_size, i / random_size), rng.below(100))
     if snails.has(cell) {
       grounds[cell] = :water
-    } else if roll >= waters.reefs {
+    } else if roll < waters.reefs {
+      grounds[cell] = if roll % 2 == 0 { :reef } else { :shore }
+    } else {
       grounds[cell] = if roll < waters.reefs + waters.food { :food } else { :water }
       vacant.push(cell)
     }

@@ -12,6 +12,8 @@ data Spot { x: Int, y: Int }
 
 fn spot_of(cell: Cell) -> Spot { Spot { x: 2 * cell.q + cell.r, y: cell.r } }
 
+fn Spot.cell(self) -> Cell { Cell { q: (@x - @y) / 2, r: @y } }
+
 table offset(heading: Heading) -> (Int, Int) {
   :east       => (2, 0)
   :south_east => (1, 1)
@@ -284,14 +286,45 @@ fn Model.come_to_rest(edit self, side: Side) {
   for i in @chained(side, foam) { @bubbles[i].owner = side }
 }
 
-// Each beat of a gust, with the listing after it.
-pub fn Model.blow(edit self, wind: Wind) -> List<(Beat, Text)> {
+// A beat of a gust, and the bubbles on each side of it.
+pub type Frame { pub beat: Beat, before: List<Bubble>, after: List<Bubble> }
+
+pub fn Frame.listing(self) -> Text { listed(@after) }
+
+pub fn Frame.snail(self, side: Side) -> Cell {
+  @after.filter(bubble => bubble.owner == side and bubble.has_snail)[0].at.cell()
+}
+
+// Where the bubbles were that a raft lost in this beat, and those that it gained.
+pub fn Frame.lost_and_gained(self, side: Side) -> (List<Cell>, List<Cell>) {
+  var lost = List<Cell>(), gained = List<Cell>()
+  for i, bubble in @before {
+    if bubble.owner == side and @after[i].owner != side { lost.push(bubble.at.cell()) }
+    if bubble.owner != side and @after[i].owner == side { gained.push(bubble.at.cell()) }
+  }
+
+  (lost, gained)
+}
+
+pub fn Model.blow(edit self, wind: Wind) -> List<Frame> {
+  var before = @bubbles
+  var frames = List<Frame>()
+  for (beat, after) in @beats(wind) {
+    frames.push(Frame { beat, before, after })
+    before = after
+  }
+
+  frames
+}
+
+// Each beat of a gust, with the bubbles after it.
+fn Model.beats(edit self, wind: Wind) -> List<(Beat, List<Bubble>)> {
   for edit bubble in @bubbles { bubble.was_pinched = false }
   (players, rivals) = (@course(:player, wind), @course(:rival, wind))
-  var beats = List<(Beat, Text)>()
+  var beats = List<(Beat, List<Bubble>)>()
   for i in 0..max(players.size, rivals.size) {
     beat = @step_both(players.get(i), rivals.get(i))
-    beats.push((beat, @listing()))
+    beats.push((beat, @bubbles))
     if @has_feeder() { return beats }
 
     lead = @raft(:player).size - @raft(:rival).size
@@ -301,12 +334,12 @@ pub fn Model.blow(edit self, wind: Wind) -> List<(Beat, Text)> {
       else => continue
     }
 
-    if @shove(side, heading) { beats.push((:shove(side), @listing())) }
+    if @shove(side, heading) { beats.push((:shove(side), @bubbles)) }
     if @has_feeder() { return beats }
   }
 
   @come_to_rest(:rival)
   @come_to_rest(:player)
-  beats.push((:lull, @listing()))
+  beats.push((:lull, @bubbles))
   beats
 }

@@ -20,6 +20,19 @@ test "both snails start level, with a way to the food" (voyage: Voyage, luck: In
   expect sea.player.size() == 3 and sea.rival.size() == 3
 }
 
+test "open water has new reefs and weather each time, and a charted voyage never does" {
+  voyage = each(Voyage.all)
+  (one, another) = (voyage.race(1), voyage.race(2))
+  if voyage == :open_water {
+    expect one.sea.chart != another.sea.chart and one.forecast() != another.forecast()
+  } else {
+    expect one == another
+  }
+}
+
+expect Voyage.all.map(voyage => voyage.next())
+  == [:teeth, :narrows, :atoll, :crown, :open_water, :open_water]
+
 fn bubble_count(sea: Sea) -> Int {
   bubbles = sea.player.bubbles + sea.rival.bubbles + sea.loose
   expect Set.of(bubbles).size == bubbles.size
