@@ -263,9 +263,9 @@ fn Model.shove(edit self, side: Side, heading: Heading) -> Bool {
   gives_way
 }
 
-pub fn Model.has_feeder(self) -> Bool {
-  @bubbles.any(bubble => bubble.has_snail and @food.has(bubble.at))
-}
+pub fn Model.is_feeding(self, side: Side) -> Bool { @food.has(@bubbles[@snail(side)].at) }
+
+pub fn Model.has_feeder(self) -> Bool { @is_feeding(:player) or @is_feeding(:rival) }
 
 // Spreads out from the snail. It's none if the reefs wall the food off.
 pub fn Model.distance_to_food(self, side: Side) -> Int? {

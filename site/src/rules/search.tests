@@ -1,4 +1,7 @@
+import random
+import ./helpers { random_sea }
 import ./hex { Heading }
+import ./model { Model }
 import ./passage { Passage }
 import ./sketch { sea_from }
 
@@ -62,6 +65,42 @@ test "the rival takes a win that needs the rafts to sail hooked" {
     """
   sea = after_plan(sea_from(sketch), [breeze(:east)], each(awake))
   expect Passage(sea, breeze(:east)).end.is_feeding(:rival)
+}
+
+test "a rival that looks ahead stops a win that the player still has to trim for" {
+  sketch = """
+    . . . . .
+     . . R . .
+    . P * . .
+    """
+  (sea, wind) = (sea_from(sketch), breeze(:east))
+  expect player_can_feed(after_plan(sea, [wind, wind], :keen), wind)
+  expect not player_can_feed(after_plan(sea, [wind, wind], each(Skill.canny, :cunning)), wind)
+}
+
+// How this wind ends for the rival, by the model: 1 if only it feeds, -1 if only the player does,
+// and otherwise 0.
+fn fortune(sea: Sea, wind: Wind) -> Int {
+  var model = Model.of(sea)
+  _ = model.blow(wind)
+  Int(model.is_feeding(:rival)) - Int(model.is_feeding(:player))
+}
+
+test "in any sea, a keen rival takes a win if there's one, and else stops a loss if it can" (
+  seed: Int,
+  forecast: [Wind; 3],
+) {
+  set_time_limit(2m)
+  var rng = random.new(seed)
+  sea = random_sea(edit rng, :rich)
+  fortunes = allowed_trims(sea, :rival).map(trim => {
+    var trimmed = copy sea
+    expect trimmed.trim(:rival, trim)
+    fortune(trimmed, forecast[0])
+  })
+
+  best = fortunes.max() else return
+  expect fortune(after_plan(sea, forecast, :keen), forecast[0]) == best
 }
 
 test "a rival that's hemmed in has no trim" {
