@@ -1,8 +1,13 @@
-import test_tabs { css }
+import random
+import test_tabs { BrowserTab, css }
 import ./helpers { click, open_game, wait_for_turn }
 import ./rules/chart { column_of }
-import ./rules/trim { allowed_trims }
+import ./rules/hex { Cell }
+import ./rules/sea { Side }
+import ./rules/trim { Trim, allowed_trims }
 import ./rules/voyage { Voyage }
+import ./rules/weather
+import ./words
 
 with test_tabs
 
@@ -39,6 +44,66 @@ test "a win is announced and logged, and leads on to the next voyage" {
   expect tab.texts(css("#turn")) == ["The Teeth · turn 1 of 18"]
   tab.click("Voyages")
   expect tab.texts(css(".record")) == ["Won in 7 turns"]
+}
+
+test "a first win is logged, and a slower one leaves the record as it was" {
+  set_time_limit(5m)
+  tab = open_game()
+  has_record = each(false, true)
+  if has_record {
+    tab.store(:local, "logbook", `{"fewest_turns":{"nursery":5}}`)
+  }
+
+  for cells in winning_turns {
+    for (column, row) in cells { click(tab, column, row) }
+    wait_for_turn(tab)
+  }
+
+  expect tab.is_visible("Dinner is yours!")
+  tab.click("Voyages")
+  expect tab.texts(css(".record")) == [if has_record { "Won in 5 turns" } else { "Won in 7 turns" }]
+}
+
+fn make_trim(tab: BrowserTab, trim: Trim) {
+  cells: List<Cell> = match trim {
+    :add(to) => [to]
+    :move(from, to) => [from, to]
+    :pop(from) => [from, from]
+  }
+
+  for cell in cells { click(tab, column_of(cell), cell.r) }
+}
+
+test "up to sunset, the page shows the winds that are dealt, and the race that the rules play" {
+  set_time_limit(5m)
+  tab = open_game()
+  winds = weather.winds(Voyage.nursery.weather_seed, 18)
+
+  // These random trims happen to keep both snails from the food.
+  var rng = random.new(60)
+  var race = Voyage.nursery.race(0)
+  for turn in 0..18 {
+    expect race.trim_rival(race.plan(:dozy).trim)
+    forecast = winds[turn..min(turn + 3, 18)]
+    expect race.forecast() == forecast
+    expect tab.texts(css("li strong")) == forecast.map(wind => "{wind.force.label}")
+    for i, wind in forecast {
+      expect tab.name_of(css("li:nth-child({i + 1}) .vane")) == "To the {wind.heading.label}"
+    }
+
+    expect tab.texts(css("#turn")) == ["The Nursery · turn {turn + 1} of 18"]
+    expect tab.texts(css(".standing span")) == Side.all.map(
+      side => "{race.sea.distance_to_food(side)} to go · {words.bubbles(race.sea.raft(side).size())}"
+    )
+    trim = rng.choice(allowed_trims(race.sea, :player)) else panic("the player has room")
+    make_trim(tab, trim)
+    wait_for_turn(tab)
+    expect race.sail(trim) is not none
+  }
+
+  expect tab.is_visible("The sun set with you 3 cells from the food, and Mauve 1 cell.")
+  expect tab.is_visible("Mauve dines tonight") and tab.count(css("li")) == 0
+  expect tab.texts(css("#turn")) == ["The Nursery · turn 18 of 18"]
 }
 
 test "choosing a voyage in the middle of a gust starts it afresh" {
