@@ -16,6 +16,8 @@ test "the forecast follows the shape that's lined up, and moves on after a turn"
   // A bubble due east of the snail widens the raft only for the wind that isn't to the east.
   point(tab, 4, 9)
   expect tab.texts(css(".push")) == ["2 wide → 1 cell", "3 wide → 2 cells", "2 wide → 0 cells"]
+  point(tab, 4, 10)
+  expect tab.texts(css(".push"))[0] == "3 wide → 2 cells"
   click(tab, 4, 10)
   wait_for_turn(tab)
   expect tab.name_of(css("li:first-child .vane")) == "To the north-east"

@@ -1,0 +1,36 @@
+import test_tabs { BrowserTab, css }
+import ./helpers { open_game, wait_for_turn }
+import ./words
+
+with test_tabs
+
+fn choose(tab: BrowserTab, voyage: Voyage) {
+  tab.click("Voyages")
+  tab.click(css("button", showing: voyage.title))
+  wait_for_turn(tab)
+}
+
+test "each charted voyage's rival plans with its own skill" {
+  set_time_limit(5m)
+  tab = open_game()
+  for voyage in Voyage.all.filter(it => it != :open_water) {
+    choose(tab, voyage)
+    news = words.rivals_trim(voyage.race(0).plan(voyage.rival), voyage.rival.snail)
+    expect tab.texts(css("#detail"))[0].ends_with(news)
+  }
+}
+
+test "open water is new each time that it's chosen, and Restart keeps it" {
+  set_time_limit(5m)
+  tab = open_game()
+  choose(tab, :open_water)
+  first = tab.screen()
+
+  // Restart is only offered once there's a turn to take back.
+  for key in ["right", "enter"] { tab.press(key) }
+  tab.click("Restart")
+  wait_for_turn(tab)
+  expect tab.screen() == first
+  choose(tab, :open_water)
+  expect tab.screen() != first
+}
