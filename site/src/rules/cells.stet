@@ -14,8 +14,11 @@ pub spec fn are_distinct(cells: [Cell]) -> Bool {
 pub fn has_double(cells: [Cell]) -> Bool {
   claim result == not are_distinct(cells)
 
+  // A slice here, as in `cells[..i].has(cell)`, slows the rival's whole search in JavaScript.
   for i, cell in cells {
-    if cells[..i].has(cell) { return true }
+    for j in 0..i {
+      if cells[j] == cell { return true }
+    }
   }
 
   false

@@ -368,6 +368,7 @@ pub fn Sea.collect(edit self, side: Side, except: [Cell]) {
 
   claim every bubble in @loose { except.has(bubble) or not @raft(side).touches(bubble) }
 
+  if not @loose.any(bubble => @raft(side).touches(bubble)) { return }
   raft = @raft(side).joined(@loose.filter(bubble => not except.has(bubble)))
   @replace(side, raft, left_over(@foam(side), raft))
 }
