@@ -30,13 +30,7 @@ pub fn all_but(cells: [Cell], gone: Cell?) -> List<Cell> {
   claim result.size == cells.size - Int(gone is some(cell) and cells.has(cell))
   claim every cell: Cell { result.has(cell) == (cells.has(cell) and gone != cell) }
 
-  rest = cells.filter(cell => gone != cell)
-  proof filter_has_no_double(cells, cell => gone != cell)
-  proof if gone is some(cell) and cells.has(cell) {
-    regrouping_keeps_count(cells, [], [cell], rest)
-  }
-
-  rest
+  cells.filter(cell => gone != cell)
 }
 
 pub proof fn filter_has_no_double(cells: [Cell], is_kept: fn(Cell) -> Bool) {
@@ -44,20 +38,15 @@ pub proof fn filter_has_no_double(cells: [Cell], is_kept: fn(Cell) -> Bool) {
   claim are_distinct(cells.filter(is_kept))
 }
 
-pub proof fn join_has_no_double(some_cells: [Cell], others: [Cell]) {
-  require are_distinct(some_cells) and are_distinct(others) and are_apart(some_cells, others)
-  claim are_distinct(some_cells + others)
-}
+// Cells that are shared between two lists are still as many.
+pub proof fn parts_add_up(whole: [Cell], part: [Cell], rest: [Cell]) {
+  require are_distinct(whole)
+    and are_distinct(part)
+    and are_distinct(rest)
+    and are_apart(part, rest)
+  require every cell: Cell { whole.has(cell) == (part.has(cell) or rest.has(cell)) }
+  claim whole.size == part.size + rest.size
 
-// Cells that are shared out in another way are still as many.
-pub proof fn regrouping_keeps_count(a: [Cell], b: [Cell], c: [Cell], d: [Cell]) {
-  require are_distinct(a) and are_distinct(b) and are_apart(a, b)
-  require are_distinct(c) and are_distinct(d) and are_apart(c, d)
-  require every cell: Cell { (a.has(cell) or b.has(cell)) == (c.has(cell) or d.has(cell)) }
-  claim a.size + b.size == c.size + d.size
-
-  join_has_no_double(a, b)
-  join_has_no_double(c, d)
-  pigeonhole(a + b, cell => cell, c + d)
-  pigeonhole(c + d, cell => cell, a + b)
+  pigeonhole(whole, cell => cell, part + rest)
+  pigeonhole(part + rest, cell => cell, whole)
 }

@@ -1,9 +1,6 @@
 // Where every bubble is. Only this file can change that, and it does so one trim or one step at a
 // time, so its claims hold throughout a race.
-import ./cells {
-  all_but, are_apart, are_distinct, filter_has_no_double, has_double, join_has_no_double,
-  regrouping_keeps_count,
-}
+import ./cells { all_but, are_apart, are_distinct, filter_has_no_double, has_double, parts_add_up }
 import ./chart { Chart, columns }
 import ./hex { Cell, Heading }
 import ./raft { Raft, holds_all_of }
@@ -129,7 +126,7 @@ fn left_over(foam: [Cell], raft: Raft) -> List<Cell> {
 
   rest = foam.filter(bubble => not raft.has(bubble))
   proof filter_has_no_double(foam, bubble => not raft.has(bubble))
-  proof regrouping_keeps_count(foam, [], raft.bubbles, rest)
+  proof parts_add_up(foam, raft.bubbles, rest)
   rest
 }
 
