@@ -9,6 +9,7 @@ pub data Passage { wind: Wind, start: Sea, legs: List<Leg>, end: Sea }
 
 pub fn Passage.new(start: Sea, wind: Wind) -> Passage {
   claim result.wind == wind and result.start == start
+  claim before blow(sea, blown, _) { sea == start and blown == wind }
   claim result.end.bubble_count() == start.bubble_count()
 
   // The legs lead from the start to the end with no gap, and none begins once a snail is feeding.
