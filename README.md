@@ -25,7 +25,8 @@ second turn on, "As you are" says what the wind would do with no trim, whatever 
 - **Reefs** and the shore pinch off the bubbles that hit them, and any that hung from those. A raft
   runs aground if the snail itself is held up.
 - **Loose bubbles** stay put, and join a raft that touches them when it trims, steps or comes to rest.
-  Coming to rest doesn't collect one that was pinched off in the same turn.
+  Coming to rest doesn't collect one that was pinched off in the same turn, and the rival gets a piece
+  that both come to rest against.
 - **Shoves.** A raft with more bubbles pushes the other along, and otherwise it's blocked. The rival
   gets a cell that both are heading for. You can only add bubbles while you have fewer than six.
 - **Hooks.** Two rafts are hooked for a heading when each is in the way of the other's step that way,
@@ -35,7 +36,9 @@ second turn on, "As you are" says what the wind would do with no trim, whatever 
   that it has another way. Loose bubbles come along, and the rival gets a piece that both touch.
 - **Jams.** If a reef or the shore would hold up any bubble of either hooked raft, even through loose
   ones, they don't take that step together. Each tries it alone, by the rules for reefs and shoves.
-- You can't pass, unless you have no change to make. After 18 turns the nearer snail wins.
+- **The finish.** The wind drops once a snail is on the food. A step that the other takes at the same
+  moment still counts, so two can tie. After 18 turns the nearer snail wins.
+- You can't pass, unless you have no change to make.
 
 The browser keeps your quickest win on each voyage, with or without Undo. It doesn't keep a race that's
 under way.
@@ -44,29 +47,61 @@ under way.
 
 These hold for every call that returns. Nothing is proved about panics.
 
-- A raft never overlaps the other raft, a loose bubble, a reef or the shore.
-- Every bubble of a raft is connected to its snail. The number of steps that a wind gives a raft is the
-  span of those bubbles across it, less that wind's slack.
-- When a raft steps alone, its bubbles all go one cell the same way, and the other raft stays as it is.
-  None vanishes, and none is left behind unless one is snagged. A step that's refused changes nothing.
-- When rafts step together, all of their bubbles go one cell the same way. Each keeps its own and gains
-  only loose ones, and none of those vanishes.
-- Two rafts that have a step the same way at the same moment both take it, unless a reef or the shore
-  would hold up a bubble of either. With that same exception, a shove that a bigger raft tries moves
-  both, until a snail is feeding. A raft that's no bigger never shoves.
-- The only winds that the rival's search is given are the race's forecast. The rival's trim doesn't
-  change that forecast, and the winds that then come are the ones that it gave.
+- **Bubbles.** No two share a cell, and none is on a reef or the shore. Every bubble of a raft is
+  connected to its snail. No step or gust changes how many there are, and nor does moving one.
+- **A trim** adds, moves or pops just one bubble, and the raft is then all that's connected to its
+  snail. It never takes a snail's own bubble or one from outside the raft, or adds to a raft of six or
+  more. The list of trims, from which the rings and the rival's choices come, has exactly those that
+  are allowed. The rest of what's allowed, such as which bubbles are on the rim, is only tested.
+- **A course** has a step for each lane that the raft spans, less one in a breeze and two in light
+  air. The first veers just if one side has at least two more lanes, and to that side. The rest go
+  with the wind.
+- **A step.** When a raft steps alone, its bubbles go one cell the same way, and the other raft stays
+  as it is. It runs aground just if its snail is snagged. Otherwise, if it moves, snagged bubbles are
+  left loose, a free one goes if it touches any that go, and nothing is left behind unless one is
+  snagged. A step that's refused changes nothing. Which bubbles count as snagged is only tested.
+- **A shared step.** All of both rafts' bubbles go one cell the same way. Each keeps its own and gains
+  only loose ones. Two rafts that have a step the same way at the same moment both take it, unless
+  they're jammed.
+- **A shove** moves the other raft one cell, and a raft that's no bigger never shoves. One that a
+  bigger raft tries moves both, unless they're jammed or a snail is feeding. When it tries, and what
+  counts as a jam, are only tested.
+- **A gust** gives the rafts the steps of their courses in order, and all of them unless a snail
+  feeds. A snail ends no further away than its course and the shoves that it gets, and there are no
+  more of those than steps in the other's course. After the moment in which a snail reaches the food,
+  nothing steps, shoves or is collected. The record that the page previews and plays has no gap from
+  start to end.
+- **Collecting** moves nothing, and takes every loose bubble that touches the raft, apart from those
+  that it's told to leave. That a gust tells it just the ones pinched off in that turn is only tested.
+- **A race** takes a trim just if it isn't over, it's that snail's turn and the trim is allowed, and a
+  pass just if none is. It ends when a snail feeds or the winds run out, and the nearer snail wins.
+  Whether a snail is on the food, and how far it is from it, are only tested.
+- **The rival** only plans what the race will take. The only winds that its search is given, anywhere
+  in the page, are the race's forecast, and later winds make no difference to its plan. Its trim
+  doesn't change that forecast, and the winds that then come are the ones that it gave.
 
 ## What's only tested
 
-- When a bubble is snagged, when a step is refused, and which trims are allowed.
-- Veering, when a shove is tried, collecting, how a gust strings its steps together, and who wins.
-- That only hooked rafts go as a pair, what happens in a jam, and who gets which loose bubbles. Gusts in
-  crowded, random seas are compared with a plain model.
-- That the rival takes a win and blocks yours, and that each charted voyage can be won.
-- That only adding and popping change the number of bubbles, over whole races of random trims.
-- The page: that it shows that same forecast, its figures and sentences, where it draws your raft and
-  its preview, and play by mouse, finger and keys.
+site/src/rules/model.tests is a plain model of the game, which calls none of the program's rules. On
+random seas, with reefs, foam and food, the program is compared with it for:
+
+- Every moment of a gust: what's snagged, blocked, pinched off and collected, when a shove is tried,
+  that only hooked rafts go as a pair, what happens in a jam, and who gets which loose bubbles.
+- Which trims are allowed, the distance to the food, and whole races of random trims, with their 18
+  turns.
+- The losses, gains and tracks that the page is given to show.
+- That the keen rival takes a win in this turn's wind, and else stops yours if it can, supposing that
+  you don't trim.
+
+These have tests of their own:
+
+- That the deeper rivals take a win, block, and see your answer, in a few positions. The dozy one may
+  miss any of those.
+- That each charted voyage can be won, that open water is new and can be crossed, and that every fifth
+  wind is foul.
+- The page: that it shows the race's forecast in every turn of one race, its figures and sentences,
+  where it draws your raft and its preview, the logbook, and play by mouse, finger and keys. No page
+  test ends in a tie.
 
 The rest of the picture was only checked by eye, and nobody has listened to the sounds.
 
