@@ -332,6 +332,11 @@ pub fn Sea.step_together(edit self, heading: Heading) -> Bool {
   player = @player.joined(free.filter(bubble => not rival.has(bubble)))
   @loose = left_over(@player.bubbles + left_over(@foam(:rival), rival), player)
 
+  // Each loose bubble stays, or has joined a raft.
+  prove every bubble in old @loose {
+    @loose.has(bubble) or player.has(bubble) or rival.has(bubble)
+  }
+
   // Nothing that goes is behind a bubble that stays.
   prove every bubble in rival.bubbles {
     not is_snagged(@chart, old @loose, bubble.toward(heading), heading)
