@@ -64,6 +64,25 @@ test "a first win is logged, and a slower one leaves the record as it was" {
   expect tab.texts(css(".record")) == [if has_record { "Won in 5 turns" } else { "Won in 7 turns" }]
 }
 
+// Plays the first voyage, and stops as the gust that wins it begins.
+fn open_winning_gust() -> BrowserTab {
+  tab = open_game()
+  for cells in winning_turns {
+    wait_for_turn(tab)
+    for (column, row) in cells { click(tab, column, row) }
+  }
+
+  expect tab.texts(css("#headline")) == ["You sail 6 cells, lose 4 bubbles and reach the food."]
+  tab
+}
+
+test "a win is kept if the page is reloaded during its last gust" {
+  set_time_limit(5m)
+  tab = open_winning_gust()
+  tab.reload()
+  expect tab.texts(css("#turn")) == ["The Teeth · turn 1 of 18"]
+}
+
 fn make_trim(tab: BrowserTab, trim: Trim) {
   cells: List<Cell> = match trim {
     :add(to) => [to]
