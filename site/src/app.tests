@@ -83,6 +83,27 @@ test "a win is kept if the page is reloaded during its last gust" {
   expect tab.texts(css("#turn")) == ["The Teeth · turn 1 of 18"]
 }
 
+type Leaving = close | another_voyage | restart | undo
+
+test "once the winning trim is made, the win is kept however the player leaves the gust" {
+  set_time_limit(5m)
+  tab = open_winning_gust()
+  match each(Leaving.all) {
+    :close => tab.close()
+    :another_voyage => {
+      tab.click("Voyages")
+      tab.click(css("button", showing: "The Narrows"))
+    }
+    :restart => tab.click("Restart")
+    :undo => tab.click("Undo")
+  }
+
+  later = open_game()
+  later.click("Voyages")
+  expect later.texts(css(".record")) == ["Won in 7 turns"]
+  expect later.has_text(css("button", showing: "The Nursery"), "Won in 7 turns")
+}
+
 fn make_trim(tab: BrowserTab, trim: Trim) {
   cells: List<Cell> = match trim {
     :add(to) => [to]
