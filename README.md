@@ -40,8 +40,8 @@ second turn on, "As you are" says what the wind would do with no trim, whatever 
   moment still counts, so two can tie. After 18 turns the nearer snail wins.
 - You can't pass, unless you have no change to make.
 
-The browser keeps your quickest win on each voyage, with or without Undo. It doesn't keep a race that's
-under way.
+The browser keeps your quickest win on each voyage, with or without Undo, from the moment that you make
+the winning trim. It doesn't keep a race that's under way.
 
 ## What's proved
 

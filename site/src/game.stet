@@ -90,14 +90,16 @@ pub fn pass_time(seconds: F64) {
 fn end_turn() {
   _ = @race.sail(@last_trim) else panic("a trim that could be previewed is allowed")
   @replay = none
-  outcome = @race.outcome() else return
-  sound.play_outcome(outcome)
-  if outcome == :won { logbook.record_win(@voyage, @race.turns_played) }
+  if @race.outcome() is some(outcome) { sound.play_outcome(outcome) }
 }
 
 pub fn sail(trim: Trim?) {
   if @phase != :players_trim { return }
-  passage = @race.preview(trim) else return
+  var sailed = copy @race
+  passage = sailed.sail(trim) else return
+
+  // A win is logged now, since the player may not stay to see the gust end.
+  if sailed.outcome() == :won { logbook.record_win(@voyage, sailed.turns_played) }
   @history.record(Turn { race: @race, rivals_plan: @rivals_plan })
   if trim is some(made) { sound.play_trim(made) }
   @last_trim = trim
