@@ -31,6 +31,19 @@ test "at sunset the nearer snail wins, and nobody trims again" {
   expect not race.trim_rival(:add(cell_at(0, 2)))
 }
 
+test "in the last turn, the rival takes the cell that wins, and not bubbles that leave it level" {
+  sketch = """
+    o o . R . . *
+     ~ ~ ~ . . ~ ~
+    ~
+     . P . . *
+    """
+  var race = Race(sea_from(sketch), [Wind { heading: :east, force: :breeze }])
+  expect race.trim_rival(race.plan(each(Skill.keen, :canny, :cunning)).trim)
+  expect race.sail(:add(cell_at(0, 3))) is not none
+  expect race.outcome() == :lost
+}
+
 test "each snail trims once in a turn, the rival first, and can't pass" {
   var race = Race(sea_from(". P . . R . . *"), [gale])
   expect race.sail(:add(cell_at(0, 0))) is none
