@@ -78,29 +78,38 @@ test "a rival that looks ahead stops a win that the player still has to trim for
   expect not player_can_feed(after_plan(sea, [wind, wind], each(Skill.canny, :cunning)), wind)
 }
 
-// How this wind ends for the rival, by the model: 1 if only it feeds, -1 if only the player does,
-// and otherwise 0.
-fn fortune(sea: Sea, wind: Wind) -> Int {
+// How the race stands for the rival after the forecast's first wind, by the model: 1 if it has won,
+// -1 if it has lost, and otherwise 0. The sun sets when the forecast runs out.
+fn fortune(sea: Sea, forecast: [Wind]) -> Int {
   var model = Model.of(sea)
-  _ = model.blow(wind)
-  Int(model.is_feeding(:rival)) - Int(model.is_feeding(:player))
+  _ = model.blow(forecast[0])
+  if forecast.size > 1 {
+    return Int(model.is_feeding(:rival)) - Int(model.is_feeding(:player))
+  }
+
+  rivals = model.distance_to_food(:rival) else Int.max_value()
+  players = model.distance_to_food(:player) else Int.max_value()
+  Int(rivals < players) - Int(rivals > players)
 }
 
-test "in any sea, a keen rival takes a win if there's one, and else stops a loss if it can" (
+// The fortune that each of a snail's trims leads to, if the other doesn't then trim.
+fn fortunes(sea: Sea, side: Side, forecast: [Wind]) -> List<Int> {
+  allowed_trims(sea, side).map(trim => {
+    var trimmed = copy sea
+    expect trimmed.trim(side, trim)
+    fortune(trimmed, forecast)
+  })
+}
+
+test "in any sea and turn, a keen rival takes a win, and else stops a loss if it can" (
   seed: Int,
-  forecast: [Wind; 3],
+  winds: [Wind; 3],
 ) {
   set_time_limit(2m)
   var rng = random.new(seed)
-  sea = random_sea(edit rng, :rich)
-  fortunes = allowed_trims(sea, :rival).map(trim => {
-    var trimmed = copy sea
-    expect trimmed.trim(:rival, trim)
-    fortune(trimmed, forecast[0])
-  })
-
-  best = fortunes.max() else return
-  expect fortune(after_plan(sea, forecast, :keen), forecast[0]) == best
+  (sea, forecast) = (random_sea(edit rng, :rich), winds[..each(1..=3)])
+  best = fortunes(sea, :rival, forecast).max() else return
+  expect fortune(after_plan(sea, forecast, :keen), forecast) == best
 }
 
 test "a rival that's hemmed in has no trim" {
