@@ -26,6 +26,7 @@ data Option { trim: Trim?, sea: Sea, score: Int }
 
 type Search { stride: Int, shapes_tried: Int = 0 }
 
+// A forecast of just one wind means that this is the last turn.
 pub fn plan(sea: Sea, side: Side, forecast: [Wind], skill: Skill) -> Plan {
   require not forecast.is_empty()
   claim is_playable(result.trim, sea, side)
@@ -55,7 +56,7 @@ fn Search.follow(edit self, take sea: Sea, side: Side, forecast: [Wind], breadth
   if side == :rival { return @best(sea, :player, forecast, breadths).score }
 
   blow(edit sea, forecast[0], (_, _) => {})
-  if sea.has_feeder() or forecast.size == 1 { return standing(sea, forecast.size) }
+  if final_score(sea, forecast) is some(score) { return score }
   @best(sea, :rival, forecast[1..], breadths).score
 }
 
@@ -95,25 +96,28 @@ fn coast(take sea: Sea, forecast: [Wind]) -> Int {
       blow(edit sea, wind, (_, _) => {})
     }
 
-    if i == 0 and sea.has_feeder() { return standing(sea, forecast.size) }
+    if i == 0 and final_score(sea, forecast) is some(settled) { return settled }
     score += lead(sea) * (forecast.size - i)
   }
 
   score
 }
 
-// A win counts for more the sooner it comes.
-fn standing(sea: Sea, winds_left: Int) -> Int {
+// The score of a race that the forecast's first wind has just ended, or none if it goes on. A win
+// counts for more the sooner it comes, and at sunset bubbles count for nothing.
+fn final_score(sea: Sea, forecast: [Wind]) -> Int? {
   match (sea.is_feeding(:rival), sea.is_feeding(:player)) {
-    (true, false) => victory * winds_left
-    (false, true) => -victory * winds_left
+    (true, false) => victory * forecast.size
+    (false, true) => -victory * forecast.size
     (true, true) => 0
-    (false, false) => lead(sea)
+    (false, false) if forecast.size == 1 => cells_ahead(sea) * cell_of_lead
+    (false, false) => none
   }
 }
 
-// Holding the player back a cell is worth as much as gaining one, which is why the rival blocks.
 fn lead(sea: Sea) -> Int {
-  (sea.distance_to_food(:player) - sea.distance_to_food(:rival)) * cell_of_lead
-    + (sea.rival.size() - sea.player.size()) * extra_bubble
+  cells_ahead(sea) * cell_of_lead + (sea.rival.size() - sea.player.size()) * extra_bubble
 }
+
+// Holding the player back a cell is worth as much as gaining one, which is why the rival blocks.
+fn cells_ahead(sea: Sea) -> Int { sea.distance_to_food(:player) - sea.distance_to_food(:rival) }
