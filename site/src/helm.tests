@@ -31,6 +31,25 @@ test "the headline follows a ring that's pointed at or tapped, and the line belo
   expect tab.texts(css("#detail")) == [detail]
 }
 
+test "the headline counts the bubbles that a trim itself sets loose or joins on" {
+  set_time_limit(3m)
+  tab = open_game()
+  click(tab, 3, 7)
+  wait_for_turn(tab)
+
+  // This ring touches a loose bubble.
+  point(tab, 6, 6)
+  expect tab.texts(css("#headline")) == ["Add it, and you sail 2 cells and collect 1 bubble."]
+
+  // Another bubble hangs from this one, and Mauve sails off with it.
+  click(tab, 4, 7)
+  expect tab.texts(css("#headline")) == ["Pop it, and you sail 1 cell and lose 1 bubble."]
+  click(tab, 4, 7)
+  expect tab.texts(css("#headline")) == ["You sail 1 cell and lose 1 bubble."]
+  wait_for_turn(tab)
+  expect tab.texts(css(".player span")) == ["12 to go · 2 bubbles"]
+}
+
 type Input = mouse | finger | keys
 
 // Lines a trim up without making it. The arrow keys start from the `snail`.
