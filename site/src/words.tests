@@ -1,4 +1,7 @@
+import random
+import ./rules/helpers { Waters, random_sea }
 import ./rules/sketch { sea_from }
+import ./rules/trim { allowed_trims }
 import ./rules/wind { Wind }
 
 fn in_a_breeze(sketch: Str) -> Text {
@@ -29,6 +32,29 @@ test "a step that hooked rafts share is sailed, and isn't a shove or a block" {
 
 test "a veer that a reef stops isn't reported as one" {
   expect in_a_breeze(". P . R\n p # . .\np . . .") == "sail 1 cell, run aground and lose 2 bubbles"
+}
+
+// The number that follows a verb in a sentence, or 0 if it doesn't have that verb.
+fn figure(sentence: Str, verb: Str) -> Int {
+  words = sentence.words().list()
+  at = words.find(verb) else return 0
+  words[at + 1].to_int() else panic("a number follows the verb")
+}
+
+test "for any trim, what's said to be lost and collected adds up to the raft's new size" (
+  seed: Int,
+  waters: Waters,
+  wind: Wind,
+) {
+  var rng = random.new(seed)
+  sea = random_sea(edit rng, waters)
+  trim = rng.choice(allowed_trims(sea, :player)) else return
+  var trimmed = copy sea
+  expect trimmed.trim(:player, trim)
+  passage = Passage(trimmed, wind)
+  sentence = players_passage(passage, "Mauve")
+  kept = sea.player.size() + Int(trim is :add(_)) - Int(trim is :pop(_)) - figure(sentence, "lose")
+  expect kept + figure(sentence, "collect") == passage.end.player.size()
 }
 
 test "a race that ends at sunset gives both distances" {
