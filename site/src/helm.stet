@@ -1,14 +1,17 @@
 // The strip below the lagoon: what to do next, and the buttons that do it.
 import icons { Icon }
 import ./game
+import ./rules/passage { Passage }
 import ./rules/trim { Trim, full_raft }
 import ./words
 
 live rival = game.voyage.rival.snail
-live passage = game.outlook.map(outlook => words.players_passage(outlook, @rival)) else ""
+live passage = in_words(game.outlook)
+live untrimmed_passage = in_words(game.untrimmed_outlook)
 
-live untrimmed_passage =
-  game.untrimmed_outlook.map(outlook => words.players_passage(outlook, @rival)) else ""
+fn in_words(outlook: Passage?) -> Text {
+  outlook.map(it => words.players_passage(game.race.sea, it, @rival)) else ""
+}
 
 fn verb(trim: Trim) -> Text {
   match trim {

@@ -94,7 +94,7 @@ test "whatever is lined up, the line below says what the wind would do with no t
     line_up(tab, trim, input, race.sea.player.snail())
     trimmed = race.preview(trim) else panic("the trim is allowed")
     expect tab.texts(css("#headline"))
-      == ["{verb(trim)} it, and you {words.players_passage(trimmed, "Mauve")}."]
+      == ["{verb(trim)} it, and you {words.players_passage(race.sea, trimmed, "Mauve")}."]
     expect tab.texts(css("#detail"))[0]
       .ends_with("As you are, you'd sail 1 cell and collect 1 bubble.")
     tab.press("escape")

@@ -1,12 +1,14 @@
 // Puts what happens in a turn into words.
 import ./rules/passage { Passage }
 import ./rules/race { Race }
+import ./rules/sea { Sea }
 import ./rules/search { Plan }
 import ./rules/wind { Sail }
 
-// What the wind does to the player, as in "sail 3 cells, veer left and lose 1 bubble".
-pub fn players_passage(passage: Passage, rival: Str) -> Text {
-  var parts = movement(passage) + meetings(passage, rival) + winnings(passage)
+// What a turn does to the player, as in "sail 3 cells, veer left and lose 1 bubble". `untrimmed` is
+// the sea before the player's trim, which may itself set bubbles loose or join them on.
+pub fn players_passage(untrimmed: Sea, passage: Passage, rival: Str) -> Text {
+  var parts = movement(passage) + meetings(passage, rival) + winnings(untrimmed, passage)
   if passage.end.is_feeding(:player) { parts.push("reach the food") }
   if passage.end.is_feeding(:rival) { parts.push("see {rival} reach the food") }
   listed(parts)
@@ -39,9 +41,11 @@ fn meetings(passage: Passage, rival: Str) -> List<Text> {
   parts.keys()
 }
 
-fn winnings(passage: Passage) -> List<Text> {
-  lost = passage.legs.sum(leg => leg.lost(:player).size)
-  gained = passage.legs.sum(leg => leg.gained(:player).size)
+fn winnings(untrimmed: Sea, passage: Passage) -> List<Text> {
+  lost = untrimmed.player.bubbles.count(bubble => passage.start.loose.has(bubble))
+    + passage.legs.sum(leg => leg.lost(:player).size)
+  gained = untrimmed.loose.count(bubble => passage.start.player.has(bubble))
+    + passage.legs.sum(leg => leg.gained(:player).size)
   var parts = List<Text>()
   if lost > 0 { parts.push("lose {bubbles(lost)}") }
   if gained > 0 { parts.push("collect {bubbles(gained)}") }

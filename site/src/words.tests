@@ -5,7 +5,8 @@ import ./rules/trim { allowed_trims }
 import ./rules/wind { Wind }
 
 fn in_a_breeze(sketch: Str) -> Text {
-  players_passage(Passage(sea_from(sketch), Wind { heading: :east, force: :breeze }), "Mauve")
+  sea = sea_from(sketch)
+  players_passage(sea, Passage(sea, Wind { heading: :east, force: :breeze }), "Mauve")
 }
 
 expect in_a_breeze("P . R") == "make no way"
@@ -52,7 +53,7 @@ test "for any trim, what's said to be lost and collected adds up to the raft's n
   var trimmed = copy sea
   expect trimmed.trim(:player, trim)
   passage = Passage(trimmed, wind)
-  sentence = players_passage(passage, "Mauve")
+  sentence = players_passage(sea, passage, "Mauve")
   kept = sea.player.size() + Int(trim is :add(_)) - Int(trim is :pop(_)) - figure(sentence, "lose")
   expect kept + figure(sentence, "collect") == passage.end.player.size()
 }
