@@ -69,6 +69,18 @@ test "a finger has to tap twice, and an interrupted touch counts for nothing" {
   expect violet_cells(tab) == [(5, 8), (4, 9), (5, 9), (6, 10)]
 }
 
+test "a finger that rests on a ring doesn't move the bubble that another picks up" {
+  set_time_limit(3m)
+  tab = open_game()
+  (x, y) = pixel(tab.bounding_box(sea()), 4, 10)
+  tab.finger_down(sea(), x, y, finger: 2)
+  touch(tab, 2, 9)
+  tab.finger_move(sea(), x + 2.0, y, finger: 2)
+  tab.finger_up()
+  tab.finger_up(finger: 2)
+  expect tab.texts(css("#headline")) == ["Pop it, and you sail 1 cell."]
+}
+
 test "the shadow of a lined-up raft lies where it then sails to" {
   set_time_limit(3m)
   tab = open_game()
