@@ -15,6 +15,7 @@ import ./rules/passage { Leg, Passage }
 const shake = 8.0
 
 var pressed_at: Point? = none
+var pressed_by: Int? = none
 
 live is_pointing =
   game.lined_up is not none or (game.hand.aim is some(aim) and game.race.sea.player.has_on_rim(aim))
@@ -34,7 +35,7 @@ pub view Lagoon() {
       on.mount={await animate(element)}
       on.pointermove={follow(event)}
       on.pointerdown={press(event)}
-      on.pointerup={game.release()}
+      on.pointerup={if not is_earlier_finger(event) { game.release() }}
       on.pointercancel={game.cancel()}
       on.pointerleave={if can_hover(event) { game.aim_at(none) }}
     ></canvas>
@@ -47,7 +48,11 @@ fn cell_under(event: PointerEvent) -> Cell? {
 
 fn can_hover(event: PointerEvent) -> Bool { not event.touch and not event.pen }
 
+// There's just one hand, so of several fingers only the latest to land can aim or choose.
+fn is_earlier_finger(event: PointerEvent) -> Bool { event.touch and @pressed_by != event.id }
+
 fn follow(event: PointerEvent) {
+  if is_earlier_finger(event) { return }
   if @pressed_at is some(start) and start.distance_to(Point { x: event.x, y: event.y }) < shake {
     return
   }
@@ -58,6 +63,7 @@ fn follow(event: PointerEvent) {
 
 fn press(event: PointerEvent) {
   @pressed_at = Point { x: event.x, y: event.y }
+  @pressed_by = event.id
   cell = cell_under(event) else return game.cancel()
   if event.button != 0 { return game.cancel() }
   if can_hover(event) { game.aim_at(cell) }

@@ -69,6 +69,17 @@ test "a finger has to tap twice, and an interrupted touch counts for nothing" {
   expect violet_cells(tab) == [(5, 8), (4, 9), (5, 9), (6, 10)]
 }
 
+test "a finger can drag a bubble to a ring" {
+  set_time_limit(3m)
+  tab = open_game()
+  touch(tab, 2, 9)
+  (x, y) = pixel(tab.bounding_box(sea()), 4, 10)
+  tab.finger_move(sea(), x, y)
+  tab.finger_up()
+  wait_for_turn(tab)
+  expect violet_cells(tab) == [(5, 8), (5, 9), (6, 10)]
+}
+
 test "a finger that rests on a ring doesn't move the bubble that another picks up" {
   set_time_limit(3m)
   tab = open_game()
