@@ -64,6 +64,35 @@ test "a first win is logged, and a slower one leaves the record as it was" {
   expect tab.texts(css(".record")) == [if has_record { "Won in 5 turns" } else { "Won in 7 turns" }]
 }
 
+// The cells to click in each turn, for both snails to reach the food in the same step.
+const tying_turns: List<List<(Int, Int)>> = [
+  [(4, 10)],
+  [(5, 8), (5, 8)],
+  [(7, 8), (7, 5)],
+  [(8, 5)],
+  [(10, 8), (11, 6)],
+  [(9, 10)],
+  [(12, 10)],
+  [(15, 7), (15, 9)],
+  [(16, 8), (17, 7)],
+  [(17, 9), (15, 11)],
+  [(17, 8), (17, 8)],
+]
+
+test "a tie is announced, and isn't logged as a win" {
+  set_time_limit(5m)
+  tab = open_game()
+  for cells in tying_turns {
+    for (column, row) in cells { click(tab, column, row) }
+    wait_for_turn(tab)
+  }
+
+  expect tab.is_visible("A table for two")
+  expect tab.is_visible("You and Mauve reached the food together, in 11 turns.")
+  tab.click("Voyages")
+  expect tab.count(css(".record")) == 0
+}
+
 // Plays the first voyage, and stops as the gust that wins it begins.
 fn open_winning_gust() -> BrowserTab {
   tab = open_game()

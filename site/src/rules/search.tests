@@ -78,6 +78,23 @@ test "a rival that looks ahead stops a win that the player still has to trim for
   expect not player_can_feed(after_plan(sea, [wind, wind], each(Skill.canny, :cunning)), wind)
 }
 
+test "a cunning rival takes a win that's sure now over one that's sure later" {
+  sketch = """
+    . o o ~ . . o . .
+     . . * . o . o . #
+    o * . . . . * . .
+     . . . . o . . . .
+    o o * p P . * . .
+     * . . r R r . . .
+    . o . . . . . . .
+     . . o * . . ~ . *
+    . . . . . . . o .
+    """
+  forecast = List.filled(3, breeze(:east))
+  sea = after_plan(sea_from(sketch), forecast, :cunning)
+  expect fortunes(sea, :player, forecast).min() == 1
+}
+
 // How the race stands for the rival after the forecast's first wind, by the model: 1 if it has won,
 // -1 if it has lost, and otherwise 0. The sun sets when the forecast runs out.
 fn fortune(sea: Sea, forecast: [Wind]) -> Int {
