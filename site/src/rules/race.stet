@@ -51,6 +51,13 @@ pub spec fn Race.accepts(self, side: Side, trim: Trim?) -> Bool {
   not @is_over() and @to_trim == side and is_playable(trim, @sea, side)
 }
 
+// The sea once a snail has made this trim, or has passed.
+spec fn trimmed(sea: Sea, side: Side, trim: Trim?) -> Sea {
+  var after = sea
+  if trim is some(chosen) { _ = after.trim(side, chosen) }
+  after
+}
+
 // A plan for the snail whose trim it is.
 pub fn Race.plan(self, skill: Skill) -> Plan {
   require not @is_over()
@@ -72,6 +79,7 @@ pub proof fn plans_by_the_forecast_alone(race: Race, other: Race, skill: Skill) 
 pub fn Race.trim_rival(edit self, trim: Trim?) -> Bool {
   claim result == (old self).accepts(:rival, trim)
   claim if result { @to_trim == :player and @turns_played == old @turns_played }
+  claim if result { @sea == trimmed(old @sea, :rival, trim) }
   claim @forecast() == old @forecast()
   claim if not result { identical(self, old self) }
 
@@ -85,6 +93,7 @@ pub fn Race.sail(edit self, trim: Trim?) -> Passage? {
     @sea == passage.end and @to_trim == :rival and @turns_played == old @turns_played + 1
   }
 
+  claim if result is some(passage) { passage.start == trimmed(old @sea, :player, trim) }
   claim if result is some(passage) { (old @forecast()).first() == passage.wind }
 
   // The rest of the forecast holds too.
