@@ -10,16 +10,32 @@ It's written in Stet, whose pages are experimental. It has been tried only in Ch
     stet test           # needs Node 22.15 or later, and Chromium
     stet prove
 
+## Open questions for the owner
+
+- **Should a sail shrink in the middle of a gust?** SPEC.md says that only connected bubbles count toward
+  it. They're counted once, as the wind begins. So a raft of eight lanes that loses four on its first
+  step still sails six cells in light air, where one of four lanes would sail two. Counting at each step
+  would make reefs costlier, and the voyages might need retuning.
+- **Should a race under way be kept?** A reload, Restart or choosing any voyage, even the current one,
+  ends it with no warning, and Undo can't bring it back. In open water, only Restart keeps the same
+  lagoon and weather.
+- **Should the deeper rivals try every block?** They weigh your answers to only their six most promising
+  trims, so they can lose in a turn when another trim would have stopped you. Trying more would be
+  slower, and with a raft of twenty bubbles the cunning one already thinks for several seconds.
+
 ## Playing
 
 Each turn the rival changes one bubble on its raft's rim, you change one on yours, and the wind
 blows. Click a ring to **add** a bubble. Click or drag one of your own to **move** it, or click it
 twice to **pop** it. Pointing shows where both rafts would end up. With a finger, the first tap shows
-that and the second confirms it. The arrow keys and Enter work too, and U undoes a turn. From the
-second turn on, "As you are" says what the wind would do with no trim, whatever you have lined up.
+that and the second confirms it, and of several fingers only the latest counts. The arrow keys and Enter
+work too, and U undoes a turn. The line below the lagoon counts the bubbles that you'd lose or collect,
+by the trim or by the wind. From the second turn on, "As you are" says what the wind would do with no
+trim, whatever you have lined up.
 
-- **Sail.** A gale pushes a raft a cell for each lane of wind that it covers. A breeze gives one cell
-  fewer, and light air two fewer. Every fifth wind blows away from the food.
+- **Sail.** A gale pushes a raft a cell for each lane of wind that it covers when the gust begins. A
+  breeze gives one cell fewer, and light air two fewer. Each five winds have one gale, two breezes and
+  two light airs, and the fifth blows away from the food.
 - **Rudder.** With at least two more lanes on one side of the snail than on the other, the first step
   veers to that side.
 - **Reefs** and the shore pinch off the bubbles that hit them, and any that hung from those. A raft
@@ -59,7 +75,8 @@ These hold for every call that returns. Nothing is proved about panics.
 - **A step.** When a raft steps alone, its bubbles go one cell the same way, and the other raft stays
   as it is. It runs aground just if its snail is snagged. Otherwise, if it moves, snagged bubbles are
   left loose, a free one goes if it touches any that go, and nothing is left behind unless one is
-  snagged. A step that's refused changes nothing. Which bubbles count as snagged is only tested.
+  snagged. A step that's refused changes nothing. Which bubbles count as snagged, and just when the
+  other raft blocks a step, are only tested.
 - **A shared step.** All of both rafts' bubbles go one cell the same way. Each keeps its own and gains
   only loose ones. Two rafts that have a step the same way at the same moment both take it, unless
   they're jammed.
@@ -74,8 +91,9 @@ These hold for every call that returns. Nothing is proved about panics.
 - **Collecting** moves nothing, and takes every loose bubble that touches the raft, apart from those
   that it's told to leave. That a gust tells it just the ones pinched off in that turn is only tested.
 - **A race** takes a trim just if it isn't over, it's that snail's turn and the trim is allowed, and a
-  pass just if none is. It ends when a snail feeds or the winds run out, and the nearer snail wins.
-  Whether a snail is on the food, and how far it is from it, are only tested.
+  pass just if none is. It makes that trim and no other change before the wind blows. It ends when a
+  snail feeds or the winds run out, and the nearer snail wins. Whether a snail is on the food, and how
+  far it is from it, are only tested.
 - **The rival** only plans what the race will take. The only winds that its search is given, anywhere
   in the page, are the race's forecast, and later winds make no difference to its plan. Its trim
   doesn't change that forecast, and the winds that then come are the ones that it gave.
@@ -91,17 +109,17 @@ random seas, with reefs, foam and food, the program is compared with it for:
   turns.
 - The losses, gains and tracks that the page is given to show.
 - That the keen rival takes a win in this turn's wind, and else stops yours if it can, supposing that
-  you don't trim.
+  you don't trim. That includes a win at sunset.
 
 These have tests of their own:
 
-- That the deeper rivals take a win, block, and see your answer, in a few positions. The dozy one may
-  miss any of those.
-- That each charted voyage can be won, that open water is new and can be crossed, and that every fifth
-  wind is foul.
+- That the deeper rivals take a win, block, and see your answer, and that the cunning one prefers a
+  sooner win, in a few positions. The dozy one may miss any of those.
+- That each charted voyage can be won, that open water is new and can be crossed, and the mix of winds.
+- That the bubbles which you're told you'd lose and collect add up to your raft's new size.
 - The page: that it shows the race's forecast in every turn of one race, its figures and sentences,
-  where it draws your raft and its preview, the logbook, and play by mouse, finger and keys. No page
-  test ends in a tie.
+  where it draws your raft and its preview, a win, a loss and a tie, the logbook, and play by mouse,
+  keys and one or two fingers.
 
 The rest of the picture was only checked by eye, and nobody has listened to the sounds.
 
