@@ -1,26 +1,14 @@
 import random
 import test_tabs { BrowserTab, css }
-import ./helpers { click, open_game, wait_for_turn }
+import ./helpers { click, make_trim, open_game, wait_for_turn, winning_turns }
 import ./rules/chart { column_of }
-import ./rules/hex { Cell }
 import ./rules/sea { Side }
-import ./rules/trim { Trim, allowed_trims }
+import ./rules/trim { allowed_trims }
 import ./rules/voyage { Voyage }
 import ./rules/weather
 import ./words
 
 with test_tabs
-
-// The cells to click in each turn, to win the first voyage.
-const winning_turns: List<List<(Int, Int)>> = [
-  [(4, 10)],
-  [(4, 8)],
-  [(7, 5), (7, 4)],
-  [(8, 6), (9, 2)],
-  [(8, 7), (10, 3)],
-  [(5, 2), (5, 10)],
-  [(12, 8), (11, 8)],
-]
 
 test "a win is announced and logged, and leads on to the next voyage" {
   set_time_limit(5m)
@@ -131,16 +119,6 @@ test "once the winning trim is made, the win is kept however the player leaves t
   later.click("Voyages")
   expect later.texts(css(".record")) == ["Won in 7 turns"]
   expect later.has_text(css("button", showing: "The Nursery"), "Won in 7 turns")
-}
-
-fn make_trim(tab: BrowserTab, trim: Trim) {
-  cells: List<Cell> = match trim {
-    :add(to) => [to]
-    :move(from, to) => [from, to]
-    :pop(from) => [from, from]
-  }
-
-  for cell in cells { click(tab, column_of(cell), cell.r) }
 }
 
 test "up to sunset, the page shows the winds that are dealt, and the race that the rules play" {

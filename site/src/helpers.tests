@@ -1,5 +1,20 @@
 // Steps for page tests. They name a cell by its column and row, as in a lagoon's sketch.
 import test_tabs { BoundingBox, BrowserTab, TestColor, becomes_true, css, open_tab, wait }
+import ./rules/chart { column_of }
+import ./rules/hex { Cell }
+import ./rules/trim { Trim }
+import ./rules/voyage { Voyage }
+
+// The cells to click in each turn, to win the first voyage.
+pub const winning_turns: List<List<(Int, Int)>> = [
+  [(4, 10)],
+  [(4, 8)],
+  [(7, 5), (7, 4)],
+  [(8, 6), (9, 2)],
+  [(8, 7), (10, 3)],
+  [(5, 2), (5, 10)],
+  [(12, 8), (11, 8)],
+]
 
 pub fn sea() -> Text { css("#sea") }
 
@@ -50,6 +65,22 @@ pub fn touch(tab: BrowserTab, column: Int, row: Int) {
 pub fn tap(tab: BrowserTab, column: Int, row: Int) {
   touch(tab, column, row)
   tab.finger_up()
+}
+
+pub fn make_trim(tab: BrowserTab, trim: Trim) {
+  cells: List<Cell> = match trim {
+    :add(to) => [to]
+    :move(from, to) => [from, to]
+    :pop(from) => [from, from]
+  }
+
+  for cell in cells { click(tab, column_of(cell), cell.r) }
+}
+
+pub fn choose(tab: BrowserTab, voyage: Voyage) {
+  tab.click("Voyages")
+  tab.click(css("button", showing: voyage.title))
+  wait_for_turn(tab)
 }
 
 // Waits out any gust and the rival's next trim, and then for its ripples to fade.

@@ -1,14 +1,8 @@
-import test_tabs { BrowserTab, css }
-import ./helpers { open_game, wait_for_turn }
+import test_tabs { css }
+import ./helpers { choose, open_game, wait_for_turn }
 import ./words
 
 with test_tabs
-
-fn choose(tab: BrowserTab, voyage: Voyage) {
-  tab.click("Voyages")
-  tab.click(css("button", showing: voyage.title))
-  wait_for_turn(tab)
-}
 
 test "each charted voyage's rival plans with its own skill" {
   set_time_limit(5m)
