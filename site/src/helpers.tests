@@ -19,8 +19,8 @@ pub const winning_turns: List<List<(Int, Int)>> = [
 pub fn sea() -> Text { css("#sea") }
 
 // Opens the page, and waits for the rival's first trim.
-pub fn open_game() -> BrowserTab {
-  tab = open_tab("/")
+pub fn open_game(browser: Str = "tab") -> BrowserTab {
+  tab = open_tab("/", browser: browser)
   tab.set_frame_rate(4)
   tab.resize(960, 600)
   wait(1s)
