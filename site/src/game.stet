@@ -1,37 +1,35 @@
 // The race that's on the screen, and the player's part in it.
 import worker
-import extra/undo { History }
 import ./hand { Hand }
 import ./logbook
 import ./replay { Replay }
 import ./rules/hex { Cell }
+import ./rules/journal { Journal, kinds_of_luck }
 import ./rules/passage { Passage }
 import ./rules/race { Race }
-import ./rules/search { Plan }
 import ./rules/trim { Trim, allowed_trims }
 import ./rules/voyage { Voyage }
 import ./sound
 
-const kinds_of_luck = 1_000_000_000
-
 pub type Phase = rivals_trim | players_trim | sailing | finished
 
-// Where the player stood before a trim, which Undo goes back to.
-data Turn { race: Race, rivals_plan: Plan? = none }
+// All that's been done in this race. Every position is worked out from it.
+var journal = new_journal(logbook.first_not_won())
 
-var history = History<Turn>.new()
-var luck = Random.below(kinds_of_luck)
-
-pub var voyage = logbook.first_not_won()
-pub var race = @voyage.race(@luck)
 pub var hand = Hand()
 
 pub var last_trim: Trim? = none
-pub var rivals_plan: Plan? = none
 
-// The race only moves on once its replay has been shown, so no figure gives away how that ends.
 pub var replay: Replay? = none
 pub var seconds_since_trim = 0.0
+
+pub live voyage = @journal.voyage
+pub live rivals_plan = @journal.rivals_plan
+
+live latest_race = race_in(@journal)
+
+// The race only moves on once its replay has been shown, so no figure gives away how that ends.
+pub live race = if @replay is none { @latest_race } else { race_in(@journal.undone()) }
 
 pub live phase: Phase = if @replay is not none {
   :sailing
@@ -43,7 +41,7 @@ pub live phase: Phase = if @replay is not none {
   :players_trim
 }
 
-pub live can_undo = @history.can_undo()
+pub live can_undo = not @journal.turns.is_empty()
 pub live lined_up: Trim? = if @phase == :players_trim { @hand.trim(@race.sea) } else { none }
 pub live is_hemmed_in = @phase == :players_trim and allowed_trims(@race.sea, :player).is_empty()
 
@@ -56,6 +54,12 @@ pub live untrimmed_outlook: Passage? = if @race.is_over() {
 
 // What this turn's wind would do with the trim that's lined up, or else with the rafts as they are.
 pub live outlook = look_ahead()
+
+fn new_journal(voyage: Voyage) -> Journal { Journal { voyage, luck: Random.below(kinds_of_luck) } }
+
+fn race_in(journal: Journal?) -> Race {
+  journal?.race() else panic("only trims that the race takes are written down")
+}
 
 fn look_ahead() -> Passage? {
   if @replay is some(replay) { return replay.passage }
@@ -70,8 +74,7 @@ task play_rival {
   await sleep(250ms)
   (position, skill) = (@race, @voyage.rival)
   plan = await worker.run(() => position.plan(skill)) else position.plan(skill)
-  if not @race.trim_rival(plan.trim) { panic("the rival only plans trims that are allowed") }
-  @rivals_plan = plan
+  @journal = @journal.with_rivals_plan(plan)
   @last_trim = plan.trim
   @seconds_since_trim = 0.0
 }
@@ -88,7 +91,6 @@ pub fn pass_time(seconds: F64) {
 }
 
 fn end_turn() {
-  _ = @race.sail(@last_trim) else panic("a trim that could be previewed is allowed")
   @replay = none
   if @race.outcome() is some(outcome) { sound.play_outcome(outcome) }
 }
@@ -100,7 +102,7 @@ pub fn sail(trim: Trim?) {
 
   // A win is logged now, since the player may not stay to see the gust end.
   if sailed.outcome() == :won { logbook.record_win(@voyage, sailed.turns_played) }
-  @history.record(Turn { race: @race, rivals_plan: @rivals_plan })
+  @journal = @journal.with_players_trim(trim)
   if trim is some(made) { sound.play_trim(made) }
   @last_trim = trim
   @replay = Replay(passage)
@@ -108,25 +110,14 @@ pub fn sail(trim: Trim?) {
   @hand = Hand()
 }
 
-pub fn undo() {
-  var turn = Turn { race: @race, rivals_plan: @rivals_plan }
-  if @history.undo(edit turn) { go_to(turn) }
-}
+pub fn undo() { go_to(@journal.undone() else return) }
 
-pub fn restart() {
-  @history.clear()
-  go_to(Turn { race: @voyage.race(@luck) })
-}
+pub fn restart() { go_to(Journal { voyage: @voyage, luck: @journal.luck }) }
 
-pub fn begin(chosen: Voyage) {
-  @voyage = chosen
-  @luck = Random.below(kinds_of_luck)
-  restart()
-}
+pub fn begin(chosen: Voyage) { go_to(new_journal(chosen)) }
 
-fn go_to(turn: Turn) {
-  @race = turn.race
-  @rivals_plan = turn.rivals_plan
+fn go_to(journal: Journal) {
+  @journal = journal
   @last_trim = none
   @replay = none
   @hand = Hand()

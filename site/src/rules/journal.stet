@@ -1,0 +1,54 @@
+// A race, written down as its start and its trims. The only way from a journal to a position is to
+// play those trims by the rules, so no journal can give one that breaks them.
+import ./race { Race }
+import ./search { Plan }
+import ./trim { Trim }
+import ./voyage { Voyage }
+
+pub const kinds_of_luck = 1_000_000_000
+
+pub type Luck = Int where 0 <= it < kinds_of_luck
+
+// The rival's plans are written down too, since a whole race of them takes too long to think again.
+pub data Turn { rivals_plan: Plan, players_trim: Trim? }
+
+// `rivals_plan` is for the turn that follows `turns`, and is none until the rival has trimmed.
+pub data Journal { voyage: Voyage, luck: Luck, turns: List<Turn> = [], rivals_plan: Plan? = none }
+
+// Returns none if the race would refuse any of the trims.
+pub fn Journal.race(self) -> Race? {
+  claim if result is some(race) {
+    race.turns_played == @turns.size and (race.to_trim == :player) == (@rivals_plan is not none)
+  }
+
+  var played = @voyage.race(@luck)
+  for turn in @turns {
+    if not played.trim_rival(turn.rivals_plan.trim) { return none }
+    if played.sail(turn.players_trim) is none { return none }
+  }
+
+  if @rivals_plan is some(plan) and not played.trim_rival(plan.trim) { return none }
+  played
+}
+
+pub fn Journal.with_rivals_plan(self, plan: Plan) -> Journal {
+  Journal { ..self, rivals_plan: plan }
+}
+
+pub fn Journal.with_players_trim(self, players_trim: Trim?) -> Journal {
+  rivals_plan = @rivals_plan else panic("the rival trims first")
+  Journal { ..self, turns: @turns + [Turn { rivals_plan, players_trim }], rivals_plan: none }
+}
+
+// Goes back to just before the player's last trim, if there is one.
+pub fn Journal.undone(self) -> Journal? {
+  last = try @turns.last()
+  Journal { ..self, turns: @turns[..@turns.size - 1], rivals_plan: last.rivals_plan }
+}
+
+// Undo takes back the player's trim and any answer to it, and nothing else.
+pub proof fn undo_takes_back_one_turn(journal: Journal, trim: Trim?, answer: Plan) {
+  claim if journal.with_players_trim(trim) returns trimmed {
+    trimmed.undone() == journal and trimmed.with_rivals_plan(answer).undone() == journal
+  }
+}
