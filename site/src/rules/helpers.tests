@@ -1,8 +1,13 @@
 import random
 import ./chart { Chart, Ground, cell_at, columns, rows }
 import ./hex { Cell }
+import ./journal { Journal, Luck }
+import ./race { Race }
 import ./raft { Raft }
 import ./sea { Sea }
+import ./search { Plan }
+import ./trim { allowed_trims }
+import ./voyage { Voyage }
 
 fn mark_at(sea: Sea, cell: Cell) -> Text {
   if cell == sea.player.snail() { return "P" }
@@ -72,4 +77,25 @@ pub fn random_sea(edit rng: random.Rng, waters: Waters) -> Sea {
     Raft(snails[1], rafts[1]),
     vacant.filter(_ => rng.below(100) < waters.foam),
   ) else panic("each cell was used once")
+}
+
+// Each position in a race of random trims, from its start to its end, with the journal up to there.
+pub fn random_positions(voyage: Voyage, luck: Luck) -> List<(Journal, Race)> {
+  var rng = random.new(luck)
+  var journal = Journal { voyage, luck }, race = voyage.race(luck)
+  var positions: List<(Journal, Race)> = [(journal, race)]
+  while not race.is_over() {
+    trim = rng.choice(allowed_trims(race.sea, race.to_trim))
+    if race.to_trim == :rival {
+      expect race.trim_rival(trim)
+      journal = journal.with_rivals_plan(Plan { trim, shapes_tried: rng.below(5000) })
+    } else {
+      expect race.sail(trim) is not none
+      journal = journal.with_players_trim(trim)
+    }
+
+    positions.push((journal, race))
+  }
+
+  positions
 }

@@ -1,5 +1,6 @@
 // A race, written down as its start and its trims. The only way from a journal to a position is to
 // play those trims by the rules, so no journal can give one that breaks them.
+import json { Json }
 import ./race { Race }
 import ./search { Plan }
 import ./trim { Trim }
@@ -14,6 +15,7 @@ pub data Turn { rivals_plan: Plan, players_trim: Trim? }
 
 // `rivals_plan` is for the turn that follows `turns`, and is none until the rival has trimmed.
 pub data Journal { voyage: Voyage, luck: Luck, turns: List<Turn> = [], rivals_plan: Plan? = none }
+pub Journal is Json
 
 // Returns none if the race would refuse any of the trims.
 pub fn Journal.race(self) -> Race? {
@@ -30,6 +32,8 @@ pub fn Journal.race(self) -> Race? {
   if @rivals_plan is some(plan) and not played.trim_rival(plan.trim) { return none }
   played
 }
+
+pub fn Journal.can_go_on(self) -> Bool { @race() is some(race) and not race.is_over() }
 
 pub fn Journal.with_rivals_plan(self, plan: Plan) -> Journal {
   Journal { ..self, rivals_plan: plan }

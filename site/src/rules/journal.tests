@@ -1,27 +1,6 @@
-import random
 import ./chart { cell_at }
+import ./helpers { random_positions }
 import ./trim { allowed_trims }
-
-// Each position in a race of random trims, from its start to its end, with the journal up to there.
-pub fn random_positions(voyage: Voyage, luck: Luck) -> List<(Journal, Race)> {
-  var rng = random.new(luck)
-  var journal = Journal { voyage, luck }, race = voyage.race(luck)
-  var positions: List<(Journal, Race)> = [(journal, race)]
-  while not race.is_over() {
-    trim = rng.choice(allowed_trims(race.sea, race.to_trim))
-    if race.to_trim == :rival {
-      expect race.trim_rival(trim)
-      journal = journal.with_rivals_plan(Plan { trim, shapes_tried: rng.below(5000) })
-    } else {
-      expect race.sail(trim) is not none
-      journal = journal.with_players_trim(trim)
-    }
-
-    positions.push((journal, race))
-  }
-
-  positions
-}
 
 test "a journal gives the race that was played, at every point in it" (voyage: Voyage, luck: Luck) {
   set_time_limit(2m)
