@@ -57,7 +57,19 @@ trim, whatever you have lined up.
 - You can't pass, unless you have no change to make.
 
 The browser keeps your quickest win on each voyage, with or without Undo, from the moment that you make
-the winning trim. It doesn't keep a race that's under way.
+the winning trim.
+
+## Leaving and coming back
+
+- **The browser keeps the race,** and the page opens where you left it, with every turn to undo. A trim
+  counts from the moment that you make it, and so does an Undo. If you leave during a gust, you come back
+  to the end of it. A trim that's only lined up isn't kept.
+- **A finished race isn't kept,** from the moment of its last trim, unless you undo that. With no race
+  kept, the page opens at the first voyage that you haven't won. If that's open water, it's kept at once.
+- **A kept race is dropped whole** if it's damaged, or has a trim that the rules don't allow. Your wins
+  stay. If the browser can't store a race, you can still play, and no older position is kept in its place.
+- **Two tabs** each go on with their own race. The one in which you last began a race, trimmed or undid
+  is kept, and opening or reloading a tab gives you that one.
 
 ## What's proved
 
@@ -127,6 +139,9 @@ The rest of the picture was only checked by eye, and nobody has listened to the 
 
 site/src/rules has the game, with no vars or views. Start with sea.stet, race.stet and search.stet.
 site/src/picture draws it, game.stet holds the page's state, and app.stet puts the views together.
+That state is a journal of trims (rules/journal.stet), from which every position is worked out, and
+which kept_race.stet stores.
 
-It uses Stet's look, dialogs, shortcuts, icons and undo history. It leaves out toasts and tooltips,
-since they would cover the lagoon, and the line below it already says what's happening.
+It uses Stet's look, dialogs, shortcuts and icons. It leaves out toasts and tooltips, since they would
+cover the lagoon, and the line below it already says what's happening. It leaves out the undo history,
+since the journal that's kept already has every turn.

@@ -1,6 +1,7 @@
 // The race that's on the screen, and the player's part in it.
 import worker
 import ./hand { Hand }
+import ./kept_race
 import ./logbook
 import ./replay { Replay }
 import ./rules/hex { Cell }
@@ -14,7 +15,7 @@ import ./sound
 pub type Phase = rivals_trim | players_trim | sailing | finished
 
 // All that's been done in this race. Every position is worked out from it.
-var journal = new_journal(logbook.first_not_won())
+var journal = kept_race.load() else first_journal()
 
 pub var hand = Hand()
 
@@ -57,6 +58,14 @@ pub live outlook = look_ahead()
 
 fn new_journal(voyage: Voyage) -> Journal { Journal { voyage, luck: Random.below(kinds_of_luck) } }
 
+fn first_journal() -> Journal {
+  first = new_journal(logbook.first_not_won())
+
+  // Any other voyage would open the same way again without being kept.
+  if first.voyage == :open_water { kept_race.replace(first) }
+  first
+}
+
 fn race_in(journal: Journal?) -> Race {
   journal?.race() else panic("only trims that the race takes are written down")
 }
@@ -74,7 +83,9 @@ task play_rival {
   await sleep(250ms)
   (position, skill) = (@race, @voyage.rival)
   plan = await worker.run(() => position.plan(skill)) else position.plan(skill)
-  @journal = @journal.with_rivals_plan(plan)
+  planned = @journal.with_rivals_plan(plan)
+  kept_race.catch_up(@journal, planned)
+  @journal = planned
   @last_trim = plan.trim
   @seconds_since_trim = 0.0
 }
@@ -102,7 +113,7 @@ pub fn sail(trim: Trim?) {
 
   // A win is logged now, since the player may not stay to see the gust end.
   if sailed.outcome() == :won { logbook.record_win(@voyage, sailed.turns_played) }
-  @journal = @journal.with_players_trim(trim)
+  record(@journal.with_players_trim(trim))
   if trim is some(made) { sound.play_trim(made) }
   @last_trim = trim
   @replay = Replay(passage)
@@ -116,8 +127,14 @@ pub fn restart() { go_to(Journal { voyage: @voyage, luck: @journal.luck }) }
 
 pub fn begin(chosen: Voyage) { go_to(new_journal(chosen)) }
 
-fn go_to(journal: Journal) {
+// Whatever the player does to a race goes through here, so it's kept from that moment.
+fn record(journal: Journal) {
   @journal = journal
+  kept_race.replace(journal)
+}
+
+fn go_to(journal: Journal) {
+  record(journal)
   @last_trim = none
   @replay = none
   @hand = Hand()

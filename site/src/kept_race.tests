@@ -1,8 +1,11 @@
 import random
-import test_tabs { BrowserTab, css }
-import ./helpers { choose, click, make_trim, open_game, open_third_turn, tap, wait_for_turn }
+import test_tabs { BrowserTab, TestColor, css, open_blank_tab }
+import ./helpers {
+  choose, click, make_trim, open_game, open_third_turn, pixel, tap, wait_for_turn, winning_turns,
+}
+import ./rules/chart { all_cells, cell_at, column_of }
 import ./rules/race { Race }
-import ./rules/trim { allowed_trims }
+import ./rules/trim { Trim, allowed_trims }
 import ./rules/voyage { Voyage }
 
 with test_tabs
@@ -102,4 +105,151 @@ test "whatever the player does, a page that's reloaded goes on like one that nev
     for tab in tabs { wait_for_turn(tab) }
     expect reloaded.screen() == untouched.screen()
   }
+}
+
+fn turn(tab: BrowserTab) -> Text { tab.texts(css("#turn"))[0] }
+
+// Opens the page in a browser that has already stored these texts.
+fn open_with(stored: [(Text, Text)]) -> BrowserTab {
+  blank = open_blank_tab()
+  for (name, text) in stored { blank.store(:local, name, text) }
+  open_game()
+}
+
+// All that the page says, and the scenery's color in a band of cells where reefs may lie.
+fn lagoon(tab: BrowserTab) -> (Text, List<TestColor>) {
+  box = tab.bounding_box(css("#scenery"))
+  spots = all_cells()
+    .filter(cell => cell.r is 2 | 4 | 6 and 5 <= column_of(cell) <= 17)
+    .map(cell => pixel(box, column_of(cell), cell.r))
+  (tab.screen(), spots.map(((x, y)) => tab.color_at(css("#scenery"), x, y)))
+}
+
+test "open water is the same after a reload, and Restart then goes back to its start" {
+  set_time_limit(5m)
+  tab = open_game()
+  choose(tab, :open_water)
+  start = lagoon(tab)
+  tab.reload()
+  wait_for_turn(tab)
+  expect lagoon(tab) == start
+
+  for _ in 0..2 {
+    race = unseal(tab.stored(:local, "race") else "")?.race() else panic("the race is kept")
+    make_trim(tab, allowed_trims(race.sea, :player)[0])
+    wait_for_turn(tab)
+  }
+
+  tab.reload()
+  expect turn(tab) == "Open Water · turn 3 of 18"
+  tab.click("Restart")
+  wait_for_turn(tab)
+  expect lagoon(tab) == start
+}
+
+test "open water is kept when the page itself opens there, with every other voyage won" {
+  set_time_limit(5m)
+  wins = `{"fewest_turns":{"nursery":9,"teeth":9,"narrows":9,"atoll":9,"crown":9}}`
+  tab = open_with([("logbook", wins)])
+  wait_for_turn(tab)
+  start = lagoon(tab)
+  expect turn(tab) == "Open Water · turn 1 of 18"
+  tab.reload()
+  wait_for_turn(tab)
+  expect lagoon(tab) == start
+}
+
+test "a finished race isn't kept, until its last trim is undone" {
+  set_time_limit(5m)
+  tab = open_game()
+  for cells in winning_turns {
+    for (column, row) in cells { click(tab, column, row) }
+    wait_for_turn(tab)
+  }
+
+  later = open_game()
+  expect turn(later) == "The Teeth · turn 1 of 18"
+  later.click("Voyages")
+  expect later.has_text(css("button", showing: "The Nursery"), "Won in 7 turns")
+  tab.click("Undo")
+  later.reload()
+  expect turn(later) == "The Nursery · turn 7 of 18"
+}
+
+test "a kept race that's damaged is dropped, and the wins are still logged" {
+  set_time_limit(3m)
+  tab = open_with([("logbook", `{"fewest_turns":{"nursery":7}}`)])
+  choose(tab, :atoll)
+  click(tab, 3, 8)
+  wait_for_turn(tab)
+  tab.reload()
+  expect turn(tab) == "The Atoll · turn 2 of 18"
+
+  text = tab.stored(:local, "race") else panic("the race is kept")
+  var on_reef = unseal(text) else panic("it's whole")
+  on_reef.turns[0].players_trim = Trim.add(cell_at(9, 8))
+  for damaged in [text[..text.size / 2], seal(on_reef)] {
+    tab.store(:local, "race", damaged)
+    tab.reload()
+    expect turn(tab) == "The Teeth · turn 1 of 18"
+    tab.click("Voyages")
+    expect tab.texts(css(".record")) == ["Won in 7 turns"]
+  }
+}
+
+test "the page opens and plays, whatever is stored under each of its keys" {
+  set_time_limit(3m)
+  junk: Text = each("", "null", `{"journal":7,"fewest_turns":[1e999]}`, "[".repeat(100_000))
+  tab = open_with([("race", junk), ("logbook", junk), ("sound", junk)])
+  click(tab, 4, 10)
+  tab.reload()
+  expect turn(tab) == "The Nursery · turn 2 of 18"
+}
+
+test "with no room to store it, a race goes on, and no older position comes back" {
+  set_time_limit(3m)
+  tab = open_third_turn()
+  tab.set_storage_full(true)
+  click(tab, 3, 6)
+  wait_for_turn(tab)
+  expect turn(tab) == "The Nursery · turn 4 of 18"
+  tab.click("Undo")
+  expect turn(tab) == "The Nursery · turn 3 of 18"
+  tab.reload()
+  expect turn(tab) == "The Nursery · turn 1 of 18"
+}
+
+// The turn at which a new tab opens.
+fn kept_turn() -> Text {
+  tab = open_game()
+  shown = turn(tab)
+  tab.close()
+  shown
+}
+
+test "two tabs go on with their own races, and the one that the player last acted in is kept" {
+  set_time_limit(5m)
+  (first, second) = (open_third_turn(), open_game())
+  choose(second, :teeth)
+  expect kept_turn() == "The Teeth · turn 1 of 18" and turn(first) == "The Nursery · turn 3 of 18"
+
+  // The first tab's rival trims last, since a hidden tab's gust waits. That doesn't count.
+  click(first, 3, 6)
+  first.hide()
+  expect kept_turn() == "The Nursery · turn 4 of 18"
+  click(second, 3, 8)
+  wait_for_turn(second)
+  first.show()
+  wait_for_turn(first)
+  expect turn(first) == "The Nursery · turn 4 of 18" and turn(second) == "The Teeth · turn 2 of 18"
+  expect kept_turn() == "The Teeth · turn 2 of 18"
+
+  first.click("Undo")
+  expect kept_turn() == "The Nursery · turn 3 of 18" and turn(second) == "The Teeth · turn 2 of 18"
+
+  // The second U has nothing to undo, so it doesn't count either.
+  second.press("u")
+  first.click("Undo")
+  second.press("u")
+  expect kept_turn() == "The Nursery · turn 2 of 18"
 }
