@@ -1,5 +1,6 @@
 // Rafts of Bubbles, a race between two sea snails. The game itself is in rules/.
 import icons { Icon }
+import widgets/dialog
 import ./dashboard { Dashboard }
 import ./finish { Finish }
 import ./game
@@ -7,6 +8,7 @@ import ./helm { Helm }
 import ./help { Help }
 import ./keys
 import ./lagoon { Lagoon }
+import ./rules/journal { Journal }
 import ./rules/race { Race }
 import ./rules/search
 import ./rules/voyage { turns_to_sunset }
@@ -15,6 +17,15 @@ import ./sound
 
 // No part of the page can hand the search other winds than the race's forecast.
 claim never uses search.plan except [Race.plan]
+
+// A race changes only by a trim or an Undo, unless it isn't under way or the player agrees to
+// leave.
+claim before game.record(journal) {
+  Journal.with_players_trim returned journal
+    or Journal.undone returned some(journal)
+    or Journal.is_under_way returned false
+    or dialog.confirm returned true
+}
 
 var shows_voyages = false
 var shows_help = false

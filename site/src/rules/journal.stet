@@ -35,6 +35,13 @@ pub fn Journal.race(self) -> Race? {
 
 pub fn Journal.can_go_on(self) -> Bool { @race() is some(race) and not race.is_over() }
 
+// Whether the player has anything to lose by leaving.
+pub fn Journal.is_under_way(self) -> Bool {
+  claim if @race() is some(race) { result == (race.turns_played > 0 and race.outcome() is none) }
+
+  not @turns.is_empty() and @can_go_on()
+}
+
 pub fn Journal.with_rivals_plan(self, plan: Plan) -> Journal {
   Journal { ..self, rivals_plan: plan }
 }

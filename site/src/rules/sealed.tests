@@ -1,4 +1,3 @@
-import random
 import ./chart { cell_at }
 import ./helpers { random_positions }
 import ./hex { Cell }
