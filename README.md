@@ -68,6 +68,9 @@ the winning trim.
   kept, the page opens at the first voyage that you haven't won. If that's open water, it's kept at once.
 - **A kept race is dropped whole** if it's damaged, or has a trim that the rules don't allow. Your wins
   stay. If the browser can't store a race, you can still play, and no older position is kept in its place.
+- **"Leave this race?"** is asked by Restart and by choosing any voyage, while the race has a trim of yours
+  that isn't undone, and isn't over. It's over from the moment of its last trim. "Keep sailing" is the
+  default, and it and Escape go back to the race as it was.
 - **Two tabs** each go on with their own race. The one in which you last began a race, trimmed or undid
   is kept, and opening or reloading a tab gives you that one.
 

@@ -61,5 +61,6 @@ view Page() {
     <Helm/>
     if @shows_voyages { <Voyages on.close={@shows_voyages = false}/> }
     if @shows_help { <Help on.close={@shows_help = false}/> }
+    <dialog.ConfirmDialog/>
   </main>
 }

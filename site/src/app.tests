@@ -1,6 +1,6 @@
 import random
 import test_tabs { BrowserTab, css }
-import ./helpers { click, make_trim, open_game, wait_for_turn, winning_turns }
+import ./helpers { click, leave, make_trim, open_game, wait_for_turn, winning_turns }
 import ./rules/chart { column_of }
 import ./rules/sea { Side }
 import ./rules/trim { allowed_trims }
@@ -159,7 +159,7 @@ test "choosing a voyage in the middle of a gust starts it afresh" {
   click(tab, 4, 10)
   tab.click("Voyages")
   tab.click(css("button", showing: "The Narrows"))
-  wait_for_turn(tab)
+  leave(tab)
   expect tab.texts(css("#turn")) == ["The Narrows · turn 1 of 18"]
   expect tab.has_text(css("#detail"), "Indigo tried") and tab.is_disabled("Undo")
 }

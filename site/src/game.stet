@@ -1,4 +1,5 @@
 // The race that's on the screen, and the player's part in it.
+import widgets/dialog
 import worker
 import ./hand { Hand }
 import ./kept_race
@@ -123,9 +124,20 @@ pub fn sail(trim: Trim?) {
 
 pub fn undo() { go_to(@journal.undone() else return) }
 
-pub fn restart() { go_to(Journal { voyage: @voyage, luck: @journal.luck }) }
+pub fn restart() { leave_for(Journal { voyage: @voyage, luck: @journal.luck }) }
 
-pub fn begin(chosen: Voyage) { go_to(new_journal(chosen)) }
+pub fn begin(chosen: Voyage) { leave_for(new_journal(chosen)) }
+
+action leave_for(next: Journal) {
+  skip if running
+
+  if @journal.is_under_way() {
+    agrees = await dialog.confirm("Leave this race?", accept: "Leave", decline: "Keep sailing", is_destructive: true)
+    if not agrees { return }
+  }
+
+  go_to(next)
+}
 
 // Whatever the player does to a race goes through here, so it's kept from that moment.
 fn record(journal: Journal) {

@@ -111,6 +111,7 @@ test "Undo and Restart bring back the first turn, even in the middle of a gust" 
       click(tab, 4, 10)
       if lets_it_end { wait_for_turn(tab) }
       tab.click(button)
+      if button == "Restart" { tab.click("Leave") }
       wait_for_turn(tab)
       expect tab.screen() == first_turn
     }

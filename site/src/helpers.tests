@@ -77,6 +77,12 @@ pub fn make_trim(tab: BrowserTab, trim: Trim) {
   for cell in cells { click(tab, column_of(cell), cell.r) }
 }
 
+// Answers "Leave this race?", which has to be on the screen.
+pub fn leave(tab: BrowserTab) {
+  tab.click("Leave")
+  wait_for_turn(tab)
+}
+
 pub fn choose(tab: BrowserTab, voyage: Voyage) {
   tab.click("Voyages")
   tab.click(css("button", showing: voyage.title))

@@ -1,7 +1,7 @@
 import random
 import test_tabs { BrowserTab, TestColor, css, open_blank_tab }
 import ./helpers {
-  choose, click, make_trim, open_game, open_third_turn, pixel, tap, wait_for_turn, winning_turns,
+  choose, click, leave, make_trim, open_game, open_third_turn, pixel, tap, wait_for_turn, winning_turns,
 }
 import ./rules/chart { all_cells, cell_at, column_of }
 import ./rules/race { Race }
@@ -91,12 +91,19 @@ test "whatever the player does, a page that's reloaded goes on like one that nev
       }
       :restart => {
         turns.truncate(1)
-        for tab in tabs { tab.click("Restart") }
+        for tab in tabs {
+          tab.click("Restart")
+          tab.click("Leave")
+        }
       }
       :choose => {
         voyage = voyage.next()
+        for tab in tabs {
+          choose(tab, voyage)
+          if turns.size > 1 { tab.click("Leave") }
+        }
+
         turns = [after_rival(voyage.race(0), voyage)]
-        for tab in tabs { choose(tab, voyage) }
       }
     }
 
@@ -143,7 +150,7 @@ test "open water is the same after a reload, and Restart then goes back to its s
   tab.reload()
   expect turn(tab) == "Open Water · turn 3 of 18"
   tab.click("Restart")
-  wait_for_turn(tab)
+  leave(tab)
   expect lagoon(tab) == start
 }
 
@@ -231,6 +238,7 @@ test "two tabs go on with their own races, and the one that the player last acte
   set_time_limit(5m)
   (first, second) = (open_third_turn(), open_game())
   choose(second, :teeth)
+  leave(second)
   expect kept_turn() == "The Teeth · turn 1 of 18" and turn(first) == "The Nursery · turn 3 of 18"
 
   // The first tab's rival trims last, since a hidden tab's gust waits. That doesn't count.

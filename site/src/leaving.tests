@@ -1,5 +1,5 @@
 import test_tabs { BrowserTab, css }
-import ./helpers { choose, open_third_turn }
+import ./helpers { choose, click, open_game, open_third_turn, tap, wait_for_turn, winning_turns }
 
 with test_tabs
 
@@ -27,4 +27,73 @@ test "Restart and choosing a voyage ask before they end a race" {
   expect tab.texts(css("#turn")) == ["The Teeth · turn 1 of 18"]
   choose(tab, :atoll)
   expect not is_asking(tab) and tab.texts(css("#turn")) == ["The Atoll · turn 1 of 18"]
+}
+
+test "Keep sailing is the default, and leaves a lined-up trim and the kept race as they were" {
+  set_time_limit(3m)
+  tab = open_third_turn()
+
+  // A mouse over the lagoon would aim for itself, so it's put aside and a finger takes over.
+  tab.hover(css("h1"))
+  tap(tab, 3, 6)
+  (lined_up, kept) = (tab.screen(), tab.stored(:local, "race"))
+  for key in ["enter", "escape"] {
+    for by_restart in [true, false] {
+      tab.tap(if by_restart { "Restart" } else { "Voyages" })
+      if not by_restart { tab.tap(css("button", showing: "Open Water")) }
+      expect tab.is_focused("Keep sailing")
+
+      // The game's own keys do nothing while it asks.
+      tab.press("u")
+      tab.press(key)
+      expect tab.screen() == lined_up and tab.stored(:local, "race") == kept
+    }
+  }
+}
+
+test "a race is under way from the first trim's gust, until that trim is undone" {
+  set_time_limit(3m)
+  tab = open_game()
+  click(tab, 4, 10)
+  tab.click("Restart")
+  tab.click("Keep sailing")
+  wait_for_turn(tab)
+  expect tab.texts(css("#turn")) == ["The Nursery · turn 2 of 18"]
+  tab.click("Undo")
+  choose(tab, :teeth)
+  expect not is_asking(tab) and tab.texts(css("#turn")) == ["The Teeth · turn 1 of 18"]
+}
+
+test "nothing is asked once the race is over" {
+  set_time_limit(5m)
+  tab = open_game()
+  for cells in winning_turns {
+    for (column, row) in cells { click(tab, column, row) }
+    wait_for_turn(tab)
+  }
+
+  button = each("Race again", "Restart", "Next voyage")
+  tab.click(button)
+  voyage = if button == "Next voyage" { "The Teeth" } else { "The Nursery" }
+  expect not is_asking(tab) and tab.texts(css("#turn")) == ["{voyage} · turn 1 of 18"]
+}
+
+test "a double click on a voyage doesn't answer the question that appears under it" {
+  set_time_limit(3m)
+  tab = open_third_turn()
+  tab.click("Restart")
+  wait_for_turn(tab)
+  button = tab.bounding_box("Leave")
+  tab.press("escape")
+
+  tab.click("Voyages")
+  wait_for_turn(tab)
+  charts = tab.bounding_box(css(".charts"))
+  tab.point_at(
+    css(".charts"),
+    button.x + button.width / 2.0 - charts.x,
+    button.y + button.height - 5.0 - charts.y,
+  )
+  tab.double_click(css(".charts"))
+  expect is_asking(tab) and tab.texts(css("#turn")) == ["The Nursery · turn 3 of 18"]
 }

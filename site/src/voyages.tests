@@ -1,5 +1,5 @@
 import test_tabs { css }
-import ./helpers { choose, open_game, wait_for_turn }
+import ./helpers { choose, leave, open_game }
 import ./words
 
 with test_tabs
@@ -23,7 +23,7 @@ test "open water is new each time that it's chosen, and Restart keeps it" {
   // Restart is only offered once there's a turn to take back.
   for key in ["right", "enter"] { tab.press(key) }
   tab.click("Restart")
-  wait_for_turn(tab)
+  leave(tab)
   expect tab.screen() == first
   choose(tab, :open_water)
   expect tab.screen() != first
