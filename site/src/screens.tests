@@ -1,6 +1,10 @@
 // What has to stay in view, on screens of any size.
-import test_tabs { BoundingBox, BrowserTab, css }
-import ./helpers { click, open_game, pixel, sea, wait_for_turn, winning_turns }
+import random
+import test_tabs { BoundingBox, BrowserTab, css, open_blank_tab }
+import ./helpers { click, make_trim, open_game, pixel, sea, wait_for_turn, winning_turns }
+import ./rules/helpers as rules_helpers { random_positions }
+import ./rules/journal { Journal }
+import ./rules/sealed { seal }
 
 with test_tabs
 
@@ -70,4 +74,45 @@ test "on a small phone held sideways, the result card leaves the finish in view"
   for button in ["Race again", "Next voyage"] { tab.point_at(button, 5.0, 5.0) }
   tab.click("Undo")
   expect tab.texts(css("#headline")) != ["The race is over."]
+}
+
+// Both sides of each size at which the layout has changed, and then some at random.
+fn screen_sizes() -> List<(Int, Int)> {
+  var sizes = List<(Int, Int)>()
+  for width in [360, 640, 672, 673, 928, 929, 1920] {
+    for height in [360, 480, 481, 544, 545, 640, 1200] { sizes.push((width, height)) }
+  }
+
+  var rng = random.new(1)
+  for _ in 0..15 { sizes.push((rng.between(360, 1400), rng.between(360, 1000))) }
+  sizes.filter(((width, height)) => max(width, height) >= 640)
+}
+
+// A touch screen gets larger buttons.
+fn open_at(journal: Journal, has_touch_screen: Bool) -> BrowserTab {
+  tab = open_blank_tab()
+  tab.store(:local, "race", seal(journal))
+  if has_touch_screen { tab.add_touch_screen() }
+  tab.visit("/")
+  tab.set_frame_rate(4)
+  wait_for_turn(tab)
+  tab
+}
+
+test "at any size, the longest result card leaves the food, the line and Undo clear" {
+  set_time_limit(5m)
+  (finished, _) = random_positions(:nursery, 1).last() else panic("a race has a start")
+  tab = open_at(finished.undone() else panic("it has turns"), each(false, true))
+  make_trim(tab, finished.turns.last()?.players_trim else panic("the player had room"))
+  wait_for_turn(tab)
+  expect tab.is_visible("Mauve dines tonight") and tab.has_text(css("section"), "The sun set")
+
+  tab.point_at(css("main"), 1.0, 1.0)
+  var hidden = List<Text>()
+  for (width, height) in screen_sizes() {
+    tab.resize(width, height)
+    hidden.append(hidden_at_finish(tab, window_of(width, height)))
+  }
+
+  expect hidden.join(", ") == ""
 }
