@@ -64,7 +64,7 @@ hgroup p { margin: 0 }
 }
 
 /* On a phone that's held sideways, everything else goes in a column beside the lagoon. */
-@media (orientation: landscape) and (max-height: 30rem) {
+@media (orientation: landscape) and (max-height: 34rem) {
   main {
     display: grid;
     grid-template: auto auto minmax(0, 1fr) / 1fr 14rem;

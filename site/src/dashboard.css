@@ -81,7 +81,7 @@ li:first-child {
   .vane { font-size: 1.2em }
 }
 
-@media (orientation: landscape) and (max-height: 30rem) {
+@media (orientation: landscape) and (max-height: 34rem) {
   .dashboard { grid-template-columns: 1fr 1fr; column-gap: 0 }
   .standing { font-size: 0.7rem }
   ol { grid-area: 2 / 1 / 3 / 3; flex-direction: column; height: 5.6rem }

@@ -1,10 +1,11 @@
+/* The food lies in the lagoon's last third, so the card keeps to the two thirds before that. */
 section {
   position: absolute;
-  left: 12%;
+  left: clamp(1%, 62% - 24rem, 12%);
   display: grid;
   justify-items: center;
   gap: 0.9rem;
-  width: min(24rem, 94%);
+  width: min(24rem, 61%);
   padding: 1.5rem;
   border-radius: 20px;
   background: #0b2440;
@@ -26,7 +27,13 @@ h2 {
 }
 
 @media (orientation: portrait) {
-  section { left: auto; bottom: 4% }
+  section { left: auto; bottom: 4%; width: min(24rem, 94%) }
+}
+
+@container (max-width: 40rem) or (max-height: 24rem) {
+  section { gap: 0.5rem; padding: 0.75rem 0.5rem; font-size: 0.85rem }
+  h2 { font-size: 1.3rem }
+  .row { justify-content: center; gap: 0.4rem }
 }
 
 @media (prefers-reduced-motion: no-preference) {

@@ -38,7 +38,7 @@ p { margin: 0 }
   .primary { flex: 1 }
 }
 
-@media (orientation: landscape) and (max-height: 30rem) {
+@media (orientation: landscape) and (max-height: 34rem) {
   footer { flex-direction: column; align-items: stretch; height: auto }
   .words { min-height: 0; overflow-y: auto }
   .buttons { flex-wrap: wrap }
