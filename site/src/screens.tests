@@ -1,7 +1,7 @@
 // What has to stay in view, on screens of any size.
 import random
 import test_tabs { BoundingBox, BrowserTab, css, open_blank_tab }
-import ./helpers { click, make_trim, open_game, pixel, sea, wait_for_turn, winning_turns }
+import ./helpers { click, make_trim, open_game, pixel, sea, tap, wait_for_turn, winning_turns }
 import ./rules/helpers as rules_helpers { random_positions }
 import ./rules/journal { Journal }
 import ./rules/sealed { seal }
@@ -115,4 +115,33 @@ test "at any size, the longest result card leaves the food, the line and Undo cl
   }
 
   expect hidden.join(", ") == ""
+}
+
+// Which of the two lines are cut off, off the screen, or over something else.
+fn cut_off_lines(tab: BrowserTab, window: BoundingBox) -> List<Text> {
+  frame = tab.bounding_box(css(".words"))
+  others = tab.bounding_boxes(css("footer button, #sea, .dashboard"))
+  var cut_off = List<Text>()
+  for name in ["#headline", "#detail"] {
+    line = tab.bounding_box(css(name))
+    if not (is_within(line, frame) and others.all(other => is_beside(line, other, window))) {
+      cut_off.push("{name} at {window.width} by {window.height}")
+    }
+  }
+
+  cut_off
+}
+
+test "on a small phone, both lines are whole with a bubble in hand" {
+  set_time_limit(5m)
+  tab = open_game()
+  tab.resize(360, 640)
+  play(tab, winning_turns[..6])
+  lagoon = tab.bounding_box(sea())
+  tap(tab, 12, 8)
+  expect tab.is_visible("Pop it, and you sail 2 cells, run aground and lose 6 bubbles.")
+  expect tab.texts(css("#detail"))[0]
+    .ends_with("As you are, you'd sail 6 cells, lose 4 bubbles and reach the food.")
+  expect cut_off_lines(tab, window_of(360, 640)) == []
+  expect tab.bounding_box(sea()) == lagoon
 }
