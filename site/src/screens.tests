@@ -145,3 +145,24 @@ test "on a small phone, both lines are whole with a bubble in hand" {
   expect cut_off_lines(tab, window_of(360, 640)) == []
   expect tab.bounding_box(sea()) == lagoon
 }
+
+test "at any size, both lines are whole, and lining a trim up leaves the lagoon where it is" {
+  set_time_limit(5m)
+
+  // A search of a million trims in random races found no lines that were much longer than these.
+  (journal, _) = random_positions(:nursery, 9)[31]
+  tab = open_at(journal, each(false, true))
+  var cut_off = List<Text>()
+  for (width, height) in screen_sizes() {
+    tab.resize(width, height)
+    lagoon = tab.bounding_box(sea())
+    tap(tab, 12, 9)
+    tap(tab, 13, 9)
+    expect tab.texts(css(".words p")).map(line => line.size) == [118, 203]
+    expect tab.bounding_box(sea()) == lagoon
+    cut_off.append(cut_off_lines(tab, window_of(width, height)))
+    tab.press("escape")
+  }
+
+  expect cut_off.join(", ") == ""
+}
