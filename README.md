@@ -59,6 +59,12 @@ trim, whatever you have lined up.
 The browser keeps your quickest win on each voyage, with or without Undo, from the moment that you make
 the winning trim.
 
+On any screen from 360 by 640 or 640 by 360 upward:
+
+- Both lines below the lagoon are whole, with no scrolling, and the lagoon doesn't move as they change.
+  Lines that are too long for their room are set in smaller type.
+- The result card leaves the food, "The race is over." and Undo clear.
+
 ## Leaving and coming back
 
 - **The browser keeps the race,** and the page opens where you left it, with every turn to undo. A trim

@@ -63,11 +63,11 @@ hgroup p { margin: 0 }
   hgroup p { font-size: 0.75rem }
 }
 
-/* On a phone that's held sideways, everything else goes in a column beside the lagoon. */
+/* On a phone that's held sideways, all but the words go in a column beside the lagoon. */
 @media (orientation: landscape) and (max-height: 34rem) {
   main {
     display: grid;
-    grid-template: auto auto minmax(0, 1fr) / 1fr 14rem;
+    grid-template: auto auto minmax(0, 1fr) auto / 1fr 14rem;
     max-width: none;
     min-height: 20rem;
   }

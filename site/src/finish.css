@@ -31,7 +31,13 @@ h2 {
 }
 
 @container (max-width: 40rem) or (max-height: 24rem) {
-  section { gap: 0.5rem; padding: 0.75rem 0.5rem; font-size: 0.85rem }
+  section {
+    gap: 0.5rem;
+    padding: 0.75rem 0.5rem;
+    box-shadow: 0 0 0 2px var(--winner);
+    font-size: 0.85rem;
+  }
+
   h2 { font-size: 1.3rem }
   .row { justify-content: center; gap: 0.4rem }
 }

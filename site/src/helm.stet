@@ -1,4 +1,5 @@
 // The strip below the lagoon: what to do next, and the buttons that do it.
+import browser
 import icons { Icon }
 import ./game
 import ./rules/passage { Passage }
@@ -58,8 +59,26 @@ fn hint() -> Text {
 }
 
 pub view Helm() {
+  var scale = 1.0
+
+  // Their room is fixed, so the rare lines that are too long for it are set smaller until they fit.
+  task fit_words {
+    restart on headline(), detail()
+
+    loop {
+      for twentieths in reverse 10..=20 {
+        @scale = F64(twentieths) / 20.0
+        await next_draw()
+        box = document.element("div.words")
+        if box.scroll_height <= box.client_height { break }
+      }
+
+      await Window.wait_for(["resize"])
+    }
+  }
+
   <footer>
-    <div class="words" role="status">
+    <div class="words" role="status" style.--scale="{@scale}">
       <p id="headline">{headline()}</p>
       <p id="detail">{detail()}</p>
     </div>

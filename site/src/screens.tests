@@ -143,6 +143,7 @@ test "on a small phone, both lines are whole with a bubble in hand" {
   expect tab.texts(css("#detail"))[0]
     .ends_with("As you are, you'd sail 6 cells, lose 4 bubbles and reach the food.")
   expect cut_off_lines(tab, window_of(360, 640)) == []
+  expect tab.attribute(css(".words"), "style") == "--scale: 1;"
   expect tab.bounding_box(sea()) == lagoon
 }
 
