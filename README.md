@@ -10,19 +10,6 @@ It's written in Stet, whose pages are experimental. It has been tried only in Ch
     stet test           # needs Node 22.15 or later, and Chromium
     stet prove
 
-## Open questions for the owner
-
-- **Should a sail shrink in the middle of a gust?** SPEC.md says that only connected bubbles count toward
-  it. They're counted once, as the wind begins. So a raft of eight lanes that loses four on its first
-  step still sails six cells in light air, where one of four lanes would sail two. Counting at each step
-  would make reefs costlier, and the voyages might need retuning.
-- **Should a race under way be kept?** A reload, Restart or choosing any voyage, even the current one,
-  ends it with no warning, and Undo can't bring it back. In open water, only Restart keeps the same
-  lagoon and weather.
-- **Should the deeper rivals try every block?** They weigh your answers to only their six most promising
-  trims, so they can lose in a turn when another trim would have stopped you. Trying more would be
-  slower, and with a raft of twenty bubbles the cunning one already thinks for several seconds.
-
 ## Playing
 
 Each turn the rival changes one bubble on its raft's rim, you change one on yours, and the wind
@@ -31,11 +18,12 @@ twice to **pop** it. Pointing shows where both rafts would end up. With a finger
 that and the second confirms it, and of several fingers only the latest counts. The arrow keys and Enter
 work too, and U undoes a turn. The line below the lagoon counts the bubbles that you'd lose or collect,
 by the trim or by the wind. From the second turn on, "As you are" says what the wind would do with no
-trim, whatever you have lined up.
+trim, whatever you have lined up, and it stays while you hold a bubble.
 
-- **Sail.** A gale pushes a raft a cell for each lane of wind that it covers when the gust begins. A
-  breeze gives one cell fewer, and light air two fewer. Each five winds have one gale, two breezes and
-  two light airs, and the fifth blows away from the food.
+- **Sail.** A gale pushes a raft a cell for each lane of wind that it covers. A breeze gives one cell
+  fewer, and light air two fewer. A sail is counted once, as the gust begins, whatever the raft loses or
+  collects on the way. Each five winds have one gale, two breezes and two light airs, and the fifth
+  blows away from the food.
 - **Rudder.** With at least two more lanes on one side of the snail than on the other, the first step
   veers to that side.
 - **Reefs** and the shore pinch off the bubbles that hit them, and any that hung from those. A raft
@@ -43,8 +31,9 @@ trim, whatever you have lined up.
 - **Loose bubbles** stay put, and join a raft that touches them when it trims, steps or comes to rest.
   Coming to rest doesn't collect one that was pinched off in the same turn, and the rival gets a piece
   that both come to rest against.
-- **Shoves.** A raft with more bubbles pushes the other along, and otherwise it's blocked. The rival
-  gets a cell that both are heading for. You can only add bubbles while you have fewer than six.
+- **Shoves.** A raft with more bubbles pushes the other along, and otherwise it's blocked. A veering
+  raft tries its own step before it's shoved. The rival gets a cell that both are heading for. You can
+  only add bubbles while you have fewer than six.
 - **Hooks.** Two rafts are hooked for a heading when each is in the way of the other's step that way,
   counting the loose bubbles that the step would take along. If both have a step that way at the same
   moment, both take it, whatever their sizes. If only one has, and it has more bubbles, it shoves, and
@@ -54,6 +43,8 @@ trim, whatever you have lined up.
   ones, they don't take that step together. Each tries it alone, by the rules for reefs and shoves.
 - **The finish.** The wind drops once a snail is on the food. A step that the other takes at the same
   moment still counts, so two can tie. After 18 turns the nearer snail wins.
+- **The deeper rivals** weigh your answers to only their six most promising trims, so they can lose in a
+  turn when another would have stopped you.
 - You can't pass, unless you have no change to make.
 
 The browser keeps your quickest win on each voyage, with or without Undo, from the moment that you make
