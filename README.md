@@ -64,7 +64,9 @@ On any screen from 360 by 640 or 640 by 360 upward:
 - **A finished race isn't kept,** from the moment of its last trim, unless you undo that. With no race
   kept, the page opens at the first voyage that you haven't won. If that's open water, it's kept at once.
 - **A kept race is dropped whole** if it's damaged, or has a trim that the rules don't allow. Your wins
-  stay. If the browser can't store a race, you can still play, and no older position is kept in its place.
+  stay. The rival's trims are checked against the rules but aren't thought out again, which would be
+  slow. So someone who also forges the checksum can give it another trim that's allowed.
+- **If the browser can't store a race,** you can still play, and no older position is kept in its place.
 - **"Leave this race?"** is asked by Restart and by choosing any voyage, while the race has a trim of yours
   that isn't undone, and isn't over. It's over from the moment of its last trim. "Keep sailing" is the
   default, and it and Escape go back to the race as it was.
@@ -109,6 +111,15 @@ These hold for every call that returns. Nothing is proved about panics.
 - **The rival** only plans what the race will take. The only winds that its search is given, anywhere
   in the page, are the race's forecast, and later winds make no difference to its plan. Its trim
   doesn't change that forecast, and the winds that then come are the ones that it gave.
+- **A kept race** is a journal of trims. The text that's written for an unfinished race reads back as
+  the same journal. Any text at all gives either nothing, or a journal that plays out to an unfinished
+  race, whose bubbles keep the rules above. Undo takes your last trim and the rival's answer out of a
+  journal, and nothing else. When the page stores and loads that text, and that damage to it is noticed,
+  are only tested.
+- **Leaving.** The one function by which you change a race is only called for a trim or an Undo, or
+  after the page has found that a race isn't under way, or has had a yes from you. A race is under way
+  just if you've played a turn and it has no outcome. That it's the race on the screen which is asked
+  about, and what the question says, are only tested.
 
 ## What's only tested
 
@@ -132,6 +143,11 @@ These have tests of their own:
 - The page: that it shows the race's forecast in every turn of one race, its figures and sentences,
   where it draws your raft and its preview, a win, a loss and a tie, the logbook, and play by mouse,
   keys and one or two fingers.
+- That a journal gives the race that was played, and that a page which is reloaded after each of some
+  random steps goes on like one that isn't. Also two tabs, full storage, and stored text that's cut
+  short, altered or junk.
+- The two lines, the result card and the lagoon's place, at about sixty screen sizes, with and without a
+  touch screen.
 
 The rest of the picture was only checked by eye, and nobody has listened to the sounds.
 
