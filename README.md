@@ -67,9 +67,9 @@ On any screen from 360 by 640 or 640 by 360 upward:
   stay. The rival's trims are checked against the rules but aren't thought out again, which would be
   slow. So someone who also forges the checksum can give it another trim that's allowed.
 - **If the browser can't store a race,** you can still play, and no older position is kept in its place.
-- **"Leave this race?"** is asked by Restart and by choosing any voyage, while the race has a trim of yours
-  that isn't undone, and isn't over. It's over from the moment of its last trim. "Keep sailing" is the
-  default, and it and Escape go back to the race as it was.
+- **"Leave this race?"** is asked by Restart and by choosing any voyage, while the race has a trim of
+  yours that isn't undone, and isn't over. It's over from the moment of its last trim. "Keep sailing" is
+  the default, and it and Escape go back to the race as it was.
 - **Two tabs** each go on with their own race. The one in which you last began a race, trimmed or undid
   is kept, and opening or reloading a tab gives you that one.
 

@@ -1,6 +1,6 @@
 // The race that's on the screen, and the player's part in it.
-import widgets/dialog
 import worker
+import widgets/dialog
 import ./hand { Hand }
 import ./kept_race
 import ./logbook
@@ -132,7 +132,12 @@ action leave_for(next: Journal) {
   skip if running
 
   if @journal.is_under_way() {
-    agrees = await dialog.confirm("Leave this race?", accept: "Leave", decline: "Keep sailing", is_destructive: true)
+    agrees = await dialog.confirm(
+      "Leave this race?",
+      accept: "Leave",
+      decline: "Keep sailing",
+      is_destructive: true,
+    )
     if not agrees { return }
   }
 

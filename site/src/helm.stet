@@ -61,7 +61,7 @@ fn hint() -> Text {
 pub view Helm() {
   var scale = 1.0
 
-  // Their room is fixed, so the rare lines that are too long for it are set smaller until they fit.
+  // The words' room is fixed, so lines that are too long for it are set smaller until they fit.
   task fit_words {
     restart on headline(), detail()
 

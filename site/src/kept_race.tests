@@ -1,7 +1,8 @@
 import random
 import test_tabs { BrowserTab, TestColor, css, open_blank_tab }
 import ./helpers {
-  choose, click, leave, make_trim, open_game, open_third_turn, pixel, tap, wait_for_turn, winning_turns,
+  choose, click, leave, make_trim, open_game, open_third_turn, pixel, tap, wait_for_turn,
+  winning_turns,
 }
 import ./rules/chart { all_cells, cell_at, column_of }
 import ./rules/race { Race }
