@@ -2,7 +2,8 @@
 
 A turn-based race between two violet sea snails, drawn on a canvas. Reshape your raft to catch the
 wind, shove your rival, steal the bubbles that the reefs pinch off, and get to the food first. There
-are five charted voyages, open water that's new each time, and four rivals.
+are five charted voyages, open water that's new each time, four rivals, and a chart room in which to
+draw lagoons of your own.
 
 It's written in Stet, whose pages are experimental. It has been tried only in Chromium.
 
@@ -67,11 +68,56 @@ On any screen from 360 by 640 or 640 by 360 upward:
   stay. The rival's trims are checked against the rules but aren't thought out again, which would be
   slow. So someone who also forges the checksum can give it another trim that's allowed.
 - **If the browser can't store a race,** you can still play, and no older position is kept in its place.
-- **"Leave this race?"** is asked by Restart and by choosing any voyage, while the race has a trim of
-  yours that isn't undone, and isn't over. It's over from the moment of its last trim. "Keep sailing" is
-  the default, and it and Escape go back to the race as it was.
+- **"Leave this race?"** is asked by Restart, by choosing any voyage or lagoon, by "Sail it" and by a
+  link, while the race has a trim of yours that isn't undone, and isn't over. It's over from the moment
+  of its last trim. "Keep sailing" is the default, and it and Escape go back to the race as it was.
 - **Two tabs** each go on with their own race. The one in which you last began a race, trimmed or undid
   is kept, and opening or reloading a tab gives you that one.
+
+## The chart room
+
+It's reached from Voyages, and shows your draft, which is The Nursery at first. The browser keeps one
+draft, which all of its tabs share. Nothing that you draw, save, delete or open changes a race that's
+under way, unless you agree to leave it.
+
+- **Painting.** Choose a brush, and click or drag with a mouse or a finger. Or aim with the arrow keys and
+  paint with Enter or Space, which you can hold for a stroke. A cell holds one thing, and nothing paints
+  over a snail. A snail's brush moves that snail and leaves water. Dragging it changes none of the cells
+  that it only passes over.
+- **"Copy this race"** replaces the draft with the race's start, name, weather and rival.
+- **Undo** takes back a whole stroke or copy, and editing a saved lagoon is a copy. Undoing a stroke
+  leaves the name, weather and rival alone. A reload, or another tab's change to the draft, leaves
+  nothing to undo.
+- **A name** is one line of 1 to 24 characters once it's trimmed. Those are Unicode code points, so an
+  emoji that's made of several counts as several. **A weather number** is 0 to 999999999, in digits
+  alone, and always gives the same winds.
+- **Faults.** No lagoon with a fault can be raced, whether it's drawn, stored or linked. The room gives
+  the first of these, and disables "Sail it", "Save" and "Copy link".
+
+  | Fault | Cells that are marked |
+  |-|-|
+  | It needs a name and a weather number. | None |
+  | There's no food. | None |
+  | Food belongs in the last six columns. | The food that's further west |
+  | Every bubble of a raft must join its snail. | Those that don't, through their own side's bubbles |
+  | A raft starts with six bubbles at most. | All of that raft, whose snail counts too |
+  | There can be 24 loose bubbles at most. | All of them |
+  | A loose bubble can't start against a raft. | Those that touch one |
+  | Each snail needs a way to the food. | A snail that reefs and shore cut off |
+
+- **Racing.** A race has its own copy of the lagoon, and is kept like any other. Its result card has
+  "Chart room" in place of "Next voyage".
+- **The shelf** holds 12 lagoons, which Voyages lists by name. Deleting asks first. So does saving under
+  a name that's there, which replaces that one, even on a full shelf. "Home" and "home" are two names.
+  The room says so if the browser can't store a lagoon. One that's damaged is dropped alone, and takes
+  no place. Two tabs don't lose each other's saves.
+- **A win** belongs to those exact cells, weather and rival, under any name, whenever you save them. So
+  a win on a voyage, or in open water, shows on an unchanged copy of it. A win in a lagoon of your own, or
+  from a link, never counts for a voyage.
+- **A link** holds the whole lagoon after its `#`, so no server sees it, and gives everyone exactly the
+  same race. Opening one leaves your draft and shelf alone, and takes it out of the address at once, so
+  a reload doesn't open it again. If it's damaged or has a fault, the page says "This link doesn't hold a
+  lagoon." and opens as usual.
 
 ## What's proved
 
