@@ -1,0 +1,84 @@
+// What each cell of a lagoon holds before its race begins.
+import ./chart { Chart, Ground, all_cells, columns, index_of, rows }
+import ./hex { Cell }
+import ./sea { Sea, Side }
+
+pub table Mark   | ground: Ground | label: Str {
+  water          | :water         | "Water"
+  reef           | :reef          | "Reef"
+  shore          | :shore         | "Shore"
+  food           | :food          | "Food"
+  loose_bubble   | :water         | "Loose bubble"
+  players_snail  | :water         | "My snail"
+  players_bubble | :water         | "My bubble"
+  rivals_snail   | :water         | "Rival's snail"
+  rivals_bubble  | :water         | "Rival's bubble"
+}
+
+pub fn Mark.is_snail(self) -> Bool { self is :players_snail | :rivals_snail }
+
+pub fn snail_of(side: Side) -> Mark {
+  if side == :player { :players_snail } else { :rivals_snail }
+}
+
+pub fn bubble_of(side: Side) -> Mark {
+  if side == :player { :players_bubble } else { :rivals_bubble }
+}
+
+// The marks are in the order of `all_cells`. A survey may break any rule but this one, since it's
+// also what the player draws on.
+pub data Survey { marks: List<Mark> }
+  where marks.size == columns * rows
+    and marks.count(mark => mark == :players_snail) == 1
+    and marks.count(mark => mark == :rivals_snail) == 1
+
+// This is for the start of a race. Later on, a bubble may be hiding food.
+pub fn Survey.of(sea: Sea) -> Survey {
+  Survey { marks: all_cells().map(cell => mark_in(sea, cell)) }
+}
+
+fn mark_in(sea: Sea, cell: Cell) -> Mark {
+  for side in Side.all {
+    if sea.raft(side).snail() == cell { return snail_of(side) }
+    if sea.raft(side).has(cell) { return bubble_of(side) }
+  }
+
+  if sea.loose.has(cell) { return :loose_bubble }
+  match sea.chart.ground(cell) {
+    :water => :water
+    :food => :food
+    :reef => :reef
+    :shore => :shore
+  }
+}
+
+// All that lies beyond the chart is shore.
+pub fn Survey.at(self, cell: Cell) -> Mark {
+  index = index_of(cell) else return :shore
+  @marks[index]
+}
+
+pub fn Survey.cells_with(self, mark: Mark) -> List<Cell> {
+  all_cells().filter(cell => @at(cell) == mark)
+}
+
+pub fn Survey.chart(self) -> Chart { Chart(cell => @at(cell).ground) }
+
+// Nothing paints over a snail, and a snail's brush moves that snail, leaving water.
+pub fn Survey.painted(self, cell: Cell, brush: Mark) -> Survey {
+  spec is_refused = index_of(cell) is none or @at(cell).is_snail()
+  claim if is_refused { result == self } else { result.at(cell) == brush }
+  claim every i in 0..@marks.size {
+    if not is_refused and index_of(cell) != i {
+      result.marks[i]
+        == if brush.is_snail() and @marks[i] == brush { Mark.water } else { @marks[i] }
+    }
+  }
+
+  index = index_of(cell) else return self
+  if @marks[index].is_snail() { return self }
+  var marks = @marks
+  if brush.is_snail() and marks.find(brush) is some(left) { marks[left] = :water }
+  marks[index] = brush
+  Survey { marks }
+}
