@@ -64,3 +64,5 @@ pub fn Chart.distance_to_food(self, cell: Cell) -> Int {
   index = index_of(cell) else return unreachable
   @distances[index]
 }
+
+pub fn Chart.has_way(self, cell: Cell) -> Bool { @distance_to_food(cell) < unreachable }

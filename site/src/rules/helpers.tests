@@ -1,11 +1,12 @@
 import random
-import ./chart { Chart, Ground, cell_at, columns, rows }
+import ./chart { Chart, Ground, all_cells, cell_at, columns, rows }
 import ./hex { Cell }
 import ./journal { Journal, Luck }
 import ./race { Race }
 import ./raft { Raft }
-import ./sea { Sea }
+import ./sea { Sea, Side }
 import ./search { Plan }
+import ./survey { Mark, Survey, bubble_of, snail_of }
 import ./trim { allowed_trims }
 import ./voyage { Voyage }
 
@@ -98,4 +99,37 @@ pub fn random_positions(voyage: Voyage, luck: Luck) -> List<(Journal, Race)> {
   }
 
   positions
+}
+
+// The Nursery, with these columns and rows painted.
+pub fn nursery_with(brush: Mark, places: [(Int, Int)]) -> Survey {
+  var survey = Survey.of(Voyage.nursery.race(0).sea)
+  for (column, row) in places { survey = survey.painted(cell_at(column, row), brush) }
+  survey
+}
+
+// A lagoon that's near the limit of each fault, on one side of it or the other.
+pub fn random_survey(edit rng: random.Rng) -> Survey {
+  var survey = nursery_with(:water, [])
+  land = rng.between(0, 45)
+  for cell in all_cells() {
+    survey = survey.painted(cell, if rng.below(100) < land { Mark.all[rng.between(1, 2)] } else { :water })
+  }
+
+  for _ in 0..rng.between(0, 28) { survey = survey.painted(random_cell(edit rng, 0), :loose_bubble) }
+  for _ in 0..rng.between(0, 4) { survey = survey.painted(random_cell(edit rng, 16), :food) }
+  for side in Side.all {
+    var cell = random_cell(edit rng, 0)
+    survey = survey.painted(cell, snail_of(side))
+    for _ in 0..rng.between(0, 8) {
+      cell = cell.neighbors()[rng.below(6)]
+      survey = survey.painted(cell, bubble_of(side))
+    }
+  }
+
+  survey
+}
+
+fn random_cell(edit rng: random.Rng, first_column: Int) -> Cell {
+  cell_at(rng.between(first_column, columns - 1), rng.below(rows))
 }
