@@ -37,7 +37,7 @@ view Page() {
     <header>
       <hgroup>
         <h1>"Rafts of Bubbles"</h1>
-        <p id="turn">"{game.voyage.title} · turn {@turn} of {turns_to_sunset}"</p>
+        <p id="turn"><bdi>{game.venue.title()}</bdi>" · turn {@turn} of {turns_to_sunset}"</p>
       </hgroup>
       <button class="ghost" aria-label="Voyages" on.click={@shows_voyages = true}>
         <Icon name={icons.map}/><span class="wide-only">"Voyages"</span>

@@ -22,7 +22,7 @@ pub view Dashboard() {
         }
       }
     </ol>
-    <Standing side={:rival} name={game.voyage.rival.snail}/>
+    <Standing side={:rival} name={game.rival.snail}/>
   </div>
 }
 

@@ -4,7 +4,7 @@ import ./rules/race { Outcome }
 import ./words
 
 pub view Finish(outcome: Outcome) {
-  rival = game.voyage.rival.snail
+  rival = game.rival.snail
 
   <section aria-label="Result" class={outcome.name}>
     <h2>
@@ -19,13 +19,15 @@ pub view Finish(outcome: Outcome) {
       <button class.primary={outcome != :won} autofocus={outcome != :won} on.click={game.restart()}>
         "Race again"
       </button>
-      <button
-        class.primary={outcome == :won}
-        autofocus={outcome == :won}
-        on.click={game.begin(game.voyage.next())}
-      >
-        "Next voyage"
-      </button>
+      if game.venue is :voyage(voyage) {
+        <button
+          class.primary={outcome == :won}
+          autofocus={outcome == :won}
+          on.click={game.begin(:voyage(voyage.next()))}
+        >
+          "Next voyage"
+        </button>
+      }
     </div>
   </section>
 }

@@ -10,7 +10,7 @@ import ./rules/journal { Journal, kinds_of_luck }
 import ./rules/passage { Passage }
 import ./rules/race { Race }
 import ./rules/trim { Trim, allowed_trims }
-import ./rules/voyage { Voyage }
+import ./rules/venue { Venue }
 import ./sound
 
 pub type Phase = rivals_trim | players_trim | sailing | finished
@@ -25,7 +25,8 @@ pub var last_trim: Trim? = none
 pub var replay: Replay? = none
 pub var seconds_since_trim = 0.0
 
-pub live voyage = @journal.voyage
+pub live venue = @journal.venue()
+pub live rival = @venue.rival()
 pub live rivals_plan = @journal.rivals_plan
 
 live latest_race = race_in(@journal)
@@ -57,10 +58,10 @@ pub live untrimmed_outlook: Passage? = if @race.is_over() {
 // What this turn's wind would do with the trim that's lined up, or else with the rafts as they are.
 pub live outlook = look_ahead()
 
-fn new_journal(voyage: Voyage) -> Journal { Journal { voyage, luck: Random.below(kinds_of_luck) } }
+fn new_journal(venue: Venue) -> Journal { Journal(venue, Random.below(kinds_of_luck)) }
 
 fn first_journal() -> Journal {
-  first = new_journal(logbook.first_not_won())
+  first = new_journal(:voyage(logbook.first_not_won()))
 
   // Any other voyage would open the same way again without being kept.
   if first.voyage == :open_water { kept_race.replace(first) }
@@ -68,7 +69,8 @@ fn first_journal() -> Journal {
 }
 
 fn race_in(journal: Journal?) -> Race {
-  journal?.race() else panic("only trims that the race takes are written down")
+  journal?.race()
+    else panic("only lagoons with no fault, and trims that the race takes, are written down")
 }
 
 fn look_ahead() -> Passage? {
@@ -82,7 +84,7 @@ task play_rival {
 
   // The pause keeps the rival's trim from being lost in the end of the gust.
   await sleep(250ms)
-  (position, skill) = (@race, @voyage.rival)
+  (position, skill) = (@race, @rival)
   plan = await worker.run(() => position.plan(skill)) else position.plan(skill)
   planned = @journal.with_rivals_plan(plan)
   kept_race.catch_up(@journal, planned)
@@ -113,7 +115,10 @@ pub fn sail(trim: Trim?) {
   passage = sailed.sail(trim) else return
 
   // A win is logged now, since the player may not stay to see the gust end.
-  if sailed.outcome() == :won { logbook.record_win(@voyage, sailed.turns_played) }
+  if sailed.outcome() == :won and @venue is :voyage(voyage) {
+    logbook.record_win(voyage, sailed.turns_played)
+  }
+
   record(@journal.with_players_trim(trim))
   if trim is some(made) { sound.play_trim(made) }
   @last_trim = trim
@@ -124,9 +129,9 @@ pub fn sail(trim: Trim?) {
 
 pub fn undo() { go_to(@journal.undone() else return) }
 
-pub fn restart() { leave_for(Journal { voyage: @voyage, luck: @journal.luck }) }
+pub fn restart() { leave_for(Journal(@venue, @journal.luck)) }
 
-pub fn begin(chosen: Voyage) { leave_for(new_journal(chosen)) }
+pub fn begin(chosen: Venue) { leave_for(new_journal(chosen)) }
 
 action leave_for(next: Journal) {
   skip if running

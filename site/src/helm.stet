@@ -6,7 +6,7 @@ import ./rules/passage { Passage }
 import ./rules/trim { Trim, full_raft }
 import ./words
 
-live rival = game.voyage.rival.snail
+live rival = game.rival.snail
 live passage = in_words(game.outlook)
 live untrimmed_passage = in_words(game.untrimmed_outlook)
 

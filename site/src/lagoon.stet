@@ -119,9 +119,7 @@ fn draw_choosing(pen: Pen, outlook: Passage, time: F64) {
   guides.draw_under_rafts(pen)
   Scene { leg: Leg.still(outlook.start), wind: outlook.wind, time }.draw(pen)
   guides.draw_over_rafts(pen)
-  if game.race.turns_played == 0 {
-    splashes.draw_names(pen, game.race.sea, game.voyage.rival.snail)
-  }
+  if game.race.turns_played == 0 { splashes.draw_names(pen, game.race.sea, game.rival.snail) }
 }
 
 fn draw_sailing(pen: Pen, replay: Replay, time: F64) {

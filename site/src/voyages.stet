@@ -17,9 +17,9 @@ pub view Voyages(on.close) {
       for voyage in Voyage.all {
         <button
           class="plain chart"
-          aria-current={if voyage == game.voyage { "true" } else { "false" }}
+          aria-current={if game.venue == :voyage(voyage) { "true" } else { "false" }}
           on.click={
-            game.begin(voyage)
+            game.begin(:voyage(voyage))
             on.close()
           }
         >

@@ -2,6 +2,7 @@ import random
 import ./chart { Chart, Ground, all_cells, cell_at, columns, rows }
 import ./hex { Cell }
 import ./journal { Journal, Luck }
+import ./own_lagoon { OwnLagoon }
 import ./race { Race }
 import ./raft { Raft }
 import ./sea { Sea, Side }
@@ -113,10 +114,14 @@ pub fn random_survey(edit rng: random.Rng) -> Survey {
   var survey = nursery_with(:water, [])
   land = rng.between(0, 45)
   for cell in all_cells() {
-    survey = survey.painted(cell, if rng.below(100) < land { Mark.all[rng.between(1, 2)] } else { :water })
+    survey =
+      survey.painted(cell, if rng.below(100) < land { Mark.all[rng.between(1, 2)] } else { :water })
   }
 
-  for _ in 0..rng.between(0, 28) { survey = survey.painted(random_cell(edit rng, 0), :loose_bubble) }
+  for _ in 0..rng.between(0, 28) {
+    survey = survey.painted(random_cell(edit rng, 0), :loose_bubble)
+  }
+
   for _ in 0..rng.between(0, 4) { survey = survey.painted(random_cell(edit rng, 16), :food) }
   for side in Side.all {
     var cell = random_cell(edit rng, 0)
@@ -132,4 +137,10 @@ pub fn random_survey(edit rng: random.Rng) -> Survey {
 
 fn random_cell(edit rng: random.Rng, first_column: Int) -> Cell {
   cell_at(rng.between(first_column, columns - 1), rng.below(rows))
+}
+
+// The Nursery, with a wall of reefs that has one gap.
+pub fn gate() -> OwnLagoon {
+  wall = List.filled_by(11, row => (10, row + 1)).filter(place => place != (10, 2))
+  OwnLagoon { name: "Gate", weather: 10, rival: :keen, survey: nursery_with(:reef, wall) }
 }

@@ -1,9 +1,12 @@
 // A race, written down as its start and its trims. The only way from a journal to a position is to
 // play those trims by the rules, so no journal can give one that breaks them.
 import json { Json }
+import ./fault { fault_in }
+import ./own_lagoon { OwnLagoon }
 import ./race { Race }
 import ./search { Plan }
 import ./trim { Trim }
+import ./venue { Venue }
 import ./voyage { Voyage }
 
 pub const kinds_of_luck = 1_000_000_000
@@ -14,16 +17,41 @@ pub type Luck = Int where 0 <= it < kinds_of_luck
 pub data Turn { rivals_plan: Plan, players_trim: Trim? }
 
 // `rivals_plan` is for the turn that follows `turns`, and is none until the rival has trimmed.
-pub data Journal { voyage: Voyage, luck: Luck, turns: List<Turn> = [], rivals_plan: Plan? = none }
+// The venue takes two fields, so that a voyage is written just as it was before there were others,
+// and the races that were kept then still match their checksums.
+pub data Journal {
+  voyage: Voyage? = none,
+  lagoon: OwnLagoon? = none,
+  luck: Luck,
+  turns: List<Turn> = [],
+  rivals_plan: Plan? = none,
+} where (voyage is none) != (lagoon is none)
+
 pub Journal is Json
 
-// Returns none if the race would refuse any of the trims.
+pub fn Journal.new(venue: Venue, luck: Luck) -> Journal {
+  claim result.venue() == venue and result.turns.is_empty()
+
+  match venue {
+    :voyage(voyage) => Journal { voyage, luck }
+    :own(lagoon) => Journal { lagoon, luck }
+  }
+}
+
+pub fn Journal.venue(self) -> Venue {
+  if @lagoon is some(lagoon) { return :own(lagoon) }
+  :voyage(@voyage else panic("a journal has one or the other"))
+}
+
+// Returns none if the lagoon has a fault, or the race would refuse any of the trims.
 pub fn Journal.race(self) -> Race? {
   claim if result is some(race) {
     race.turns_played == @turns.size and (race.to_trim == :player) == (@rivals_plan is not none)
   }
 
-  var played = @voyage.race(@luck)
+  claim if result is not none and @lagoon is some(lagoon) { fault_in(lagoon.survey) is none }
+
+  var played = try @venue().race(@luck)
   for turn in @turns {
     if not played.trim_rival(turn.rivals_plan.trim) { return none }
     if played.sail(turn.players_trim) is none { return none }

@@ -1,5 +1,5 @@
 import ./chart { cell_at }
-import ./helpers { random_positions }
+import ./helpers { gate, random_positions }
 import ./hex { Cell }
 import ./journal { Luck }
 import ./trim { Trim }
@@ -40,4 +40,12 @@ test "whatever journal was sealed, it's read back just if the rules can play it"
 ) {
   is_playable = journal.race() is some(race) and not race.is_over()
   expect unseal(seal(journal)) == if is_playable { some(journal) } else { none }
+}
+
+test "a race in a lagoon of one's own is read back, unless that has a fault" {
+  var lagoon = gate()
+  journal = Journal { lagoon, luck: 5 }
+  expect unseal(seal(journal)) == journal
+  lagoon.survey = lagoon.survey.painted(cell_at(10, 2), :reef)
+  expect unseal(seal(Journal { lagoon, luck: 5 })) is none
 }
