@@ -34,8 +34,11 @@ pub fn Voyage.race(self, luck: Int) -> Race {
     :open_water => scattered(open_water, luck)
   }
 
-  seed = if self == :open_water { luck } else { @weather_seed }
-  Race(sea_from(sketch), weather.winds(seed, turns_to_sunset))
+  Race(sea_from(sketch), weather.winds(@weather_number(luck), turns_to_sunset))
+}
+
+pub fn Voyage.weather_number(self, luck: Int) -> Int {
+  if self == :open_water { luck } else { @weather_seed }
 }
 
 // Open water is last, and follows itself.

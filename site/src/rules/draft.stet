@@ -1,0 +1,47 @@
+// A lagoon as it stands in the chart room, with any faults that it has.
+import json { Json }
+import unicode
+import ./fault { Finding, fault_in }
+import ./own_lagoon { Name, OwnLagoon, WeatherNumber }
+import ./search { Skill }
+import ./survey { Survey }
+import ./venue { Venue }
+
+// The name and the weather are just as they were typed.
+pub data Draft { name: Text, weather: Text, rival: Skill, survey: Survey }
+pub Draft is Json
+
+// The start of a race. Only open water depends on `luck`.
+pub fn Draft.of(venue: Venue, luck: Int) -> Draft {
+  (number, survey): (Int, Survey) = match venue {
+    :voyage(voyage) => (voyage.weather_number(luck), Survey.of(voyage.race(luck).sea))
+    :own(lagoon) => (lagoon.weather, lagoon.survey)
+  }
+
+  Draft { name: venue.title(), weather: "{number}", rival: venue.rival(), survey }
+}
+
+pub fn Draft.trimmed_name(self) -> Name? { Name.of(unicode.trim(@name)) }
+
+pub fn Draft.weather_number(self) -> WeatherNumber? {
+  WeatherNumber.of(try unicode.trim(@weather).parse_digits(10))
+}
+
+pub fn Draft.first_fault(self) -> Finding? {
+  if @trimmed_name() is none or @weather_number() is none { return Finding { fault: :unnamed } }
+  fault_in(@survey)
+}
+
+// Returns none if the draft has a fault.
+pub fn Draft.lagoon(self) -> OwnLagoon? {
+  claim (result is none) == (@first_fault() is not none)
+  claim if result is some(lagoon) { lagoon.survey == @survey and lagoon.rival == @rival }
+
+  if @first_fault() is not none { return none }
+  OwnLagoon {
+    name: try @trimmed_name(),
+    weather: try @weather_number(),
+    rival: @rival,
+    survey: @survey,
+  }
+}
