@@ -6,7 +6,7 @@ import ./picture/layout { Point, Screen }
 import ./picture/splashes
 import ./replay { Replay }
 import ./rules/hex { Cell }
-import ./picture/pen { Pen, screen_of }
+import ./picture/pen { Pen }
 import ./picture/scene { Scene }
 import ./picture/scenery
 import ./rules/passage { Leg, Passage }
@@ -22,7 +22,11 @@ live is_pointing =
 
 pub view Lagoon() {
   <div class="lagoon">
-    <canvas id="scenery" aria-hidden="true" on.mount={await keep_painted(element)}></canvas>
+    <canvas
+      id="scenery"
+      aria-hidden="true"
+      on.mount={await scenery.keep_painted(element, () => game.race.sea.chart)}
+    ></canvas>
     <canvas
       id="sea"
       role="application"
@@ -75,17 +79,6 @@ fn press_by_key(event: KeyEvent) {
   if event.repeat { return }
   game.press_on(game.hand.aim else return)
   game.release()
-}
-
-// The scenery is slow to paint, so it has a canvas to itself.
-fn keep_painted(canvas: HTMLCanvasElement) {
-  loop {
-    (chart, screen) = (game.race.sea.chart, screen_of(canvas))
-    if Pen.on_blank(canvas) is some(pen) { scenery.paint(pen, chart) }
-    while chart == game.race.sea.chart and screen == screen_of(canvas) {
-      _ = await Window.next_frame()
-    }
-  }
 }
 
 fn animate(canvas: HTMLCanvasElement) {

@@ -4,19 +4,30 @@ import math { tau }
 import random { Rng }
 import ../rules/chart { Chart, Ground, cell_at, columns, rows }
 import ./layout { Point, center }
-import ./pen { Pen }
+import ./pen { Pen, screen_of }
 
 const corals: List<Text> = ["#ff7a8a", "#f2557a", "#ff9e8f", "#d94473"]
 
 pub fn paint(pen: Pen, chart: Chart) {
-  var rng = random.new(1)
-  shore = centers_of(chart, :shore).map(cell => near(cell, 0.13, edit rng))
+  shore = centers_of(chart, :shore).map(cell => {
+    var rng = luck_at(cell)
+    near(cell, 0.13, edit rng)
+  })
   paint_water(pen, shore + centers_of(chart, :reef))
   pen.circles(centers_of(chart, :water), 0.035)
   pen.fill("#bfefff38")
   paint_food_patch(pen, centers_of(chart, :food))
-  paint_shore(pen, shore, centers_of(chart, :water), edit rng)
+  paint_shore(pen, shore, centers_of(chart, :water) + centers_of(chart, :food))
   paint_reefs(pen, chart)
+}
+
+// The scenery is slow to paint, so it has a canvas to itself, which is only repainted for a change.
+pub fn keep_painted(canvas: HTMLCanvasElement, latest: fn() -> Frozen<Chart>) {
+  loop {
+    (chart, screen) = (latest(), screen_of(canvas))
+    if Pen.on_blank(canvas) is some(pen) { paint(pen, chart) }
+    while chart == latest() and screen == screen_of(canvas) { _ = await Window.next_frame() }
+  }
 }
 
 // This takes in a border around the chart, so that the shore runs off the canvas.
@@ -48,17 +59,19 @@ fn paint_food_patch(pen: Pen, cells: [Point]) {
   pen.fill("#2b9a88")
 }
 
-fn paint_shore(pen: Pen, shore: [Point], water: [Point], edit rng: Rng) {
+fn paint_shore(pen: Pen, shore: [Point], water: [Point]) {
   paint_land(pen, shore, 0.6, "#c9fff566")
   paint_land(pen, shore, 0.52, "#d8bd8f")
   paint_land(pen, shore, 0.36, "#f1dfb4")
   for cell in shore {
+    var rng = luck_at(cell)
     for _ in 0..3 {
       pen.disc(near(cell, 0.4, edit rng), 0.015 + rng.float() * 0.025, "#b5966455")
     }
   }
 
   for cell in shore.filter(it => water.all(wet => wet.distance_to(it) > 1.9)) {
+    var rng = luck_at(cell)
     if rng.chance(0.5) { paint_palm(pen, near(cell, 0.3, edit rng), edit rng) }
   }
 }
@@ -91,11 +104,11 @@ fn paint_palm(pen: Pen, trunk: Point, edit rng: Rng) {
 }
 
 pub fn paint_reefs(pen: Pen, chart: Chart) {
-  var rng = random.new(2)
   reefs = centers_of(chart, :reef)
   paint_land(pen, reefs, 0.54, "#c9fff555")
   paint_land(pen, reefs, 0.45, "#6d2850")
   for reef in reefs {
+    var rng = luck_at(reef)
     for i in 0..9 {
       head = if i < 7 {
         reef.along(F64(i) * tau / 7.0 + rng.float() * 0.4, 0.3)
@@ -108,6 +121,11 @@ pub fn paint_reefs(pen: Pen, chart: Chart) {
       pen.ring(head, radius * 0.45, "#ffe3d6aa", 0.025)
     }
   }
+}
+
+// Each place has random numbers of its own, so that painting one cell doesn't reshuffle the others.
+fn luck_at(point: Point) -> Rng {
+  random.stream(1, (point.x * 100.0 + point.y * 10_000.0).to_int() else panic("it's near the chart"))
 }
 
 fn near(point: Point, reach: F64, edit rng: Rng) -> Point {
