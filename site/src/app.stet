@@ -1,6 +1,7 @@
 // Rafts of Bubbles, a race between two sea snails. The game itself is in rules/.
 import icons { Icon }
 import widgets/dialog
+import ./chart_room { ChartRoom }
 import ./dashboard { Dashboard }
 import ./finish { Finish }
 import ./game
@@ -27,8 +28,9 @@ claim before game.record(journal) {
     or dialog.confirm returned true
 }
 
-var shows_voyages = false
-var shows_help = false
+type Panel = voyages | chart_room | help
+
+var panel: Panel? = none
 
 live turn = game.race.turns_played + (if game.race.is_over() { 0 } else { 1 })
 
@@ -39,10 +41,10 @@ view Page() {
         <h1>"Rafts of Bubbles"</h1>
         <p id="turn"><bdi>{game.venue.title()}</bdi>" · turn {@turn} of {turns_to_sunset}"</p>
       </hgroup>
-      <button class="ghost" aria-label="Voyages" on.click={@shows_voyages = true}>
+      <button class="ghost" aria-label="Voyages" on.click={@panel = :voyages}>
         <Icon name={icons.map}/><span class="wide-only">"Voyages"</span>
       </button>
-      <button class="ghost" aria-label="How to play" on.click={@shows_help = true}>
+      <button class="ghost" aria-label="How to play" on.click={@panel = :help}>
         <Icon name={icons.life_buoy}/><span class="wide-only">"How to play"</span>
       </button>
       <button
@@ -59,8 +61,9 @@ view Page() {
       if game.race.outcome() is some(outcome) { <Finish outcome={outcome}/> }
     </div>
     <Helm/>
-    if @shows_voyages { <Voyages on.close={@shows_voyages = false}/> }
-    if @shows_help { <Help on.close={@shows_help = false}/> }
+    if @panel == :voyages { <Voyages on.chart={@panel = :chart_room} on.close={@panel = none}/> }
+    if @panel == :chart_room { <ChartRoom on.close={@panel = none}/> }
+    if @panel == :help { <Help on.close={@panel = none}/> }
     <dialog.ConfirmDialog/>
   </main>
 }

@@ -5,6 +5,7 @@ import ./hand { Hand }
 import ./kept_race
 import ./logbook
 import ./replay { Replay }
+import ./rules/draft { Draft }
 import ./rules/hex { Cell }
 import ./rules/journal { Journal, kinds_of_luck }
 import ./rules/passage { Passage }
@@ -126,6 +127,8 @@ pub fn sail(trim: Trim?) {
   @seconds_since_trim = 0.0
   @hand = Hand()
 }
+
+pub fn start_as_draft() -> Draft { Draft.of(@venue, @journal.luck) }
 
 pub fn undo() { go_to(@journal.undone() else return) }
 

@@ -2,6 +2,7 @@
 import test_tabs { BoundingBox, BrowserTab, TestColor, becomes_true, css, open_tab, wait }
 import ./rules/chart { column_of }
 import ./rules/hex { Cell }
+import ./rules/survey { Mark }
 import ./rules/trim { Trim }
 import ./rules/voyage { Voyage }
 
@@ -114,3 +115,29 @@ pub fn cells_colored(tab: BrowserTab, is_match: fn(TestColor) -> Bool) -> List<(
 pub fn violet_cells(tab: BrowserTab) -> List<(Int, Int)> {
   cells_colored(tab, color => color.a > 190 and color.b > color.r > color.g)
 }
+
+pub fn easel() -> Text { css("#draft") }
+
+pub fn in_dialog(label: Str) -> Text { css("dialog button", text: label) }
+
+pub fn open_room(tab: BrowserTab) {
+  tab.click("Voyages")
+  tab.click("Chart room")
+  wait(1s)
+}
+
+// Drags a brush through these cells of the draft, in one stroke.
+pub fn paint(tab: BrowserTab, brush: Mark, cells: [(Int, Int)]) {
+  tab.click(brush.label)
+  box = tab.bounding_box(easel())
+  for i, (column, row) in cells {
+    (x, y) = pixel(box, column, row)
+    tab.point_at(easel(), x, y)
+    if i == 0 { tab.pointer_down() }
+  }
+
+  tab.pointer_up()
+}
+
+// The line that gives the draft's fault, or says what has just been done with it.
+pub fn verdict(tab: BrowserTab) -> Text { tab.texts(css("#verdict"))[0] }

@@ -1,5 +1,6 @@
 // The dialog for choosing a race.
 import browser
+import icons { Icon }
 import widgets/dialog
 import ./game
 import ./logbook
@@ -7,11 +8,12 @@ import ./picture/pen { Pen }
 import ./picture/scenery
 import ./rules/voyage { Voyage }
 
-pub view Voyages(on.close) {
+pub view Voyages(on.chart, on.close) {
   <dialog.Dialog class="voyages" aria-label="Voyages" on.close={on.close()}>
     <header class="row">
       <h2>"Voyages"</h2>
-      <button class="ghost end" on.click={on.close()}>"Close"</button>
+      <button class="primary end" on.click={on.chart()}><Icon name={icons.pencil_ruler}/>"Chart room"</button>
+      <button class="ghost" on.click={on.close()}>"Close"</button>
     </header>
     <div class="charts">
       for voyage in Voyage.all {

@@ -9,7 +9,7 @@ import ./creatures { draw_bubble, tint_of }
 import ./layout { Point, angle, center, lane_width }
 import ./pen { Pen }
 
-const danger = "#ff5d73"
+pub const danger = "#ff5d73"
 
 // `sea` is how things stand, and `outlook` is what would follow from the trim that's in `hand`.
 pub data Guides { sea: Sea, hand: Hand, outlook: Passage, time: F64 }

@@ -43,3 +43,11 @@ pub fn Screen.cell_under(self, x: F64, y: F64) -> Cell? {
   nearest = try all_cells().min_by(cell => center(cell).distance_to(point))
   if center(nearest).distance_to(point) < 0.6 { nearest } else { none }
 }
+
+// The cells that a pointer crosses on a straight line, in order. A quick drag is only reported now
+// and then, and a wall mustn't have gaps.
+pub fn Screen.cells_along(self, from: Point, to: Point) -> List<Cell> {
+  count = (from.distance_to(to) / @scale() * 4.0).to_int_clamped(0, 1000) + 1
+  points = List.filled_by(count, i => from.toward(to, F64(i + 1) / F64(count)))
+  Set.of(points.filter_map(point => @cell_under(point.x, point.y))).keys()
+}

@@ -1,0 +1,140 @@
+import json
+import test_tabs { BrowserTab, css, wait }
+import ./helpers { easel, in_dialog, open_game, open_room, open_third_turn, paint, pixel, verdict }
+import ./rules/chart { cell_at }
+import ./rules/draft { Draft }
+import ./rules/helpers as rules_helpers { nursery_with }
+import ./rules/survey { Survey }
+
+with test_tabs
+
+const ready = "It's ready to sail."
+
+fn open_new_room() -> BrowserTab {
+  tab = open_game()
+  open_room(tab)
+  tab
+}
+
+fn kept_cells(tab: BrowserTab) -> Survey {
+  text = tab.stored(:local, "draft") else return nursery_with(:water, [])
+  json.decode<Draft>(text).survey
+}
+
+// The cells round the player's start that have a red ring.
+fn marked(tab: BrowserTab) -> List<(Int, Int)> {
+  wait(1s)
+  box = tab.bounding_box(easel())
+  List.filled_by(18, i => (2 + i / 3, 8 + i % 3)).filter(((column, row)) => {
+    (x, y) = pixel(box, column, row, north: 0.48)
+    color = tab.color_at(easel(), x, y)
+    color.r > 230 and color.g < 120 and color.a > 230
+  })
+}
+
+test "a raft has to be joined and small, and Undo takes back a copy" {
+  set_time_limit(3m)
+  tab = open_new_room()
+  expect verdict(tab) == ready and tab.is_disabled(in_dialog("Undo"))
+  paint(tab, :players_bubble, [(6, 9)])
+  expect verdict(tab) == "Every bubble of a raft must join its snail." and marked(tab) == [(6, 9)]
+  paint(tab, :players_bubble, [(4, 9), (5, 9)])
+  expect verdict(tab) == ready and marked(tab) == []
+  paint(tab, :players_bubble, [(7, 9)])
+  expect verdict(tab) == "A raft starts with six bubbles at most."
+  tab.click("Copy this race")
+  expect verdict(tab) == ready
+  tab.click(in_dialog("Undo"))
+  tab.reload()
+  open_room(tab)
+  expect verdict(tab) == "A raft starts with six bubbles at most."
+  expect marked(tab) == [(2, 9), (3, 8), (3, 9), (4, 9), (5, 9), (6, 9), (7, 9)]
+}
+
+test "snails move and aren't painted over, and foam and food have their limits" {
+  set_time_limit(3m)
+  tab = open_new_room()
+  nursery = kept_cells(tab)
+  for brush in [Mark.reef, :rivals_snail] { paint(tab, brush, [(3, 9)]) }
+  expect kept_cells(tab) == nursery and tab.is_disabled(in_dialog("Undo"))
+  paint(tab, :players_snail, [(5, 9)])
+  expect kept_cells(tab).at(cell_at(3, 9)) == :water
+  expect verdict(tab) == "Every bubble of a raft must join its snail."
+  expect marked(tab) == [(2, 9), (3, 8)]
+  tab.click(in_dialog("Undo"))
+
+  paint(tab, :loose_bubble, [(4, 9)])
+  expect verdict(tab) == "A loose bubble can't start against a raft." and marked(tab) == [(4, 9)]
+  paint(tab, :food, [(16, 6)])
+  expect verdict(tab) == "Food belongs in the last six columns."
+  for _ in 0..2 { tab.click(in_dialog("Undo")) }
+  expect kept_cells(tab) == nursery
+
+  // Each of these drags is so quick that only its ends are reported.
+  for row in [2, 10] { paint(tab, :loose_bubble, [(6, row), (16, row)]) }
+  expect verdict(tab) == "There can be 24 loose bubbles at most."
+  paint(tab, :water, [(16, 10)])
+  expect verdict(tab) == ready
+}
+
+test "one Undo takes a whole wall away, and the race is as it was" {
+  set_time_limit(3m)
+  tab = open_third_turn()
+  (third_turn, kept) = (tab.screen(), tab.stored(:local, "race"))
+  open_room(tab)
+  wall = List.filled_by(11, row => (10, row + 1))
+  paint(tab, :reef, wall)
+  expect kept_cells(tab) == nursery_with(:reef, wall)
+  expect verdict(tab) == "Each snail needs a way to the food."
+  tab.click(in_dialog("Undo"))
+  expect kept_cells(tab) == nursery_with(:water, []) and tab.is_disabled(in_dialog("Undo"))
+  tab.click("Close")
+  expect tab.screen() == third_turn and tab.stored(:local, "race") == kept
+}
+
+test "a snail that's dragged leaves the cells that it passes as they were" {
+  set_time_limit(3m)
+  tab = open_new_room()
+  paint(tab, :rivals_snail, [(6, 6), (14, 6)])
+  expect kept_cells(tab) == nursery_with(:rivals_snail, [(14, 6)])
+}
+
+test "a finger paints on an upright draft, and a touch that's interrupted paints nothing" {
+  set_time_limit(3m)
+  tab = open_new_room()
+  tab.resize(360, 640)
+  box = tab.bounding_box(easel())
+  for row in [4, 8] {
+    (from, to) = (pixel(box, 8, row), pixel(box, 10, row))
+    tab.finger_down(easel(), from.0, from.1)
+    tab.finger_move(easel(), to.0, to.1)
+    if row == 4 { tab.finger_up() } else { tab.cancel_touch() }
+  }
+
+  expect kept_cells(tab) == nursery_with(:reef, [(8, 4), (9, 4), (10, 4)])
+}
+
+test "tabs share the draft, and Undo in one can't erase what the other drew" {
+  set_time_limit(3m)
+  (first, second) = (open_new_room(), open_new_room())
+  paint(first, :reef, [(8, 4)])
+  paint(second, :reef, [(9, 4)])
+  wait(1s)
+  expect kept_cells(first) == nursery_with(:reef, [(8, 4), (9, 4)])
+  expect first.is_disabled(in_dialog("Undo")) and second.is_enabled(in_dialog("Undo"))
+}
+
+test "a kept draft that's damaged gives way to The Nursery" {
+  set_time_limit(3m)
+  tab = open_new_room()
+  paint(tab, :food, [(8, 4)])
+  text = tab.stored(:local, "draft") else panic("the draft is kept")
+  tab.store(
+    :local,
+    "draft",
+    each("[", text.replace("rivals_snail", "water"), text.replace(`"shore",`, "")),
+  )
+  tab.reload()
+  open_room(tab)
+  expect verdict(tab) == ready
+}

@@ -1,0 +1,82 @@
+// The player's draft, and the strokes and copies that change it. Nothing here touches the race.
+import storage
+import ./rules/draft { Draft }
+import ./rules/hex { Cell }
+import ./rules/survey { Mark, Survey }
+
+// What Undo would bring back. A stroke has only cells, so that a name typed since then stays.
+type Step = stroke(Survey) | replacement(Draft)
+
+var steps = List<Step>()
+
+// The cells as they were when the stroke that's being drawn began.
+var stroke_start: Survey? = none
+
+pub var brush = Mark.reef
+
+live kept = storage.slot(
+  "draft",
+  Draft.of(:voyage(:nursery), 0),
+  shows_notice: false,
+  on.outside_change: forget_steps(),
+)
+
+pub live draft = @kept.value
+pub live finding = @draft.first_fault()
+pub live can_undo = not @steps.is_empty()
+
+// Undo mustn't erase what another tab has drawn.
+fn forget_steps() {
+  @steps = []
+  @stroke_start = none
+}
+
+fn show(survey: Survey) {
+  if survey != @draft.survey { @kept.set(Draft { ..@draft, survey }) }
+}
+
+pub fn choose_brush(mark: Mark) {
+  end_stroke()
+  @brush = mark
+}
+
+pub fn begin_stroke() {
+  end_stroke()
+  @stroke_start = @draft.survey
+}
+
+// Does nothing unless a stroke has begun.
+pub fn paint(cells: [Cell]) {
+  start = @stroke_start else return
+  var survey = @draft.survey
+  for cell in cells {
+    if survey.at(cell).is_snail() { continue }
+
+    // A snail that's dragged is carried, so it doesn't leave a trail of water.
+    survey = if @brush.is_snail() { start.painted(cell, @brush) } else { survey.painted(cell, @brush) }
+  }
+
+  show(survey)
+}
+
+pub fn end_stroke() {
+  start = @stroke_start.take() else return
+  if start != @draft.survey { @steps.push(:stroke(start)) }
+}
+
+pub fn cancel_stroke() { show(@stroke_start.take() else return) }
+
+pub fn replace(with_draft: Draft) {
+  end_stroke()
+  if with_draft == @draft { return }
+  @steps.push(:replacement(@draft))
+  @kept.set(with_draft)
+}
+
+pub fn undo() {
+  end_stroke()
+  match @steps.pop() else return {
+    :stroke(survey) => show(survey)
+    :replacement(earlier) => @kept.set(earlier)
+  }
+}

@@ -1,0 +1,56 @@
+// Draws what a survey has afloat, and the chart room's marks on it.
+import ../rules/chart { Chart, all_cells, cell_at }
+import ../rules/hex { Cell }
+import ../rules/survey { Mark, Survey }
+import ./creatures { draw_blue_button, draw_bubble, draw_snail }
+import ./guides { danger }
+import ./layout { Point, center, origin }
+import ./pen { Pen }
+import ./scenery
+
+pub fn draw_survey(pen: Pen, survey: Survey) {
+  for cell in all_cells() { draw_mark(pen, center(cell), survey.at(cell)) }
+}
+
+// The ground is part of the scenery.
+fn draw_mark(pen: Pen, at: Point, mark: Mark) {
+  match mark {
+    :water | :reef | :shore => {}
+    :food => draw_blue_button(pen, at, 0.0)
+    :loose_bubble => draw_bubble(pen, at, 0.36, :clear)
+    :players_bubble | :players_snail => draw_bubble(pen, at, 0.52, :violet)
+    :rivals_bubble | :rivals_snail => draw_bubble(pen, at, 0.52, :amber)
+  }
+
+  if mark.is_snail() { draw_snail(pen, at, if mark == :players_snail { :violet } else { :amber }, 0.0) }
+}
+
+// The water has a dot in each cell already. These show where the shore's cells are.
+pub fn draw_shore_cells(pen: Pen, survey: Survey) {
+  pen.circles(survey.cells_with(:shore).map(cell => center(cell)), 0.045)
+  pen.fill("#6b552d77")
+}
+
+pub fn draw_blame(pen: Pen, cells: [Cell]) {
+  pen.circles(cells.map(cell => center(cell)), 0.5)
+  pen.fill("{danger}55")
+  pen.stroke("#2a0712", 0.22)
+  pen.stroke(danger, 0.14)
+}
+
+pub fn draw_aim(pen: Pen, cell: Cell) {
+  pen.ring(center(cell), 0.6, "#071a2e", 0.13)
+  pen.stroke("white", 0.07)
+}
+
+// Fills a small square canvas with one cell.
+pub fn draw_sample(pen: Pen, mark: Mark) {
+  middle = center(cell_at(0, 0))
+  pen.at(Point { x: -4.0, y: -4.0 }, size: 16.0, draw: () => {
+    pen.disc(middle, 0.74, if mark == :shore { "#f1dfb4" } else { "#0e5a7d" })
+    if mark == :water { pen.disc(middle, 0.06, "#bfefff") }
+    if mark == :food { pen.disc(middle, 0.58, "#2b9a88") }
+    scenery.paint_reefs(pen, Chart(cell => if center(cell) == middle { mark.ground } else { :water }))
+    draw_mark(pen, middle, mark)
+  })
+}
