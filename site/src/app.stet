@@ -58,7 +58,7 @@ view Page() {
     <Dashboard/>
     <div class="stage">
       <Lagoon/>
-      if game.race.outcome() is some(outcome) { <Finish outcome={outcome}/> }
+      if game.race.outcome() is some(outcome) { <Finish outcome={outcome} on.chart={@panel = :chart_room}/> }
     </div>
     <Helm/>
     if @panel == :voyages { <Voyages on.chart={@panel = :chart_room} on.close={@panel = none}/> }

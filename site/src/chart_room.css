@@ -21,7 +21,7 @@
   background: var(--background);
 }
 
-.room > * { margin: 0 }
+.room > :global(*) { margin: 0 }
 
 header {
   display: flex;
@@ -91,6 +91,17 @@ h2 {
 
 .verdict .fault { color: #ff9aa8 }
 
+.orders {
+  display: flex;
+  grid-area: orders;
+  flex-wrap: wrap;
+  align-content: end;
+  gap: 0.4rem;
+}
+
+.orders button { flex: 1 }
+.orders .primary { flex-basis: 100% }
+
 @media (max-width: 58rem), (max-height: 34rem) {
   .room { gap: 0.3rem 0.6rem; padding: 0.3rem 0.5rem }
   h2 { font-size: 1.15rem }
@@ -122,6 +133,8 @@ h2 {
     font-size: 0.8rem;
     text-align: start;
   }
+
+  .orders .primary { flex-basis: 0 }
 }
 
 @media (max-width: 26rem) {

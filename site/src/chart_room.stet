@@ -5,6 +5,7 @@ import widgets/dialog
 import ./drawing
 import ./easel { Easel }
 import ./game
+import ./particulars { Particulars }
 import ./picture/marks
 import ./picture/pen { Pen }
 import ./rules/survey { Mark }
@@ -39,10 +40,23 @@ pub view ChartRoom(on.close) {
         </button>
       }
     </div>
+    <Particulars/>
     <div class="verdict">
       <p id="verdict" role="status" class.fault={drawing.finding is not none}>
         if drawing.finding is some(finding) { {finding.fault.words} } else { "It's ready to sail." }
       </p>
+    </div>
+    <div class="orders">
+      <button
+        class="primary"
+        disabled={drawing.lagoon is none}
+        on.click={
+          game.begin(:own(drawing.lagoon else return))
+          on.close()
+        }
+      >
+        <Icon name={icons.sailboat}/>"Sail it"
+      </button>
     </div>
   </dialog.Dialog>
 }

@@ -1,6 +1,6 @@
 import json
 import test_tabs { BrowserTab, css, wait }
-import ./helpers { easel, in_dialog, open_game, open_room, open_third_turn, paint, pixel, verdict }
+import ./helpers { easel, in_dialog, open_new_room, open_room, open_third_turn, paint, pixel, verdict }
 import ./rules/chart { cell_at }
 import ./rules/draft { Draft }
 import ./rules/helpers as rules_helpers { nursery_with }
@@ -9,12 +9,6 @@ import ./rules/survey { Survey }
 with test_tabs
 
 const ready = "It's ready to sail."
-
-fn open_new_room() -> BrowserTab {
-  tab = open_game()
-  open_room(tab)
-  tab
-}
 
 fn kept_cells(tab: BrowserTab) -> Survey {
   text = tab.stored(:local, "draft") else return nursery_with(:water, [])

@@ -56,9 +56,9 @@ li:first-child {
   font-size: 1.35rem;
 }
 
-.force-light .vane { background: #a9c4d4 }
-.force-breeze .vane { background: #62e0ee }
-.force-gale .vane { background: #ff8f9c }
+.force-light { background: #a9c4d4 }
+.force-breeze { background: #62e0ee }
+.force-gale { background: #ff8f9c }
 
 /* The lagoon stands on end, so the vanes turn with it. */
 @media (orientation: portrait) {

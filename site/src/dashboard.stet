@@ -39,18 +39,22 @@ view Standing(side: Side, name: Str) {
 view Forecast(time: Str, wind: Wind, raft: Raft) {
   sail = Sail.of(raft, wind.heading)
 
-  <li class="force-{wind.force.name}">
-    <span
-      class="vane"
-      role="img"
-      aria-label="To the {wind.heading.label}"
-      style.rotate="{Int(wind.heading) * 60}deg"
-    >
-      <Icon name={icons.arrow_right}/>
-    </span>
+  <li>
+    <Vane wind={wind}/>
     <div>
       <div><small>"{time} "</small><strong>{wind.force.label}</strong></div>
       <div class="push">"{sail.width()} wide → {words.cells(sail.push(wind.force))}"</div>
     </div>
   </li>
+}
+
+pub view Vane(wind: Wind) {
+  <span
+    class="vane force-{wind.force.name}"
+    role="img"
+    aria-label="To the {wind.heading.label}"
+    style.rotate="{Int(wind.heading) * 60}deg"
+  >
+    <Icon name={icons.arrow_right}/>
+  </span>
 }

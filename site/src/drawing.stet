@@ -2,6 +2,7 @@
 import storage
 import ./rules/draft { Draft }
 import ./rules/hex { Cell }
+import ./rules/search { Skill }
 import ./rules/survey { Mark, Survey }
 
 // What Undo would bring back. A stroke has only cells, so that a name typed since then stays.
@@ -23,6 +24,7 @@ live kept = storage.slot(
 
 pub live draft = @kept.value
 pub live finding = @draft.first_fault()
+pub live lagoon = @draft.lagoon()
 pub live can_undo = not @steps.is_empty()
 
 // Undo mustn't erase what another tab has drawn.
@@ -34,6 +36,12 @@ fn forget_steps() {
 fn show(survey: Survey) {
   if survey != @draft.survey { @kept.set(Draft { ..@draft, survey }) }
 }
+
+pub fn set_name(name: Str) { @kept.set(Draft { ..@draft, name }) }
+
+pub fn set_weather(weather: Str) { @kept.set(Draft { ..@draft, weather }) }
+
+pub fn set_rival(rival: Skill) { @kept.set(Draft { ..@draft, rival }) }
 
 pub fn choose_brush(mark: Mark) {
   end_stroke()

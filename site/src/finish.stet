@@ -3,7 +3,7 @@ import ./game
 import ./rules/race { Outcome }
 import ./words
 
-pub view Finish(outcome: Outcome) {
+pub view Finish(outcome: Outcome, on.chart) {
   rival = game.rival.snail
 
   <section aria-label="Result" class={outcome.name}>
@@ -19,15 +19,15 @@ pub view Finish(outcome: Outcome) {
       <button class.primary={outcome != :won} autofocus={outcome != :won} on.click={game.restart()}>
         "Race again"
       </button>
-      if game.venue is :voyage(voyage) {
-        <button
-          class.primary={outcome == :won}
-          autofocus={outcome == :won}
-          on.click={game.begin(:voyage(voyage.next()))}
-        >
-          "Next voyage"
-        </button>
-      }
+      <button
+        class.primary={outcome == :won}
+        autofocus={outcome == :won}
+        on.click={
+          if game.venue is :voyage(voyage) { game.begin(:voyage(voyage.next())) } else { on.chart() }
+        }
+      >
+        if game.venue is :voyage(_) { "Next voyage" } else { "Chart room" }
+      </button>
     </div>
   </section>
 }

@@ -81,7 +81,7 @@ fn look_ahead() -> Passage? {
 
 task play_rival {
   run while @phase == :rivals_trim
-  restart on @race
+  restart on @race, @rival
 
   // The pause keeps the rival's trim from being lost in the end of the gust.
   await sleep(250ms)

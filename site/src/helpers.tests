@@ -126,6 +126,12 @@ pub fn open_room(tab: BrowserTab) {
   wait(1s)
 }
 
+pub fn open_new_room() -> BrowserTab {
+  tab = open_game()
+  open_room(tab)
+  tab
+}
+
 // Drags a brush through these cells of the draft, in one stroke.
 pub fn paint(tab: BrowserTab, brush: Mark, cells: [(Int, Int)]) {
   tab.click(brush.label)
@@ -141,3 +147,38 @@ pub fn paint(tab: BrowserTab, brush: Mark, cells: [(Int, Int)]) {
 
 // The line that gives the draft's fault, or says what has just been done with it.
 pub fn verdict(tab: BrowserTab) -> Text { tab.texts(css("#verdict"))[0] }
+
+pub fn draw_gate(tab: BrowserTab) {
+  paint(tab, :reef, List.filled_by(11, row => (10, row + 1)))
+  paint(tab, :water, [(10, 2)])
+  tab.type("Name", "Gate")
+  tab.type("Rival", "Lilac (keen)")
+  tab.type("Weather", "10")
+}
+
+pub fn title(tab: BrowserTab) -> Text { tab.texts(css("#turn"))[0] }
+
+pub fn win_nursery(tab: BrowserTab) {
+  for cells in winning_turns {
+    wait_for_turn(tab)
+    for (column, row) in cells { click(tab, column, row) }
+  }
+
+  wait_for_turn(tab)
+}
+
+// The three winds in a list, as in "Breeze To the east".
+pub fn winds_in(tab: BrowserTab, list: Str) -> List<Text> {
+  forces = tab.texts(css("[aria-label='{list}'] strong"))
+  List.filled_by(forces.size, i => {
+    "{forces[i]} {tab.name_of(css("[aria-label='{list}'] li:nth-child({i + 1}) .vane"))}"
+  })
+}
+
+pub fn expect_start_of_gate(tab: BrowserTab) {
+  wait_for_turn(tab)
+  expect title(tab) == "Gate · turn 1 of 18"
+  expect winds_in(tab, "Forecast") == ["Breeze To the north-east", "Breeze To the east", "Gale To the east"]
+  expect tab.texts(css("#detail"))[0].ends_with("Lilac tried 21 shapes and added a bubble.")
+  expect tab.texts(css(".standing span")) == ["19 to go · 3 bubbles", "16 to go · 4 bubbles"]
+}
