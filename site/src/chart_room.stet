@@ -11,7 +11,12 @@ import ./picture/pen { Pen }
 import ./rules/survey { Mark }
 
 pub view ChartRoom(on.close) {
-  <dialog.Dialog class="room" aria-label="Chart room" on.close={on.close()}>
+  <dialog.Dialog
+    class="room"
+    aria-label="Chart room"
+    on.keydown={easel.press_key(event)}
+    on.close={on.close()}
+  >
     <header>
       <h2>"Chart room"</h2>
       <button

@@ -1,6 +1,8 @@
 import json
 import test_tabs { BrowserTab, css, wait }
-import ./helpers { easel, in_dialog, open_new_room, open_room, open_third_turn, paint, pixel, verdict }
+import ./helpers {
+  easel, in_dialog, open_new_room, open_room, open_third_turn, paint, pixel, title, verdict,
+}
 import ./rules/chart { cell_at }
 import ./rules/draft { Draft }
 import ./rules/helpers as rules_helpers { nursery_with }
@@ -131,4 +133,40 @@ test "a kept draft that's damaged gives way to The Nursery" {
   tab.reload()
   open_room(tab)
   expect verdict(tab) == ready
+}
+
+test "keys choose a brush, aim, paint a stroke while one is held, and undo in the room alone" {
+  set_time_limit(3m)
+  tab = open_third_turn()
+  open_room(tab)
+  for key in ["3", "right", "up", "enter", "up"] { tab.press(key) }
+  expect kept_cells(tab) == nursery_with(:shore, [(4, 8)])
+  expect tab.texts(css("#aim")) == ["Column 4, row 7: Water"]
+
+  tab.key_down("space")
+  for key in ["right", "right"] { tab.press(key) }
+  tab.key_up("space")
+  tab.press("right")
+  expect kept_cells(tab) == nursery_with(:shore, [(4, 8), (4, 7), (5, 7), (6, 7)])
+  tab.press("u")
+  expect kept_cells(tab) == nursery_with(:shore, [(4, 8)])
+
+  // A field keeps its own keys.
+  tab.type("Name", "u1")
+  expect tab.value("Name") == "u1" and kept_cells(tab) == nursery_with(:shore, [(4, 8)])
+  tab.press("escape")
+  expect title(tab) == "The Nursery · turn 3 of 18"
+}
+
+test "a stroke ends if the room is closed in the middle of it" {
+  set_time_limit(3m)
+  tab = open_new_room()
+  (x, y) = pixel(tab.bounding_box(easel()), 8, 4)
+  tab.point_at(easel(), x, y)
+  tab.pointer_down()
+  tab.press("escape")
+  tab.pointer_up()
+  open_room(tab)
+  tab.hover(easel())
+  expect kept_cells(tab) == nursery_with(:reef, [(8, 4)]) and tab.is_enabled(in_dialog("Undo"))
 }

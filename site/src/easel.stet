@@ -1,17 +1,33 @@
 // The draft's canvases, and painting on them.
 import browser
+import widgets/shortcuts { Command, Listener }
 import ./drawing
+import ./hand { nudged }
+import ./keys { east_and_south }
 import ./picture/layout { Point, Screen }
 import ./picture/marks
 import ./picture/pen { Pen, screen_of }
 import ./picture/scenery
+import ./rules/chart { column_of }
 import ./rules/hex { Cell }
+import ./rules/survey { Mark }
 
-// The pointer that's drawing a stroke, and where it last was.
-data Painter { id: Int, at: Point }
+// What's drawing a stroke: a pointer, which was last at this point, or a key that's held down.
+type Painter = pointer(id: Int, at: Point) | key
+
+pub type Order = aim(right: Int, down: Int) | choose(Mark) | undo
+
+pub live commands: List<Command<Order>> = [
+  Command { id: Order.aim(-1, 0), label: "Aim left", keys: "left" },
+  Command { id: Order.aim(1, 0), label: "Aim right", keys: "right" },
+  Command { id: Order.aim(0, -1), label: "Aim up", keys: "up" },
+  Command { id: Order.aim(0, 1), label: "Aim down", keys: "down" },
+  Command { id: Order.undo, label: "Undo", keys: "u" },
+] + Mark.all.map(mark => Command { id: Order.choose(mark), label: mark.label, keys: key_for(mark) })
 
 var painter: Painter? = none
 var aim: Cell? = none
+var listener = Listener()
 
 live chart = Frozen.of(drawing.draft.survey.chart())
 
@@ -28,12 +44,56 @@ pub view Easel() {
         on.mount={await keep_drawn(element)}
         on.pointerdown={press(event)}
         on.pointermove={follow(event)}
-        on.pointerup={if @painter?.id == event.id { lift() }}
+        on.pointerup={if @painter is some(:pointer(id, _)) and id == event.id { lift() }}
         on.pointercancel={cancel()}
         on.pointerleave={@aim = none}
+        on.keydown.enter.prevent={press_by_key(event)}
+        on.keydown.space.prevent={press_by_key(event)}
+        on.keyup={if event.key is "Enter" | " " { lift_key() }}
+        on.blur={lift_key()}
       ></canvas>
     </div>
+    <p id="aim" class="sr-only" aria-live="polite">
+      if @aim is some(cell) { {describe(cell)} }
+    </p>
   </div>
+}
+
+fn describe(cell: Cell) -> Text {
+  is_blamed = drawing.finding is some(finding) and finding.cells.has(cell)
+  "Column {column_of(cell)}, row {cell.r}: {drawing.draft.survey.at(cell).label}"
+    + if is_blamed { ", at fault" } else { "" }
+}
+
+fn key_for(mark: Mark) -> shortcuts.Keys { "{Int(mark) + 1}" }
+
+// These keys work anywhere in the room but its fields.
+pub fn press_key(event: KeyEvent) {
+  match @listener.press(event, @commands) else return {
+    :aim(right, down) => move_aim(right, down)
+    :choose(mark) => drawing.choose_brush(mark)
+    :undo => drawing.undo()
+  }
+}
+
+fn move_aim(right: Int, down: Int) {
+  (east, south) = east_and_south(right, down)
+  cell = nudged(@aim else drawing.draft.survey.cells_with(:players_snail)[0], east, south)
+  @aim = cell
+  if @painter == :key { drawing.paint([cell]) }
+  Window.focus("draft")
+}
+
+fn press_by_key(event: KeyEvent) {
+  if event.repeat { return }
+  cell = @aim else return
+  @painter = Painter.key
+  drawing.begin_stroke()
+  drawing.paint([cell])
+}
+
+fn lift_key() {
+  if @painter == :key { lift() }
 }
 
 fn screen_for(event: PointerEvent) -> Screen { Screen { width: event.width, height: event.height } }
@@ -41,17 +101,17 @@ fn screen_for(event: PointerEvent) -> Screen { Screen { width: event.width, heig
 // Of several fingers only the latest to land paints, as in a race.
 fn press(event: PointerEvent) {
   if event.button != 0 { return }
-  @painter = Painter { id: event.id, at: Point { x: event.x, y: event.y } }
+  @painter = Painter.pointer(event.id, Point { x: event.x, y: event.y })
   drawing.begin_stroke()
   follow(event)
 }
 
 fn follow(event: PointerEvent) {
   @aim = screen_for(event).cell_under(event.x, event.y)
-  if @painter is some(last) and last.id == event.id {
+  if @painter is some(:pointer(id, last)) and id == event.id {
     at = Point { x: event.x, y: event.y }
-    drawing.paint(screen_for(event).cells_along(last.at, at))
-    @painter = Painter { id: event.id, at }
+    drawing.paint(screen_for(event).cells_along(last, at))
+    @painter = Painter.pointer(id, at)
   }
 }
 
@@ -67,6 +127,8 @@ fn cancel() {
 }
 
 fn keep_drawn(canvas: HTMLCanvasElement) {
+  // The room may have been closed in the middle of a stroke.
+  lift()
   loop {
     (draft, cell, screen) = (drawing.draft, @aim, screen_of(canvas))
     if Pen.on_blank(canvas) is some(pen) {

@@ -41,9 +41,12 @@ pub fn Hand.aim_at(edit self, cell: Cell?) { @aim = cell }
 
 // Moves the aim by columns and rows, starting from the snail.
 pub fn Hand.nudge(edit self, east: Int, south: Int, sea: Sea) {
-  from = @aim else sea.player.snail()
-  @aim =
-    cell_at((column_of(from) + east).clamp(0, columns - 1), (from.r + south).clamp(0, rows - 1))
+  @aim = nudged(@aim else sea.player.snail(), east, south)
+}
+
+// An aim stops at the edge of the chart.
+pub fn nudged(from: Cell, east: Int, south: Int) -> Cell {
+  cell_at((column_of(from) + east).clamp(0, columns - 1), (from.r + south).clamp(0, rows - 1))
 }
 
 fn Hand.let_go(edit self) {

@@ -24,12 +24,14 @@ pub fn press(event: KeyEvent) {
   }
 }
 
+// On a tall screen a lagoon stands on end.
+pub fn east_and_south(right: Int, down: Int) -> (Int, Int) {
+  if Window.matches_media("(orientation: portrait)") { (-down, right) } else { (right, down) }
+}
+
 fn aim(right: Int, down: Int) {
-  if Window.matches_media("(orientation: portrait)") {
-    game.nudge(-down, right)
-  } else {
-    game.nudge(right, down)
-  }
+  (east, south) = east_and_south(right, down)
+  game.nudge(east, south)
 
   // Enter then goes to the lagoon, and not to whichever button was last pressed.
   Window.focus("sea")
