@@ -58,10 +58,14 @@ view Page() {
     <Dashboard/>
     <div class="stage">
       <Lagoon/>
-      if game.race.outcome() is some(outcome) { <Finish outcome={outcome} on.chart={@panel = :chart_room}/> }
+      if game.race.outcome() is some(outcome) {
+        <Finish outcome={outcome} on.chart={@panel = :chart_room}/>
+      }
     </div>
     <Helm/>
-    if @panel == :voyages { <Voyages on.chart={@panel = :chart_room} on.close={@panel = none}/> }
+    if @panel == :voyages {
+      <Voyages on.chart={@panel = :chart_room} on.close={@panel = none}/>
+    }
     if @panel == :chart_room { <ChartRoom on.close={@panel = none}/> }
     if @panel == :help { <Help on.close={@panel = none}/> }
     <dialog.ConfirmDialog/>

@@ -61,7 +61,11 @@ pub fn paint(cells: [Cell]) {
     if survey.at(cell).is_snail() { continue }
 
     // A snail that's dragged is carried, so it doesn't leave a trail of water.
-    survey = if @brush.is_snail() { start.painted(cell, @brush) } else { survey.painted(cell, @brush) }
+    survey = if @brush.is_snail() {
+      start.painted(cell, @brush)
+    } else {
+      survey.painted(cell, @brush)
+    }
   }
 
   show(survey)

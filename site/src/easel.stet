@@ -34,7 +34,10 @@ live chart = Frozen.of(drawing.draft.survey.chart())
 pub view Easel() {
   <div class="easel">
     <div class="sheet">
-      <canvas aria-hidden="true" on.mount={await scenery.keep_painted(element, () => @chart)}></canvas>
+      <canvas
+        aria-hidden="true"
+        on.mount={await scenery.keep_painted(element, () => @chart)}
+      ></canvas>
       <canvas
         id="draft"
         role="application"

@@ -23,7 +23,11 @@ pub view Finish(outcome: Outcome, on.chart) {
         class.primary={outcome == :won}
         autofocus={outcome == :won}
         on.click={
-          if game.venue is :voyage(voyage) { game.begin(:voyage(voyage.next())) } else { on.chart() }
+          if game.venue is :voyage(voyage) {
+            game.begin(:voyage(voyage.next()))
+          } else {
+            on.chart()
+          }
         }
       >
         if game.venue is :voyage(_) { "Next voyage" } else { "Chart room" }

@@ -178,7 +178,8 @@ pub fn winds_in(tab: BrowserTab, list: Str) -> List<Text> {
 pub fn expect_start_of_gate(tab: BrowserTab) {
   wait_for_turn(tab)
   expect title(tab) == "Gate · turn 1 of 18"
-  expect winds_in(tab, "Forecast") == ["Breeze To the north-east", "Breeze To the east", "Gale To the east"]
+  expect winds_in(tab, "Forecast")
+    == ["Breeze To the north-east", "Breeze To the east", "Gale To the east"]
   expect tab.texts(css("#detail"))[0].ends_with("Lilac tried 21 shapes and added a bubble.")
   expect tab.texts(css(".standing span")) == ["19 to go · 3 bubbles", "16 to go · 4 bubbles"]
 }

@@ -12,7 +12,9 @@ pub view Voyages(on.chart, on.close) {
   <dialog.Dialog class="voyages" aria-label="Voyages" on.close={on.close()}>
     <header class="row">
       <h2>"Voyages"</h2>
-      <button class="primary end" on.click={on.chart()}><Icon name={icons.pencil_ruler}/>"Chart room"</button>
+      <button class="primary end" on.click={on.chart()}>
+        <Icon name={icons.pencil_ruler}/>"Chart room"
+      </button>
       <button class="ghost" on.click={on.close()}>"Close"</button>
     </header>
     <div class="charts">

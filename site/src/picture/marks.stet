@@ -22,7 +22,9 @@ fn draw_mark(pen: Pen, at: Point, mark: Mark) {
     :rivals_bubble | :rivals_snail => draw_bubble(pen, at, 0.52, :amber)
   }
 
-  if mark.is_snail() { draw_snail(pen, at, if mark == :players_snail { :violet } else { :amber }, 0.0) }
+  if mark.is_snail() {
+    draw_snail(pen, at, if mark == :players_snail { :violet } else { :amber }, 0.0)
+  }
 }
 
 // The water has a dot in each cell already. These show where the shore's cells are.
@@ -50,7 +52,12 @@ pub fn draw_sample(pen: Pen, mark: Mark) {
     pen.disc(middle, 0.74, if mark == :shore { "#f1dfb4" } else { "#0e5a7d" })
     if mark == :water { pen.disc(middle, 0.06, "#bfefff") }
     if mark == :food { pen.disc(middle, 0.58, "#2b9a88") }
-    scenery.paint_reefs(pen, Chart(cell => if center(cell) == middle { mark.ground } else { :water }))
+    scenery.paint_reefs(pen, Chart(cell => if center(cell) == middle {
+      mark.ground
+    } else {
+      :water
+    }))
+
     draw_mark(pen, middle, mark)
   })
 }

@@ -13,6 +13,7 @@ pub fn paint(pen: Pen, chart: Chart) {
     var rng = luck_at(cell)
     near(cell, 0.13, edit rng)
   })
+
   paint_water(pen, shore + centers_of(chart, :reef))
   pen.circles(centers_of(chart, :water), 0.035)
   pen.fill("#bfefff38")
@@ -125,7 +126,10 @@ pub fn paint_reefs(pen: Pen, chart: Chart) {
 
 // Each place has random numbers of its own, so that painting one cell doesn't reshuffle the others.
 fn luck_at(point: Point) -> Rng {
-  random.stream(1, (point.x * 100.0 + point.y * 10_000.0).to_int() else panic("it's near the chart"))
+  random.stream(
+    1,
+    (point.x * 100.0 + point.y * 10_000.0).to_int() else panic("it's near the chart"),
+  )
 }
 
 fn near(point: Point, reach: F64, edit rng: Rng) -> Point {

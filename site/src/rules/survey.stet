@@ -3,6 +3,7 @@ import ./chart { Chart, Ground, all_cells, columns, index_of, rows }
 import ./hex { Cell }
 import ./sea { Sea, Side }
 
+// Links hold each mark's position here, so a new one has to go last.
 pub table Mark   | ground: Ground | label: Str {
   water          | :water         | "Water"
   reef           | :reef          | "Reef"
@@ -25,12 +26,14 @@ pub fn bubble_of(side: Side) -> Mark {
   if side == :player { :players_bubble } else { :rivals_bubble }
 }
 
-// The marks are in the order of `all_cells`. A survey may break any rule but this one, since it's
-// also what the player draws on.
-pub data Survey { marks: List<Mark> }
-  where marks.size == columns * rows
-    and marks.count(mark => mark == :players_snail) == 1
-    and marks.count(mark => mark == :rivals_snail) == 1
+// These are in the order of `all_cells`.
+pub type Marks = List<Mark>
+  where it.size == columns * rows
+    and it.count(mark => mark == :players_snail) == 1
+    and it.count(mark => mark == :rivals_snail) == 1
+
+// A survey may have faults, since it's also what the player draws on.
+pub data Survey { marks: Marks }
 
 // This is for the start of a race. Later on, a bubble may be hiding food.
 pub fn Survey.of(sea: Sea) -> Survey {
@@ -77,7 +80,7 @@ pub fn Survey.painted(self, cell: Cell, brush: Mark) -> Survey {
 
   index = index_of(cell) else return self
   if @marks[index].is_snail() { return self }
-  var marks = @marks
+  var marks: List<Mark> = copy @marks
   if brush.is_snail() and marks.find(brush) is some(left) { marks[left] = :water }
   marks[index] = brush
   Survey { marks }

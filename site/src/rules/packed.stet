@@ -1,0 +1,48 @@
+// A lagoon as one word of text, for a link or the shelf.
+import bytes { Bytes }
+import codec
+import crc
+import ./fault { fault_in }
+import ./own_lagoon { Name, OwnLagoon, WeatherNumber }
+import ./search { Skill }
+import ./survey { Mark, Marks, Survey }
+
+// Each mark is its position in `Mark.all`, which makes a link a third as long.
+data Contents { name: Name, weather: WeatherNumber, rival: Skill, marks: List<u8> }
+Contents is Bytes
+
+// The checksum catches damage that still spells a lagoon, such as a reef in place of water.
+data Packed { contents: List<u8>, checksum: u32 }
+Packed is Bytes
+
+pub fn pack(lagoon: OwnLagoon) -> Text {
+  claim intact(result) == lagoon
+
+  marks = lagoon.survey.marks.map(mark => u8(Int(mark)))
+  contents = bytes.encode(Contents {
+    name: lagoon.name,
+    weather: lagoon.weather,
+    rival: lagoon.rival,
+    marks,
+  })
+
+  codec.base64_url(bytes.encode(Packed { contents, checksum: crc.crc32(0, contents) }))
+}
+
+fn intact(text: Str) -> OwnLagoon? {
+  packed = try bytes.try_decode<Packed>(try codec.from_base64_exact(text, codec.base64_url_safe))
+  if packed.checksum != crc.crc32(0, packed.contents) { return none }
+  Contents { name, weather, rival, marks } = try bytes.try_decode<Contents>(packed.contents)
+  if marks.any(number => number >= Mark.all.size) { return none }
+  survey = Survey { marks: try Marks.of(marks.map(number => Mark.all[number])) }
+  OwnLagoon { name, weather, rival, survey }
+}
+
+// Returns none unless the text is a whole lagoon with no fault.
+pub fn unpack(text: Str) -> OwnLagoon? {
+  claim if result is some(lagoon) { fault_in(lagoon.survey) is none }
+  claim if intact(text) is some(lagoon) and fault_in(lagoon.survey) is none { result == lagoon }
+
+  lagoon = try intact(text)
+  if fault_in(lagoon.survey) is none { lagoon } else { none }
+}
