@@ -57,6 +57,9 @@ hgroup {
 
 hgroup p { margin: 0 }
 
+/* A toast keeps clear of the buttons and the two lines. */
+.toasts { --toasts-inset: 3.5rem 1rem auto auto }
+
 @media (max-width: 58rem) {
   main { gap: 0.35rem; padding: 0.4rem 0.5rem }
   h1 { font-size: 1.15rem }

@@ -1,6 +1,8 @@
 // Rafts of Bubbles, a race between two sea snails. The game itself is in rules/.
 import icons { Icon }
+import router
 import widgets/dialog
+import widgets/toasts
 import ./chart_room { ChartRoom }
 import ./dashboard { Dashboard }
 import ./finish { Finish }
@@ -9,6 +11,7 @@ import ./helm { Helm }
 import ./help { Help }
 import ./keys
 import ./lagoon { Lagoon }
+import ./link
 import ./rules/journal { Journal }
 import ./rules/race { Race }
 import ./rules/search
@@ -33,6 +36,16 @@ type Panel = voyages | chart_room | help
 var panel: Panel? = none
 
 live turn = game.race.turns_played + (if game.race.is_over() { 0 } else { 1 })
+
+// A link that's pasted into an open tab changes its address without loading the page again.
+task follow_links {
+  restart on router.fragment()
+
+  if not router.fragment().is_empty() {
+    @panel = none
+    link.follow(router.fragment())
+  }
+}
 
 view Page() {
   <main class="dark" on.keydown={keys.press(event)}>
@@ -69,5 +82,6 @@ view Page() {
     if @panel == :chart_room { <ChartRoom on.close={@panel = none}/> }
     if @panel == :help { <Help on.close={@panel = none}/> }
     <dialog.ConfirmDialog/>
+    <toasts.ToastList/>
   </main>
 }

@@ -90,6 +90,7 @@ h2 {
 }
 
 .verdict .fault { color: #ff9aa8 }
+.verdict input { flex: 1; width: 0; max-width: 36rem; height: 2.25rem; min-height: 0 }
 
 .orders {
   display: flex;

@@ -5,12 +5,34 @@ import widgets/dialog
 import ./drawing
 import ./easel { Easel }
 import ./game
+import ./link
 import ./particulars { Particulars }
 import ./picture/marks
 import ./picture/pen { Pen }
+import ./rules/draft { Draft }
 import ./rules/survey { Mark }
 
+// What has just been done with a draft. It's shown only until the draft changes.
+data News { draft: Draft, words: Text, is_bad: Bool = false, address: Text? = none }
+
 pub view ChartRoom(on.close) {
+  var latest: News? = none
+  live news: News = if @latest is some(latest) and latest.draft == drawing.draft {
+    latest
+  } else if drawing.finding is some(finding) {
+    News { draft: drawing.draft, words: finding.fault.words, is_bad: true }
+  } else {
+    News { draft: drawing.draft, words: "It's ready to sail." }
+  }
+
+  action copy_link() {
+    restart if running
+
+    (draft, address) = (drawing.draft, link.address_of(drawing.lagoon else return))
+    words = if await Clipboard.write(address) { "Link copied." } else { "Copy it from here:" }
+    @latest = News { draft, words, address }
+  }
+
   <dialog.Dialog
     class="room"
     aria-label="Chart room"
@@ -47,9 +69,10 @@ pub view ChartRoom(on.close) {
     </div>
     <Particulars/>
     <div class="verdict">
-      <p id="verdict" role="status" class.fault={drawing.finding is not none}>
-        if drawing.finding is some(finding) { {finding.fault.words} } else { "It's ready to sail." }
-      </p>
+      <p id="verdict" role="status" class.fault={@news.is_bad}>{@news.words}</p>
+      if @news.address is some(address) {
+        <input id="link" readonly aria-label="Link" value={address} on.focus={document.element("input#link").select()}/>
+      }
     </div>
     <div class="orders">
       <button
@@ -61,6 +84,9 @@ pub view ChartRoom(on.close) {
         }
       >
         <Icon name={icons.sailboat}/>"Sail it"
+      </button>
+      <button disabled={drawing.lagoon is none} on.click={copy_link()}>
+        <Icon name={icons.link}/>"Copy link"
       </button>
     </div>
   </dialog.Dialog>

@@ -137,7 +137,8 @@ pub fn restart() { leave_for(Journal(@venue, @journal.luck)) }
 pub fn begin(chosen: Venue) { leave_for(new_journal(chosen)) }
 
 action leave_for(next: Journal) {
-  skip if running
+  // A link can arrive while the question is open.
+  restart if running
 
   if @journal.is_under_way() {
     agrees = await dialog.confirm(

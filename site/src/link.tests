@@ -1,0 +1,120 @@
+import test_tabs { BrowserTab, css }
+import ./helpers {
+  click, draw_gate, expect_start_of_gate, open_game, open_new_room, open_room, open_third_turn,
+  paint, title, verdict, wait_for_turn,
+}
+import ./rules/chart { cell_at }
+import ./rules/helpers as rules_helpers { gate }
+
+with test_tabs
+
+const refusal = "This link doesn't hold a lagoon."
+
+// The link that the first chart room made for Gate. Those that people have sent must go on working.
+const gates_link = "/#"
+  + "gu2Ch6tZQAGE3zCgcdNxX-FER2F0ZcCJqwpZKwECAgICAgICAgICAgICAgICAgICAgICAgICAgIAAAAAAAABAAAA"
+  + "AAAAAgICAgICAgICAAAAAAAAAAAAAAAAAAAAAAACAgICAggHAAAAAAAEAQAAAAAAAAAAAAICAgICAAgAAAAAAAAB"
+  + "AAAAAAAAAAAAAAICAgAAAAAAAAAAAAEAAAAAAAADAwAAAgICAAAAAAAABAAAAQABAAAAAAMDAwAAAgIAAAAAAAAA"
+  + "AAABAAAAAAAAAwMAAAICAgIABgAAAAAAAAEAAAAAAAAAAAAAAgICAgYFAAAAAAAEAQAAAAAAAAAAAAICAgICAgAA"
+  + "AAAAAAABAAAAAAAAAAAAAgICAgICAgAAAAAAAAEAAAAAAAACAgICAgICAgICAgICAgICAgICAgICAgICAgICAhuw"
+  + "7t0I"
+
+fn is_asking(tab: BrowserTab) -> Bool { tab.is_visible("Leave this race?") }
+
+// A link is either followed from elsewhere, which loads the page, or pasted into its open tab.
+fn open_link(tab: BrowserTab, address: Str, is_pasted: Bool) {
+  if not is_pasted { tab.visit("/?elsewhere") }
+  tab.visit(address)
+  wait_for_turn(tab)
+}
+
+fn copied_link(tab: BrowserTab) -> Text {
+  tab.click("Copy link")
+  address = tab.copied() else panic("the link is copied")
+  expect verdict(tab) == "Link copied."
+    and tab.value("Link") == address
+    and address.starts_with("http")
+  "/#{address.cut('#').1 else panic("the lagoon comes after a #")}"
+}
+
+test "Copy link copies and shows an address, until the draft changes" {
+  set_time_limit(3m)
+  tab = open_new_room()
+  draw_gate(tab)
+  expect copied_link(tab) == gates_link
+  paint(tab, :reef, [(14, 3)])
+  expect not tab.is_visible("Link") and verdict(tab) == "It's ready to sail."
+}
+
+test "a link asks before it ends a race, and a reload doesn't open it again" {
+  set_time_limit(5m)
+  is_pasted = each(false, true)
+  tab = open_third_turn()
+  third_turn = tab.screen()
+  open_link(tab, gates_link, is_pasted)
+  tab.click("Keep sailing")
+  tab.reload()
+  expect tab.screen() == third_turn
+
+  open_link(tab, gates_link, is_pasted)
+  tab.click("Leave")
+  expect_start_of_gate(tab)
+  click(tab, 4, 10)
+  tab.reload()
+  expect title(tab) == "Gate · turn 2 of 18" and not is_asking(tab)
+  expect tab.stored_keys(:local) == ["race"]
+  open_room(tab)
+  expect tab.value("Name") == "The Nursery"
+}
+
+test "a link that's pasted over a dialog or a question is the one that's asked about" {
+  set_time_limit(3m)
+  tab = open_third_turn()
+  tab.click(each("Restart", "Voyages"))
+  open_link(tab, gates_link, true)
+  tab.click("Leave")
+  expect_start_of_gate(tab)
+  expect tab.count(css("dialog")) == 0
+}
+
+test "a link that's damaged or has a fault says so, and leaves the race alone" {
+  set_time_limit(5m)
+  tab = open_third_turn()
+  kept = tab.stored(:local, "race")
+  closed = OwnLagoon { ..gate(), survey: gate().survey.painted(cell_at(10, 2), :reef) }
+
+  // In the second, these letters make (4, 1) a reef.
+  bad_links: List<Text> = [
+    gates_link[..gates_link.size - 5],
+    gates_link.replace("AgIAAAAAAAABAAAAAAAAAg", "AgIBAAAAAAABAAAAAAAAAg"),
+    "/#{pack(closed)}",
+    "/#%E0%A4%A",
+  ]
+  for address in bad_links {
+    open_link(tab, address, false)
+    expect tab.is_visible(refusal) and not is_asking(tab)
+    expect title(tab) == "The Nursery · turn 3 of 18" and tab.stored(:local, "race") == kept
+  }
+
+  tab.reload()
+  expect not tab.is_visible(refusal)
+}
+
+test "a name comes through a link as it was typed, and both browsers then have the same race" {
+  set_time_limit(5m)
+  name = "<b>Zoë</b> & #1? 🐌"
+  sender = open_new_room()
+  sender.type("Name", name)
+  sender.type("Rival", "Indigo (canny)")
+  sender.type("Weather", "999999999")
+  friend = open_game(browser: "friend")
+  open_link(friend, copied_link(sender), false)
+  sender.click("Sail it")
+  for tab in [sender, friend] {
+    wait_for_turn(tab)
+    click(tab, 4, 10)
+    wait_for_turn(tab)
+  }
+
+  expect title(friend) == "{name} · turn 2 of 18" and friend.screen() == sender.screen()
+}
