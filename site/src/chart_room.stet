@@ -11,6 +11,7 @@ import ./picture/marks
 import ./picture/pen { Pen }
 import ./rules/draft { Draft }
 import ./rules/survey { Mark }
+import ./shelf
 
 // What has just been done with a draft. It's shown only until the draft changes.
 data News { draft: Draft, words: Text, is_bad: Bool = false, address: Text? = none }
@@ -21,8 +22,22 @@ pub view ChartRoom(on.close) {
     latest
   } else if drawing.finding is some(finding) {
     News { draft: drawing.draft, words: finding.fault.words, is_bad: true }
+  } else if drawing.is_unkept {
+    News { draft: drawing.draft, words: "This browser couldn't keep your draft.", is_bad: true }
   } else {
     News { draft: drawing.draft, words: "It's ready to sail." }
+  }
+
+  action save() {
+    skip if running
+
+    draft = drawing.draft
+    @latest = match await shelf.save(drawing.lagoon else return) {
+      :saved => News { draft, words: "Saved. You'll find it in Voyages." }
+      :declined => return
+      :full => News { draft, words: "The shelf is full.", is_bad: true }
+      :unstored => News { draft, words: "This browser couldn't store it.", is_bad: true }
+    }
   }
 
   action copy_link() {
@@ -71,7 +86,13 @@ pub view ChartRoom(on.close) {
     <div class="verdict">
       <p id="verdict" role="status" class.fault={@news.is_bad}>{@news.words}</p>
       if @news.address is some(address) {
-        <input id="link" readonly aria-label="Link" value={address} on.focus={document.element("input#link").select()}/>
+        <input
+          id="link"
+          readonly
+          aria-label="Link"
+          value={address}
+          on.focus={document.element("input#link").select()}
+        />
       }
     </div>
     <div class="orders">
@@ -84,6 +105,9 @@ pub view ChartRoom(on.close) {
         }
       >
         <Icon name={icons.sailboat}/>"Sail it"
+      </button>
+      <button disabled={drawing.lagoon is none} on.click={save()}>
+        <Icon name={icons.bookmark}/>"Save"
       </button>
       <button disabled={drawing.lagoon is none} on.click={copy_link()}>
         <Icon name={icons.link}/>"Copy link"

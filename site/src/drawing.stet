@@ -25,6 +25,7 @@ live kept = storage.slot(
 pub live draft = @kept.value
 pub live finding = @draft.first_fault()
 pub live lagoon = @draft.lagoon()
+pub live is_unkept = @kept.has_failed
 pub live can_undo = not @steps.is_empty()
 
 // Undo mustn't erase what another tab has drawn.

@@ -183,3 +183,8 @@ pub fn expect_start_of_gate(tab: BrowserTab) {
   expect tab.texts(css("#detail"))[0].ends_with("Lilac tried 21 shapes and added a bubble.")
   expect tab.texts(css(".standing span")) == ["19 to go · 3 bubbles", "16 to go · 4 bubbles"]
 }
+
+pub fn save_as(tab: BrowserTab, name: Str) {
+  tab.type("Name", name)
+  tab.click("Save")
+}

@@ -41,3 +41,18 @@ strong { font: 700 1.1rem var(--font-heading) }
   background: #54209f;
   font-weight: 600;
 }
+
+h3 { margin: 1.2rem 0 0.5rem }
+h3 small { font-weight: 400 }
+#shelf { outline: none }
+
+.shelved {
+  display: grid;
+  grid-template: 1fr auto / minmax(0, 1fr) minmax(0, 1fr);
+  border-radius: 14px;
+  background: var(--background);
+}
+
+.shelved .chart { grid-column: span 2 }
+.shelved .ghost { margin: 0.25rem; padding-inline: 0 }
+.shelved strong { overflow-wrap: anywhere; white-space: pre-wrap }

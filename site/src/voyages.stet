@@ -1,12 +1,19 @@
 // The dialog for choosing a race.
 import browser
 import icons { Icon }
+import storage
 import widgets/dialog
+import ./drawing
 import ./game
 import ./logbook
+import ./picture/marks
 import ./picture/pen { Pen }
 import ./picture/scenery
+import ./rules/draft { Draft }
+import ./rules/packed { pack }
+import ./rules/survey { Survey }
 import ./rules/voyage { Voyage }
+import ./shelf
 
 pub view Voyages(on.chart, on.close) {
   <dialog.Dialog class="voyages" aria-label="Voyages" on.close={on.close()}>
@@ -37,11 +44,72 @@ pub view Voyages(on.chart, on.close) {
         </button>
       }
     </div>
+    <Shelf on.chart={on.chart()} on.close={on.close()}/>
   </dialog.Dialog>
+}
+
+view Shelf(on.chart, on.close) {
+  var lagoons = shelf.lagoons()
+  live other_tabs = storage.watch(shelf.prefix, on.outside_change: @lagoons = shelf.lagoons())
+
+  action delete(name: Text) {
+    skip if running
+
+    await shelf.delete(name)
+    @lagoons = shelf.lagoons()
+  }
+
+  <h3>"Your shelf " <small>"{@lagoons.size} of {shelf.places}"</small></h3>
+  if @lagoons.is_empty() {
+    <p class="muted">"Lagoons that you save in the chart room are kept here."</p>
+  }
+  <div class="charts" id="shelf" tabindex="-1">
+    for lagoon in @lagoons key lagoon.name {
+      <div class="shelved">
+        <button
+          class="plain chart"
+          aria-current={if game.venue == :own(lagoon) { "true" } else { "false" }}
+          on.click={
+            game.begin(:own(lagoon))
+            on.close()
+          }
+        >
+          <canvas
+            aria-hidden="true"
+            key={pack(lagoon)}
+            on.mount={await paint_survey(element, lagoon.survey)}
+          ></canvas>
+          <strong>{lagoon.name}</strong>
+          <span class="rival">"Against {lagoon.rival.name} {lagoon.rival.snail}"</span>
+        </button>
+        <button
+          class="ghost"
+          aria-label="Edit {lagoon.name}"
+          on.click={
+            drawing.replace(Draft.of(:own(lagoon), 0))
+            on.chart()
+          }
+        >
+          "Edit"
+        </button>
+        <button class="ghost" aria-label="Delete {lagoon.name}" on.click={delete(lagoon.name)}>
+          "Delete"
+        </button>
+      </div>
+    }
+  </div>
 }
 
 fn paint_chart(canvas: HTMLCanvasElement, voyage: Voyage) {
   // The canvas has no size until its dialog has opened.
   _ = await Window.next_frame()
   if Pen.on_blank(canvas) is some(pen) { scenery.paint(pen, voyage.race(0).sea.chart) }
+}
+
+// Two of the player's lagoons may differ only in their bubbles, so this shows those too.
+fn paint_survey(canvas: HTMLCanvasElement, survey: Survey) {
+  _ = await Window.next_frame()
+  pen = Pen.on_blank(canvas) else return
+  scenery.paint(pen, survey.chart())
+  marks.draw_survey(pen, survey)
 }
