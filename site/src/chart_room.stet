@@ -64,7 +64,7 @@ pub view ChartRoom(on.close) {
       >
         <Icon name={icons.undo_2}/><span class="roomy">"Undo"</span>
       </button>
-      <button class="ghost" on.click={drawing.replace(game.start_as_draft())}>
+      <button class="ghost" on.click={drawing.replace(Draft.of(game.start()))}>
         "Copy this race"
       </button>
       <button class="ghost" on.click={on.close()}>"Close"</button>

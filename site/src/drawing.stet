@@ -4,6 +4,7 @@ import ./rules/draft { Draft }
 import ./rules/hex { Cell }
 import ./rules/search { Skill }
 import ./rules/survey { Mark, Survey }
+import ./rules/venue { Venue }
 
 // What Undo would bring back. A stroke has only cells, so that a name typed since then stays.
 type Step = stroke(Survey) | replacement(Draft)
@@ -17,7 +18,7 @@ pub var brush = Mark.reef
 
 live kept = storage.slot(
   "draft",
-  Draft.of(:voyage(:nursery), 0),
+  Draft.of(Venue.voyage(:nursery).charted(0)),
   shows_notice: false,
   on.outside_change: forget_steps(),
 )

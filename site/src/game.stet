@@ -5,9 +5,9 @@ import ./hand { Hand }
 import ./kept_race
 import ./logbook
 import ./replay { Replay }
-import ./rules/draft { Draft }
 import ./rules/hex { Cell }
 import ./rules/journal { Journal, kinds_of_luck }
+import ./rules/own_lagoon { OwnLagoon }
 import ./rules/passage { Passage }
 import ./rules/race { Race }
 import ./rules/trim { Trim, allowed_trims }
@@ -116,10 +116,7 @@ pub fn sail(trim: Trim?) {
   passage = sailed.sail(trim) else return
 
   // A win is logged now, since the player may not stay to see the gust end.
-  if sailed.outcome() == :won and @venue is :voyage(voyage) {
-    logbook.record_win(voyage, sailed.turns_played)
-  }
-
+  if sailed.outcome() == :won { logbook.record_win(@journal, sailed.turns_played) }
   record(@journal.with_players_trim(trim))
   if trim is some(made) { sound.play_trim(made) }
   @last_trim = trim
@@ -128,7 +125,7 @@ pub fn sail(trim: Trim?) {
   @hand = Hand()
 }
 
-pub fn start_as_draft() -> Draft { Draft.of(@venue, @journal.luck) }
+pub fn start() -> OwnLagoon { @venue.charted(@journal.luck) }
 
 pub fn undo() { go_to(@journal.undone() else return) }
 

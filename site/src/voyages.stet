@@ -38,9 +38,7 @@ pub view Voyages(on.chart, on.close) {
           <strong>{voyage.title}</strong>
           <span class="rival">"Against {voyage.rival.name} {voyage.rival.snail}"</span>
           <small>{voyage.blurb}</small>
-          if logbook.fewest_turns(voyage) is some(turns) {
-            <span class="record">"Won in {turns} turns"</span>
-          }
+          <Record turns={logbook.fewest_turns(voyage)}/>
         </button>
       }
     </div>
@@ -81,12 +79,13 @@ view Shelf(on.chart, on.close) {
           ></canvas>
           <strong>{lagoon.name}</strong>
           <span class="rival">"Against {lagoon.rival.name} {lagoon.rival.snail}"</span>
+          <Record turns={logbook.fewest_turns_in(lagoon)}/>
         </button>
         <button
           class="ghost"
           aria-label="Edit {lagoon.name}"
           on.click={
-            drawing.replace(Draft.of(:own(lagoon), 0))
+            drawing.replace(Draft.of(lagoon))
             on.chart()
           }
         >
@@ -98,6 +97,12 @@ view Shelf(on.chart, on.close) {
       </div>
     }
   </div>
+}
+
+view Record(turns: Int?) {
+  if turns is some(fewest) {
+    <span class="record">"Won in {fewest.with_noun("turn", "turns")}"</span>
+  }
 }
 
 fn paint_chart(canvas: HTMLCanvasElement, voyage: Voyage) {

@@ -5,20 +5,18 @@ import ./fault { Finding, fault_in }
 import ./own_lagoon { Name, OwnLagoon, WeatherNumber }
 import ./search { Skill }
 import ./survey { Survey }
-import ./venue { Venue }
 
 // The name and the weather are just as they were typed.
 pub data Draft { name: Text, weather: Text, rival: Skill, survey: Survey }
 pub Draft is Json
 
-// The start of a race. Only open water depends on `luck`.
-pub fn Draft.of(venue: Venue, luck: Int) -> Draft {
-  (number, survey): (Int, Survey) = match venue {
-    :voyage(voyage) => (voyage.weather_number(luck), Survey.of(voyage.race(luck).sea))
-    :own(lagoon) => (lagoon.weather, lagoon.survey)
+pub fn Draft.of(lagoon: OwnLagoon) -> Draft {
+  Draft {
+    name: lagoon.name,
+    weather: "{lagoon.weather}",
+    rival: lagoon.rival,
+    survey: lagoon.survey,
   }
-
-  Draft { name: venue.title(), weather: "{number}", rival: venue.rival(), survey }
 }
 
 pub fn Draft.trimmed_name(self) -> Name? { Name.of(unicode.trim(@name)) }

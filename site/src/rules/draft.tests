@@ -1,23 +1,24 @@
 import ./fault { Fault }
 import ./helpers { gate, nursery_with }
 import ./journal { Luck }
+import ./venue { Venue }
 import ./voyage { Voyage }
 
 test "a copy of a voyage is the same race, against the same rival" (voyage: Voyage, luck: Luck) {
-  lagoon = Draft.of(:voyage(voyage), luck).lagoon() else panic("a voyage has no fault")
+  lagoon = Draft.of(Venue.voyage(voyage).charted(luck)).lagoon() else panic("a voyage has no fault")
   expect lagoon.race() == voyage.race(luck)
   expect lagoon.rival == voyage.rival and lagoon.name == voyage.title
 }
 
-expect Draft.of(:own(gate()), 7).lagoon() == gate()
+expect Draft.of(gate()).lagoon() == gate()
 
 test "the name and the weather are trimmed" {
-  draft = Draft { ..Draft.of(:own(gate()), 0), name: " Gate\u{3000}", weather: " 010 " }
+  draft = Draft { ..Draft.of(gate()), name: " Gate\u{3000}", weather: " 010 " }
   expect draft.lagoon() == gate()
 }
 
 test "a bad name or weather number is the first fault" {
-  var draft = Draft.of(:own(gate()), 0)
+  var draft = Draft.of(gate())
   draft.weather = each("0", "999999999")
   expect draft.first_fault() is none
 

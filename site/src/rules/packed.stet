@@ -46,3 +46,13 @@ pub fn unpack(text: Str) -> OwnLagoon? {
   lagoon = try intact(text)
   if fault_in(lagoon.survey) is none { lagoon } else { none }
 }
+
+// Stands for a lagoon's cells, weather and rival, under any name.
+pub fn signature(lagoon: OwnLagoon) -> Text { pack(OwnLagoon { ..lagoon, name: "-" }) }
+
+// A win is logged under a signature, so it can't count for a lagoon that differs in any of those.
+pub proof fn signatures_differ(one: OwnLagoon, other: OwnLagoon) {
+  claim if signature(one) returns ones and signature(other) returns others and ones == others {
+    one.survey == other.survey and one.weather == other.weather and one.rival == other.rival
+  }
+}

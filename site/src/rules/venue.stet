@@ -1,7 +1,8 @@
 // Where a race is sailed.
-import ./own_lagoon { OwnLagoon }
+import ./own_lagoon { OwnLagoon, WeatherNumber }
 import ./race { Race }
 import ./search { Skill }
+import ./survey { Survey }
 import ./voyage { Voyage }
 
 pub type Venue = voyage(Voyage) | own(OwnLagoon)
@@ -25,5 +26,18 @@ pub fn Venue.race(self, luck: Int) -> Race? {
   match self {
     :voyage(voyage) => voyage.race(luck)
     :own(lagoon) => lagoon.race()
+  }
+}
+
+// The start of a race here, as the player might have charted it. Only open water depends on `luck`.
+pub fn Venue.charted(self, luck: WeatherNumber) -> OwnLagoon {
+  match self {
+    :voyage(voyage) => OwnLagoon {
+      name: voyage.title,
+      weather: voyage.weather_number(luck),
+      rival: voyage.rival,
+      survey: Survey.of(voyage.race(luck).sea),
+    }
+    :own(lagoon) => lagoon
   }
 }

@@ -1,0 +1,84 @@
+import test_tabs { BrowserTab, css }
+import ./helpers {
+  make_trim, open_game, open_new_room, open_room, paint, save_as, title, wait_for_turn, win_nursery,
+}
+import ./rules/sealed { seal }
+import ./rules/trim { Trim }
+
+with test_tabs
+
+// Goes from the chart room to Voyages and back, for the name and the record of each that has one.
+fn records(tab: BrowserTab) -> List<Text> {
+  tab.click("Close")
+  tab.click("Voyages")
+  shown = tab.texts(css(".chart:has(.record) :is(strong, .record)"))
+  tab.click("Chart room")
+  shown
+}
+
+test "a win belongs to the cells, weather and rival, under any name, and not to The Nursery" {
+  set_time_limit(5m)
+  tab = open_new_room()
+  tab.type("Name", " Home ")
+  tab.click("Sail it")
+  win_nursery(tab)
+  tab.click("Chart room")
+  tab.click("Save")
+  expect records(tab) == ["Home", "Won in 7 turns"]
+
+  tab.type("Rival", "Lilac (keen)")
+  tab.click("Save")
+  tab.click("Replace")
+  expect records(tab) == []
+  tab.type("Rival", "Mauve (dozy)")
+  save_as(tab, "Away")
+  tab.type("Weather", "9")
+  save_as(tab, "Windier")
+  tab.type("Weather", "8")
+  paint(tab, :reef, [(0, 0)])
+  save_as(tab, "Rockier")
+  expect records(tab) == ["Away", "Won in 7 turns"]
+
+  tab.reload()
+  expect title(tab) == "The Nursery · turn 1 of 18"
+  tab.click("Voyages")
+  expect tab.texts(css("#shelf strong")) == ["Away", "Home", "Rockier", "Windier"]
+}
+
+test "an unchanged copy of a voyage has the win that an older version logged for it" {
+  set_time_limit(3m)
+  tab = open_new_room()
+  tab.store(:local, "logbook", `{"fewest_turns":{"nursery":9,"open_water":6}}`)
+  save_as(tab, "Home")
+  expect records(tab)
+    == ["The Nursery", "Won in 9 turns", "Open Water", "Won in 6 turns", "Home", "Won in 9 turns"]
+}
+
+// Plays open water with the keenest trims against the doziest, up to the player's winning one.
+fn about_to_win() -> (Journal, Trim) {
+  var journal = Journal(:voyage(:open_water), 1)
+  loop {
+    var race = journal.race() else panic("its trims were planned")
+    journal = journal.with_rivals_plan(race.plan(:dozy))
+    race = journal.race() else panic("its trims were planned")
+    trim = race.plan(:canny).trim else panic("the player has room")
+    expect race.sail(trim) is not none
+    if race.is_over() { return (journal, trim) }
+    journal = journal.with_players_trim(trim)
+  }
+}
+
+test "a win in open water goes with a copy that's saved afterward" {
+  set_time_limit(5m)
+  (journal, trim) = about_to_win()
+  tab = open_game()
+  tab.store(:local, "race", seal(journal))
+  tab.reload()
+  make_trim(tab, trim)
+  wait_for_turn(tab)
+  open_room(tab)
+  tab.click("Copy this race")
+  save_as(tab, "Lucky")
+  record = "Won in {journal.turns.size + 1} turns"
+  expect records(tab) == ["Open Water", record, "Lucky", record]
+}
