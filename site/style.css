@@ -57,6 +57,9 @@ hgroup {
 
 hgroup p { margin: 0 }
 
+/* A lagoon's name is shown as it was typed. */
+hgroup bdi { overflow-wrap: anywhere; white-space: pre-wrap }
+
 /* A toast keeps clear of the buttons and the two lines. */
 .toasts { --toasts-inset: 3.5rem 1rem auto auto }
 
@@ -78,5 +81,6 @@ hgroup p { margin: 0 }
   main > header { flex-wrap: wrap }
   main > header .wide-only { display: none }
   h1 { position: absolute; opacity: 0 }
+  hgroup p { font-size: 0.75rem }
   .stage { grid-area: 1 / 1 / 4 / 2 }
 }

@@ -1,15 +1,18 @@
 // What has to stay in view, on screens of any size.
 import random
 import test_tabs { BoundingBox, BrowserTab, css, open_blank_tab }
-import ./helpers { click, make_trim, open_game, pixel, sea, tap, wait_for_turn, winning_turns }
-import ./rules/helpers as rules_helpers { random_positions }
+import ./helpers {
+  click, easel, make_trim, open_game, open_room, pixel, sea, tap, wait_for_turn, winning_turns,
+}
+import ./rules/own_lagoon { OwnLagoon }
+import ./rules/helpers as rules_helpers { nursery_with, outermost, random_positions }
 import ./rules/journal { Journal }
 import ./rules/sealed { seal }
 
 with test_tabs
 
-// The Nursery's food, which lies further west than any other voyage's.
-const food: List<(Int, Int)> = [(17, 5), (18, 5), (17, 6), (18, 6), (19, 6), (17, 7), (18, 7)]
+// Every cell where a lagoon may have food.
+const food: List<(Int, Int)> = List.filled_by(6 * 13, i => (17 + i % 6, i / 6))
 
 fn is_within(inner: BoundingBox, outer: BoundingBox) -> Bool {
   // Edges that meet can differ by a rounding.
@@ -166,4 +169,71 @@ test "at any size, both lines are whole, and lining a trim up leaves the lagoon 
   }
 
   expect cut_off.join(", ") == ""
+}
+
+test "at any size, the widest name leaves the race and its result card in view" {
+  set_time_limit(5m)
+  (finished, _) = random_positions(:nursery, 1).last() else panic("a race has a start")
+  lagoon = OwnLagoon {
+    name: outermost().name,
+    weather: 8,
+    rival: :dozy,
+    survey: nursery_with(:water, []),
+  }
+
+  renamed = Journal { ..finished, voyage: none, lagoon }
+  tab = open_at(renamed.undone() else panic("it has turns"), true)
+  make_trim(tab, finished.turns.last()?.players_trim else panic("the player had room"))
+  wait_for_turn(tab)
+  expect tab.is_visible("Chart room")
+
+  tab.point_at(css("main"), 1.0, 1.0)
+  var hidden = List<Text>()
+  for (width, height) in screen_sizes() {
+    tab.resize(width, height)
+    window = window_of(width, height)
+    hidden.append(
+      hidden_at_finish(tab, window)
+        + crowded(tab, "#turn, main > header button, .standing, footer button", window)
+    )
+  }
+
+  expect hidden.join(", ") == ""
+}
+
+// Which of these elements are off the screen, or over another of them.
+fn crowded(tab: BrowserTab, selector: Str, window: BoundingBox) -> List<Text> {
+  boxes = tab.bounding_boxes(css(selector))
+  var found = List<Text>()
+  for i, box in boxes {
+    if not is_within(box, window) or boxes[..i].any(other => box.overlaps(other)) {
+      found.push("part {i} at {window.width} by {window.height}")
+    }
+  }
+
+  found
+}
+
+test "at any size, all of the chart room is in view, with a draft that's large enough to paint" {
+  set_time_limit(5m)
+  tab = open_at(Journal(:voyage(:nursery), 0), each(false, true))
+  open_room(tab)
+  tab.click("Copy link")
+  tab.point_at(css("dialog h2"), 1.0, 1.0)
+  var hidden = List<Text>()
+  for (width, height) in screen_sizes() {
+    tab.resize(width, height)
+    hidden.append(
+      crowded(
+        tab,
+        "dialog :is(h2, button, input, select, li, #draft, #verdict)",
+        window_of(width, height),
+      )
+    )
+    draft = tab.bounding_box(easel())
+    expect max(draft.width, draft.height) >= 340.0
+    expect not tab.overflows_horizontally(css("dialog, dialog button"))
+  }
+
+  expect hidden.join(", ") == ""
 }

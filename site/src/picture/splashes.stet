@@ -5,7 +5,7 @@ import ../replay { seconds_per_incident }
 import ../rules/sea { Sea, Side }
 import ../rules/trim { Trim }
 import ./creatures { tint_of }
-import ./layout { Point, center, origin }
+import ./layout { Point, center, height, origin, width }
 import ./pen { Pen }
 import ./scenery { centers_of }
 
@@ -30,13 +30,25 @@ pub fn draw_trim(pen: Pen, trim: Trim, age: F64) {
 
 // Says who is who, and where they're going.
 pub fn draw_names(pen: Pen, sea: Sea, rival: Str) {
-  pen.at(center(sea.player.snail()), () => pen.label("You", -1.75, tint_of(:player).line))
-  pen.at(
-    center(sea.rival.snail()),
-    () => pen.label(rival, if pen.screen.is_upright() { -1.75 } else { 1.0 }, tint_of(:rival).line),
-  )
+  draw_name(pen, center(sea.player.snail()), "You", -1.75, tint_of(:player).line)
+  rise = if pen.screen.is_upright() { -1.75 } else { 1.0 }
+  draw_name(pen, center(sea.rival.snail()), rival, rise, tint_of(:rival).line)
   food = centers_of(sea.chart, :food)
-  pen.at(food[food.size / 2], () => pen.label("First here wins", 1.8, "#c8ffb8"))
+  draw_name(pen, food[food.size / 2], "First here wins", 1.8, "#c8ffb8")
+}
+
+// A player may chart a snail or the food at the very edge. Its name then goes on its other side, and
+// slides along until it's all in the picture.
+fn draw_name(pen: Pen, at: Point, name: Str, rise: F64, color: Str) {
+  margin = F64(name.size) * 0.15
+  (anchor, above, below) = if pen.screen.is_upright() {
+    (Point { x: at.x, y: at.y.clamp(margin, height - margin) }, width - at.x, at.x)
+  } else {
+    (Point { x: at.x.clamp(margin, width - margin), y: at.y }, at.y, height - at.y)
+  }
+
+  fits = 0.15 - below <= rise <= above - 0.45
+  pen.at(anchor, () => pen.label(name, if fits { rise } else { -rise }, color))
 }
 
 pub fn draw_feast(pen: Pen, sea: Sea, time: F64) {

@@ -144,3 +144,24 @@ pub fn gate() -> OwnLagoon {
   wall = List.filled_by(11, row => (10, row + 1)).filter(place => place != (10, 2))
   OwnLagoon { name: "Gate", weather: 10, rival: :keen, survey: nursery_with(:reef, wall) }
 }
+
+// A lagoon at every limit. It has the widest name, a snail and food in its corners, and 24 loose
+// bubbles that the rival's first trim can take in, which gives the longest search.
+pub fn outermost() -> OwnLagoon {
+  var survey = nursery_with(:water, [])
+  for cell in all_cells() { survey = survey.painted(cell, :water) }
+  strokes: List<(Mark, List<(Int, Int)>)> = [
+    (:rivals_snail, [(0, 6)]),
+    (:rivals_bubble, [(0, 5), (0, 4), (0, 7), (0, 8)]),
+    (:players_snail, [(0, 12)]),
+    (:loose_bubble, List.filled_by(9, i => (2 + i, 6))),
+    (:loose_bubble, List.filled_by(8, i => (5, i + 2 + Int(i >= 4)))),
+    (:loose_bubble, List.filled_by(7, i => (9, i + 3 + Int(i >= 3)))),
+    (:food, [(22, 0)]),
+  ]
+  for (brush, places) in strokes {
+    for (column, row) in places { survey = survey.painted(cell_at(column, row), brush) }
+  }
+
+  OwnLagoon { name: "W".repeat(24), weather: 10, rival: :cunning, survey }
+}
