@@ -15,3 +15,4 @@ canvas {
 
 h3 { margin: 0.3rem 0 0.1rem }
 article p { margin: 0; color: var(--muted-foreground) }
+.lessons + h3 { margin-top: 1.2rem }

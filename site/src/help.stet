@@ -2,6 +2,7 @@
 import browser
 import widgets/dialog
 import widgets/shortcuts
+import ./easel
 import ./hand { Hand }
 import ./keys
 import ./lessons { Lesson, lessons }
@@ -12,6 +13,7 @@ import ./picture/scene { Scene }
 import ./picture/scenery
 import ./rules/passage { Leg }
 import ./rules/voyage { turns_to_sunset }
+import ./shelf
 
 pub view Help(on.close) {
   <dialog.Dialog class="help" aria-label="How to play" on.close={on.close()}>
@@ -33,10 +35,26 @@ pub view Help(on.close) {
         </article>
       }
     </div>
+    <h3>"Chart your own lagoon"</h3>
+    <p>
+      "Open the chart room from Voyages. Choose a brush, and click or drag to paint. “Copy this race” starts you "
+      "from the lagoon that you're sailing. Give it a name, a rival and a weather number, which always brings the "
+      "same winds. If something's wrong, the room says what, and rings the cells to blame."
+    </p>
+    <p>
+      "“Sail it” races it. “Save” puts it on your shelf in Voyages, which holds {shelf.places}. “Copy link” gives "
+      "you an address to send to a friend, who gets exactly the same race. Drawing never disturbs the race that "
+      "you're in."
+    </p>
     <details>
       <summary>"Keys"</summary>
       <p>"Enter or Space does what a click would, on the cell that you're aiming at."</p>
       <shortcuts.Sheet commands={keys.commands}/>
+    </details>
+    <details>
+      <summary>"Keys in the chart room"</summary>
+      <p>"Enter or Space paints the cell that you're aiming at. Hold it as you aim, to draw a stroke."</p>
+      <shortcuts.Sheet commands={easel.commands}/>
     </details>
   </dialog.Dialog>
 }

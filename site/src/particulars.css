@@ -32,7 +32,8 @@ li {
   .particulars { gap: 0.3rem 0.5rem }
   label { display: flex; flex-flow: row nowrap; align-items: center; gap: 0.4rem }
   label span { flex: none; font-size: 0.75rem }
-  input, select { height: 2.25rem; min-height: 0; padding-block: 0 }
+  input, select { height: 2.25rem; min-height: 0; padding-block: 0; padding-inline-start: 0.4rem }
+  input { padding-inline-end: 0.2rem }
   ol { grid-template-columns: repeat(3, minmax(0, 1fr)); gap: 0.25rem }
   li { justify-content: center; gap: 0.3rem; padding: 0.25rem 0; font-size: 0.75rem }
   small { display: none }
@@ -45,7 +46,7 @@ li {
 
 /* The winds keep their room while there's no number, so that the draft above them stays put. */
 @media (orientation: portrait) {
-  .particulars { grid-template-columns: 1fr 1fr }
+  .particulars { grid-template-columns: 6fr 5fr }
   .name, ol { grid-column: span 2 }
   ol { height: 1.9rem }
   li { padding: 0 }
