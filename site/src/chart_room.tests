@@ -170,3 +170,24 @@ test "a stroke ends if the room is closed in the middle of it" {
   tab.hover(easel())
   expect kept_cells(tab) == nursery_with(:reef, [(8, 4)]) and tab.is_enabled(in_dialog("Undo"))
 }
+
+// Whether a canvas is sand-colored in a cell.
+fn is_sandy(tab: BrowserTab, canvas: Str, column: Int, row: Int) -> Bool {
+  wait(1s)
+  (x, y) = pixel(tab.bounding_box(easel()), column, row, north: 0.15)
+  color = tab.color_at(canvas, x, y)
+  color.a == 255 and color.r > color.g > color.b > 120
+}
+
+test "a stroke shows as it's drawn, and becomes scenery when it ends" {
+  set_time_limit(3m)
+  tab = open_new_room()
+  scenery = css(".sheet canvas:first-child")
+  tab.click("Shore")
+  (x, y) = pixel(tab.bounding_box(easel()), 8, 4)
+  tab.point_at(easel(), x, y)
+  tab.pointer_down()
+  expect is_sandy(tab, easel(), 8, 4) and not is_sandy(tab, scenery, 8, 4)
+  tab.pointer_up()
+  expect is_sandy(tab, scenery, 8, 4) and not is_sandy(tab, easel(), 8, 4)
+}

@@ -12,7 +12,7 @@ type Step = stroke(Survey) | replacement(Draft)
 var steps = List<Step>()
 
 // The cells as they were when the stroke that's being drawn began.
-var stroke_start: Survey? = none
+pub var stroke_start: Survey? = none
 
 pub var brush = Mark.reef
 

@@ -29,7 +29,9 @@ var painter: Painter? = none
 var aim: Cell? = none
 var listener = Listener()
 
-live chart = Frozen.of(drawing.draft.survey.chart())
+// The scenery is too slow to follow a brush, so it's only repainted once a stroke has ended.
+live settled = drawing.stroke_start else drawing.draft.survey
+live chart = Frozen.of(@settled.chart())
 
 pub view Easel() {
   <div class="easel">
@@ -133,15 +135,16 @@ fn keep_drawn(canvas: HTMLCanvasElement) {
   // The room may have been closed in the middle of a stroke.
   lift()
   loop {
-    (draft, cell, screen) = (drawing.draft, @aim, screen_of(canvas))
+    (draft, under, cell, screen) = (drawing.draft, @settled, @aim, screen_of(canvas))
     if Pen.on_blank(canvas) is some(pen) {
+      marks.draw_wet_paint(pen, under, draft.survey)
       marks.draw_shore_cells(pen, draft.survey)
       marks.draw_survey(pen, draft.survey)
       if drawing.finding is some(finding) { marks.draw_blame(pen, finding.cells) }
       if cell is some(aimed) { marks.draw_aim(pen, aimed) }
     }
 
-    while (draft, cell, screen) == (drawing.draft, @aim, screen_of(canvas)) {
+    while (draft, under, cell, screen) == (drawing.draft, @settled, @aim, screen_of(canvas)) {
       _ = await Window.next_frame()
     }
   }

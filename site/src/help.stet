@@ -53,7 +53,9 @@ pub view Help(on.close) {
     </details>
     <details>
       <summary>"Keys in the chart room"</summary>
-      <p>"Enter or Space paints the cell that you're aiming at. Hold it as you aim, to draw a stroke."</p>
+      <p>
+        "Enter or Space paints the cell that you're aiming at. Hold it as you aim, to draw a stroke."
+      </p>
       <shortcuts.Sheet commands={easel.commands}/>
     </details>
   </dialog.Dialog>

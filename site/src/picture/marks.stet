@@ -1,5 +1,5 @@
 // Draws what a survey has afloat, and the chart room's marks on it.
-import ../rules/chart { Chart, all_cells, cell_at }
+import ../rules/chart { Chart, Ground, all_cells, cell_at }
 import ../rules/hex { Cell }
 import ../rules/survey { Mark, Survey }
 import ./creatures { draw_blue_button, draw_bubble, draw_snail }
@@ -27,6 +27,21 @@ fn draw_mark(pen: Pen, at: Point, mark: Mark) {
   }
 }
 
+table paint_for(ground: Ground) -> Str {
+  :water => "#0e5a7d"
+  :food  => "#2b9a88"
+  :reef  => "#f2557a"
+  :shore => "#f1dfb4"
+}
+
+// A dab of color on each cell whose ground isn't yet what the scenery `under` it shows.
+pub fn draw_wet_paint(pen: Pen, under: Survey, survey: Survey) {
+  for cell in all_cells() {
+    ground = survey.at(cell).ground
+    if ground != under.at(cell).ground { pen.disc(center(cell), 0.55, paint_for(ground)) }
+  }
+}
+
 // The water has a dot in each cell already. These show where the shore's cells are.
 pub fn draw_shore_cells(pen: Pen, survey: Survey) {
   pen.circles(survey.cells_with(:shore).map(cell => center(cell)), 0.045)
@@ -49,9 +64,9 @@ pub fn draw_aim(pen: Pen, cell: Cell) {
 pub fn draw_sample(pen: Pen, mark: Mark) {
   middle = center(cell_at(0, 0))
   pen.at(Point { x: -4.0, y: -4.0 }, size: 16.0, draw: () => {
-    pen.disc(middle, 0.74, if mark == :shore { "#f1dfb4" } else { "#0e5a7d" })
+    pen.disc(middle, 0.74, paint_for(if mark == :shore { :shore } else { :water }))
     if mark == :water { pen.disc(middle, 0.06, "#bfefff") }
-    if mark == :food { pen.disc(middle, 0.58, "#2b9a88") }
+    if mark == :food { pen.disc(middle, 0.58, paint_for(:food)) }
     scenery.paint_reefs(pen, Chart(cell => if center(cell) == middle {
       mark.ground
     } else {

@@ -37,8 +37,8 @@ pub fn draw_names(pen: Pen, sea: Sea, rival: Str) {
   draw_name(pen, food[food.size / 2], "First here wins", 1.8, "#c8ffb8")
 }
 
-// A player may chart a snail or the food at the very edge. Its name then goes on its other side, and
-// slides along until it's all in the picture.
+// A player may chart a snail or the food at the very edge. Its name then goes on its other side,
+// and slides along until it's all in the picture.
 fn draw_name(pen: Pen, at: Point, name: Str, rise: F64, color: Str) {
   margin = F64(name.size) * 0.15
   (anchor, above, below) = if pen.screen.is_upright() {
