@@ -13,14 +13,19 @@ import ./keys
 import ./lagoon { Lagoon }
 import ./link
 import ./rules/journal { Journal }
+import ./rules/own_lagoon { OwnLagoon }
 import ./rules/race { Race }
 import ./rules/search
-import ./rules/voyage { turns_to_sunset }
+import ./rules/voyage { Voyage, turns_to_sunset }
 import ./voyages { Voyages }
+import ./shelf
 import ./sound
 
 // No part of the page can hand the search other winds than the race's forecast.
 claim never uses search.plan except [Race.plan]
+
+// No part of the page can start a race in a lagoon without looking for its faults.
+claim never uses Race.new except [Voyage.race, OwnLagoon.race]
 
 // A race changes only by a trim or an Undo, unless it isn't under way or the player agrees to
 // leave.
@@ -30,6 +35,11 @@ claim before game.record(journal) {
     or Journal.is_under_way returned false
     or dialog.confirm returned true
 }
+
+// A saved lagoon is only replaced or deleted after a yes.
+claim never uses shelf.put except [shelf.place]
+claim before shelf.place(_, _, may_replace) { not may_replace or dialog.confirm returned true }
+claim before shelf.remove(_) { dialog.confirm returned true }
 
 type Panel = voyages | chart_room | help
 

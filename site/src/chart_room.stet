@@ -34,7 +34,7 @@ pub view ChartRoom(on.close) {
     draft = drawing.draft
     @latest = match await shelf.save(drawing.lagoon else return) {
       :saved => News { draft, words: "Saved. You'll find it in Voyages." }
-      :declined => return
+      :taken => return
       :full => News { draft, words: "The shelf is full.", is_bad: true }
       :unstored => News { draft, words: "This browser couldn't store it.", is_bad: true }
     }

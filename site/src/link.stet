@@ -3,6 +3,7 @@ import browser
 import router
 import widgets/toasts
 import ./game
+import ./kept_race
 import ./rules/own_lagoon { OwnLagoon }
 import ./rules/packed { pack, unpack }
 
@@ -13,6 +14,9 @@ pub fn address_of(lagoon: OwnLagoon) -> Text {
 }
 
 pub fn follow(text: Str) {
+  // It stores nothing but the race, so the draft and the shelf are untouched.
+  claim never uses Storage.set except [kept_race.replace]
+
   // The link goes at once, so that a reload doesn't open it again, whatever comes of it.
   router.replace(Href.on_this_site(own_address()) else "/")
   if unpack(text) is some(lagoon) {

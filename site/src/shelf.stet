@@ -7,8 +7,7 @@ import ./rules/packed { pack, unpack }
 pub const prefix = "shelf/"
 pub const places = 12
 
-pub type Room = free | taken | full
-pub type Saving = saved | declined | full | unstored
+pub type Saving = saved | taken | full | unstored
 
 fn key_for(name: Str) -> Text { "{prefix}{name}" }
 
@@ -22,44 +21,42 @@ fn lagoon_under(key: Str) -> OwnLagoon? {
   if key_for(lagoon.name) == key { lagoon } else { none }
 }
 
-fn room_for(name: Str, shelved: [OwnLagoon]) -> Room {
-  claim (result == :taken) == any lagoon in shelved { lagoon.name == name }
-  claim if result != :taken { (result == :free) == (shelved.size < 12) }
+// Asks if the name is taken, and returns :taken if the player says no.
+pub fn save(lagoon: OwnLagoon) -> Saving {
+  saving = place(lagoon, lagoons(), false)
+  if saving != :taken { return saving }
+  agrees = await dialog.confirm(
+    "Replace “{lagoon.name}”?",
+    detail: "The shelf already has a lagoon of that name.",
+    accept: "Replace",
+    is_destructive: true,
+  )
 
-  if shelved.any(lagoon => lagoon.name == name) { return :taken }
-  if shelved.size < places { :free } else { :full }
+  // The shelf is read again, since another tab may have changed it meanwhile.
+  if agrees { place(lagoon, lagoons(), true) } else { :taken }
 }
 
-pub fn save(lagoon: OwnLagoon) -> Saving {
+fn place(lagoon: OwnLagoon, shelved: [OwnLagoon], may_replace: Bool) -> Saving {
+  spec has_namesake = any other in shelved { other.name == lagoon.name }
   claim before put(_) {
-    last room_for(_, _) returned :free
-      or (last room_for(_, _) returned :taken and dialog.confirm returned true)
+    if has_namesake { may_replace } else { shelved.size < 12 }
   }
 
-  var room = room_for(lagoon.name, lagoons())
-  if room == :taken {
-    agrees = await dialog.confirm(
-      "Replace “{lagoon.name}”?",
-      detail: "The shelf already has a lagoon of that name.",
-      accept: "Replace",
-      is_destructive: true,
-    )
-    if not agrees { return :declined }
+  claim (result == :full) == (not has_namesake and shelved.size >= 12)
+  claim if result == :saved { put(lagoon) returned true }
 
-    // Another tab may have given its place to another lagoon meanwhile.
-    room = room_for(lagoon.name, lagoons())
-  }
-
-  if room == :full { return :full }
+  is_taken = shelved.any(other => other.name == lagoon.name)
+  if is_taken and not may_replace { return :taken }
+  if not is_taken and shelved.size >= places { return :full }
   if put(lagoon) { :saved } else { :unstored }
 }
 
 fn put(lagoon: OwnLagoon) -> Bool { Storage.set(:local, key_for(lagoon.name), pack(lagoon)) }
 
 pub fn delete(name: Str) {
-  claim before Storage.set(_, _, _) { dialog.confirm returned true }
-
   if await dialog.confirm("Delete “{name}”?", accept: "Delete", is_destructive: true) {
-    _ = Storage.set(:local, key_for(name), none)
+    remove(name)
   }
 }
+
+fn remove(name: Str) { _ = Storage.set(:local, key_for(name), none) }

@@ -43,6 +43,12 @@ pub fn cell_at(column: Int, row: Int) -> Cell { Cell { q: column - row.floor_div
 pub fn column_of(cell: Cell) -> Int { cell.q + cell.r.floor_div(2) }
 
 pub fn all_cells() -> List<Cell> {
+  claim result.size == columns * rows
+  claim every i in 0..result.size { index_of(result[i]) == i }
+  claim every cell: Cell {
+    if index_of(cell) is some(i) { result[i] == cell }
+  }
+
   List.filled_by(columns * rows, i => cell_at(i % columns, i / columns))
 }
 

@@ -91,3 +91,11 @@ pub proof fn undo_takes_back_one_turn(journal: Journal, trim: Trim?, answer: Pla
     trimmed.undone() == journal and trimmed.with_rivals_plan(answer).undone() == journal
   }
 }
+
+// Each browser has its own luck, which makes no difference to a race in a player's lagoon.
+pub proof fn luck_has_no_part(lagoon: OwnLagoon, luck: Luck, other: Luck) {
+  claim if Venue.own(lagoon).race(luck) returns race
+      and Venue.own(lagoon).race(other) returns others {
+    race == others
+  }
+}

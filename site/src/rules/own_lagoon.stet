@@ -1,9 +1,12 @@
 // A lagoon that a player has charted, with all that its race depends on.
 import unicode
+import ./chart { column_of }
 import ./fault { fault_in, sea_in }
+import ./hex { Cell }
 import ./race { Race }
+import ./sea { Side }
 import ./search { Skill }
-import ./survey { Survey }
+import ./survey { Survey, bubble_of }
 import ./voyage { turns_to_sunset }
 import ./weather
 
@@ -17,6 +20,30 @@ pub data OwnLagoon { name: Name, weather: WeatherNumber, rival: Skill, survey: S
 // Returns none if the lagoon has a fault.
 pub fn OwnLagoon.race(self) -> Race? {
   claim (result is none) == (fault_in(@survey) is not none)
+
+  // What a race may begin with, whatever faults are looked for.
+  claim if result is some(race) {
+    every side: Side {
+      race.sea.raft(side).size() <= 6
+        and race.sea.chart.has_way(race.sea.raft(side).snail())
+        and every bubble in race.sea.loose { not race.sea.raft(side).touches(bubble) }
+    }
+  }
+
+  claim if result is some(race) { race.sea.loose.size <= 24 }
+  claim if result is some(race) {
+    every cell: Cell {
+      every side: Side {
+        if @survey.at(cell) == bubble_of(side) { race.sea.raft(side).has(cell) }
+      }
+    }
+  }
+
+  claim if result is not none {
+    (any cell: Cell { @survey.at(cell) == :food }) and every cell: Cell {
+      if @survey.at(cell) == :food { column_of(cell) >= 17 }
+    }
+  }
 
   if fault_in(@survey) is not none { return none }
   Race(sea_in(@survey), weather.winds(@weather, turns_to_sunset))

@@ -62,6 +62,10 @@ pub fn Survey.at(self, cell: Cell) -> Mark {
 }
 
 pub fn Survey.cells_with(self, mark: Mark) -> List<Cell> {
+  claim every cell: Cell {
+    result.has(cell) == (index_of(cell) is not none and @at(cell) == mark)
+  }
+
   all_cells().filter(cell => @at(cell) == mark)
 }
 
