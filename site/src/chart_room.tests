@@ -191,3 +191,8 @@ test "a stroke shows as it's drawn, and becomes scenery when it ends" {
   tab.pointer_up()
   expect is_sandy(tab, scenery, 8, 4) and not is_sandy(tab, easel(), 8, 4)
 }
+
+test "nothing that's done at random in the room panics" {
+  set_time_limit(5m)
+  expect open_new_room().run_random_steps(60) succeeds
+}

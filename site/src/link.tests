@@ -4,7 +4,8 @@ import ./helpers {
   paint, title, verdict, wait_for_turn,
 }
 import ./rules/chart { cell_at }
-import ./rules/helpers as rules_helpers { gate }
+import ./rules/helpers as rules_helpers { gate, nursery_with, outermost }
+import ./rules/survey { Mark }
 
 with test_tabs
 
@@ -117,4 +118,30 @@ test "a name comes through a link as it was typed, and both browsers then have t
   }
 
   expect title(friend) == "{name} · turn 2 of 18" and friend.screen() == sender.screen()
+}
+
+test "a lagoon at every limit is linked, raced against the deepest rival and reloaded" {
+  set_time_limit(5m)
+  tab = open_game()
+  open_link(tab, "/#{pack(outermost())}", true)
+  click(tab, 1, 12)
+
+  // This is before the rival's second trim.
+  tab.reload()
+  expect title(tab) == "{outermost().name} · turn 2 of 18"
+  expect tab.texts(css(".standing span"))[1].ends_with("29 bubbles")
+}
+
+test "a snail that starts with no room to trim can drift" {
+  set_time_limit(3m)
+  var survey = nursery_with(:water, [(3, 8), (2, 9), (2, 3), (3, 4)])
+  strokes: List<(Mark, Int, Int)> = [
+    (:players_snail, 0, 0), (:rivals_snail, 1, 0), (:water, 2, 0), (:water, 3, 0), (:water, 4, 0),
+  ]
+  for (brush, column, row) in strokes { survey = survey.painted(cell_at(column, row), brush) }
+  tab = open_game()
+  open_link(tab, "/#{pack(OwnLagoon { ..gate(), survey })}", true)
+  tab.click("Drift")
+  tab.reload()
+  expect title(tab) == "Gate · turn 2 of 18"
 }

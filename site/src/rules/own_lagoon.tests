@@ -1,6 +1,9 @@
+import random
 import ./chart { cell_at }
-import ./helpers { gate }
-import ./trim { Trim }
+import ./helpers { gate, random_survey }
+import ./journal { Journal }
+import ./sealed { seal, unseal }
+import ./trim { Trim, allowed_trims }
 import ./wind { Wind }
 
 test "Gate begins as the ticket says" {
@@ -19,4 +22,27 @@ test "Gate begins as the ticket says" {
 test "a name is one trimmed line of 1 to 24 characters" {
   expect Name.of(each("a", "🐌".repeat(24), "two  spaces")) is not none
   expect Name.of(each("", "a".repeat(25), " a", "a\u{a0}", "a\nb")) is none
+}
+
+test "any lagoon with no fault can be raced to its end, and is kept at every turn" (
+  seed: Int,
+  weather: WeatherNumber,
+) {
+  set_time_limit(2m)
+  var rng = random.new(seed)
+  var lagoon = OwnLagoon { name: "Any", weather, rival: :dozy, survey: random_survey(edit rng) }
+  while lagoon.race() is none { lagoon.survey = random_survey(edit rng) }
+
+  var journal = Journal(:own(lagoon), 0), race = lagoon.race() else panic("it has no fault")
+  expect not race.is_over() and Survey.of(race.sea) == lagoon.survey
+  while not race.is_over() {
+    expect unseal(seal(journal)) == journal
+    plan = race.plan(lagoon.rival)
+    expect race.trim_rival(plan.trim)
+    trim = rng.choice(allowed_trims(race.sea, :player))
+    expect race.sail(trim) is not none
+    journal = journal.with_rivals_plan(plan).with_players_trim(trim)
+  }
+
+  expect journal.race() == race
 }
