@@ -56,6 +56,7 @@ On any screen from 360 by 640 or 640 by 360 upward:
 - Both lines below the lagoon are whole, with no scrolling, and the lagoon doesn't move as they change.
   Lines that are too long for their room are set in smaller type.
 - The result card leaves the food, "The race is over." and Undo clear.
+- All of the chart room is in view, with no scrolling.
 
 ## Leaving and coming back
 
@@ -80,10 +81,10 @@ It's reached from Voyages, and shows your draft, which is The Nursery at first. 
 draft, which all of its tabs share. Nothing that you draw, save, delete or open changes a race that's
 under way, unless you agree to leave it.
 
-- **Painting.** Choose a brush, and click or drag with a mouse or a finger. Or aim with the arrow keys and
-  paint with Enter or Space, which you can hold for a stroke. A cell holds one thing, and nothing paints
-  over a snail. A snail's brush moves that snail and leaves water. Dragging it changes none of the cells
-  that it only passes over.
+- **Painting.** Choose a brush, and click or drag with a mouse or a finger. Or aim with the arrow keys
+  and paint with Enter or Space, which you can hold for a stroke. 1 to 9 choose a brush, and U undoes. A
+  cell holds one thing, and nothing paints over a snail. A snail's brush moves that snail and leaves
+  water. Dragging it changes none of the cells that it only passes over.
 - **"Copy this race"** replaces the draft with the race's start, name, weather and rival.
 - **Undo** takes back a whole stroke or copy, and editing a saved lagoon is a copy. Undoing a stroke
   leaves the name, weather and rival alone. A reload, or another tab's change to the draft, leaves
@@ -106,11 +107,12 @@ under way, unless you agree to leave it.
   | Each snail needs a way to the food. | A snail that reefs and shore cut off |
 
 - **Racing.** A race has its own copy of the lagoon, and is kept like any other. Its result card has
-  "Chart room" in place of "Next voyage".
+  "Chart room" in place of "Next voyage". The rivals think longer about larger rafts. Tyrian took up to 7
+  seconds a turn on a desktop, once it had collected all 24 loose bubbles.
 - **The shelf** holds 12 lagoons, which Voyages lists by name. Deleting asks first. So does saving under
   a name that's there, which replaces that one, even on a full shelf. "Home" and "home" are two names.
-  The room says so if the browser can't store a lagoon. One that's damaged is dropped alone, and takes
-  no place. Two tabs don't lose each other's saves.
+  The room says so if the browser can't store a lagoon, or the draft. A lagoon that's damaged is dropped
+  alone, and takes no place. Two tabs don't lose each other's saves.
 - **A win** belongs to those exact cells, weather and rival, under any name, whenever you save them. So
   a win on a voyage, or in open water, shows on an unchanged copy of it. A win in a lagoon of your own, or
   from a link, never counts for a voyage.
@@ -163,9 +165,26 @@ These hold for every call that returns. Nothing is proved about panics.
   journal, and nothing else. When the page stores and loads that text, and that damage to it is noticed,
   are only tested.
 - **Leaving.** The one function by which you change a race is only called for a trim or an Undo, or
-  after the page has found that a race isn't under way, or has had a yes from you. A race is under way
-  just if you've played a turn and it has no outcome. That it's the race on the screen which is asked
-  about, and what the question says, are only tested.
+  after the page has found that a race isn't under way, or has had a yes from you. That covers the chart
+  room, the shelf and links too. A race is under way just if you've played a turn and it has no outcome.
+  That it's the race on the screen which is asked about, and what the question says, are only tested.
+- **Painting** a cell gives it the brush's mark, unless it has a snail. It changes no other cell, except
+  that a snail which moves leaves water. That each side still has one snail is checked every time.
+- **A lagoon of your own** is raced just if no fault is found in its cells, and the page has no way round
+  that check. Whatever is raced has food, and only in the last six columns. Each raft has all of its
+  side's bubbles, and six at most. There are no more than 24 loose bubbles, and none touches a raft. Each
+  snail has a distance to the food. Working that distance out, which fault comes first, which cells are
+  marked, and that a good lagoon has no fault, are only tested.
+- **A link's text,** which is also what the shelf stores, reads back as the same name, cells, weather and
+  rival if the lagoon has no fault. Any text at all gives either nothing, or a lagoon with no fault. Its
+  race starts the same, with the same winds, whatever a browser's luck. Following a link stores nothing
+  but the race. That damage is noticed, that the text survives in an address, and that the page asks the
+  lagoon's own rival for its trims, are only tested.
+- **The shelf** only replaces or deletes a lagoon after a yes. Of the lagoons that it has read, it says
+  that it's full just if there are 12 and none has the name, and then stores nothing. It only reports a
+  save that the browser took. Reading them, and which one the question is about, are only tested.
+- **A win's signature** is never the same for lagoons that differ in a cell, the weather or the rival.
+  That wins are logged and looked up by it is only tested.
 
 ## What's only tested
 
@@ -180,6 +199,9 @@ random seas, with reefs, foam and food, the program is compared with it for:
 - That the keen rival takes a win in this turn's wind, and else stops yours if it can, supposing that
   you don't trim. That includes a win at sunset.
 
+site/src/rules/fault.tests has a plain model of the faults, with which 600 random lagoons are compared for
+their first fault and its cells.
+
 These have tests of their own:
 
 - That the deeper rivals take a win, block, and see your answer, and that the cunning one prefers a
@@ -192,8 +214,12 @@ These have tests of their own:
 - That a journal gives the race that was played, and that a page which is reloaded after each of some
   random steps goes on like one that isn't. Also two tabs, full storage, and stored text that's cut
   short, altered or junk.
-- The two lines, the result card and the lagoon's place, at about sixty screen sizes, with and without a
-  touch screen.
+- The chart room: painting by mouse, finger and keys, Undo, names and weather numbers, and that a copy of
+  any voyage is the same race. That random lagoons with no fault can be raced to their end.
+- The shelf and links, with two tabs, two browsers, full storage and damaged text. That a race and a win
+  from before the chart room still open, and that one link is still made and opened as it first was.
+- The two lines, the result card, the lagoon's place and the chart room, at about sixty screen sizes, with
+  and without a touch screen.
 
 The rest of the picture was only checked by eye, and nobody has listened to the sounds.
 
@@ -202,8 +228,11 @@ The rest of the picture was only checked by eye, and nobody has listened to the 
 site/src/rules has the game, with no vars or views. Start with sea.stet, race.stet and search.stet.
 site/src/picture draws it, game.stet holds the page's state, and app.stet puts the views together.
 That state is a journal of trims (rules/journal.stet), from which every position is worked out, and
-which kept_race.stet stores.
+which kept_race.stet stores. The chart room's rules start at rules/survey.stet and rules/fault.stet.
+drawing.stet holds the draft, and shelf.stet and link.stet carry lagoons as rules/packed.stet writes them.
 
-It uses Stet's look, dialogs, shortcuts and icons. It leaves out toasts and tooltips, since they would
-cover the lagoon, and the line below it already says what's happening. It leaves out the undo history,
-since the journal that's kept already has every turn.
+It uses Stet's look, dialogs, shortcuts and icons, and a toast for a bad link. It has no other toasts or
+tooltips, since they would cover the lagoon, and the line below it already says what's happening. It
+leaves out the undo history, since the journal that's kept already has every turn, and the chart room's
+Undo brings back only part of the draft for a stroke. The shelf doesn't use `storage.records`, which shows
+a save before it knows that the browser has taken it.
