@@ -1,6 +1,6 @@
 .voyages { width: min(54rem, 94vw); max-width: none }
 
-.charts {
+.charts, #shelf {
   display: grid;
   grid-template-columns: repeat(auto-fill, minmax(min(14rem, 45%), 1fr));
   gap: 0.7rem;

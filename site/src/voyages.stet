@@ -61,7 +61,7 @@ view Shelf(on.chart, on.close) {
   if @lagoons.is_empty() {
     <p class="muted">"Lagoons that you save in the chart room are kept here."</p>
   }
-  <div class="charts" id="shelf" tabindex="-1">
+  <div id="shelf" tabindex="-1">
     for lagoon in @lagoons key lagoon.name {
       <div class="shelved">
         <button
