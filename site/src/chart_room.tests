@@ -1,7 +1,8 @@
 import json
 import test_tabs { BrowserTab, css, wait }
 import ./helpers {
-  easel, in_dialog, open_new_room, open_room, open_third_turn, paint, pixel, title, verdict,
+  easel, in_dialog, open_game, open_new_room, open_room, open_third_turn, paint, pixel, title,
+  verdict,
 }
 import ./rules/chart { cell_at }
 import ./rules/draft { Draft }
@@ -108,6 +109,14 @@ test "a finger paints on an upright draft, and a touch that's interrupted paints
   }
 
   expect kept_cells(tab) == nursery_with(:reef, [(8, 4), (9, 4), (10, 4)])
+
+  // A tap is one stroke, though the browser follows it with a mouse's events.
+  (x, y) = pixel(box, 14, 8)
+  tab.finger_down(easel(), x, y)
+  tab.finger_up()
+  expect kept_cells(tab).at(cell_at(14, 8)) == :reef
+  for _ in 0..2 { tab.click(in_dialog("Undo")) }
+  expect kept_cells(tab) == nursery_with(:water, [])
 }
 
 test "tabs share the draft, and Undo in one can't erase what the other drew" {
@@ -195,4 +204,22 @@ test "a stroke shows as it's drawn, and becomes scenery when it ends" {
 test "nothing that's done at random in the room panics" {
   set_time_limit(5m)
   expect open_new_room().run_random_steps(60) succeeds
+}
+
+test "a double click that opens the room doesn't paint on the draft that appears under it" {
+  set_time_limit(3m)
+  tab = open_game()
+  tab.resize(1280, 800)
+  tab.click("Voyages")
+  wait(1s)
+  button = tab.bounding_box("Chart room")
+  tab.point_at("Chart room", 10.0, button.height - 3.0)
+  tab.double_click("Chart room")
+  expect tab.bounding_box(easel()).overlaps(button) and kept_cells(tab) == nursery_with(:water, [])
+
+  // One that begins on the draft does.
+  (x, y) = pixel(tab.bounding_box(easel()), 8, 4)
+  tab.point_at(easel(), x, y)
+  tab.double_click(easel())
+  expect kept_cells(tab) == nursery_with(:reef, [(8, 4)])
 }
