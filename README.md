@@ -85,13 +85,18 @@ under way, unless you agree to leave it.
   and paint with Enter or Space, which you can hold for a stroke. 1 to 9 choose a brush, and U undoes. A
   cell holds one thing, and nothing paints over a snail. A snail's brush moves that snail and leaves
   water. Dragging it changes none of the cells that it only passes over.
-- **"Copy this race"** replaces the draft with the race's start, name, weather and rival.
+- **"Copy this race"** replaces the draft with the race's start, name, weather, fog and rival.
 - **Undo** takes back a whole stroke or copy, and editing a saved lagoon is a copy. Undoing a stroke
-  leaves the name, weather and rival alone. A reload, or another tab's change to the draft, leaves
+  leaves the name, weather, fog and rival alone. A reload, or another tab's change to the draft, leaves
   nothing to undo.
 - **A name** is one line of 1 to 24 characters once it's trimmed. Those are Unicode code points, so an
   emoji that's made of several counts as several. **A weather number** is 0 to 999999999, in digits
   alone, and always gives the same winds.
+- **Fog** belongs to a lagoon, as its weather does. It's off at first, and the six voyages never have it.
+  In fog the forecast has only this turn's wind, and the room only the first. "Next" and "Then" say
+  "Fog", up to sunset. The winds, and what they do to the rafts, are the same as without it. The rival is
+  in the fog too, so it plans by this turn's wind alone, and knows as you do whether the turn is the last.
+  Anything that was kept or linked before there was fog has none.
 - **Faults.** No lagoon with a fault can be raced, whether it's drawn, stored or linked. The room gives
   the first of these, and disables "Sail it", "Save" and "Copy link".
 
@@ -113,9 +118,9 @@ under way, unless you agree to leave it.
   a name that's there, which replaces that one, even on a full shelf. "Home" and "home" are two names.
   The room says so if the browser can't store a lagoon, or the draft. A lagoon that's damaged is dropped
   alone, and takes no place. Two tabs don't lose each other's saves.
-- **A win** belongs to those exact cells, weather and rival, under any name, whenever you save them. So
-  a win on a voyage, or in open water, shows on an unchanged copy of it. A win in a lagoon of your own, or
-  from a link, never counts for a voyage.
+- **A win** belongs to those exact cells, weather, fog and rival, under any name, whenever you save them.
+  So a win on a voyage, or in open water, shows on an unchanged copy of it, and not on one in fog. A win in
+  a lagoon of your own, or from a link, never counts for a voyage.
 - **A link** holds the whole lagoon after its `#`, so no server sees it, and gives everyone exactly the
   same race. Opening one leaves your draft and shelf alone, and takes it out of the address at once, so
   a reload doesn't open it again. If it's damaged or has a fault, the page says "This link doesn't hold a
