@@ -1,0 +1,51 @@
+// The files in before_fog/ are what the last version without fog left in a browser. It had won The
+// Nursery, saved and won Home, which is The Nursery with a reef at (20, 2), and was in Home's
+// turn 2.
+import test_tabs { BrowserTab, css, open_blank_tab }
+import ./helpers { open_game, open_room, title, wait_for_turn, winds_in }
+
+with test_tabs
+
+const draft: Str = embed "before_fog/draft.json"
+const race: Str = embed "before_fog/race.json"
+const wins: Str = embed "before_fog/logbook.json"
+
+// The shelf and the link had the same text.
+const home: Str = embed "before_fog/home.txt"
+
+fn open_old_browser() -> BrowserTab {
+  blank = open_blank_tab()
+  blank.store(:local, "draft", draft)
+  blank.store(:local, "race", race)
+  blank.store(:local, "logbook", wins)
+  blank.store(:local, "shelf/Home", home)
+  open_game()
+}
+
+test "a race, a draft, a saved lagoon and wins from before fog are still there" {
+  set_time_limit(3m)
+  tab = open_old_browser()
+  expect title(tab) == "Home · turn 2 of 18"
+  expect winds_in(tab, "Forecast")
+    == ["Breeze To the north-east", "Light air To the east", "Light air To the south-east"]
+
+  open_room(tab)
+  expect tab.value("Name") == "Home"
+  tab.click("Copy link")
+  expect tab.value("Link").ends_with("#{home}")
+  tab.click("Close")
+  tab.click("Voyages")
+  expect tab.texts(css("#shelf .rival")) == ["Against dozy Mauve"]
+  expect tab.texts(css(".chart:has(.record) :is(strong, .record)"))
+    == ["The Nursery", "Won in 7 turns", "Home", "Won in 7 turns"]
+}
+
+test "a link from before fog still opens, with three winds in view" {
+  set_time_limit(3m)
+  tab = open_game()
+  tab.visit("/#{home}")
+  wait_for_turn(tab)
+  expect title(tab) == "Home · turn 1 of 18"
+  expect winds_in(tab, "Forecast")
+    == ["Breeze To the east", "Breeze To the north-east", "Light air To the east"]
+}

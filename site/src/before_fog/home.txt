@@ -1,0 +1,1 @@
+gu2Ch6tZQAGE3zCgcdNxX-FESG9tZcB8WwhZKwECAgICAgICAgICAgICAgICAgICAgICAgICAgIAAAAAAAAAAAAAAAAAAgICAgICAgICAAAAAAAAAAAAAAAAAAAAAAABAgICAggHAAAAAAAEAAAAAAAAAAAAAAICAgICAAgAAAAAAAAAAAAAAAAAAAAAAAICAgAAAAAAAAAAAAAAAAAAAAADAwAAAgICAAAAAAAABAAAAAABAAAAAAMDAwAAAgIAAAAAAAAAAAAAAAAAAAAAAwMAAAICAgIABgAAAAAAAAAAAAAAAAAAAAAAAgICAgYFAAAAAAAEAAAAAAAAAAAAAAICAgICAgAAAAAAAAAAAAAAAAAAAAAAAgICAgICAgAAAAAAAAAAAAAAAAACAgICAgICAgICAgICAgICAgICAgICAgICAgICAhsnWZNq
