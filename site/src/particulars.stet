@@ -1,7 +1,7 @@
 // The draft's name, rival and weather.
 import ./dashboard { Vane }
 import ./drawing
-import ./rules/race { forecast_size }
+import ./rules/race { winds_in_view }
 import ./rules/search { Skill }
 import ./rules/weather
 
@@ -38,7 +38,7 @@ pub view Particulars() {
     </label>
     <ol class="winds" aria-label="First winds">
       if drawing.draft.weather_number() is some(number) {
-        for i, wind in weather.winds(number, forecast_size) key i {
+        for i, wind in weather.winds(number, winds_in_view(false)) key i {
           <li>
             <Vane wind={wind}/>
             <strong>{wind.force.label}</strong>

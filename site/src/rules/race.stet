@@ -5,7 +5,11 @@ import ./search { Plan, Skill }
 import ./trim { Trim, allowed_trims, is_playable }
 import ./wind { Wind }
 
-pub const forecast_size = 3
+const forecast_places = 3
+
+pub fn winds_in_view(is_foggy: Bool) -> Size {
+  if is_foggy { 1 } else { forecast_places }
+}
 
 pub type Outcome = won | lost | tied
 
@@ -15,18 +19,28 @@ pub type Race {
   pub readonly turns_played: Size = 0,
   pub readonly to_trim: Side = :rival,
   winds: List<Wind>,
+  is_foggy: Bool,
 }
   claim @turns_played <= @winds.size
 
 // The sun sets when the winds run out.
-pub fn Race.new(take sea: Sea, take winds: List<Wind>) -> Race { Race { sea, winds } }
+pub fn Race.new(take sea: Sea, take winds: List<Wind>, is_foggy: Bool = false) -> Race {
+  Race { sea, winds, is_foggy }
+}
 
-// This turn's wind, and those that follow it.
+// This turn's wind, and those that can be seen to follow it.
 pub fn Race.forecast(self) -> List<Wind> {
-  claim result.size == min(forecast_size, @winds.size - @turns_played)
+  claim result.size == min(if @is_foggy { 1 } else { 3 }, @winds.size - @turns_played)
   claim every i in 0..result.size { result[i] == @winds[@turns_played + i] }
 
-  @winds[@turns_played..min(@turns_played + forecast_size, @winds.size)]
+  @winds[@turns_played..min(@turns_played + winds_in_view(@is_foggy), @winds.size)]
+}
+
+// How many more winds the forecast would have, but for fog.
+pub fn Race.winds_in_fog(self) -> Size {
+  claim @forecast().size + result == min(3, @winds.size - @turns_played)
+
+  min(forecast_places, @winds.size - @turns_played) - @forecast().size
 }
 
 pub fn Race.is_over(self) -> Bool { @sea.has_feeder() or @turns_played == @winds.size }
@@ -61,10 +75,10 @@ spec fn trimmed(sea: Sea, side: Side, trim: Trim?) -> Sea {
 // A plan for the snail whose trim it is.
 pub fn Race.plan(self, skill: Skill) -> Plan {
   require not @is_over()
-  claim before search.plan(_, _, winds, _) { winds == @forecast() }
+  claim before search.plan(_, _, winds, _, _) { winds == @forecast() }
   claim @accepts(@to_trim, result.trim)
 
-  search.plan(@sea, @to_trim, @forecast(), skill)
+  search.plan(@sea, @to_trim, @forecast(), skill, is_fogbound: @winds_in_fog() > 0)
 }
 
 // Nothing that the player can't see, such as a later wind, makes any difference to a plan.
@@ -72,6 +86,7 @@ pub proof fn plans_by_the_forecast_alone(race: Race, other: Race, skill: Skill) 
   require not race.is_over() and not other.is_over()
   require identical(race.sea, other.sea) and race.to_trim == other.to_trim
   require identical(race.forecast(), other.forecast())
+    and race.winds_in_fog() == other.winds_in_fog()
   claim if race.plan(skill) returns plan and other.plan(skill) returns others { plan == others }
 }
 

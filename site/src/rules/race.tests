@@ -31,17 +31,43 @@ test "at sunset the nearer snail wins, and nobody trims again" {
   expect not race.trim_rival(:add(cell_at(0, 2)))
 }
 
+const breeze = Wind { heading: :east, force: :breeze }
+
+// In a breeze, the rival can gain either a cell or two loose bubbles.
+const cell_or_bubbles = """
+  o o . R . . *
+   ~ ~ ~ . . ~ ~
+  ~
+   . P . . *
+  """
+
 test "in the last turn, the rival takes the cell that wins, and not bubbles that leave it level" {
-  sketch = """
-    o o . R . . *
-     ~ ~ ~ . . ~ ~
-    ~
-     . P . . *
-    """
-  var race = Race(sea_from(sketch), [Wind { heading: :east, force: :breeze }])
+  var race = Race(sea_from(cell_or_bubbles), [breeze], is_foggy: each(false, true))
   expect race.trim_rival(race.plan(each(Skill.keen, :canny, :cunning)).trim)
   expect race.sail(:add(cell_at(0, 3))) is not none
   expect race.outcome() == :lost
+}
+
+test "the rival doesn't take fog for sunset, so it still values bubbles" {
+  var race = Race(sea_from(cell_or_bubbles), [breeze, breeze], is_foggy: true)
+  expect race.trim_rival(race.plan(each(Skill.keen, :canny, :cunning)).trim)
+  expect race.sea.rival.size() == 4
+}
+
+test "fog hides all but this turn's wind, and there's none to hide after sunset" {
+  (turns, hidden) = each((1, 0), (2, 1), (3, 2), (18, 2))
+  (sea, winds) = (sea_from(cell_or_bubbles), [gale] + List.filled(turns - 1, breeze))
+  race = Race(sea, winds, is_foggy: true)
+  expect race.forecast() == [gale] and race.winds_in_fog() == hidden
+  expect Race(sea, winds).winds_in_fog() == 0
+}
+
+test "in fog, no rival's plan depends on a later wind" (seed: Int, winds: [Wind; 3], skill: Skill) {
+  set_time_limit(2m)
+  var rng = random.new(seed)
+  sea = random_sea(edit rng, :rich)
+  expect Race(sea, winds, is_foggy: true).plan(skill)
+    == Race(sea, [winds[0], gale, gale], is_foggy: true).plan(skill)
 }
 
 test "each snail trims once in a turn, the rival first, and can't pass" {
@@ -91,8 +117,12 @@ test "a voyage of random trims goes as in the model, and lasts up to 18 turns" (
   expect_same_as_model(voyage.race(luck), 18, edit rng)
 }
 
-test "so does a short race in a crowded sea, whatever the winds" (seed: Int, winds: [Wind; 4]) {
+test "so does a short race in a crowded sea, whatever the winds and the fog" (
+  seed: Int,
+  winds: [Wind; 4],
+  is_foggy: Bool,
+) {
   set_time_limit(2m)
   var rng = random.new(seed)
-  expect_same_as_model(Race(random_sea(edit rng, :rich), winds), winds.size, edit rng)
+  expect_same_as_model(Race(random_sea(edit rng, :rich), winds, is_foggy), winds.size, edit rng)
 }

@@ -24,14 +24,21 @@ pub data Plan { trim: Trim?, shapes_tried: Int }
 
 data Option { trim: Trim?, sea: Sea, score: Int }
 
-type Search { stride: Int, shapes_tried: Int = 0 }
+type Search { stride: Int, is_fogbound: Bool, shapes_tried: Int = 0 }
 
-// A forecast of just one wind means that this is the last turn.
-pub fn plan(sea: Sea, side: Side, forecast: [Wind], skill: Skill) -> Plan {
+// A forecast of just one wind means that this is the last turn, unless `is_fogbound` says that fog
+// hides the next.
+pub fn plan(
+  sea: Sea,
+  side: Side,
+  forecast: [Wind],
+  skill: Skill,
+  is_fogbound: Bool = false,
+) -> Plan {
   require not forecast.is_empty()
   claim is_playable(result.trim, sea, side)
 
-  var search = Search { stride: skill.stride }
+  var search = Search { stride: skill.stride, is_fogbound }
   best = search.best(sea, side, forecast, skill.breadths)
   Plan { trim: best.trim, shapes_tried: search.shapes_tried }
 }
@@ -56,7 +63,10 @@ fn Search.follow(edit self, take sea: Sea, side: Side, forecast: [Wind], breadth
   if side == :rival { return @best(sea, :player, forecast, breadths).score }
 
   blow(edit sea, forecast[0], (_, _) => {})
-  if final_score(sea, forecast) is some(score) { return score }
+  if @final_score(sea, forecast) is some(score) { return score }
+
+  // The race goes on, but into fog.
+  if forecast.size == 1 { return lead(sea) }
   @best(sea, :rival, forecast[1..], breadths).score
 }
 
@@ -72,12 +82,12 @@ fn Search.ranked(edit self, sea: Sea, side: Side, forecast: [Wind]) -> List<Opti
     if i % @stride != 0 { continue }
     var trimmed = sea
     _ = trimmed.trim(side, trim)
-    options.push(Option { trim, score: coast(trimmed, forecast), sea: trimmed })
+    options.push(Option { trim, score: @coast(trimmed, forecast), sea: trimmed })
   }
 
   @shapes_tried += options.size
   if options.is_empty() {
-    return [Option { trim: none, sea, score: coast(sea, forecast) }]
+    return [Option { trim: none, sea, score: @coast(sea, forecast) }]
   }
 
   options.sorted_by(option => rank(option, side))
@@ -89,14 +99,14 @@ fn rank(option: Option, side: Side) -> Int {
 
 // A quick guess: how things stand after each wind of the forecast, if nobody trims again. That gets
 // less likely as time goes on, so later winds count for less.
-fn coast(take sea: Sea, forecast: [Wind]) -> Int {
+fn Search.coast(self, take sea: Sea, forecast: [Wind]) -> Int {
   var score = 0
   for i, wind in forecast {
     if not sea.has_feeder() {
       blow(edit sea, wind, (_, _) => {})
     }
 
-    if i == 0 and final_score(sea, forecast) is some(settled) { return settled }
+    if i == 0 and @final_score(sea, forecast) is some(settled) { return settled }
     score += lead(sea) * (forecast.size - i)
   }
 
@@ -105,12 +115,12 @@ fn coast(take sea: Sea, forecast: [Wind]) -> Int {
 
 // The score of a race that the forecast's first wind has just ended, or none if it goes on. A win
 // counts for more the sooner it comes, and at sunset bubbles count for nothing.
-fn final_score(sea: Sea, forecast: [Wind]) -> Int? {
+fn Search.final_score(self, sea: Sea, forecast: [Wind]) -> Int? {
   match (sea.is_feeding(:rival), sea.is_feeding(:player)) {
     (true, false) => victory * forecast.size
     (false, true) => -victory * forecast.size
     (true, true) => 0
-    (false, false) if forecast.size == 1 => cells_ahead(sea) * cell_of_lead
+    (false, false) if forecast.size == 1 and not @is_fogbound => cells_ahead(sea) * cell_of_lead
     (false, false) => none
   }
 }

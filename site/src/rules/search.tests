@@ -10,8 +10,9 @@ const awake: List<Skill> = [:keen, :canny, :cunning]
 
 fn breeze(heading: Heading) -> Wind { Wind { heading, force: :breeze } }
 
-fn after_plan(take sea: Sea, forecast: [Wind], skill: Skill) -> Sea {
-  trim = plan(sea, :rival, forecast, skill).trim else panic("the rival has a trim")
+fn after_plan(take sea: Sea, forecast: [Wind], skill: Skill, is_fogbound: Bool = false) -> Sea {
+  trim = plan(sea, :rival, forecast, skill, is_fogbound: is_fogbound).trim
+    else panic("the rival has a trim")
   expect sea.trim(:rival, trim)
   sea
 }
@@ -75,7 +76,9 @@ test "a rival that looks ahead stops a win that the player still has to trim for
     """
   (sea, wind) = (sea_from(sketch), breeze(:east))
   expect player_can_feed(after_plan(sea, [wind, wind], :keen), wind)
-  expect not player_can_feed(after_plan(sea, [wind, wind], each(Skill.canny, :cunning)), wind)
+  skill = each(Skill.canny, :cunning)
+  expect not player_can_feed(after_plan(sea, [wind, wind], skill), wind)
+  expect not player_can_feed(after_plan(sea, [wind], skill, is_fogbound: true), wind)
 }
 
 test "a cunning rival takes a win that's sure now over one that's sure later" {
@@ -96,11 +99,11 @@ test "a cunning rival takes a win that's sure now over one that's sure later" {
 }
 
 // How the race stands for the rival after the forecast's first wind, by the model: 1 if it has won,
-// -1 if it has lost, and otherwise 0. The sun sets when the forecast runs out.
-fn fortune(sea: Sea, forecast: [Wind]) -> Int {
+// -1 if it has lost, and otherwise 0. The sun sets when the forecast runs out, unless into fog.
+fn fortune(sea: Sea, forecast: [Wind], is_fogbound: Bool = false) -> Int {
   var model = Model.of(sea)
   _ = model.blow(forecast[0])
-  if forecast.size > 1 {
+  if forecast.size > 1 or is_fogbound {
     return Int(model.is_feeding(:rival)) - Int(model.is_feeding(:player))
   }
 
@@ -110,11 +113,11 @@ fn fortune(sea: Sea, forecast: [Wind]) -> Int {
 }
 
 // The fortune that each of a snail's trims leads to, if the other doesn't then trim.
-fn fortunes(sea: Sea, side: Side, forecast: [Wind]) -> List<Int> {
+fn fortunes(sea: Sea, side: Side, forecast: [Wind], is_fogbound: Bool = false) -> List<Int> {
   allowed_trims(sea, side).map(trim => {
     var trimmed = copy sea
     expect trimmed.trim(side, trim)
-    fortune(trimmed, forecast)
+    fortune(trimmed, forecast, is_fogbound)
   })
 }
 
@@ -127,6 +130,15 @@ test "in any sea and turn, a keen rival takes a win, and else stops a loss if it
   (sea, forecast) = (random_sea(edit rng, :rich), winds[..each(1..=3)])
   best = fortunes(sea, :rival, forecast).max() else return
   expect fortune(after_plan(sea, forecast, :keen), forecast) == best
+}
+
+test "so it does in fog" (seed: Int, wind: Wind) {
+  set_time_limit(2m)
+  var rng = random.new(seed)
+  sea = random_sea(edit rng, :rich)
+  best = fortunes(sea, :rival, [wind], is_fogbound: true).max() else return
+  planned = after_plan(sea, [wind], :keen, is_fogbound: true)
+  expect fortune(planned, [wind], is_fogbound: true) == best
 }
 
 test "a rival that's hemmed in has no trim" {
