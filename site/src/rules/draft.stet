@@ -7,7 +7,7 @@ import ./search { Skill }
 import ./survey { Survey }
 
 // The name and the weather are just as they were typed.
-pub data Draft { name: Text, weather: Text, rival: Skill, survey: Survey }
+pub data Draft { name: Text, weather: Text, rival: Skill, survey: Survey, is_foggy: Bool = false }
 pub Draft is Json
 
 pub fn Draft.of(lagoon: OwnLagoon) -> Draft {
@@ -16,6 +16,7 @@ pub fn Draft.of(lagoon: OwnLagoon) -> Draft {
     weather: "{lagoon.weather}",
     rival: lagoon.rival,
     survey: lagoon.survey,
+    is_foggy: lagoon.is_foggy,
   }
 }
 
@@ -33,7 +34,9 @@ pub fn Draft.first_fault(self) -> Finding? {
 // Returns none if the draft has a fault.
 pub fn Draft.lagoon(self) -> OwnLagoon? {
   claim (result is none) == (@first_fault() is not none)
-  claim if result is some(lagoon) { lagoon.survey == @survey and lagoon.rival == @rival }
+  claim if result is some(lagoon) {
+    lagoon.survey == @survey and lagoon.rival == @rival and lagoon.is_foggy == @is_foggy
+  }
 
   if @first_fault() is not none { return none }
   OwnLagoon {
@@ -41,5 +44,6 @@ pub fn Draft.lagoon(self) -> OwnLagoon? {
     weather: try @weather_number(),
     rival: @rival,
     survey: @survey,
+    is_foggy: @is_foggy,
   }
 }

@@ -7,10 +7,13 @@ import ./voyage { Voyage }
 test "a copy of a voyage is the same race, against the same rival" (voyage: Voyage, luck: Luck) {
   lagoon = Draft.of(Venue.voyage(voyage).charted(luck)).lagoon() else panic("a voyage has no fault")
   expect lagoon.race() == voyage.race(luck)
-  expect lagoon.rival == voyage.rival and lagoon.name == voyage.title
+  expect lagoon.rival == voyage.rival and lagoon.name == voyage.title and not lagoon.is_foggy
 }
 
-expect Draft.of(gate()).lagoon() == gate()
+test "a lagoon's draft is that lagoon, with or without fog" {
+  lagoon = OwnLagoon { ..gate(), is_foggy: each(false, true) }
+  expect Draft.of(lagoon).lagoon() == lagoon
+}
 
 test "the name and the weather are trimmed" {
   draft = Draft { ..Draft.of(gate()), name: " Gate\u{3000}", weather: " 010 " }

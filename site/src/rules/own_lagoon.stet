@@ -1,4 +1,5 @@
 // A lagoon that a player has charted, with all that its race depends on.
+import json { Json }
 import unicode
 import ./chart { column_of }
 import ./fault { fault_in, sea_in }
@@ -15,7 +16,17 @@ pub type Name = Text
 
 pub type WeatherNumber = Int where 0 <= it <= 999_999_999
 
-pub data OwnLagoon { name: Name, weather: WeatherNumber, rival: Skill, survey: Survey }
+pub data OwnLagoon {
+  name: Name,
+  weather: WeatherNumber,
+  rival: Skill,
+  survey: Survey,
+  is_foggy: Bool = false,
+}
+
+// A lagoon with no fog is written just as it was before there was any, so the races that were kept
+// then still match their checksums.
+pub OwnLagoon is Json { omits_defaults = true }
 
 // Returns none if the lagoon has a fault.
 pub fn OwnLagoon.race(self) -> Race? {
@@ -46,5 +57,5 @@ pub fn OwnLagoon.race(self) -> Race? {
   }
 
   if fault_in(@survey) is not none { return none }
-  Race(sea_in(@survey), weather.winds(@weather, turns_to_sunset))
+  Race(sea_in(@survey), weather.winds(@weather, turns_to_sunset), is_foggy: @is_foggy)
 }

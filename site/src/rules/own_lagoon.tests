@@ -27,10 +27,18 @@ test "a name is one trimmed line of 1 to 24 characters" {
 test "any lagoon with no fault can be raced to its end, and is kept at every turn" (
   seed: Int,
   weather: WeatherNumber,
+  is_foggy: Bool,
 ) {
   set_time_limit(2m)
   var rng = random.new(seed)
-  var lagoon = OwnLagoon { name: "Any", weather, rival: :dozy, survey: random_survey(edit rng) }
+  var lagoon = OwnLagoon {
+    name: "Any",
+    weather,
+    rival: :dozy,
+    survey: random_survey(edit rng),
+    is_foggy,
+  }
+
   while lagoon.race() is none { lagoon.survey = random_survey(edit rng) }
 
   var journal = Journal(:own(lagoon), 0), race = lagoon.race() else panic("it has no fault")
@@ -45,4 +53,26 @@ test "any lagoon with no fault can be raced to its end, and is kept at every tur
   }
 
   expect journal.race() == race
+}
+
+test "with the same trims, a race in fog has the same winds and gusts as one without" (
+  seed: Int,
+  weather: WeatherNumber,
+  rival: Skill,
+) {
+  set_time_limit(2m)
+  var rng = random.new(seed)
+  lagoon = OwnLagoon { ..gate(), weather }
+  var clear = lagoon.race() else panic("it has no fault")
+  var foggy = OwnLagoon { ..lagoon, is_foggy: true }.race() else panic("it has no fault")
+  while not clear.is_over() {
+    expect foggy.forecast() == clear.forecast()[..1]
+    expect foggy.winds_in_fog() == clear.forecast().size - 1
+    plan = foggy.plan(rival)
+    expect foggy.trim_rival(plan.trim) and clear.trim_rival(plan.trim)
+    trim = rng.choice(allowed_trims(clear.sea, :player))
+    expect foggy.sail(trim) == clear.sail(trim)
+  }
+
+  expect foggy.outcome() == clear.outcome()
 }

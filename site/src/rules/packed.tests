@@ -6,17 +6,18 @@ test "a lagoon is read back just if it has no fault" (
   seed: Int,
   weather: WeatherNumber,
   rival: Skill,
+  is_foggy: Bool,
 ) {
   var rng = random.new(seed)
   name: Name = each("x", "<b>Zoë</b> & #1? 🐌", "🐌".repeat(24))
   for survey in [random_survey(edit rng), gate().survey] {
-    lagoon = OwnLagoon { name, weather, rival, survey }
+    lagoon = OwnLagoon { name, weather, rival, survey, is_foggy }
     expect unpack(pack(lagoon)) == if fault_in(survey) is none { some(lagoon) } else { none }
   }
 }
 
 test "text that's cut short anywhere, or has any one character changed, holds no lagoon" {
-  text = pack(gate())
+  text = pack(OwnLagoon { ..gate(), is_foggy: each(false, true) })
   for at in 0..text.size {
     expect unpack(text[..at]) is none
     for other in ["A", "B", "Q", "g", "-", "%"] {
@@ -44,6 +45,9 @@ test "a reef in place of water is noticed, though that lagoon could be raced" {
 }
 
 test "even with the right checksum, there's no closed gate, unknown mark, or snail too many or few" {
-  (column, row, number): (Int, Int, u8) = each((10, 2, 1), (14, 3, 9), (14, 3, 5), (3, 3, 0))
+  (column, row, number): (Int, Int, u8) =
+    each((10, 2, 1), (14, 3, 9), (14, 3, 5), (3, 3, 0), (14, 3, fog_mark), (22, 12, fog_mark))
   expect unpack(altered_gate(column, row, number, true)) is none
 }
+
+expect signature(OwnLagoon { ..gate(), is_foggy: true }) != signature(gate())

@@ -4,6 +4,7 @@ import ./hex { Cell }
 import ./journal { Luck }
 import ./trim { Trim }
 import ./voyage { Voyage }
+import ./own_lagoon { OwnLagoon }
 
 test "a race is read back at every point but its end" (voyage: Voyage, luck: Luck) {
   set_time_limit(2m)
@@ -48,4 +49,10 @@ test "a race in a lagoon of one's own is read back, unless that has a fault" {
   expect unseal(seal(journal)) == journal
   lagoon.survey = lagoon.survey.painted(cell_at(10, 2), :reef)
   expect unseal(seal(Journal { lagoon, luck: 5 })) is none
+}
+
+test "a kept race that has lost its fog is dropped" {
+  text = seal(Journal { lagoon: OwnLagoon { ..gate(), is_foggy: true }, luck: 5 })
+  expect unseal(text)?.lagoon?.is_foggy == true
+  expect unseal(text.replace(`,"is_foggy":true`, "")) is none
 }
