@@ -43,6 +43,8 @@ pub fn set_name(name: Str) { @kept.set(Draft { ..@draft, name }) }
 
 pub fn set_weather(weather: Str) { @kept.set(Draft { ..@draft, weather }) }
 
+pub fn set_fog(is_foggy: Bool) { @kept.set(Draft { ..@draft, is_foggy }) }
+
 pub fn set_rival(rival: Skill) { @kept.set(Draft { ..@draft, rival }) }
 
 pub fn choose_brush(mark: Mark) {

@@ -1,4 +1,4 @@
-// The draft's name, rival and weather.
+// The draft's name, rival, weather and fog.
 import ./dashboard { Vane }
 import ./drawing
 import ./rules/race { winds_in_view }
@@ -17,7 +17,7 @@ pub view Particulars() {
         on.input={drawing.set_name(value)}
       />
     </label>
-    <label>
+    <label class="rival">
       <span>"Rival"</span>
       <select value={drawing.draft.rival} on.change={drawing.set_rival(value)}>
         for skill in Skill.all {
@@ -25,7 +25,7 @@ pub view Particulars() {
         }
       </select>
     </label>
-    <label>
+    <label class="weather">
       <span>"Weather"</span>
       <input
         autocomplete="off"
@@ -36,9 +36,13 @@ pub view Particulars() {
         on.input={drawing.set_weather(value)}
       />
     </label>
+    <label class="fog">
+      <input type="checkbox" checked={drawing.draft.is_foggy} on.change={drawing.set_fog(checked)}/>
+      <span>"Fog"</span>
+    </label>
     <ol class="winds" aria-label="First winds">
       if drawing.draft.weather_number() is some(number) {
-        for i, wind in weather.winds(number, winds_in_view(false)) key i {
+        for i, wind in weather.winds(number, winds_in_view(drawing.draft.is_foggy)) key i {
           <li>
             <Vane wind={wind}/>
             <strong>{wind.force.label}</strong>

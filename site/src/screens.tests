@@ -226,13 +226,13 @@ test "at any size, all of the chart room is in view, with a draft that's large e
     hidden.append(
       crowded(
         tab,
-        "dialog :is(h2, button, input, select, li, #draft, #verdict)",
+        "dialog :is(h2, button, input, select, .fog span, li, #draft, #verdict)",
         window_of(width, height),
       )
     )
     draft = tab.bounding_box(easel())
     expect max(draft.width, draft.height) >= 340.0
-    expect not tab.overflows_horizontally(css("dialog, dialog button"))
+    expect not tab.overflows_horizontally(css("dialog, dialog button, dialog label"))
   }
 
   expect hidden.join(", ") == ""
