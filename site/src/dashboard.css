@@ -45,7 +45,7 @@ li:first-child {
 
 .push { font-variant-numeric: tabular-nums }
 
-.vane {
+.vane, .mist {
   display: grid;
   flex: none;
   place-items: center;
@@ -59,6 +59,7 @@ li:first-child {
 .force-light { background: #a9c4d4 }
 .force-breeze { background: #62e0ee }
 .force-gale { background: #ff8f9c }
+.mist { color: var(--muted-foreground) }
 
 /* The lagoon stands on end, so the vanes turn with it. */
 @media (orientation: portrait) {
@@ -69,7 +70,7 @@ li:first-child {
   li { width: 7.8rem; gap: 0.3rem; padding: 0 0.35rem; font-size: 0.7rem }
   small { font-size: inherit }
   ol { height: 2.6rem; gap: 0.25rem }
-  .vane { font-size: 0.85rem }
+  .vane, .mist { font-size: 0.85rem }
   .standing { font-size: 0.75rem; line-height: 1.2 }
   .standing strong { font-size: 0.95rem }
 }
@@ -78,7 +79,7 @@ li:first-child {
   .dashboard { grid-template-columns: 1fr 1fr }
   ol { grid-area: 2 / 1 / 3 / 3 }
   li { flex: 1; width: 0; font-size: min(0.8rem, 2.7vw) }
-  .vane { font-size: 1.2em }
+  .vane, .mist { font-size: 1.2em }
 }
 
 @media (orientation: landscape) and (max-height: 34rem) {
@@ -87,5 +88,5 @@ li:first-child {
   ol { grid-area: 2 / 1 / 3 / 3; flex-direction: column; height: 5.6rem }
   li { flex: none; width: auto; height: 1.7rem; font-size: 0.7rem }
   li > div { display: flex; flex: 1; justify-content: space-between }
-  .vane { font-size: 0.8rem }
+  .vane, .mist { font-size: 0.8rem }
 }

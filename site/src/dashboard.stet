@@ -20,6 +20,9 @@ pub view Dashboard() {
             raft={if i == 0 { outlook.start.player } else { outlook.end.player }}
           />
         }
+        for time in times[game.race.forecast().size..][..game.race.winds_in_fog()] {
+          <Fog time={time}/>
+        }
       }
     </ol>
     <Standing side={:rival} name={game.rival.snail}/>
@@ -44,6 +47,15 @@ view Forecast(time: Str, wind: Wind, raft: Raft) {
     <div>
       <div><small>"{time} "</small><strong>{wind.force.label}</strong></div>
       <div class="push">"{sail.width()} wide → {words.cells(sail.push(wind.force))}"</div>
+    </div>
+  </li>
+}
+
+view Fog(time: Str) {
+  <li>
+    <span class="mist"><Icon name={icons.cloud_fog}/></span>
+    <div>
+      <div><small>"{time} "</small><strong>"Fog"</strong></div>
     </div>
   </li>
 }

@@ -1,5 +1,13 @@
 import test_tabs { css }
-import ./helpers { click, open_game, point, wait_for_turn }
+import ./helpers {
+  click, first_forecast_in_fog, forecast, make_trim, open_game, open_new_room, open_room, point,
+  title, wait_for_turn,
+}
+import ./rules/helpers as rules_helpers { random_positions }
+import ./rules/journal { Journal }
+import ./rules/own_lagoon { OwnLagoon }
+import ./rules/sealed { seal, unseal }
+import ./rules/trim { allowed_trims }
 
 with test_tabs
 
@@ -31,4 +39,54 @@ test "the standings count each snail's bubbles, and its cells to the food" {
   wait_for_turn(tab)
   expect tab.texts(css(".standing")) == ["You 15 to go · 2 bubbles", "Mauve 13 to go · 4 bubbles"]
   expect tab.texts(css("#turn")) == ["The Nursery · turn 2 of 18"]
+}
+
+test "a race in fog shows one wind at a time, whatever then happens to the draft" {
+  set_time_limit(3m)
+  tab = open_new_room()
+  tab.click("Fog")
+  tab.type("Name", "Mist")
+  tab.click("Sail it")
+  wait_for_turn(tab)
+  expect forecast(tab) == first_forecast_in_fog
+  point(tab, 4, 10)
+  expect tab.texts(css(".push")) == ["3 wide → 2 cells"]
+  expect tab.texts(css("#headline")) == ["Add it, and you sail 2 cells."]
+
+  // The next wind stays hidden while the gust plays.
+  click(tab, 4, 10)
+  expect forecast(tab) == ["Now Breeze 3 wide → 2 cells, To the east", "Next Fog", "Then Fog"]
+  wait_for_turn(tab)
+  second_turn: List<Text> = [
+    "Now Breeze 3 wide → 2 cells, To the north-east",
+    "Next Fog",
+    "Then Fog",
+  ]
+  expect forecast(tab) == second_turn
+
+  open_room(tab)
+  tab.click("Fog")
+  tab.click("Close")
+  tab.reload()
+  expect title(tab) == "Mist · turn 2 of 18" and forecast(tab) == second_turn
+  tab.click("Undo")
+  expect title(tab) == "Mist · turn 1 of 18" and forecast(tab) == first_forecast_in_fog
+}
+
+test "fog has no place in the forecast after sunset" {
+  set_time_limit(3m)
+  (journal, _) = random_positions(:nursery, 1)[31]
+  lagoon = OwnLagoon { ..journal.venue().charted(0), is_foggy: true }
+  tab = open_game()
+  tab.store(:local, "race", seal(Journal { ..journal, voyage: none, lagoon }))
+  tab.reload()
+  turns: List<(Int, List<Text>)> = [(16, ["Next Fog", "Then Fog"]), (17, ["Next Fog"]), (18, [])]
+  for (turn, later) in turns {
+    expect title(tab) == "The Nursery · turn {turn} of 18" and forecast(tab)[1..] == later
+    race = unseal(tab.stored(:local, "race") else "")?.race() else panic("the race is kept")
+    make_trim(tab, allowed_trims(race.sea, :player)[0])
+    wait_for_turn(tab)
+  }
+
+  expect tab.is_visible("The race is over.") and forecast(tab) == []
 }

@@ -184,6 +184,20 @@ pub fn expect_start_of_gate(tab: BrowserTab) {
   expect tab.texts(css(".standing span")) == ["19 to go · 3 bubbles", "16 to go · 4 bubbles"]
 }
 
+// All that each of the forecast's places says, on the screen or to a screen reader.
+pub fn forecast(tab: BrowserTab) -> List<Text> {
+  places = tab.texts(css(".dashboard li"))
+  List.filled_by(places.size, i => {
+    labelled = css(".dashboard li:nth-child({i + 1}) [aria-label]")
+    if tab.count(labelled) == 0 { places[i] } else { "{places[i]}, {tab.name_of(labelled)}" }
+  })
+}
+
+// The forecast as The Nursery begins in fog.
+pub const first_forecast_in_fog: List<Text> = [
+  "Now Breeze 2 wide → 1 cell, To the east", "Next Fog", "Then Fog",
+]
+
 pub fn save_as(tab: BrowserTab, name: Str) {
   tab.type("Name", name)
   tab.click("Save")

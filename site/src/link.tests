@@ -1,7 +1,8 @@
 import test_tabs { BrowserTab, css }
 import ./helpers {
-  click, draw_gate, expect_start_of_gate, open_game, open_new_room, open_room, open_third_turn,
-  paint, title, verdict, wait_for_turn,
+  choose, click, draw_gate, expect_start_of_gate, first_forecast_in_fog, forecast, in_dialog,
+  open_game, open_new_room, open_room, open_third_turn, paint, title, verdict, wait_for_turn,
+  winds_in,
 }
 import ./rules/chart { cell_at }
 import ./rules/helpers as rules_helpers { gate, nursery_with, outermost }
@@ -118,6 +119,32 @@ test "a name comes through a link as it was typed, and both browsers then have t
   }
 
   expect title(friend) == "{name} · turn 2 of 18" and friend.screen() == sender.screen()
+}
+
+test "fog comes through a link, and Copy this race takes the race's fog or lack of it" {
+  set_time_limit(5m)
+  sender = open_new_room()
+  sender.click("Fog")
+  sender.type("Name", "Mist")
+  friend = open_game(browser: "friend")
+  open_link(friend, copied_link(sender), false)
+  expect title(friend) == "Mist · turn 1 of 18" and forecast(friend) == first_forecast_in_fog
+
+  open_room(friend)
+  friend.click("Copy this race")
+  expect friend.is_checked("Fog")
+  friend.click(in_dialog("Undo"))
+  expect not friend.is_checked("Fog")
+  friend.click("Close")
+  choose(friend, :teeth)
+  expect winds_in(friend, "Forecast")
+    == ["Breeze To the north-east", "Breeze To the east", "Gale To the east"]
+
+  open_room(friend)
+  friend.click("Fog")
+  expect friend.is_checked("Fog")
+  friend.click("Copy this race")
+  expect not friend.is_checked("Fog")
 }
 
 test "a lagoon at every limit is linked, raced against the deepest rival and reloaded" {
