@@ -2,7 +2,7 @@
 // Nursery, saved and won Home, which is The Nursery with a reef at (20, 2), and was in Home's
 // turn 2.
 import test_tabs { BrowserTab, css, open_blank_tab }
-import ./helpers { open_game, open_room, title, wait_for_turn, winds_in }
+import ./helpers { choose, leave, open_game, open_room, save_as, title, wait_for_turn, winds_in }
 
 with test_tabs
 
@@ -30,7 +30,7 @@ test "a race, a draft, a saved lagoon and wins from before fog are still there" 
     == ["Breeze To the north-east", "Light air To the east", "Light air To the south-east"]
 
   open_room(tab)
-  expect tab.value("Name") == "Home"
+  expect tab.value("Name") == "Home" and not tab.is_checked("Fog")
   tab.click("Copy link")
   expect tab.value("Link").ends_with("#{home}")
   tab.click("Close")
@@ -38,6 +38,22 @@ test "a race, a draft, a saved lagoon and wins from before fog are still there" 
   expect tab.texts(css("#shelf .rival")) == ["Against dozy Mauve"]
   expect tab.texts(css(".chart:has(.record) :is(strong, .record)"))
     == ["The Nursery", "Won in 7 turns", "Home", "Won in 7 turns"]
+}
+
+test "a win on The Nursery from before fog doesn't show on a copy that's in fog" {
+  set_time_limit(3m)
+  tab = open_old_browser()
+  choose(tab, :nursery)
+  leave(tab)
+  open_room(tab)
+  tab.click("Copy this race")
+  save_as(tab, "Clear")
+  tab.click("Fog")
+  save_as(tab, "Mist")
+  tab.click("Close")
+  tab.click("Voyages")
+  expect tab.texts(css("#shelf :is(strong, .record)"))
+    == ["Clear", "Won in 7 turns", "Home", "Won in 7 turns", "Mist"]
 }
 
 test "a link from before fog still opens, with three winds in view" {

@@ -1,6 +1,7 @@
 import test_tabs { BrowserTab, css }
 import ./helpers {
-  make_trim, open_game, open_new_room, open_room, paint, save_as, title, wait_for_turn, win_nursery,
+  click, make_trim, open_game, open_new_room, open_room, paint, save_as, title, wait_for_turn,
+  win_nursery,
 }
 import ./rules/sealed { seal }
 import ./rules/trim { Trim }
@@ -43,6 +44,31 @@ test "a win belongs to the cells, weather and rival, under any name, and not to 
   expect title(tab) == "The Nursery · turn 1 of 18"
   tab.click("Voyages")
   expect tab.texts(css("#shelf strong")) == ["Away", "Home", "Rockier", "Windier"]
+}
+
+test "a win in fog belongs to the lagoon in fog, which the shelf tells from the clear one" {
+  set_time_limit(3m)
+  tab = open_new_room()
+  paint(tab, :players_snail, [(16, 6)])
+  paint(tab, :water, [(2, 9), (3, 8)])
+  tab.click("Fog")
+  save_as(tab, "Dash")
+  tab.click("Sail it")
+  wait_for_turn(tab)
+  click(tab, 16, 5)
+  wait_for_turn(tab)
+  expect tab.is_visible("Dinner is yours!")
+
+  tab.click("Chart room")
+  tab.click("Fog")
+  save_as(tab, "Clear")
+  expect records(tab) == ["Dash", "Won in 1 turn"]
+  tab.click("Close")
+  tab.click("Voyages")
+  expect tab.texts(css("#shelf :is(strong, .rival)"))
+    == ["Clear", "Against dozy Mauve", "Dash", "Against dozy Mauve, in fog"]
+  tab.click("Edit Dash")
+  expect tab.is_checked("Fog")
 }
 
 test "an unchanged copy of a voyage has the win that an older version logged for it" {

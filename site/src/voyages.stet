@@ -78,7 +78,10 @@ view Shelf(on.chart, on.close) {
             on.mount={await paint_survey(element, lagoon.survey)}
           ></canvas>
           <strong>{lagoon.name}</strong>
-          <span class="rival">"Against {lagoon.rival.name} {lagoon.rival.snail}"</span>
+          <span class="rival">
+            "Against {lagoon.rival.name} {lagoon.rival.snail}"
+            if lagoon.is_foggy { ", in fog" }
+          </span>
           <Record turns={logbook.fewest_turns_in(lagoon)}/>
         </button>
         <button
