@@ -171,6 +171,7 @@ test "the help opens and closes, and the page fits a phone" {
   tab.click("How to play")
   wait_for_turn(tab)
   expect tab.is_visible("Reefs pinch") and tab.is_visible("Chart your own lagoon")
+  expect tab.has_text(css("dialog"), "Tick “Fog”")
   tab.press("escape")
   expect not tab.is_visible("Reefs pinch")
   expect not tab.overflows_horizontally(css("html, .dashboard li"))

@@ -42,6 +42,10 @@ pub view Help(on.close) {
       "same winds. If something's wrong, the room says what, and rings the cells to blame."
     </p>
     <p>
+      "Tick “Fog” for a lagoon that's sailed a gust at a time. The winds are the same, but you and your rival "
+      "see only this turn's."
+    </p>
+    <p>
       "“Sail it” races it. “Save” puts it on your shelf in Voyages, which holds {shelf.places}. “Copy link” gives "
       "you an address to send to a friend, who gets exactly the same race. Drawing never disturbs the race that "
       "you're in."
