@@ -96,7 +96,8 @@ under way, unless you agree to leave it.
   In fog the forecast has only this turn's wind, and the room only the first. "Next" and "Then" say
   "Fog", up to sunset. The winds, and what they do to the rafts, are the same as without it. The rival is
   in the fog too, so it plans by this turn's wind alone, and knows as you do whether the turn is the last.
-  Anything that was kept or linked before there was fog has none.
+  With no next turn to look into, Tyrian plays there as Indigo does. Anything that was kept or linked
+  before there was fog has none.
 - **Faults.** No lagoon with a fault can be raced, whether it's drawn, stored or linked. The room gives
   the first of these, and disables "Sail it", "Save" and "Copy link".
 
@@ -164,6 +165,10 @@ These hold for every call that returns. Nothing is proved about panics.
 - **The rival** only plans what the race will take. The only winds that its search is given, anywhere
   in the page, are the race's forecast, and later winds make no difference to its plan. Its trim
   doesn't change that forecast, and the winds that then come are the ones that it gave.
+- **Fog.** A race is in fog, from start to end, just if it's in a lagoon that has fog, so never on a voyage.
+  Its forecast then has this turn's wind alone, and no later wind makes any difference to the rival's plan.
+  With or without fog, a lagoon has the same start and the same winds, and a trim in the same position leads
+  to the same gust. What the page shows of the forecast is only tested.
 - **A kept race** is a journal of trims. The text that's written for an unfinished race reads back as
   the same journal. Any text at all gives either nothing, or a journal that plays out to an unfinished
   race, whose bubbles keep the rules above. Undo takes your last trim and the rival's answer out of a
@@ -180,16 +185,16 @@ These hold for every call that returns. Nothing is proved about panics.
   side's bubbles, and six at most. There are no more than 24 loose bubbles, and none touches a raft. Each
   snail has a distance to the food. Working that distance out, which fault comes first, which cells are
   marked, and that a good lagoon has no fault, are only tested.
-- **A link's text,** which is also what the shelf stores, reads back as the same name, cells, weather and
-  rival if the lagoon has no fault. Any text at all gives either nothing, or a lagoon with no fault. Its
+- **A link's text,** which is also what the shelf stores, reads back as the same name, cells, weather, fog
+  and rival if the lagoon has no fault. Any text at all gives either nothing, or a lagoon with no fault. Its
   race starts the same, with the same winds, whatever a browser's luck. Following a link stores nothing
   but the race. That damage is noticed, that the text survives in an address, and that the page asks the
   lagoon's own rival for its trims, are only tested.
 - **The shelf** only replaces or deletes a lagoon after a yes. Of the lagoons that it has read, it says
   that it's full just if there are 12 and none has the name, and then stores nothing. It only reports a
   save that the browser took. Reading them, and which one the question is about, are only tested.
-- **A win's signature** is never the same for lagoons that differ in a cell, the weather or the rival.
-  That wins are logged and looked up by it is only tested.
+- **A win's signature** is never the same for lagoons that differ in a cell, the weather, the fog or the
+  rival. That wins are logged and looked up by it is only tested.
 
 ## What's only tested
 
@@ -202,7 +207,7 @@ random seas, with reefs, foam and food, the program is compared with it for:
   turns.
 - The losses, gains and tracks that the page is given to show.
 - That the keen rival takes a win in this turn's wind, and else stops yours if it can, supposing that
-  you don't trim. That includes a win at sunset.
+  you don't trim. That includes a win at sunset, and a turn in fog.
 
 site/src/rules/fault.tests has a plain model of the faults, with which 600 random lagoons are compared for
 their first fault and its cells.
@@ -223,6 +228,9 @@ These have tests of their own:
   any voyage is the same race. That random lagoons with no fault can be raced to their end.
 - The shelf and links, with two tabs, two browsers, full storage and damaged text. That a race and a win
   from before the chart room still open, and that one link is still made and opened as it first was.
+- Fog: the forecast up to sunset, the room's checkbox, copies and Undo, the shelf, links and wins. That the
+  rival doesn't take fog for sunset. That a race, a draft, a saved lagoon, wins and a link from before fog
+  still open, with text that the version before wrote.
 - The two lines, the result card, the lagoon's place and the chart room, at about sixty screen sizes, with
   and without a touch screen.
 

@@ -195,7 +195,9 @@ pub fn forecast(tab: BrowserTab) -> List<Text> {
 
 // The forecast as The Nursery begins in fog.
 pub const first_forecast_in_fog: List<Text> = [
-  "Now Breeze 2 wide → 1 cell, To the east", "Next Fog", "Then Fog",
+  "Now Breeze 2 wide → 1 cell, To the east",
+  "Next Fog",
+  "Then Fog",
 ]
 
 pub fn save_as(tab: BrowserTab, name: Str) {

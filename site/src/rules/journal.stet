@@ -51,6 +51,11 @@ pub fn Journal.race(self) -> Race? {
 
   claim if result is not none and @lagoon is some(lagoon) { fault_in(lagoon.survey) is none }
 
+  // A voyage never has fog, and a lagoon has its own from start to end.
+  claim if result is some(race) {
+    race.is_foggy == (@lagoon is some(lagoon) and lagoon.is_foggy)
+  }
+
   var played = try @venue().race(@luck)
   for turn in @turns {
     if not played.trim_rival(turn.rivals_plan.trim) { return none }

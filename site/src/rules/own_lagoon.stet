@@ -59,3 +59,11 @@ pub fn OwnLagoon.race(self) -> Race? {
   if fault_in(@survey) is not none { return none }
   Race(sea_in(@survey), weather.winds(@weather, turns_to_sunset), is_foggy: @is_foggy)
 }
+
+// In fog, a race has the same start and all of the same winds.
+pub proof fn fog_brings_the_same_winds(lagoon: OwnLagoon) {
+  claim if lagoon.race() returns clear
+      and OwnLagoon { ..lagoon, is_foggy: true }.race() returns foggy {
+    if clear is some(race) { foggy == race.in_fog() } else { foggy is none }
+  }
+}

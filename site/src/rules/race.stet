@@ -18,8 +18,8 @@ pub type Race {
   pub readonly sea: Sea,
   pub readonly turns_played: Size = 0,
   pub readonly to_trim: Side = :rival,
+  pub readonly is_foggy: Bool,
   winds: List<Wind>,
-  is_foggy: Bool,
 }
   claim @turns_played <= @winds.size
 
@@ -90,12 +90,24 @@ pub proof fn plans_by_the_forecast_alone(race: Race, other: Race, skill: Skill) 
   claim if race.plan(skill) returns plan and other.plan(skill) returns others { plan == others }
 }
 
+// In fog, the rival can't gain from any wind after this turn's.
+pub proof fn fog_blinds_the_rival_too(race: Race, other: Race, skill: Skill) {
+  require race.is_foggy and not race.is_over()
+  require identical(other, Race { ..race, winds: other.winds })
+    and other.winds.size == race.winds.size
+  require other.winds[race.turns_played] == race.winds[race.turns_played]
+  claim if race.plan(skill) returns plan and other.plan(skill) returns others { plan == others }
+
+  plans_by_the_forecast_alone(race, other, skill)
+}
+
 // Returns false if it isn't the rival's trim, or this one isn't allowed.
 pub fn Race.trim_rival(edit self, trim: Trim?) -> Bool {
   claim result == (old self).accepts(:rival, trim)
   claim if result { @to_trim == :player and @turns_played == old @turns_played }
   claim if result { @sea == trimmed(old @sea, :rival, trim) }
   claim @forecast() == old @forecast()
+  claim @winds == old @winds and @is_foggy == old @is_foggy
   claim if not result { identical(self, old self) }
 
   @take_trim(:rival, trim)
@@ -117,6 +129,7 @@ pub fn Race.sail(edit self, trim: Trim?) -> Passage? {
   }
 
   claim if result is none { identical(self, old self) }
+  claim @winds == old @winds and @is_foggy == old @is_foggy
 
   if not @take_trim(:player, trim) { return none }
   passage = Passage(@sea, @winds[@turns_played])
@@ -141,4 +154,13 @@ fn Race.take_trim(edit self, side: Side, trim: Trim?) -> Bool {
 pub fn Race.preview(self, trim: Trim?) -> Passage? {
   var trial = copy self
   trial.sail(trim)
+}
+
+pub spec fn Race.in_fog(self) -> Race { Race { ..self, is_foggy: true } }
+
+// Fog only hides the winds. A trim leads to the same gust with it as without.
+pub proof fn fog_moves_nothing(race: Race, trim: Trim?) {
+  claim if race.preview(trim) returns clear and race.in_fog().preview(trim) returns foggy {
+    foggy == clear
+  }
 }
