@@ -97,8 +97,6 @@ pub proof fn fog_blinds_the_rival_too(race: Race, other: Race, skill: Skill) {
     and other.winds.size == race.winds.size
   require other.winds[race.turns_played] == race.winds[race.turns_played]
   claim if race.plan(skill) returns plan and other.plan(skill) returns others { plan == others }
-
-  plans_by_the_forecast_alone(race, other, skill)
 }
 
 // Returns false if it isn't the rival's trim, or this one isn't allowed.
