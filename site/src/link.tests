@@ -149,14 +149,17 @@ test "fog comes through a link, and Copy this race takes the race's fog or lack 
 
 test "a lagoon at every limit is linked, raced against the deepest rival and reloaded" {
   set_time_limit(5m)
+
+  // The rival takes in all the loose bubbles either way, but in fog it does so by adding one.
+  (is_foggy, bubbles) = each((false, 29), (true, 30))
   tab = open_game()
-  open_link(tab, "/#{pack(outermost())}", true)
+  open_link(tab, "/#{pack(OwnLagoon { ..outermost(), is_foggy })}", true)
   click(tab, 1, 12)
 
   // This is before the rival's second trim.
   tab.reload()
   expect title(tab) == "{outermost().name} · turn 2 of 18"
-  expect tab.texts(css(".standing span"))[1].ends_with("29 bubbles")
+  expect tab.texts(css(".standing span"))[1].ends_with("{bubbles} bubbles")
 }
 
 test "a snail that starts with no room to trim can drift" {

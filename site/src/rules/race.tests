@@ -70,6 +70,13 @@ test "in fog, no rival's plan depends on a later wind" (seed: Int, winds: [Wind;
     == Race(sea, [winds[0], gale, gale], is_foggy: true).plan(skill)
 }
 
+test "in fog, the cunning rival has no more to go on than the canny one" (seed: Int, wind: Wind) {
+  set_time_limit(2m)
+  var rng = random.new(seed)
+  race = Race(random_sea(edit rng, :rich), [wind, gale, gale], is_foggy: true)
+  expect race.plan(:cunning) == race.plan(:canny)
+}
+
 test "each snail trims once in a turn, the rival first, and can't pass" {
   var race = Race(sea_from(". P . . R . . *"), [gale])
   expect race.sail(:add(cell_at(0, 0))) is none
