@@ -129,7 +129,9 @@ under way, unless you agree to leave it.
 
 ## What's proved
 
-These hold for every call that returns. Nothing is proved about panics.
+These hold whenever the code gives an answer, and nothing is proved about crashes. The proofs are mostly of
+the game's rules. It's only tested that the page applies them to the race that's on the screen and the trim
+that you chose, and that it shows the result.
 
 - **Bubbles.** No two share a cell, and none is on a reef or the shore. Every bubble of a raft is
   connected to its snail. No step or gust changes how many there are, and nor does moving one.
@@ -137,14 +139,14 @@ These hold for every call that returns. Nothing is proved about panics.
   snail. It never takes a snail's own bubble or one from outside the raft, or adds to a raft of six or
   more. The list of trims, from which the rings and the rival's choices come, has exactly those that
   are allowed. The rest of what's allowed, such as which bubbles are on the rim, is only tested.
-- **A course** has a step for each lane that the raft spans, less one in a breeze and two in light
-  air. The first veers just if one side has at least two more lanes, and to that side. The rest go
-  with the wind.
+- **A course,** the steps that a wind gives a raft, has one for each lane that the raft spans, less one
+  in a breeze and two in light air. The first veers exactly when one side has at least two more lanes,
+  and to that side. The rest go with the wind.
 - **A step.** When a raft steps alone, its bubbles go one cell the same way, and the other raft stays
-  as it is. It runs aground just if its snail is snagged. Otherwise, if it moves, snagged bubbles are
-  left loose, a free one goes if it touches any that go, and nothing is left behind unless one is
-  snagged. A step that's refused changes nothing. Which bubbles count as snagged, and just when the
-  other raft blocks a step, are only tested.
+  as it is. It runs aground exactly when its snail is snagged, which means held up by a reef or the
+  shore. If it moves, its snagged bubbles are left loose, and any other bubble goes if it touches one
+  that goes. With none snagged, nothing is left behind. A step that's refused changes nothing. Which
+  bubbles count as snagged, and when the other raft blocks a step, are only tested.
 - **A shared step.** All of both rafts' bubbles go one cell the same way. Each keeps its own and gains
   only loose ones. Two rafts that have a step the same way at the same moment both take it, unless
   they're jammed.
@@ -156,45 +158,46 @@ These hold for every call that returns. Nothing is proved about panics.
   more of those than steps in the other's course. After the moment in which a snail reaches the food,
   nothing steps, shoves or is collected. The record that the page previews and plays has no gap from
   start to end.
-- **Collecting** moves nothing, and takes every loose bubble that touches the raft, apart from those
-  that it's told to leave. That a gust tells it just the ones pinched off in that turn is only tested.
-- **A race** takes a trim just if it isn't over, it's that snail's turn and the trim is allowed, and a
-  pass just if none is. It makes that trim and no other change before the wind blows. It ends when a
-  snail feeds or the winds run out, and the nearer snail wins. Whether a snail is on the food, and how
-  far it is from it, are only tested.
-- **The rival** only plans what the race will take. The only winds that its search is given, anywhere
-  in the page, are the race's forecast, and later winds make no difference to its plan. Its trim
-  doesn't change that forecast, and the winds that then come are the ones that it gave.
-- **Fog.** A race is in fog, from start to end, just if it's in a lagoon that has fog, so never on a voyage.
+- **Collecting** moves nothing, and takes every loose bubble that touches the raft, apart from some that
+  are set aside. That those are the ones pinched off in that turn is only tested.
+- **A race** takes a trim exactly when it isn't over, it's that snail's turn and the trim is allowed. A
+  snail can pass only if it has no trim to make. Nothing but the trims changes the sea before the wind
+  blows. The race ends when a snail feeds or the winds run out, and the nearer snail wins. Whether a
+  snail is on the food, and how far it is from it, are only tested.
+- **The rival** only plans trims that the race will take. The only winds that it's given are the forecast
+  of the race that it's asked about, and later winds make no difference to its plan. Its trim doesn't
+  change that forecast, and the winds then come as forecast.
+- **Fog.** A race is in fog, from start to end, exactly when its lagoon has fog, so never on a voyage.
   Its forecast then has this turn's wind alone, and no later wind makes any difference to the rival's plan.
   With or without fog, a lagoon has the same start and the same winds, and a trim in the same position leads
-  to the same gust. What the page shows of the forecast is only tested.
+  to the same gust.
 - **A kept race** is a journal of trims. The text that's written for an unfinished race reads back as
   the same journal. Any text at all gives either nothing, or a journal that plays out to an unfinished
   race, whose bubbles keep the rules above. Undo takes your last trim and the rival's answer out of a
   journal, and nothing else. When the page stores and loads that text, and that damage to it is noticed,
   are only tested.
-- **Leaving.** The one function by which you change a race is only called for a trim or an Undo, or
-  after the page has found that a race isn't under way, or has had a yes from you. That covers the chart
-  room, the shelf and links too. A race is under way just if you've played a turn and it has no outcome.
-  That it's the race on the screen which is asked about, and what the question says, are only tested.
+- **Leaving.** A race is under way exactly when you've played a turn and it isn't over. The code for
+  leaving such a race needs a yes from you. That Restart, Voyages, the chart room and links all use that
+  code, and what the question says, are only tested.
 - **Painting** a cell gives it the brush's mark, unless it has a snail. It changes no other cell, except
   that a snail which moves leaves water. That each side still has one snail is checked every time.
-- **A lagoon of your own** is raced just if no fault is found in its cells, and the page has no way round
-  that check. Whatever is raced has food, and only in the last six columns. Each raft has all of its
-  side's bubbles, and six at most. There are no more than 24 loose bubbles, and none touches a raft. Each
-  snail has a distance to the food. Working that distance out, which fault comes first, which cells are
-  marked, and that a good lagoon has no fault, are only tested.
+- **A lagoon of your own** can be raced exactly when no fault is found in its cells, and the page has no
+  way round that check. Such a lagoon has food painted, and only in the last six columns. Each raft starts
+  with all of its side's bubbles, and six at most. There are no more than 24 loose bubbles, and none
+  touches a raft. It's only tested that the race has its reefs, shore, food, snails and loose bubbles
+  where you painted them, that a snail which is cut off from the food is noticed, and that a good lagoon
+  has no fault. So are which fault comes first, and which cells are marked.
 - **A link's text,** which is also what the shelf stores, reads back as the same name, cells, weather, fog
   and rival if the lagoon has no fault. Any text at all gives either nothing, or a lagoon with no fault. Its
-  race starts the same, with the same winds, whatever a browser's luck. Following a link stores nothing
-  but the race. That damage is noticed, that the text survives in an address, and that the page asks the
-  lagoon's own rival for its trims, are only tested.
-- **The shelf** only replaces or deletes a lagoon after a yes. Of the lagoons that it has read, it says
-  that it's full just if there are 12 and none has the name, and then stores nothing. It only reports a
-  save that the browser took. Reading them, and which one the question is about, are only tested.
-- **A win's signature** is never the same for lagoons that differ in a cell, the weather, the fog or the
-  rival. That wins are logged and looked up by it is only tested.
+  race has the same start and the same winds for everyone. Following a link stores nothing but the race.
+  That damage is noticed, that the text survives in an address, and that the page asks the lagoon's own
+  rival for its trims, are only tested.
+- **The shelf.** Deleting a lagoon needs a yes, and so does saving under a name that's there. It says that
+  it's full exactly when it has 12 and the name is new, and then stores nothing. It only reports a save
+  that the browser took. That it finds all of your lagoons, that saving or deleting one leaves the others
+  alone, and which one the question is about, are only tested.
+- **A win's signature,** the text that it's logged under, is never the same for lagoons that differ in a
+  cell, the weather, the fog or the rival. That wins are logged and looked up by it is only tested.
 
 ## What's only tested
 
