@@ -53,3 +53,51 @@ These follow README.md or the ticket, but could cost a player something.
   choose The Teeth. Nothing is asked, and reloading the first tab gives The Teeth.
 - **Tyrian can miss a block.** In 82 random seas with much food, one of its trims would have stopped a win
   in that turn and another wouldn't. It left the win open in 8.
+
+## 2027-01-08, again, at bd76f75
+
+The code is the same as in the review above, so its bugs still stand, and I looked elsewhere. I tried the
+built page in Chromium, by mouse, keys and emulated fingers, but on no real phone. That covered double
+clicks and taps, the race's keys while a dialog is open, a stroke that ends off the draft, typing a name
+with an input method, long names at seven screen sizes, storage that's blocked, coming Back to a page whose
+draft another tab had changed, Undo while Tyrian thinks, a worker that won't load, a snail with no trim to
+make, and lagoons drawn to slow Tyrian down. About 2,000 random presses, keys, resizes and reloads, all in
+a race's first three turns, gave no error.
+
+### Bugs, worst first
+
+Cells are (column, row), from 0. Each input starts in a new browser.
+
+1. **A double click or tap on a button can paint the draft that's under it.**
+   - Input: in a window of 1200 by 750, open the chart room and press "Save" twice, so that it asks
+     "Replace “The Nursery”?". Double-click the middle of "Replace".
+   - Right: the lagoon is saved, the room says "Saved. You'll find it in Voyages.", and the draft is as it
+     was, as with one click. The player only answered a question, and chart_room.tests already has this
+     rule for a double click that opens the room.
+   - Seen: (19, 8) is now a reef, so the draft is no longer the lagoon that was saved. The room says "It's
+     ready to sail.", and the reef is still there after a reload. It's the same with 50 to 350 ms between
+     the clicks. Undo takes it back, if the player notices.
+   - Also seen: a double click on "Cancel" paints (17, 8), and on a touch screen of 390 by 800 a double tap
+     on it paints (4, 11). A double tap that opens the room paints too. Win the ticket's Dash (case 3) with
+     the Reef brush chosen, and at 844 by 390 double-tap the result card's "Chart room". (8, 8) is a reef.
+
+2. **A double click on "Keep sailing" can play the player's turn.**
+   - Input: in a window of 1200 by 750, open the chart room. Paint my snail at (11, 7), and water at (2, 9)
+     and (3, 8). Sail it, and add at (11, 8). In turn 2, press "Restart", and double-click the middle of
+     "Keep sailing", which is over a ring.
+   - Right: it's still turn 2, as with one click. README.md says that "Keep sailing" goes "back to the race
+     as it was".
+   - Seen: a bubble is added at (13, 6), the wind blows, and it's turn 3, after a reload too. Undo takes it
+     back. The button is over the middle of the lagoon, which every voyage's rafts have to cross.
+
+### For the owner to decide
+
+- **Tyrian can take 18 seconds over a turn, where README.md has seen up to 7.** Neither raft need be large
+  yet. Fill the draft with water, and choose Tyrian and weather 10. Paint food at (22, 6), my snail at (3, 6)
+  with bubbles at (1, 6), (2, 5), (2, 6) and (2, 7), and the rival's at (1, 10) with (0, 9), (0, 10), (0, 11)
+  and (1, 11). Paint an E of 24 loose bubbles: rows 1 to 11 of column 5, columns 6 to 10 of rows 2 and 10,
+  and columns 6 to 8 of row 6. Turn 1 then takes 18 seconds, on a machine with four cores. With weather 1
+  to 6 it takes 9 to 17. A friend who opens the link has that wait before the first move.
+- **The shelf's order isn't the alphabet's.** It lists "Lagoon 10", "Lagoon 2", "Zed" and then "apple".
+- **With full storage, the notice that a win wasn't saved covers Undo** at 360 by 640 and 640 by 360, until
+  it's dismissed. At 1200 by 750 it lies over the lines below the lagoon, and the page gets a scroll bar.
