@@ -1,5 +1,5 @@
 // Steps for page tests. They name a cell by its column and row, as in a lagoon's sketch.
-import test_tabs { BoundingBox, BrowserTab, TestColor, becomes_true, css, open_tab, wait }
+import test_tabs { BoundingBox, BrowserTab, TestColor, becomes_true, css, open_blank_tab, open_tab, wait }
 import ./rules/chart { column_of }
 import ./rules/hex { Cell }
 import ./rules/survey { Mark }
@@ -26,6 +26,45 @@ pub fn open_game(browser: Str = "tab") -> BrowserTab {
   tab.resize(960, 600)
   wait(1s)
   tab
+}
+
+// A device with a window of this size, whose player presses with a finger or with the mouse.
+pub data Device { width: Int, height: Int, has_touch_screen: Bool }
+
+pub fn open_on(device: Device, browser: Str = "tab") -> BrowserTab {
+  tab = open_blank_tab(browser: browser)
+  if device.has_touch_screen { tab.add_touch_screen() }
+  tab.resize(device.width, device.height)
+  tab.visit("/")
+  tab.set_frame_rate(4)
+  wait(1s)
+  tab
+}
+
+// Presses a spot in the window, whatever is there.
+pub fn press_at(tab: BrowserTab, device: Device, spot: (F64, F64)) {
+  if device.has_touch_screen {
+    tab.finger_down(css("html"), spot.0, spot.1)
+    tab.finger_up()
+  } else {
+    tab.point_at(css("html"), spot.0, spot.1)
+    tab.pointer_down()
+    tab.pointer_up()
+  }
+}
+
+pub fn middle_of(box: BoundingBox) -> (F64, F64) { (box.x + box.width / 2.0, box.y + box.height / 2.0) }
+
+// The middle of a box, and a spot just inside each of its edges.
+pub fn spots_on(box: BoundingBox, inset: F64) -> List<(F64, F64)> {
+  (x, y) = middle_of(box)
+  [
+    (x, y),
+    (box.x + inset, y),
+    (box.x + box.width - inset, y),
+    (x, box.y + inset),
+    (x, box.y + box.height - inset),
+  ]
 }
 
 // Plays up to the player's third trim, when a bubble at (3, 6) would hook the rafts.

@@ -1,8 +1,9 @@
 // What has to stay in view, on screens of any size.
 import random
-import test_tabs { BoundingBox, BrowserTab, css, open_blank_tab }
+import test_tabs { BoundingBox, BrowserTab, css, open_blank_tab, wait }
 import ./helpers {
-  click, easel, make_trim, open_game, open_room, pixel, sea, tap, wait_for_turn, winning_turns,
+  Device, open_on, press_at, spots_on, click, easel, make_trim, open_game, open_room, pixel, sea,
+  tap, wait_for_turn, winning_turns,
 }
 import ./rules/own_lagoon { OwnLagoon }
 import ./rules/helpers as rules_helpers { nursery_with, outermost, random_positions }
@@ -236,4 +237,36 @@ test "at any size, all of the chart room is in view, with a draft that's large e
   }
 
   expect hidden.join(", ") == ""
+}
+
+test "on a low screen, Voyages and How to play open from their middles and near any edge" {
+  set_time_limit(5m)
+  device = each(
+    Device { width: 844, height: 390, has_touch_screen: true },
+    Device { width: 640, height: 360, has_touch_screen: true },
+    Device { width: 667, height: 375, has_touch_screen: true },
+    Device { width: 932, height: 430, has_touch_screen: true },
+    Device { width: 1000, height: 500, has_touch_screen: false },
+  )
+  tab = open_on(device)
+  for name in ["Voyages", "How to play"] {
+    for spot in spots_on(tab.bounding_box(name), 2.0) {
+      press_at(tab, device, spot)
+      expect tab.texts(css("dialog h2")) == [name]
+      tab.press("escape")
+      wait(1s)
+    }
+  }
+}
+
+test "a slow click on the very end of a wide button counts" {
+  set_time_limit(3m)
+  tab = open_game()
+  tab.resize(1400, 800)
+  open_room(tab)
+  tab.point_at("Sail it", 1.0, tab.bounding_box("Sail it").height / 2.0)
+  tab.pointer_down()
+  wait(1s)
+  tab.pointer_up()
+  expect tab.count(css("dialog")) == 0
 }
