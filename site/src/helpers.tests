@@ -1,5 +1,7 @@
 // Steps for page tests. They name a cell by its column and row, as in a lagoon's sketch.
-import test_tabs { BoundingBox, BrowserTab, TestColor, becomes_true, css, open_blank_tab, open_tab, wait }
+import test_tabs {
+  BoundingBox, BrowserTab, TestColor, becomes_true, css, open_blank_tab, open_tab, wait,
+}
 import ./rules/chart { column_of }
 import ./rules/hex { Cell }
 import ./rules/survey { Mark }
@@ -41,19 +43,40 @@ pub fn open_on(device: Device, browser: Str = "tab") -> BrowserTab {
   tab
 }
 
+// A step can only name what's in front, so this gives that, and where a spot in the window is on
+// it.
+fn in_front(tab: BrowserTab, spot: (F64, F64)) -> (Text, F64, F64) {
+  layers: List<Text> = [css("[role='alertdialog']"), css("dialog")]
+  front = layers.first_where(layer => tab.count(layer) > 0) else css("html")
+  box = tab.bounding_box(front)
+  (front, spot.0 - box.x, spot.1 - box.y)
+}
+
+pub fn point_in_window(tab: BrowserTab, spot: (F64, F64)) {
+  (front, x, y) = in_front(tab, spot)
+  tab.point_at(front, x, y)
+}
+
+pub fn put_finger(tab: BrowserTab, spot: (F64, F64), finger: Int = 1) {
+  (front, x, y) = in_front(tab, spot)
+  tab.finger_down(front, x, y, finger: finger)
+}
+
 // Presses a spot in the window, whatever is there.
 pub fn press_at(tab: BrowserTab, device: Device, spot: (F64, F64)) {
   if device.has_touch_screen {
-    tab.finger_down(css("html"), spot.0, spot.1)
+    put_finger(tab, spot)
     tab.finger_up()
   } else {
-    tab.point_at(css("html"), spot.0, spot.1)
+    point_in_window(tab, spot)
     tab.pointer_down()
     tab.pointer_up()
   }
 }
 
-pub fn middle_of(box: BoundingBox) -> (F64, F64) { (box.x + box.width / 2.0, box.y + box.height / 2.0) }
+pub fn middle_of(box: BoundingBox) -> (F64, F64) {
+  (box.x + box.width / 2.0, box.y + box.height / 2.0)
+}
 
 // The middle of a box, and a spot just inside each of its edges.
 pub fn spots_on(box: BoundingBox, inset: F64) -> List<(F64, F64)> {

@@ -2,8 +2,8 @@
 import random
 import test_tabs { BoundingBox, BrowserTab, css, open_blank_tab, wait }
 import ./helpers {
-  Device, open_on, press_at, spots_on, click, easel, make_trim, open_game, open_room, pixel, sea,
-  tap, wait_for_turn, winning_turns,
+  Device, point_in_window, middle_of, open_on, press_at, spots_on, click, easel, make_trim,
+  open_game, open_room, pixel, sea, tap, wait_for_turn, winning_turns,
 }
 import ./rules/own_lagoon { OwnLagoon }
 import ./rules/helpers as rules_helpers { nursery_with, outermost, random_positions }
@@ -269,4 +269,71 @@ test "a slow click on the very end of a wide button counts" {
   wait(1s)
   tab.pointer_up()
   expect tab.count(css("dialog")) == 0
+}
+
+// Each thing that the page can have in front, and the element that holds its buttons.
+table Showing | front: Str {
+  race        | "main"
+  result      | "section"
+  question    | "dialog"
+  voyages     | "dialog"
+  help        | "dialog"
+  room        | "dialog"
+}
+
+fn open_showing(showing: Showing, has_touch_screen: Bool) -> BrowserTab {
+  (finished, _) = random_positions(:nursery, 1).last() else panic("a race has a start")
+  tab = open_at(finished.undone() else panic("it has turns"), has_touch_screen)
+  match showing {
+    :race => {}
+    :result => make_trim(tab, finished.turns.last()?.players_trim else panic("the player had room"))
+    :question => tab.click("Restart")
+    :voyages => tab.click("Voyages")
+    :help => tab.click("How to play")
+    :room => open_room(tab)
+  }
+
+  wait_for_turn(tab)
+  tab
+}
+
+test "at any size, no button shares its place with anything else, even what can't be seen" {
+  set_time_limit(10m)
+  showing = each(Showing.all)
+  tab = open_showing(showing, each(false, true))
+  point_in_window(tab, (1.0, 1.0))
+  var covered = List<Text>()
+  for (width, height) in screen_sizes() {
+    tab.resize(width, height)
+
+    // These are the buttons, and all that's neither round one nor in one. The toasts' holder and an
+    // option have no box to measure.
+    parts = tab.bounding_boxes(css("{showing.front} :not(:has(button, .toasts), button *, option)"))
+    for i, button in tab.bounding_boxes(css("{showing.front} button")) {
+      if parts.count(part => part.overlaps(button)) != 1 {
+        covered.push("button {i} at {width} by {height}")
+      }
+    }
+  }
+
+  expect covered.join(", ") == ""
+}
+
+test "no button moves from under a press while it's held" {
+  set_time_limit(5m)
+  showing = each(Showing.all)
+  tab = open_showing(showing, false)
+  buttons = css("{showing.front} button")
+  at_rest = tab.bounding_boxes(buttons)
+  for box in at_rest {
+    (x, y) = middle_of(box)
+    point_in_window(tab, (x, y))
+    tab.pointer_down()
+    wait(500ms)
+    expect tab.bounding_boxes(buttons) == at_rest
+
+    // It's let go beside the button, so that nothing happens.
+    point_in_window(tab, (x, box.y - 2.0))
+    tab.pointer_up()
+  }
 }
