@@ -57,6 +57,7 @@ On any screen from 360 by 640 or 640 by 360 upward:
   Lines that are too long for their room are set in smaller type.
 - The result card leaves the food, "The race is over." and Undo clear.
 - All of the chart room is in view, with no scrolling.
+- Every button that you can see takes a press anywhere on it, unless a dialog or a notice is over it.
 
 ## Leaving and coming back
 
@@ -235,7 +236,8 @@ These have tests of their own:
   rival doesn't take fog for sunset. That a race, a draft, a saved lagoon, wins and a link from before fog
   still open, with text that the version before wrote.
 - The two lines, the result card, the lagoon's place and the chart room, at about sixty screen sizes, with
-  and without a touch screen.
+  and without a touch screen. That nothing lies over a button at those sizes, and that none moves while
+  it's held.
 
 The rest of the picture was only checked by eye, and nobody has listened to the sounds.
 

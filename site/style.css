@@ -33,6 +33,9 @@ h1 {
   white-space: nowrap;
 }
 
+/* The look shrinks a button that's held, which would lose a press on its edge. */
+button:active { scale: none }
+
 .stage {
   position: relative;
   display: grid;
@@ -80,7 +83,10 @@ hgroup bdi { overflow-wrap: anywhere; white-space: pre-wrap }
 
   main > header { flex-wrap: wrap }
   main > header .wide-only { display: none }
-  h1 { position: absolute; opacity: 0 }
+
+  /* The title is left for screen readers, in a corner where it lies over no button. */
+  h1 { position: absolute; inset: 0; width: 1px; height: 1px; margin: 0; overflow: hidden; opacity: 0 }
+
   hgroup p { font-size: 0.75rem }
   .stage { grid-area: 1 / 1 / 4 / 2 }
 }
