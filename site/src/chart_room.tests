@@ -1,22 +1,14 @@
-import json
 import test_tabs { BrowserTab, css, wait }
 import ./helpers {
-  easel, in_dialog, open_game, open_new_room, open_room, open_third_turn, paint, pixel, title,
+  easel, in_dialog, kept_cells, open_game, open_new_room, open_room, open_third_turn, paint, pixel, title,
   verdict,
 }
 import ./rules/chart { cell_at }
-import ./rules/draft { Draft }
 import ./rules/helpers as rules_helpers { nursery_with }
-import ./rules/survey { Survey }
 
 with test_tabs
 
 const ready = "It's ready to sail."
-
-fn kept_cells(tab: BrowserTab) -> Survey {
-  text = tab.stored(:local, "draft") else return nursery_with(:water, [])
-  json.decode<Draft>(text).survey
-}
 
 // The cells round the player's start that have a red ring.
 fn marked(tab: BrowserTab) -> List<(Int, Int)> {

@@ -1,10 +1,13 @@
 // Steps for page tests. They name a cell by its column and row, as in a lagoon's sketch.
+import json
 import test_tabs {
   BoundingBox, BrowserTab, TestColor, becomes_true, css, open_blank_tab, open_tab, wait,
 }
 import ./rules/chart { column_of }
+import ./rules/draft { Draft }
+import ./rules/helpers as rules_helpers { nursery_with }
 import ./rules/hex { Cell }
-import ./rules/survey { Mark }
+import ./rules/survey { Mark, Survey }
 import ./rules/trim { Trim }
 import ./rules/voyage { Voyage }
 
@@ -205,6 +208,11 @@ pub fn paint(tab: BrowserTab, brush: Mark, cells: [(Int, Int)]) {
   }
 
   tab.pointer_up()
+}
+
+pub fn kept_cells(tab: BrowserTab) -> Survey {
+  text = tab.stored(:local, "draft") else return nursery_with(:water, [])
+  json.decode<Draft>(text).survey
 }
 
 // The line that gives the draft's fault, or says what has just been done with it.
