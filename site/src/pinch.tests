@@ -1,5 +1,5 @@
 // A pinch is for zooming, so it changes neither the draft nor the race.
-import test_tabs { BrowserTab, wait }
+import test_tabs { BrowserTab, css, wait }
 import ./helpers {
   Device, easel, in_dialog, kept_cells, open_on, open_room, pixel, sea, title, wait_for_turn,
 }
@@ -50,4 +50,80 @@ test "a pinch whose first finger slips doesn't move the bubble under its second"
   for finger in [1, 2] { tab.finger_up(finger: finger) }
   wait_for_turn(tab)
   expect title(tab) == "The Nursery · turn 1 of 18"
+}
+
+// One way to pinch. The near finger goes from the player's bubble at (2, 9) to the ring at (4, 10),
+// which would paint or trim if it were alone. The far one may be off the canvas.
+data Pinch { is_far_off: Bool, first: Int, first_slips: Bool, spreader: Int, first_lifted: Int }
+
+const near = 1
+const far = 2
+
+fn other(finger: Int) -> Int { near + far - finger }
+
+fn all_pinches() -> List<Pinch> {
+  List.filled_by(32, i => Pinch {
+    is_far_off: i % 2 == 1,
+    first: near + i / 2 % 2,
+    first_slips: i / 4 % 2 == 1,
+    spreader: near + i / 8 % 2,
+    first_lifted: near + i / 16,
+  })
+}
+
+fn make_pinch(tab: BrowserTab, canvas: Str, heading: Str, pinch: Pinch) {
+  for finger in [pinch.first, other(pinch.first)] {
+    if finger == near {
+      land(tab, canvas, near, 2, 9)
+    } else if pinch.is_far_off {
+      tab.finger_down(heading, 5.0, 5.0, finger: far)
+    } else {
+      land(tab, canvas, far, 14, 3)
+    }
+
+    if finger == pinch.first and pinch.first_slips {
+      if finger == near { slide(tab, canvas, near, 3, 10) } else { slide(tab, canvas, far, 16, 3) }
+    }
+  }
+
+  if pinch.spreader == near {
+    slide(tab, canvas, near, 4, 10)
+  } else {
+    slide(tab, canvas, far, 22, 0)
+  }
+
+  for finger in [pinch.first_lifted, other(pinch.first_lifted)] { tab.finger_up(finger: finger) }
+  wait(1s)
+}
+
+test "however two fingers pinch, and with any brush, the draft and its Undo are as they were" {
+  set_time_limit(10m)
+  tab = open_on(phone)
+  open_room(tab)
+  land(tab, easel(), 1, 8, 4)
+  tab.finger_up()
+  for i, pinch in all_pinches() {
+    tab.tap(Mark.all[i % Mark.all.size].label)
+    make_pinch(tab, easel(), css("dialog h2"), pinch)
+    expect kept_cells(tab) == nursery_with(:reef, [(8, 4)])
+  }
+
+  tab.tap(in_dialog("Undo"))
+  expect kept_cells(tab) == nursery_with(:water, []) and tab.is_disabled(in_dialog("Undo"))
+}
+
+test "however two fingers pinch, the race is as it was" {
+  set_time_limit(10m)
+  tab = open_on(phone)
+  for pinch in all_pinches() {
+    make_pinch(tab, sea(), css("h1"), pinch)
+    expect tab.is_disabled("Undo")
+    tab.press("escape")
+  }
+
+  // The near finger does trim by itself.
+  land(tab, sea(), near, 2, 9)
+  slide(tab, sea(), near, 4, 10)
+  tab.finger_up()
+  expect tab.is_enabled("Undo")
 }
