@@ -48,6 +48,10 @@ trim, whatever you have lined up, and it stays while you hold a bubble.
   turn when another would have stopped you.
 - You can't pass, unless you have no change to make.
 
+A pinch only zooms. In a race, a finger that's dragged while another is on the screen makes no trim. In the
+chart room a second finger, wherever it lands, takes back what the first has painted, and nothing more is
+painted until all have lifted. The draft and its Undo are then as they were.
+
 The browser keeps your quickest win on each voyage, with or without Undo, from the moment that you make
 the winning trim.
 
@@ -225,6 +229,7 @@ These have tests of their own:
 - The page: that it shows the race's forecast in every turn of one race, its figures and sentences,
   where it draws your raft and its preview, a win, a loss and a tie, the logbook, and play by mouse,
   keys and one or two fingers.
+- That 32 ways of pinching leave the race, the draft and its Undo alone.
 - That a journal gives the race that was played, and that a page which is reloaded after each of some
   random steps goes on like one that isn't. Also two tabs, full storage, and stored text that's cut
   short, altered or junk.

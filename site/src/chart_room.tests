@@ -1,7 +1,7 @@
 import test_tabs { BrowserTab, css, wait }
 import ./helpers {
-  easel, in_dialog, kept_cells, open_game, open_new_room, open_room, open_third_turn, paint, pixel, title,
-  verdict,
+  easel, in_dialog, kept_cells, open_game, open_new_room, open_room, open_third_turn, paint, pixel,
+  title, verdict,
 }
 import ./rules/chart { cell_at }
 import ./rules/helpers as rules_helpers { nursery_with }

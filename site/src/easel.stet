@@ -8,6 +8,7 @@ import ./picture/layout { Point, Screen }
 import ./picture/marks
 import ./picture/pen { Pen, screen_of }
 import ./picture/scenery
+import ./presses
 import ./rules/chart { column_of }
 import ./rules/hex { Cell }
 import ./rules/survey { Mark }
@@ -34,6 +35,12 @@ live settled = drawing.stroke_start else drawing.draft.survey
 live chart = Frozen.of(@settled.chart())
 
 pub view Easel() {
+  task give_way_to_pinch {
+    run while presses.has_second_finger
+
+    cancel()
+  }
+
   <div class="easel">
     <div class="sheet">
       <canvas
@@ -104,9 +111,8 @@ fn lift_key() {
 
 fn screen_for(event: PointerEvent) -> Screen { Screen { width: event.width, height: event.height } }
 
-// Of several fingers only the latest to land paints, as in a race.
 fn press(event: PointerEvent) {
-  if event.button != 0 { return }
+  if event.button != 0 or presses.has_second_finger { return }
   @painter = Painter.pointer(event.id, Point { x: event.x, y: event.y })
   drawing.end_stroke()
 
@@ -136,7 +142,7 @@ fn lift() {
   drawing.end_stroke()
 }
 
-// The browser has taken the fingers over, as it does for a pinch, so they weren't meant to paint.
+// The touch has become a pinch, or was interrupted, so it wasn't meant to paint.
 fn cancel() {
   @painter = none
   drawing.cancel_stroke()

@@ -4,6 +4,7 @@ import ./game
 import ./picture/guides { Guides }
 import ./picture/layout { Point, Screen }
 import ./picture/splashes
+import ./presses
 import ./replay { Replay }
 import ./rules/hex { Cell }
 import ./picture/pen { Pen }
@@ -39,7 +40,7 @@ pub view Lagoon() {
       on.mount={await animate(element)}
       on.pointermove={follow(event)}
       on.pointerdown={press(event)}
-      on.pointerup={if not is_earlier_finger(event) { game.release() }}
+      on.pointerup={lift(event)}
       on.pointercancel={game.cancel()}
       on.pointerleave={if can_hover(event) { game.aim_at(none) }}
     ></canvas>
@@ -72,6 +73,13 @@ fn press(event: PointerEvent) {
   if event.button != 0 { return game.cancel() }
   if can_hover(event) { game.aim_at(cell) }
   game.press_on(cell)
+}
+
+fn lift(event: PointerEvent) {
+  if is_earlier_finger(event) { return }
+
+  // A drag with another finger on the screen is half of a pinch.
+  if presses.has_second_finger and @pressed_at is none { game.cancel() } else { game.release() }
 }
 
 // A key that's held down would pick a bubble up, and then pop it.
