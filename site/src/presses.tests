@@ -1,8 +1,9 @@
 // The second half of a double press on a button is never for what then appears under it.
+import random
 import test_tabs { BrowserTab, css, wait }
 import ./helpers {
-  Device, click, easel, in_dialog, kept_cells, middle_of, open_on, open_room, paint, pixel,
-  press_at, title, verdict, wait_for_turn,
+  Device, point_in_window, click, easel, in_dialog, kept_cells, middle_of, open_on, open_room,
+  paint, pixel, press_at, title, verdict, wait_for_turn,
 }
 import ./rules/helpers as rules_helpers { nursery_with }
 
@@ -75,4 +76,58 @@ test "a double click on Keep sailing doesn't play the ring under it, and a later
   press_at(tab, desktop, spot)
   wait_for_turn(tab)
   expect title(tab) == "The Nursery · turn 3 of 18"
+}
+
+// All that a press could change.
+fn state_of(tab: BrowserTab) -> (Text, List<Text>, Text?, Text?) {
+  (tab.screen(), tab.texts(css(":focus")), tab.stored(:local, "race"), tab.stored(:local, "draft"))
+}
+
+// Presses each button in turn, anywhere on it, and again within 350 ms, a little to one side.
+fn expect_second_presses_do_nothing(tab: BrowserTab, device: Device, buttons: [Text]) {
+  var rng = random.new(device.width)
+  for button in buttons {
+    wait(1s)
+    tab.hover(button)
+    box = tab.bounding_box(button)
+    x = box.x + box.width * F64(rng.between(15, 85)) / 100.0
+    y = box.y + box.height * F64(rng.between(15, 85)) / 100.0
+    press_at(tab, device, (x, y))
+    wait(Duration.from_ms(rng.between(0, 7) * 50))
+
+    again = (x + F64(rng.between(-6, 6)), y + F64(rng.between(-6, 6)))
+    if not device.has_touch_screen { point_in_window(tab, again) }
+    before = state_of(tab)
+    press_at(tab, device, again)
+    expect state_of(tab) == before
+  }
+}
+
+test "a second press does nothing, whichever button opened or closed a dialog or the room" {
+  set_time_limit(10m)
+  device = each(desktop, upright_phone, sideways_phone)
+  tab = open_on(device)
+  sail_from(tab, 11, 7)
+  click(tab, 11, 8)
+  open_room(tab)
+  tab.click("Save")
+  teeth = css("button", showing: "The Teeth")
+  expect_second_presses_do_nothing(tab, device, [
+    "Save", "Cancel", "Save", "Replace", "Sail it", "Keep sailing", "Restart", "Keep sailing",
+    "How to play", "Close", "Voyages", "Close", "Voyages", "Chart room", "Close", "Voyages",
+    "Edit The Nursery", "Close", "Voyages", "Delete The Nursery", "Cancel", "Delete The Nursery",
+    "Delete", teeth, "Leave",
+  ])
+  expect title(tab) == "The Teeth · turn 1 of 18"
+}
+
+test "a second press does nothing, whichever of the result card's buttons was pressed" {
+  set_time_limit(10m)
+  device = each(desktop, upright_phone, sideways_phone)
+  tab = open_on(device)
+  sail_from(tab, 16, 6)
+  click(tab, 16, 5)
+  wait_for_turn(tab)
+  expect_second_presses_do_nothing(tab, device, ["Chart room", "Close", "Race again"])
+  expect title(tab) == "The Nursery · turn 1 of 18"
 }
