@@ -52,6 +52,11 @@ A pinch only zooms. In a race, a finger that's dragged while another is on the s
 chart room a second finger, wherever it lands, takes back what the first has painted, and nothing more is
 painted until all have lifted. The draft and its Undo are then as they were.
 
+When a press opens or closes a dialog, the chart room or the result card, or dismisses a notice, a second
+press on the same spot does nothing. That's within 24 pixels and 500 ms of where and when the first was let
+go, for a mouse and a finger alike. The time is longer only while the page is too busy to respond.
+Pressing a bubble, a ring or Undo twice still counts twice.
+
 The browser keeps your quickest win on each voyage, with or without Undo, from the moment that you make
 the winning trim.
 
@@ -229,7 +234,8 @@ These have tests of their own:
 - The page: that it shows the race's forecast in every turn of one race, its figures and sentences,
   where it draws your raft and its preview, a win, a loss and a tie, the logbook, and play by mouse,
   keys and one or two fingers.
-- That 32 ways of pinching leave the race, the draft and its Undo alone.
+- That 32 ways of pinching leave the race, the draft and its Undo alone. That a second press does nothing
+  after the buttons that open or close something, by mouse and finger, at three screen sizes.
 - That a journal gives the race that was played, and that a page which is reloaded after each of some
   random steps goes on like one that isn't. Also two tabs, full storage, and stored text that's cut
   short, altered or junk.
@@ -253,6 +259,7 @@ site/src/picture draws it, game.stet holds the page's state, and app.stet puts t
 That state is a journal of trims (rules/journal.stet), from which every position is worked out, and
 which kept_race.stet stores. The chart room's rules start at rules/survey.stet and rules/fault.stet.
 drawing.stet holds the draft, and shelf.stet and link.stet carry lagoons as rules/packed.stet writes them.
+presses.stet hears every press first, notices a pinch, and drops the second half of a double press.
 
 It uses Stet's look, dialogs, shortcuts and icons, and a toast for a bad link. It has no other toasts or
 tooltips, since they would cover the lagoon, and the line below it already says what's happening. It

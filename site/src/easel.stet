@@ -55,7 +55,6 @@ pub view Easel() {
         aria-label="The draft"
         on.mount={await keep_drawn(element)}
         on.pointerdown={press(event)}
-        on.mousedown={begin_stroke(event)}
         on.pointermove={follow(event)}
         on.pointerup={if @painter is some(:pointer(id, _)) and id == event.id { lift() }}
         on.pointercancel={cancel()}
@@ -114,18 +113,8 @@ fn screen_for(event: PointerEvent) -> Screen { Screen { width: event.width, heig
 fn press(event: PointerEvent) {
   if event.button != 0 or presses.has_second_finger { return }
   @painter = Painter.pointer(event.id, Point { x: event.x, y: event.y })
-  drawing.end_stroke()
-
-  // A mouse waits for its mousedown. The page drops that from a double click that opened the room,
-  // whose second half wasn't meant for the draft.
-  if event.touch or event.pen { begin_stroke(event) }
-}
-
-fn begin_stroke(event: PointerEvent) {
-  some(:pointer(_, at)) = @painter else return
-  if drawing.stroke_start is not none { return }
   drawing.begin_stroke()
-  drawing.paint(screen_for(event).cells_along(at, at))
+  follow(event)
 }
 
 fn follow(event: PointerEvent) {

@@ -2,10 +2,11 @@
 import random
 import test_tabs { BrowserTab, css, wait }
 import ./helpers {
-  Device, point_in_window, click, easel, in_dialog, kept_cells, middle_of, open_on, open_room,
-  paint, pixel, press_at, title, verdict, wait_for_turn,
+  Device, make_trim, point_in_window, click, easel, in_dialog, kept_cells, middle_of, open_on,
+  open_room, paint, pixel, press_at, title, verdict, wait_for_turn,
 }
-import ./rules/helpers as rules_helpers { nursery_with }
+import ./rules/helpers as rules_helpers { nursery_with, random_positions }
+import ./rules/sealed { seal }
 
 with test_tabs
 
@@ -130,4 +131,41 @@ test "a second press does nothing, whichever of the result card's buttons was pr
   wait_for_turn(tab)
   expect_second_presses_do_nothing(tab, device, ["Chart room", "Close", "Race again"])
   expect title(tab) == "The Nursery · turn 1 of 18"
+}
+
+test "a press elsewhere, one after half a second, and a key all count after a dialog closes" {
+  set_time_limit(3m)
+  device = each(desktop, upright_phone)
+  tab = open_on(device)
+  open_room(tab)
+  tab.click("Save")
+  for (aside, pause) in [(30.0, 100ms), (0.0, 550ms)] {
+    tab.click("Save")
+    wait(1s)
+    (x, y) = middle_of(tab.bounding_box("Cancel"))
+    press_at(tab, device, (x, y))
+    wait(pause)
+    press_at(tab, device, (x + aside, y))
+    expect kept_cells(tab) != nursery_with(:water, [])
+    tab.click(in_dialog("Undo"))
+  }
+
+  tab.click("Save")
+  _ = double_press(tab, device, "Cancel")
+  tab.press_in("Close", "enter")
+  expect tab.count(css("dialog")) == 0
+}
+
+test "every quick press on Undo counts, though the first takes the result card away" {
+  set_time_limit(3m)
+  device = each(desktop, upright_phone, sideways_phone)
+  tab = open_on(device)
+  (finished, _) = random_positions(:nursery, 1).last() else panic("a race has a start")
+  tab.store(:local, "race", seal(finished.undone() else panic("it has turns")))
+  tab.reload()
+  make_trim(tab, finished.turns.last()?.players_trim else panic("the player had room"))
+  wait_for_turn(tab)
+  expect tab.is_visible("Race again")
+  _ = double_press(tab, device, "Undo")
+  expect title(tab) == "The Nursery · turn 17 of 18"
 }
