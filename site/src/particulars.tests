@@ -1,10 +1,11 @@
 import test_tabs { css }
 import ./helpers {
-  choose, click, draw_gate, expect_start_of_gate, in_dialog, leave, make_trim, open_game,
-  open_new_room, open_room, open_third_turn, paint, title, verdict, wait_for_turn, win_nursery,
-  winds_in,
+  choose, click, kept_cells, draw_gate, expect_start_of_gate, in_dialog, leave, make_trim,
+  open_game, open_new_room, open_room, open_third_turn, paint, title, verdict, wait_for_turn,
+  win_nursery, winds_in,
 }
 import ./rules/sealed { unseal }
+import ./rules/survey { Survey }
 import ./rules/trim { Trim, allowed_trims }
 
 with test_tabs
@@ -171,4 +172,18 @@ test "a copy of open water is its start, where the same trims give the same posi
 
   expect tab.screen() == third_turn
     and unseal(tab.stored(:local, "race") else "")?.race() == position
+}
+
+test "a copy of the open water that had 26 loose bubbles is ready to sail" {
+  set_time_limit(3m)
+  tab = open_game()
+  kept = `{"journal":{"voyage":"open_water","luck":33161,"turns":[]},"checksum":2557842452}`
+  tab.store(:local, "race", kept)
+  tab.reload()
+  expect title(tab) == "Open Water · turn 1 of 18"
+  open_room(tab)
+  tab.click("Copy this race")
+  expect verdict(tab) == "It's ready to sail." and tab.value("Weather") == "33161"
+  start = unseal(kept)?.race() else panic("the race can go on")
+  expect kept_cells(tab) == Survey.of(start.sea)
 }
