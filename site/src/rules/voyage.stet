@@ -25,6 +25,9 @@ const open_water: Str = embed "lagoons/open_water.txt"
 
 // Only open water depends on `luck`. The other voyages are puzzles, which are the same each time.
 pub fn Voyage.race(self, luck: Int) -> Race {
+  // No luck brings more loose bubbles than the chart room allows in a copy.
+  claim if self == :open_water { result.sea.loose.size <= 24 }
+
   sketch: Text = match self {
     :nursery => nursery
     :teeth => teeth
