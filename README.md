@@ -95,7 +95,10 @@ under way, unless you agree to leave it.
   and paint with Enter or Space, which you can hold for a stroke. 1 to 9 choose a brush, and U undoes. A
   cell holds one thing, and nothing paints over a snail. A snail's brush moves that snail and leaves
   water. Dragging it changes none of the cells that it only passes over.
-- **"Copy this race"** replaces the draft with the race's start, name, weather, fog and rival.
+- **"Copy this race"** replaces the draft with the race's start, name, weather, fog and rival. An
+  unchanged copy of any voyage has no fault, and is the same race. So Open Water never has more than 24
+  loose bubbles: if more are strewn, the easternmost columns of them are cleared. A race that was kept in
+  such a lagoon before that rule goes on without them, or is dropped if one of its trims isn't allowed.
 - **Undo** takes back a whole stroke or copy, and editing a saved lagoon is a copy. Undoing a stroke
   leaves the name, weather, fog and rival alone. A reload, or another tab's change to the draft, leaves
   nothing to undo.
@@ -197,6 +200,8 @@ that you chose, and that it shows the result.
   touches a raft. It's only tested that the race has its reefs, shore, food, snails and loose bubbles
   where you painted them, that a snail which is cut off from the food is noticed, and that a good lagoon
   has no fault. So are which fault comes first, and which cells are marked.
+- **Open Water** starts with 24 loose bubbles at most, whatever its luck, and none is cleared unless more
+  were strewn. That a copy of a voyage has no other fault is only tested.
 - **A link's text,** which is also what the shelf stores, reads back as the same name, cells, weather, fog
   and rival if the lagoon has no fault. Any text at all gives either nothing, or a lagoon with no fault. Its
   race has the same start and the same winds for everyone. Following a link stores nothing but the race.
@@ -230,6 +235,7 @@ These have tests of their own:
 - That the deeper rivals take a win, block, and see your answer, and that the cunning one prefers a
   sooner win, in a few positions. The dozy one may miss any of those.
 - That each charted voyage can be won, that open water is new and can be crossed, and the mix of winds.
+  That about 200 open waters are as they first were, and that those which lose foam stay even-handed.
 - That the bubbles which you're told you'd lose and collect add up to your raft's new size.
 - The page: that it shows the race's forecast in every turn of one race, its figures and sentences,
   where it draws your raft and its preview, a win, a loss and a tie, the logbook, and play by mouse,

@@ -8,7 +8,7 @@ import ./trim { full_raft }
 
 // The result card keeps clear of these columns.
 const food_columns = 6
-const most_loose = 24
+pub const most_loose = 24
 
 pub table Fault | words: Str {
   unnamed       | "It needs a name and a weather number."

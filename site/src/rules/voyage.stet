@@ -1,6 +1,9 @@
 // The races on offer. Each has its own lagoon, weather and rival.
 import random
+import ./chart { column_of, columns }
+import ./fault { most_loose }
 import ./race { Race }
+import ./sea { Sea }
 import ./search { Skill }
 import ./sketch { sea_from }
 import ./weather
@@ -28,16 +31,16 @@ pub fn Voyage.race(self, luck: Int) -> Race {
   // No luck brings more loose bubbles than the chart room allows in a copy.
   claim if self == :open_water { result.sea.loose.size <= 24 }
 
-  sketch: Text = match self {
-    :nursery => nursery
-    :teeth => teeth
-    :narrows => narrows
-    :atoll => atoll
-    :crown => crown
-    :open_water => scattered(open_water, luck)
+  sea = match self {
+    :nursery => sea_from(nursery)
+    :teeth => sea_from(teeth)
+    :narrows => sea_from(narrows)
+    :atoll => sea_from(atoll)
+    :crown => sea_from(crown)
+    :open_water => thinned(sea_from(scattered(open_water, luck)))
   }
 
-  Race(sea_from(sketch), weather.winds(@weather_number(luck), turns_to_sunset))
+  Race(sea, weather.winds(@weather_number(luck), turns_to_sunset))
 }
 
 pub fn Voyage.weather_number(self, luck: Int) -> Int {
@@ -69,4 +72,19 @@ fn scattered(sketch: Str, seed: Int) -> Text {
   }
 
   strewn
+}
+
+// Clears any foam that's over the limit. It goes from the east, a whole column at a time, so north
+// and south stay alike.
+fn thinned(take sea: Sea) -> Sea {
+  claim if sea.loose.size <= 24 { result == sea }
+
+  if sea.loose.size <= most_loose { return sea }
+  var loose = copy sea.loose, column = columns
+  while loose.size > most_loose {
+    column -= 1
+    loose.retain(cell => column_of(cell) < column)
+  }
+
+  Sea.of(sea.chart, sea.player, sea.rival, loose) else panic("it has only lost some foam")
 }
