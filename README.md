@@ -58,7 +58,7 @@ go, for a mouse and a finger alike. The time is longer only while the page is to
 Pressing a bubble, a ring or Undo twice still counts twice.
 
 The browser keeps your quickest win on each voyage, with or without Undo, from the moment that you make
-the winning trim.
+the winning trim. If its storage is full, a notice says so, which can cover Undo until it's dismissed.
 
 On any screen from 360 by 640 or 640 by 360 upward:
 
@@ -83,7 +83,8 @@ On any screen from 360 by 640 or 640 by 360 upward:
   link, while the race has a trim of yours that isn't undone, and isn't over. It's over from the moment
   of its last trim. "Keep sailing" is the default, and it and Escape go back to the race as it was.
 - **Two tabs** each go on with their own race. The one in which you last began a race, trimmed or undid
-  is kept, and opening or reloading a tab gives you that one.
+  is kept, and opening or reloading a tab gives you that one. A tab doesn't ask before it replaces the
+  race that another has kept.
 
 ## The chart room
 
@@ -99,9 +100,10 @@ under way, unless you agree to leave it.
   unchanged copy of any voyage has no fault, and is the same race. So Open Water never has more than 24
   loose bubbles: if more are strewn, the easternmost columns of them are cleared. A race that was kept in
   such a lagoon before that rule goes on without them, or is dropped if one of its trims isn't allowed.
-- **Undo** takes back a whole stroke or copy, and editing a saved lagoon is a copy. Undoing a stroke
-  leaves the name, weather, fog and rival alone. A reload, or another tab's change to the draft, leaves
-  nothing to undo.
+- **Undo** takes back a whole stroke or copy. "Edit" on a saved lagoon is a copy, so it replaces the draft
+  without asking, and Undo brings that back. Ticking "Fog" is no step for Undo, and undoing a stroke leaves
+  the name, weather, fog and rival alone. A reload, or another tab's change to the draft, leaves nothing
+  to undo.
 - **A name** is one line of 1 to 24 characters once it's trimmed. Those are Unicode code points, so an
   emoji that's made of several counts as several. **A weather number** is 0 to 999999999, in digits
   alone, and always gives the same winds.
@@ -109,8 +111,8 @@ under way, unless you agree to leave it.
   In fog the forecast has only this turn's wind, and the room only the first. "Next" and "Then" say
   "Fog", up to sunset. The winds, and what they do to the rafts, are the same as without it. The rival is
   in the fog too, so it plans by this turn's wind alone, and knows as you do whether the turn is the last.
-  With no next turn to look into, Tyrian plays there as Indigo does. Anything that was kept or linked
-  before there was fog has none.
+  With no next turn to look into, Tyrian plays there as Indigo does. You can still see the next wind by
+  sailing a turn and undoing it. Anything that was kept or linked before there was fog has none.
 - **Faults.** No lagoon with a fault can be raced, whether it's drawn, stored or linked. The room gives
   the first of these, and disables "Sail it", "Save" and "Copy link".
 
@@ -126,10 +128,12 @@ under way, unless you agree to leave it.
   | Each snail needs a way to the food. | A snail that reefs and shore cut off |
 
 - **Racing.** A race has its own copy of the lagoon, and is kept like any other. Its result card has
-  "Chart room" in place of "Next voyage". The rivals think longer about larger rafts. Tyrian took up to 7
-  seconds a turn on a desktop, once it had collected all 24 loose bubbles.
-- **The shelf** holds 12 lagoons, which Voyages lists by name. Deleting asks first. So does saving under
-  a name that's there, which replaces that one, even on a full shelf. "Home" and "home" are two names.
+  "Chart room" in place of "Next voyage". The rivals think longer about larger rafts, and where there's
+  much to collect. Tyrian has taken 18 seconds over a turn on a desktop, in a lagoon crowded with loose
+  bubbles, and that may not be the most.
+- **The shelf** holds 12 lagoons, which Voyages lists by the codes of their names' characters, as in
+  "Lagoon 10", "Lagoon 2", "Zed", "apple". Deleting asks first. So does saving under a name that's there,
+  which replaces that one, even on a full shelf. "Home" and "home" are two names.
   The room says so if the browser can't store a lagoon, or the draft. A lagoon that's damaged is dropped
   alone, and takes no place. Two tabs don't lose each other's saves.
 - **A win** belongs to those exact cells, weather, fog and rival, under any name, whenever you save them.
