@@ -205,7 +205,7 @@ that you chose, and that it shows the result.
   where you painted them, that a snail which is cut off from the food is noticed, and that a good lagoon
   has no fault. So are which fault comes first, and which cells are marked.
 - **Open Water** starts with 24 loose bubbles at most, whatever its luck, and none is cleared unless more
-  were strewn. That a copy of a voyage has no other fault is only tested.
+  were strewn. That a copy of a voyage is the same race, and has no fault, is only tested.
 - **A link's text,** which is also what the shelf stores, reads back as the same name, cells, weather, fog
   and rival if the lagoon has no fault. Any text at all gives either nothing, or a lagoon with no fault. Its
   race has the same start and the same winds for everyone. Following a link stores nothing but the race.
