@@ -1,7 +1,7 @@
 // The files in before_fog/ are what the last version without fog left in a browser. It had won The
 // Nursery, saved and won Home, which is The Nursery with a reef at (20, 2), and was in Home's
 // turn 2.
-import test_tabs { BrowserTab, css, open_blank_tab }
+import test_tabs { css }
 import ./helpers { choose, leave, open_game, open_room, save_as, title, wait_for_turn, winds_in }
 
 with test_tabs
@@ -13,18 +13,16 @@ const wins: Str = embed "before_fog/logbook.json"
 // The shelf and the link had the same text.
 const home: Str = embed "before_fog/home.txt"
 
-fn open_old_browser() -> BrowserTab {
-  blank = open_blank_tab()
-  blank.store(:local, "draft", draft)
-  blank.store(:local, "race", race)
-  blank.store(:local, "logbook", wins)
-  blank.store(:local, "shelf/Home", home)
-  open_game()
-}
+const before_fog: List<(Text, Text)> = [
+  ("draft", draft),
+  ("race", race),
+  ("logbook", wins),
+  ("shelf/Home", home),
+]
 
 test "a race, a draft, a saved lagoon and wins from before fog are still there" {
   set_time_limit(3m)
-  tab = open_old_browser()
+  tab = open_game(stored: before_fog)
   expect title(tab) == "Home · turn 2 of 18"
   expect winds_in(tab, "Forecast")
     == ["Breeze To the north-east", "Light air To the east", "Light air To the south-east"]
@@ -42,7 +40,7 @@ test "a race, a draft, a saved lagoon and wins from before fog are still there" 
 
 test "a win on The Nursery from before fog doesn't show on a copy that's in fog" {
   set_time_limit(3m)
-  tab = open_old_browser()
+  tab = open_game(stored: before_fog)
   choose(tab, :nursery)
   leave(tab)
   open_room(tab)

@@ -1,12 +1,11 @@
 import test_tabs { css }
 import ./helpers {
-  click, first_forecast_in_fog, forecast, make_trim, open_game, open_new_room, open_room, point,
-  title, wait_for_turn,
+  click, first_forecast_in_fog, forecast, long_race, make_trim, open_game, open_new_room, open_room,
+  point, title, wait_for_turn,
 }
-import ./rules/helpers as rules_helpers { random_positions }
 import ./rules/journal { Journal }
 import ./rules/own_lagoon { OwnLagoon }
-import ./rules/sealed { seal, unseal }
+import ./rules/sealed { unseal }
 import ./rules/trim { allowed_trims }
 import ./rules/venue { Venue }
 
@@ -76,11 +75,9 @@ test "a race in fog shows one wind at a time, whatever then happens to the draft
 
 test "fog has no place in the forecast after sunset" {
   set_time_limit(3m)
-  (journal, _) = random_positions(:nursery, 1)[31]
+  journal = long_race(16)
   lagoon = OwnLagoon { ..journal.venue().charted(0), is_foggy: true }
-  tab = open_game()
-  tab.store(:local, "race", seal(Journal { ..journal, voyage: none, lagoon }))
-  tab.reload()
+  tab = open_game(race: Journal { ..journal, voyage: none, lagoon })
   turns: List<(Int, List<Text>)> = [(16, ["Next Fog", "Then Fog"]), (17, ["Next Fog"]), (18, [])]
   for (turn, later) in turns {
     expect title(tab) == "The Nursery · turn {turn} of 18" and forecast(tab)[1..] == later

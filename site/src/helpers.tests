@@ -1,12 +1,12 @@
 // Steps for page tests. They name a cell by its column and row, as in a lagoon's sketch.
 import json
-import test_tabs {
-  BoundingBox, BrowserTab, TestColor, becomes_true, css, open_blank_tab, open_tab, wait,
-}
+import test_tabs { BoundingBox, BrowserTab, TestColor, becomes_true, css, open_blank_tab, wait }
 import ./rules/chart { column_of }
 import ./rules/draft { Draft }
-import ./rules/helpers as rules_helpers { nursery_with }
+import ./rules/helpers as rules_helpers { nursery_with, random_positions }
 import ./rules/hex { Cell }
+import ./rules/journal { Journal }
+import ./rules/sealed { seal }
 import ./rules/survey { Mark, Survey }
 import ./rules/trim { Trim }
 import ./rules/voyage { Voyage }
@@ -24,26 +24,54 @@ pub const winning_turns: List<List<(Int, Int)>> = [
 
 pub fn sea() -> Text { css("#sea") }
 
-// Opens the page, and waits for the rival's first trim.
-pub fn open_game(browser: Str = "tab") -> BrowserTab {
-  tab = open_tab("/", browser: browser)
-  tab.set_frame_rate(4)
-  tab.resize(960, 600)
-  wait(1s)
-  tab
-}
+// A window of this size. A touch screen gets larger buttons, and `press_at` uses a finger on it.
+pub data Device { width: Int = 960, height: Int = 600, has_touch_screen: Bool = false }
 
-// A device with a window of this size, whose player presses with a finger or with the mouse.
-pub data Device { width: Int, height: Int, has_touch_screen: Bool }
+pub const desktop = Device { width: 1200, height: 750 }
+pub const upright_phone = Device { width: 390, height: 800, has_touch_screen: true }
+pub const sideways_phone = Device { width: 844, height: 390, has_touch_screen: true }
 
-pub fn open_on(device: Device, browser: Str = "tab") -> BrowserTab {
+// Opens the page, and waits for the player's turn. The browser has already kept any `race`, and any
+// texts that are `stored` under these keys. Tabs share their storage unless their `browser`
+// differs.
+pub fn open_game(
+  device: Device = Device {},
+  race: Journal? = none,
+  stored: [(Text, Text)] = [],
+  browser: Str = "tab",
+) -> BrowserTab {
   tab = open_blank_tab(browser: browser)
   if device.has_touch_screen { tab.add_touch_screen() }
   tab.resize(device.width, device.height)
+  if race is some(journal) { tab.store(:local, "race", seal(journal)) }
+  for (name, text) in stored { tab.store(:local, name, text) }
   tab.visit("/")
   tab.set_frame_rate(4)
-  wait(1s)
+  wait_for_turn(tab)
   tab
+}
+
+// This race in The Nursery lasts until sunset, when Mauve is nearer to the food. Its trims are
+// random, and with a luck of 1 they happen to keep both snails from getting there.
+fn whole_long_race() -> Journal {
+  (finished, _) = random_positions(:nursery, 1).last() else panic("a race has a start")
+  finished
+}
+
+// That race as it stands when it's the player's trim in this turn.
+pub fn long_race(turn: Int) -> Journal {
+  whole = whole_long_race()
+  Journal {
+    ..whole,
+    turns: whole.turns[..turn - 1],
+    rivals_plan: whole.turns[turn - 1].rivals_plan,
+  }
+}
+
+// Plays the last turn of `long_race(18)`, which brings up the result card.
+pub fn finish_long_race(tab: BrowserTab) {
+  make_trim(tab, whole_long_race().turns[17].players_trim else panic("the player had room"))
+  wait_for_turn(tab)
 }
 
 // A step can only name what's in front, so this gives that, and where a spot in the window is on

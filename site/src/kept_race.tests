@@ -1,5 +1,5 @@
 import random
-import test_tabs { BrowserTab, TestColor, css, open_blank_tab }
+import test_tabs { BrowserTab, TestColor, css }
 import ./helpers {
   choose, click, leave, make_trim, open_game, open_third_turn, pixel, tap, wait_for_turn,
   winning_turns,
@@ -117,13 +117,6 @@ test "whatever the player does, a page that's reloaded goes on like one that nev
 
 fn turn(tab: BrowserTab) -> Text { tab.texts(css("#turn"))[0] }
 
-// Opens the page in a browser that has already stored these texts.
-fn open_with(stored: [(Text, Text)]) -> BrowserTab {
-  blank = open_blank_tab()
-  for (name, text) in stored { blank.store(:local, name, text) }
-  open_game()
-}
-
 // All that the page says, and the scenery's color in a band of cells where reefs may lie.
 fn lagoon(tab: BrowserTab) -> (Text, List<TestColor>) {
   box = tab.bounding_box(css("#scenery"))
@@ -158,8 +151,7 @@ test "open water is the same after a reload, and Restart then goes back to its s
 test "open water is kept when the page itself opens there, with every other voyage won" {
   set_time_limit(5m)
   wins = `{"fewest_turns":{"nursery":9,"teeth":9,"narrows":9,"atoll":9,"crown":9}}`
-  tab = open_with([("logbook", wins)])
-  wait_for_turn(tab)
+  tab = open_game(stored: [("logbook", wins)])
   start = lagoon(tab)
   expect turn(tab) == "Open Water · turn 1 of 18"
   tab.reload()
@@ -186,7 +178,7 @@ test "a finished race isn't kept, until its last trim is undone" {
 
 test "a kept race that's damaged is dropped, and the wins are still logged" {
   set_time_limit(3m)
-  tab = open_with([("logbook", `{"fewest_turns":{"nursery":7}}`)])
+  tab = open_game(stored: [("logbook", `{"fewest_turns":{"nursery":7}}`)])
   choose(tab, :atoll)
   click(tab, 3, 8)
   wait_for_turn(tab)
@@ -208,7 +200,7 @@ test "a kept race that's damaged is dropped, and the wins are still logged" {
 test "the page opens and plays, whatever is stored under each of its keys" {
   set_time_limit(3m)
   junk: Text = each("", "null", `{"journal":7,"fewest_turns":[1e999]}`, "[".repeat(100_000))
-  tab = open_with([("race", junk), ("logbook", junk), ("sound", junk)])
+  tab = open_game(stored: [("race", junk), ("logbook", junk), ("sound", junk)])
   click(tab, 4, 10)
   tab.reload()
   expect turn(tab) == "The Nursery · turn 2 of 18"
@@ -273,7 +265,7 @@ const third_turn_before_chart_room = `{"journal":{"voyage":"nursery","luck":3303
 
 test "a race and a win that were kept before there was a chart room are still there" {
   set_time_limit(3m)
-  tab = open_with([
+  tab = open_game(stored: [
     ("race", third_turn_before_chart_room),
     ("logbook", `{"fewest_turns":{"teeth":9}}`),
   ])

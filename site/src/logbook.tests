@@ -3,7 +3,6 @@ import ./helpers {
   click, make_trim, open_game, open_new_room, open_room, paint, save_as, title, wait_for_turn,
   win_nursery,
 }
-import ./rules/sealed { seal }
 import ./rules/trim { Trim }
 
 with test_tabs
@@ -97,9 +96,7 @@ fn about_to_win() -> (Journal, Trim) {
 test "a win in open water goes with a copy that's saved afterward" {
   set_time_limit(5m)
   (journal, trim) = about_to_win()
-  tab = open_game()
-  tab.store(:local, "race", seal(journal))
-  tab.reload()
+  tab = open_game(race: journal)
   make_trim(tab, trim)
   wait_for_turn(tab)
   open_room(tab)

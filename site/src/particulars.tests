@@ -1,6 +1,6 @@
 import test_tabs { css }
 import ./helpers {
-  choose, click, kept_cells, draw_gate, expect_start_of_gate, in_dialog, leave, make_trim,
+  choose, click, draw_gate, expect_start_of_gate, in_dialog, kept_cells, leave, make_trim,
   open_game, open_new_room, open_room, open_third_turn, paint, title, verdict, wait_for_turn,
   win_nursery, winds_in,
 }
@@ -176,10 +176,8 @@ test "a copy of open water is its start, where the same trims give the same posi
 
 test "a copy of the open water that had 26 loose bubbles is ready to sail" {
   set_time_limit(3m)
-  tab = open_game()
   kept = `{"journal":{"voyage":"open_water","luck":33161,"turns":[]},"checksum":2557842452}`
-  tab.store(:local, "race", kept)
-  tab.reload()
+  tab = open_game(stored: [("race", kept)])
   expect title(tab) == "Open Water · turn 1 of 18"
   open_room(tab)
   tab.click("Copy this race")

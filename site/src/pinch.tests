@@ -1,14 +1,13 @@
 // A pinch is for zooming, so it changes neither the draft nor the race.
 import test_tabs { BrowserTab, css, wait }
 import ./helpers {
-  Device, easel, in_dialog, kept_cells, open_on, open_room, pixel, sea, title, wait_for_turn,
+  easel, in_dialog, kept_cells, open_game, open_room, pixel, sea, title, upright_phone,
+  wait_for_turn,
 }
 import ./rules/helpers as rules_helpers { nursery_with }
 import ./rules/survey { Mark }
 
 with test_tabs
-
-const phone = Device { width: 390, height: 800, has_touch_screen: true }
 
 fn land(tab: BrowserTab, canvas: Str, finger: Int, column: Int, row: Int) {
   (x, y) = pixel(tab.bounding_box(canvas), column, row)
@@ -23,7 +22,7 @@ fn slide(tab: BrowserTab, canvas: Str, finger: Int, column: Int, row: Int) {
 test "a pinch leaves the cell under its first finger alone, and one finger paints afterward" {
   set_time_limit(3m)
   (brush, column) = each((Mark.reef, 17), (Mark.players_snail, 12))
-  tab = open_on(phone)
+  tab = open_game(upright_phone)
   open_room(tab)
   tab.tap(brush.label)
   land(tab, easel(), 1, column, 6)
@@ -42,7 +41,7 @@ test "a pinch leaves the cell under its first finger alone, and one finger paint
 // The browser doesn't take the fingers over once one of them has begun a drag.
 test "a pinch whose first finger slips doesn't move the bubble under its second" {
   set_time_limit(3m)
-  tab = open_on(phone)
+  tab = open_game(upright_phone)
   land(tab, sea(), 1, 12, 3)
   slide(tab, sea(), 1, 14, 3)
   land(tab, sea(), 2, 2, 9)
@@ -98,7 +97,7 @@ fn make_pinch(tab: BrowserTab, canvas: Str, heading: Str, pinch: Pinch) {
 
 test "however two fingers pinch, and with any brush, the draft and its Undo are as they were" {
   set_time_limit(10m)
-  tab = open_on(phone)
+  tab = open_game(upright_phone)
   open_room(tab)
   land(tab, easel(), 1, 8, 4)
   tab.finger_up()
@@ -114,7 +113,7 @@ test "however two fingers pinch, and with any brush, the draft and its Undo are 
 
 test "however two fingers pinch, the race is as it was" {
   set_time_limit(10m)
-  tab = open_on(phone)
+  tab = open_game(upright_phone)
   for pinch in all_pinches() {
     make_pinch(tab, sea(), css("h1"), pinch)
     expect tab.is_disabled("Undo")

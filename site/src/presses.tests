@@ -2,17 +2,13 @@
 import random
 import test_tabs { BrowserTab, css, wait }
 import ./helpers {
-  Device, make_trim, point_in_window, click, easel, in_dialog, kept_cells, middle_of, open_on,
-  open_room, paint, pixel, press_at, title, verdict, wait_for_turn,
+  Device, click, desktop, easel, finish_long_race, in_dialog, kept_cells, long_race, middle_of,
+  open_game, open_room, paint, pixel, point_in_window, press_at, sideways_phone, title,
+  upright_phone, verdict, wait_for_turn,
 }
-import ./rules/helpers as rules_helpers { nursery_with, random_positions }
-import ./rules/sealed { seal }
+import ./rules/helpers as rules_helpers { nursery_with }
 
 with test_tabs
-
-const desktop = Device { width: 1200, height: 750, has_touch_screen: false }
-const upright_phone = Device { width: 390, height: 800, has_touch_screen: true }
-const sideways_phone = Device { width: 844, height: 390, has_touch_screen: true }
 
 // Returns the spot, which is the button's middle.
 fn double_press(tab: BrowserTab, device: Device, button: Str) -> (F64, F64) {
@@ -38,7 +34,7 @@ fn sail_from(tab: BrowserTab, column: Int, row: Int) {
 test "a double press on Replace or Cancel doesn't paint, and a later press does" {
   set_time_limit(3m)
   (device, button) = each((desktop, "Replace"), (desktop, "Cancel"), (upright_phone, "Cancel"))
-  tab = open_on(device)
+  tab = open_game(device)
   open_room(tab)
   for _ in 0..2 { tab.click("Save") }
   _ = double_press(tab, device, button)
@@ -53,7 +49,7 @@ test "a double press on Replace or Cancel doesn't paint, and a later press does"
 
 test "a double tap on the result card's Chart room opens the room and doesn't paint" {
   set_time_limit(3m)
-  tab = open_on(sideways_phone)
+  tab = open_game(sideways_phone)
   sail_from(tab, 16, 6)
   draft = kept_cells(tab)
   click(tab, 16, 5)
@@ -64,7 +60,7 @@ test "a double tap on the result card's Chart room opens the room and doesn't pa
 
 test "a double click on Keep sailing doesn't play the ring under it, and a later click does" {
   set_time_limit(3m)
-  tab = open_on(desktop)
+  tab = open_game(desktop)
   sail_from(tab, 11, 7)
   click(tab, 11, 8)
   wait_for_turn(tab)
@@ -107,7 +103,7 @@ fn expect_second_presses_do_nothing(tab: BrowserTab, device: Device, buttons: [T
 test "a second press does nothing, whichever button opened or closed a dialog or the room" {
   set_time_limit(10m)
   device = each(desktop, upright_phone, sideways_phone)
-  tab = open_on(device)
+  tab = open_game(device)
   sail_from(tab, 11, 7)
   click(tab, 11, 8)
   open_room(tab)
@@ -125,7 +121,7 @@ test "a second press does nothing, whichever button opened or closed a dialog or
 test "a second press does nothing, whichever of the result card's buttons was pressed" {
   set_time_limit(10m)
   device = each(desktop, upright_phone, sideways_phone)
-  tab = open_on(device)
+  tab = open_game(device)
   sail_from(tab, 16, 6)
   click(tab, 16, 5)
   wait_for_turn(tab)
@@ -136,7 +132,7 @@ test "a second press does nothing, whichever of the result card's buttons was pr
 test "a press elsewhere, one after half a second, and a key all count after a dialog closes" {
   set_time_limit(3m)
   device = each(desktop, upright_phone)
-  tab = open_on(device)
+  tab = open_game(device)
   open_room(tab)
   tab.click("Save")
   for (aside, pause) in [(30.0, 100ms), (0.0, 550ms)] {
@@ -159,12 +155,8 @@ test "a press elsewhere, one after half a second, and a key all count after a di
 test "every quick press on Undo counts, though the first takes the result card away" {
   set_time_limit(3m)
   device = each(desktop, upright_phone, sideways_phone)
-  tab = open_on(device)
-  (finished, _) = random_positions(:nursery, 1).last() else panic("a race has a start")
-  tab.store(:local, "race", seal(finished.undone() else panic("it has turns")))
-  tab.reload()
-  make_trim(tab, finished.turns.last()?.players_trim else panic("the player had room"))
-  wait_for_turn(tab)
+  tab = open_game(device, race: long_race(18))
+  finish_long_race(tab)
   expect tab.is_visible("Race again")
   _ = double_press(tab, device, "Undo")
   expect title(tab) == "The Nursery · turn 17 of 18"

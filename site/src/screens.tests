@@ -1,14 +1,13 @@
 // What has to stay in view, on screens of any size.
 import random
-import test_tabs { BoundingBox, BrowserTab, css, open_blank_tab, wait }
+import test_tabs { BoundingBox, BrowserTab, css, wait }
 import ./helpers {
-  Device, point_in_window, middle_of, open_on, press_at, spots_on, click, easel, make_trim,
-  open_game, open_room, pixel, sea, tap, wait_for_turn, winning_turns,
+  Device, click, easel, finish_long_race, long_race, middle_of, open_game, open_room, pixel,
+  point_in_window, press_at, sea, sideways_phone, spots_on, tap, wait_for_turn, winning_turns,
 }
 import ./rules/own_lagoon { OwnLagoon }
 import ./rules/helpers as rules_helpers { nursery_with, outermost, random_positions }
 import ./rules/journal { Journal }
-import ./rules/sealed { seal }
 
 with test_tabs
 
@@ -92,23 +91,10 @@ fn screen_sizes() -> List<(Int, Int)> {
   sizes.filter(((width, height)) => max(width, height) >= 640)
 }
 
-// A touch screen gets larger buttons.
-fn open_at(journal: Journal, has_touch_screen: Bool) -> BrowserTab {
-  tab = open_blank_tab()
-  tab.store(:local, "race", seal(journal))
-  if has_touch_screen { tab.add_touch_screen() }
-  tab.visit("/")
-  tab.set_frame_rate(4)
-  wait_for_turn(tab)
-  tab
-}
-
 test "at any size, the longest result card leaves the food, the line and Undo clear" {
   set_time_limit(5m)
-  (finished, _) = random_positions(:nursery, 1).last() else panic("a race has a start")
-  tab = open_at(finished.undone() else panic("it has turns"), each(false, true))
-  make_trim(tab, finished.turns.last()?.players_trim else panic("the player had room"))
-  wait_for_turn(tab)
+  tab = open_game(Device { has_touch_screen: each(false, true) }, race: long_race(18))
+  finish_long_race(tab)
   expect tab.is_visible("Mauve dines tonight") and tab.has_text(css("section"), "The sun set")
 
   tab.point_at(css("main"), 1.0, 1.0)
@@ -156,7 +142,7 @@ test "at any size, both lines are whole, and lining a trim up leaves the lagoon 
 
   // A search of a million trims in random races found no lines that were much longer than these.
   (journal, _) = random_positions(:nursery, 9)[31]
-  tab = open_at(journal, each(false, true))
+  tab = open_game(Device { has_touch_screen: each(false, true) }, race: journal)
   var cut_off = List<Text>()
   for (width, height) in screen_sizes() {
     tab.resize(width, height)
@@ -174,7 +160,6 @@ test "at any size, both lines are whole, and lining a trim up leaves the lagoon 
 
 test "at any size, the widest name leaves the race and its result card in view" {
   set_time_limit(5m)
-  (finished, _) = random_positions(:nursery, 1).last() else panic("a race has a start")
   lagoon = OwnLagoon {
     name: outermost().name,
     weather: 8,
@@ -182,10 +167,9 @@ test "at any size, the widest name leaves the race and its result card in view" 
     survey: nursery_with(:water, []),
   }
 
-  renamed = Journal { ..finished, voyage: none, lagoon }
-  tab = open_at(renamed.undone() else panic("it has turns"), true)
-  make_trim(tab, finished.turns.last()?.players_trim else panic("the player had room"))
-  wait_for_turn(tab)
+  renamed = Journal { ..long_race(18), voyage: none, lagoon }
+  tab = open_game(Device { has_touch_screen: true }, race: renamed)
+  finish_long_race(tab)
   expect tab.is_visible("Chart room")
 
   tab.point_at(css("main"), 1.0, 1.0)
@@ -217,7 +201,7 @@ fn crowded(tab: BrowserTab, selector: Str, window: BoundingBox) -> List<Text> {
 
 test "at any size, all of the chart room is in view, with a draft that's large enough to paint" {
   set_time_limit(5m)
-  tab = open_at(Journal(:voyage(:nursery), 0), each(false, true))
+  tab = open_game(Device { has_touch_screen: each(false, true) })
   open_room(tab)
   tab.click("Copy link")
   tab.point_at(css("dialog h2"), 1.0, 1.0)
@@ -242,13 +226,13 @@ test "at any size, all of the chart room is in view, with a draft that's large e
 test "on a low screen, Voyages and How to play open from their middles and near any edge" {
   set_time_limit(5m)
   device = each(
-    Device { width: 844, height: 390, has_touch_screen: true },
+    sideways_phone,
     Device { width: 640, height: 360, has_touch_screen: true },
     Device { width: 667, height: 375, has_touch_screen: true },
     Device { width: 932, height: 430, has_touch_screen: true },
     Device { width: 1000, height: 500, has_touch_screen: false },
   )
-  tab = open_on(device)
+  tab = open_game(device)
   for name in ["Voyages", "How to play"] {
     for spot in spots_on(tab.bounding_box(name), 2.0) {
       press_at(tab, device, spot)
@@ -282,11 +266,10 @@ table Showing | front: Str {
 }
 
 fn open_showing(showing: Showing, has_touch_screen: Bool) -> BrowserTab {
-  (finished, _) = random_positions(:nursery, 1).last() else panic("a race has a start")
-  tab = open_at(finished.undone() else panic("it has turns"), has_touch_screen)
+  tab = open_game(Device { has_touch_screen }, race: long_race(18))
   match showing {
     :race => {}
-    :result => make_trim(tab, finished.turns.last()?.players_trim else panic("the player had room"))
+    :result => finish_long_race(tab)
     :question => tab.click("Restart")
     :voyages => tab.click("Voyages")
     :help => tab.click("How to play")
