@@ -1,6 +1,8 @@
 import random
 import test_tabs { BrowserTab, css }
-import ./helpers { click, leave, make_trim, open_game, wait_for_turn, winning_turns }
+import ./helpers {
+  click, click_each, leave, make_trim, open_game, play, title, wait_for_turn, winning_turns,
+}
 import ./rules/chart { column_of }
 import ./rules/sea { Side }
 import ./rules/trim { allowed_trims }
@@ -14,22 +16,17 @@ test "a win is announced and logged, and leads on to the next voyage" {
   set_time_limit(5m)
   tab = open_game()
   tab.store(:local, "logbook", `{"fewest_turns":{"nursery":9}}`)
-  for turn, cells in winning_turns {
-    // The rock is about to take half of the raft, and the next wind's figure allows for that.
-    if turn == 6 {
-      expect tab.texts(css(".push"))[..2] == ["8 wide → 6 cells", "3 wide → 3 cells"]
-    }
+  play(tab, winning_turns[..6])
 
-    for (column, row) in cells { click(tab, column, row) }
-    wait_for_turn(tab)
-  }
-
+  // The rock is about to take half of the raft, and the next wind's figure allows for that.
+  expect tab.texts(css(".push"))[..2] == ["8 wide → 6 cells", "3 wide → 3 cells"]
+  play(tab, winning_turns[6..])
   expect tab.is_visible("Dinner is yours!")
   expect tab.is_visible("You reached the food in 7 turns, with Mauve 10 cells away.")
   tab.click("Next voyage")
-  expect tab.texts(css("#turn")) == ["The Teeth · turn 1 of 18"]
+  expect title(tab) == "The Teeth · turn 1 of 18"
   tab.reload()
-  expect tab.texts(css("#turn")) == ["The Teeth · turn 1 of 18"]
+  expect title(tab) == "The Teeth · turn 1 of 18"
   tab.click("Voyages")
   expect tab.texts(css(".record")) == ["Won in 7 turns"]
 }
@@ -42,11 +39,7 @@ test "a first win is logged, and a slower one leaves the record as it was" {
     tab.store(:local, "logbook", `{"fewest_turns":{"nursery":5}}`)
   }
 
-  for cells in winning_turns {
-    for (column, row) in cells { click(tab, column, row) }
-    wait_for_turn(tab)
-  }
-
+  play(tab, winning_turns)
   expect tab.is_visible("Dinner is yours!")
   tab.click("Voyages")
   expect tab.texts(css(".record")) == [if has_record { "Won in 5 turns" } else { "Won in 7 turns" }]
@@ -70,11 +63,7 @@ const tying_turns: List<List<(Int, Int)>> = [
 test "a tie is announced, and isn't logged as a win" {
   set_time_limit(5m)
   tab = open_game()
-  for cells in tying_turns {
-    for (column, row) in cells { click(tab, column, row) }
-    wait_for_turn(tab)
-  }
-
+  play(tab, tying_turns)
   expect tab.is_visible("A table for two")
   expect tab.is_visible("You and Mauve reached the food together, in 11 turns.")
   tab.click("Voyages")
@@ -84,11 +73,8 @@ test "a tie is announced, and isn't logged as a win" {
 // Plays the first voyage, and stops as the gust that wins it begins.
 fn open_winning_gust() -> BrowserTab {
   tab = open_game()
-  for cells in winning_turns {
-    wait_for_turn(tab)
-    for (column, row) in cells { click(tab, column, row) }
-  }
-
+  play(tab, winning_turns[..6])
+  click_each(tab, winning_turns[6])
   expect tab.texts(css("#headline")) == ["You sail 6 cells, lose 4 bubbles and reach the food."]
   tab
 }
@@ -97,7 +83,7 @@ test "a win is kept if the page is reloaded during its last gust" {
   set_time_limit(5m)
   tab = open_winning_gust()
   tab.reload()
-  expect tab.texts(css("#turn")) == ["The Teeth · turn 1 of 18"]
+  expect title(tab) == "The Teeth · turn 1 of 18"
 }
 
 type Leaving = close | another_voyage | restart | undo
@@ -138,7 +124,7 @@ test "up to sunset, the page shows the winds that are dealt, and the race that t
       expect tab.name_of(css("li:nth-child({i + 1}) .vane")) == "To the {wind.heading.label}"
     }
 
-    expect tab.texts(css("#turn")) == ["The Nursery · turn {turn + 1} of 18"]
+    expect title(tab) == "The Nursery · turn {turn + 1} of 18"
     expect tab.texts(css(".standing span")) == Side.all.map(
       side => "{race.sea.distance_to_food(side)} to go · {words.bubbles(race.sea.raft(side).size())}"
     )
@@ -150,7 +136,7 @@ test "up to sunset, the page shows the winds that are dealt, and the race that t
 
   expect tab.is_visible("The sun set with you 3 cells from the food, and Mauve 1 cell.")
   expect tab.is_visible("Mauve dines tonight") and tab.count(css("li")) == 0
-  expect tab.texts(css("#turn")) == ["The Nursery · turn 18 of 18"]
+  expect title(tab) == "The Nursery · turn 18 of 18"
 }
 
 test "choosing a voyage in the middle of a gust starts it afresh" {
@@ -160,7 +146,7 @@ test "choosing a voyage in the middle of a gust starts it afresh" {
   tab.click("Voyages")
   tab.click(css("button", showing: "The Narrows"))
   leave(tab)
-  expect tab.texts(css("#turn")) == ["The Narrows · turn 1 of 18"]
+  expect title(tab) == "The Narrows · turn 1 of 18"
   expect tab.has_text(css("#detail"), "Indigo tried") and tab.is_disabled("Undo")
 }
 

@@ -1,10 +1,10 @@
 import test_tabs { BrowserTab, css, wait }
 import ./helpers {
   easel, in_dialog, kept_cells, open_game, open_new_room, open_room, open_third_turn, paint, pixel,
-  title, verdict,
+  point, slide, tap, title, touch, verdict,
 }
 import ./rules/chart { cell_at }
-import ./rules/helpers as rules_helpers { nursery_with }
+import ./rules/helpers as rules_helpers { nursery_with, plain_nursery }
 
 with test_tabs
 
@@ -43,9 +43,8 @@ test "a raft has to be joined and small, and Undo takes back a copy" {
 test "snails move and aren't painted over, and foam and food have their limits" {
   set_time_limit(3m)
   tab = open_new_room()
-  nursery = kept_cells(tab)
   for brush in [Mark.reef, :rivals_snail] { paint(tab, brush, [(3, 9)]) }
-  expect kept_cells(tab) == nursery and tab.is_disabled(in_dialog("Undo"))
+  expect kept_cells(tab) == plain_nursery() and tab.is_disabled(in_dialog("Undo"))
   paint(tab, :players_snail, [(5, 9)])
   expect kept_cells(tab).at(cell_at(3, 9)) == :water
   expect verdict(tab) == "Every bubble of a raft must join its snail."
@@ -57,7 +56,7 @@ test "snails move and aren't painted over, and foam and food have their limits" 
   paint(tab, :food, [(16, 6)])
   expect verdict(tab) == "Food belongs in the last six columns."
   for _ in 0..2 { tab.click(in_dialog("Undo")) }
-  expect kept_cells(tab) == nursery
+  expect kept_cells(tab) == plain_nursery()
 
   // Each of these drags is so quick that only its ends are reported.
   for row in [2, 10] { paint(tab, :loose_bubble, [(6, row), (16, row)]) }
@@ -76,7 +75,7 @@ test "one Undo takes a whole wall away, and the race is as it was" {
   expect kept_cells(tab) == nursery_with(:reef, wall)
   expect verdict(tab) == "Each snail needs a way to the food."
   tab.click(in_dialog("Undo"))
-  expect kept_cells(tab) == nursery_with(:water, []) and tab.is_disabled(in_dialog("Undo"))
+  expect kept_cells(tab) == plain_nursery() and tab.is_disabled(in_dialog("Undo"))
   tab.click("Close")
   expect tab.screen() == third_turn and tab.stored(:local, "race") == kept
 }
@@ -92,23 +91,19 @@ test "a finger paints on an upright draft, and a touch that's interrupted paints
   set_time_limit(3m)
   tab = open_new_room()
   tab.resize(360, 640)
-  box = tab.bounding_box(easel())
   for row in [4, 8] {
-    (from, to) = (pixel(box, 8, row), pixel(box, 10, row))
-    tab.finger_down(easel(), from.0, from.1)
-    tab.finger_move(easel(), to.0, to.1)
+    touch(tab, 8, row, canvas: easel())
+    slide(tab, 10, row, canvas: easel())
     if row == 4 { tab.finger_up() } else { tab.cancel_touch() }
   }
 
   expect kept_cells(tab) == nursery_with(:reef, [(8, 4), (9, 4), (10, 4)])
 
   // A tap is one stroke, though the browser follows it with a mouse's events.
-  (x, y) = pixel(box, 14, 8)
-  tab.finger_down(easel(), x, y)
-  tab.finger_up()
+  tap(tab, 14, 8, canvas: easel())
   expect kept_cells(tab).at(cell_at(14, 8)) == :reef
   for _ in 0..2 { tab.click(in_dialog("Undo")) }
-  expect kept_cells(tab) == nursery_with(:water, [])
+  expect kept_cells(tab) == plain_nursery()
 }
 
 test "tabs share the draft, and Undo in one can't erase what the other drew" {
@@ -162,8 +157,7 @@ test "keys choose a brush, aim, paint a stroke while one is held, and undo in th
 test "a stroke ends if the room is closed in the middle of it" {
   set_time_limit(3m)
   tab = open_new_room()
-  (x, y) = pixel(tab.bounding_box(easel()), 8, 4)
-  tab.point_at(easel(), x, y)
+  point(tab, 8, 4, canvas: easel())
   tab.pointer_down()
   tab.press("escape")
   tab.pointer_up()
@@ -185,8 +179,7 @@ test "a stroke shows as it's drawn, and becomes scenery when it ends" {
   tab = open_new_room()
   scenery = css(".sheet canvas:first-child")
   tab.click("Shore")
-  (x, y) = pixel(tab.bounding_box(easel()), 8, 4)
-  tab.point_at(easel(), x, y)
+  point(tab, 8, 4, canvas: easel())
   tab.pointer_down()
   expect is_sandy(tab, easel(), 8, 4) and not is_sandy(tab, scenery, 8, 4)
   tab.pointer_up()
@@ -207,11 +200,10 @@ test "a double click that opens the room doesn't paint on the draft that appears
   button = tab.bounding_box("Chart room")
   tab.point_at("Chart room", 10.0, button.height - 3.0)
   tab.double_click("Chart room")
-  expect tab.bounding_box(easel()).overlaps(button) and kept_cells(tab) == nursery_with(:water, [])
+  expect tab.bounding_box(easel()).overlaps(button) and kept_cells(tab) == plain_nursery()
 
   // One that begins on the draft does.
-  (x, y) = pixel(tab.bounding_box(easel()), 8, 4)
-  tab.point_at(easel(), x, y)
+  point(tab, 8, 4, canvas: easel())
   tab.double_click(easel())
   expect kept_cells(tab) == nursery_with(:reef, [(8, 4)])
 }

@@ -1,12 +1,10 @@
 import test_tabs { css }
 import ./helpers {
-  click, first_forecast_in_fog, forecast, long_race, make_trim, open_game, open_new_room, open_room,
-  point, title, wait_for_turn,
+  click, first_forecast_in_fog, forecast, long_race, open_game, open_new_room, open_room,
+  play_any_trim, point, title, wait_for_turn,
 }
 import ./rules/journal { Journal }
 import ./rules/own_lagoon { OwnLagoon }
-import ./rules/sealed { unseal }
-import ./rules/trim { allowed_trims }
 import ./rules/venue { Venue }
 
 with test_tabs
@@ -38,7 +36,7 @@ test "the standings count each snail's bubbles, and its cells to the food" {
   for _ in 0..2 { click(tab, 3, 8) }
   wait_for_turn(tab)
   expect tab.texts(css(".standing")) == ["You 15 to go · 2 bubbles", "Mauve 13 to go · 4 bubbles"]
-  expect tab.texts(css("#turn")) == ["The Nursery · turn 2 of 18"]
+  expect title(tab) == "The Nursery · turn 2 of 18"
 }
 
 test "a race in fog shows one wind at a time, whatever then happens to the draft" {
@@ -81,9 +79,7 @@ test "fog has no place in the forecast after sunset" {
   turns: List<(Int, List<Text>)> = [(16, ["Next Fog", "Then Fog"]), (17, ["Next Fog"]), (18, [])]
   for (turn, later) in turns {
     expect title(tab) == "The Nursery · turn {turn} of 18" and forecast(tab)[1..] == later
-    race = unseal(tab.stored(:local, "race") else "")?.race() else panic("the race is kept")
-    make_trim(tab, allowed_trims(race.sea, :player)[0])
-    wait_for_turn(tab)
+    _ = play_any_trim(tab)
   }
 
   expect tab.is_visible("The race is over.") and forecast(tab) == []

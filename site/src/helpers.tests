@@ -3,12 +3,13 @@ import json
 import test_tabs { BoundingBox, BrowserTab, TestColor, becomes_true, css, open_blank_tab, wait }
 import ./rules/chart { column_of }
 import ./rules/draft { Draft }
-import ./rules/helpers as rules_helpers { nursery_with, random_positions }
+import ./rules/helpers as rules_helpers { plain_nursery, random_positions }
 import ./rules/hex { Cell }
 import ./rules/journal { Journal }
-import ./rules/sealed { seal }
+import ./rules/race { Race }
+import ./rules/sealed { seal, unseal }
 import ./rules/survey { Mark, Survey }
-import ./rules/trim { Trim }
+import ./rules/trim { Trim, allowed_trims }
 import ./rules/voyage { Voyage }
 
 // The cells to click in each turn, to win the first voyage.
@@ -88,15 +89,11 @@ pub fn point_in_window(tab: BrowserTab, spot: (F64, F64)) {
   tab.point_at(front, x, y)
 }
 
-pub fn put_finger(tab: BrowserTab, spot: (F64, F64), finger: Int = 1) {
-  (front, x, y) = in_front(tab, spot)
-  tab.finger_down(front, x, y, finger: finger)
-}
-
 // Presses a spot in the window, whatever is there.
 pub fn press_at(tab: BrowserTab, device: Device, spot: (F64, F64)) {
   if device.has_touch_screen {
-    put_finger(tab, spot)
+    (front, x, y) = in_front(tab, spot)
+    tab.finger_down(front, x, y)
     tab.finger_up()
   } else {
     point_in_window(tab, spot)
@@ -124,11 +121,7 @@ pub fn spots_on(box: BoundingBox, inset: F64) -> List<(F64, F64)> {
 // Plays up to the player's third trim, when a bubble at (3, 6) would hook the rafts.
 pub fn open_third_turn() -> BrowserTab {
   tab = open_game()
-  for row in [10, 9] {
-    click(tab, 3, row)
-    wait_for_turn(tab)
-  }
-
+  play(tab, [[(3, 10)], [(3, 9)]])
   tab
 }
 
@@ -140,9 +133,9 @@ pub fn pixel(box: BoundingBox, column: Int, row: Int, north: F64 = 0.0) -> (F64,
   if box.height > box.width { (south, box.height - east) } else { (east, south) }
 }
 
-pub fn point(tab: BrowserTab, column: Int, row: Int) {
-  (x, y) = pixel(tab.bounding_box(sea()), column, row)
-  tab.point_at(sea(), x, y)
+pub fn point(tab: BrowserTab, column: Int, row: Int, canvas: Text = sea()) {
+  (x, y) = pixel(tab.bounding_box(canvas), column, row)
+  tab.point_at(canvas, x, y)
 }
 
 pub fn click(tab: BrowserTab, column: Int, row: Int) {
@@ -151,13 +144,23 @@ pub fn click(tab: BrowserTab, column: Int, row: Int) {
   tab.pointer_up()
 }
 
-pub fn touch(tab: BrowserTab, column: Int, row: Int) {
-  (x, y) = pixel(tab.bounding_box(sea()), column, row)
-  tab.finger_down(sea(), x, y)
+pub fn click_each(tab: BrowserTab, cells: [(Int, Int)]) {
+  for (column, row) in cells { click(tab, column, row) }
 }
 
-pub fn tap(tab: BrowserTab, column: Int, row: Int) {
-  touch(tab, column, row)
+// Puts a finger on a cell, and leaves it there.
+pub fn touch(tab: BrowserTab, column: Int, row: Int, canvas: Text = sea(), finger: Int = 1) {
+  (x, y) = pixel(tab.bounding_box(canvas), column, row)
+  tab.finger_down(canvas, x, y, finger: finger)
+}
+
+pub fn slide(tab: BrowserTab, column: Int, row: Int, canvas: Text = sea(), finger: Int = 1) {
+  (x, y) = pixel(tab.bounding_box(canvas), column, row)
+  tab.finger_move(canvas, x, y, finger: finger)
+}
+
+pub fn tap(tab: BrowserTab, column: Int, row: Int, canvas: Text = sea()) {
+  touch(tab, column, row, canvas: canvas)
   tab.finger_up()
 }
 
@@ -170,6 +173,16 @@ pub fn make_trim(tab: BrowserTab, trim: Trim) {
 
   for cell in cells { click(tab, column_of(cell), cell.r) }
 }
+
+// Clicks each turn's cells, and waits for the turn after it.
+pub fn play(tab: BrowserTab, turns: [List<(Int, Int)>]) {
+  for cells in turns {
+    click_each(tab, cells)
+    wait_for_turn(tab)
+  }
+}
+
+pub fn is_asking(tab: BrowserTab) -> Bool { tab.is_visible("Leave this race?") }
 
 // Answers "Leave this race?", which has to be on the screen.
 pub fn leave(tab: BrowserTab) {
@@ -209,6 +222,18 @@ pub fn violet_cells(tab: BrowserTab) -> List<(Int, Int)> {
   cells_colored(tab, color => color.a > 190 and color.b > color.r > color.g)
 }
 
+pub fn kept_position(tab: BrowserTab) -> Race {
+  unseal(tab.stored(:local, "race") else "")?.race() else panic("a race is kept")
+}
+
+// Plays a turn in a lagoon whose rings the test doesn't know, and returns the trim that it made.
+pub fn play_any_trim(tab: BrowserTab) -> Trim {
+  trim = allowed_trims(kept_position(tab).sea, :player)[0]
+  make_trim(tab, trim)
+  wait_for_turn(tab)
+  trim
+}
+
 pub fn easel() -> Text { css("#draft") }
 
 pub fn in_dialog(label: Str) -> Text { css("dialog button", text: label) }
@@ -239,7 +264,7 @@ pub fn paint(tab: BrowserTab, brush: Mark, cells: [(Int, Int)]) {
 }
 
 pub fn kept_cells(tab: BrowserTab) -> Survey {
-  text = tab.stored(:local, "draft") else return nursery_with(:water, [])
+  text = tab.stored(:local, "draft") else return plain_nursery()
   json.decode<Draft>(text).survey
 }
 
@@ -254,15 +279,10 @@ pub fn draw_gate(tab: BrowserTab) {
   tab.type("Weather", "10")
 }
 
-pub fn title(tab: BrowserTab) -> Text { tab.texts(css("#turn"))[0] }
-
-pub fn win_nursery(tab: BrowserTab) {
-  for cells in winning_turns {
-    wait_for_turn(tab)
-    for (column, row) in cells { click(tab, column, row) }
-  }
-
-  wait_for_turn(tab)
+// The race's name and turn, as in "The Nursery · turn 1 of 18".
+pub fn title(tab: BrowserTab) -> Text {
+  [only] = tab.texts(css("#turn")) else panic("the page has one title")
+  only
 }
 
 // The three winds in a list, as in "Breeze To the east".

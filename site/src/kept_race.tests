@@ -1,8 +1,8 @@
 import random
 import test_tabs { BrowserTab, TestColor, css }
 import ./helpers {
-  choose, click, leave, make_trim, open_game, open_third_turn, pixel, tap, wait_for_turn,
-  winning_turns,
+  choose, click, leave, make_trim, open_game, open_third_turn, pixel, play, play_any_trim, tap,
+  title, wait_for_turn, winning_turns,
 }
 import ./rules/chart { all_cells, cell_at, column_of }
 import ./rules/race { Race }
@@ -115,8 +115,6 @@ test "whatever the player does, a page that's reloaded goes on like one that nev
   }
 }
 
-fn turn(tab: BrowserTab) -> Text { tab.texts(css("#turn"))[0] }
-
 // All that the page says, and the scenery's color in a band of cells where reefs may lie.
 fn lagoon(tab: BrowserTab) -> (Text, List<TestColor>) {
   box = tab.bounding_box(css("#scenery"))
@@ -135,14 +133,9 @@ test "open water is the same after a reload, and Restart then goes back to its s
   wait_for_turn(tab)
   expect lagoon(tab) == start
 
-  for _ in 0..2 {
-    race = unseal(tab.stored(:local, "race") else "")?.race() else panic("the race is kept")
-    make_trim(tab, allowed_trims(race.sea, :player)[0])
-    wait_for_turn(tab)
-  }
-
+  for _ in 0..2 { _ = play_any_trim(tab) }
   tab.reload()
-  expect turn(tab) == "Open Water · turn 3 of 18"
+  expect title(tab) == "Open Water · turn 3 of 18"
   tab.click("Restart")
   leave(tab)
   expect lagoon(tab) == start
@@ -153,7 +146,7 @@ test "open water is kept when the page itself opens there, with every other voya
   wins = `{"fewest_turns":{"nursery":9,"teeth":9,"narrows":9,"atoll":9,"crown":9}}`
   tab = open_game(stored: [("logbook", wins)])
   start = lagoon(tab)
-  expect turn(tab) == "Open Water · turn 1 of 18"
+  expect title(tab) == "Open Water · turn 1 of 18"
   tab.reload()
   wait_for_turn(tab)
   expect lagoon(tab) == start
@@ -162,18 +155,14 @@ test "open water is kept when the page itself opens there, with every other voya
 test "a finished race isn't kept, until its last trim is undone" {
   set_time_limit(5m)
   tab = open_game()
-  for cells in winning_turns {
-    for (column, row) in cells { click(tab, column, row) }
-    wait_for_turn(tab)
-  }
-
+  play(tab, winning_turns)
   later = open_game()
-  expect turn(later) == "The Teeth · turn 1 of 18"
+  expect title(later) == "The Teeth · turn 1 of 18"
   later.click("Voyages")
   expect later.has_text(css("button", showing: "The Nursery"), "Won in 7 turns")
   tab.click("Undo")
   later.reload()
-  expect turn(later) == "The Nursery · turn 7 of 18"
+  expect title(later) == "The Nursery · turn 7 of 18"
 }
 
 test "a kept race that's damaged is dropped, and the wins are still logged" {
@@ -183,7 +172,7 @@ test "a kept race that's damaged is dropped, and the wins are still logged" {
   click(tab, 3, 8)
   wait_for_turn(tab)
   tab.reload()
-  expect turn(tab) == "The Atoll · turn 2 of 18"
+  expect title(tab) == "The Atoll · turn 2 of 18"
 
   text = tab.stored(:local, "race") else panic("the race is kept")
   var on_reef = unseal(text) else panic("it's whole")
@@ -191,7 +180,7 @@ test "a kept race that's damaged is dropped, and the wins are still logged" {
   for damaged in [text[..text.size / 2], seal(on_reef)] {
     tab.store(:local, "race", damaged)
     tab.reload()
-    expect turn(tab) == "The Teeth · turn 1 of 18"
+    expect title(tab) == "The Teeth · turn 1 of 18"
     tab.click("Voyages")
     expect tab.texts(css(".record")) == ["Won in 7 turns"]
   }
@@ -203,7 +192,7 @@ test "the page opens and plays, whatever is stored under each of its keys" {
   tab = open_game(stored: [("race", junk), ("logbook", junk), ("sound", junk)])
   click(tab, 4, 10)
   tab.reload()
-  expect turn(tab) == "The Nursery · turn 2 of 18"
+  expect title(tab) == "The Nursery · turn 2 of 18"
 }
 
 test "with no room to store it, a race goes on, and no older position comes back" {
@@ -212,17 +201,17 @@ test "with no room to store it, a race goes on, and no older position comes back
   tab.set_storage_full(true)
   click(tab, 3, 6)
   wait_for_turn(tab)
-  expect turn(tab) == "The Nursery · turn 4 of 18"
+  expect title(tab) == "The Nursery · turn 4 of 18"
   tab.click("Undo")
-  expect turn(tab) == "The Nursery · turn 3 of 18"
+  expect title(tab) == "The Nursery · turn 3 of 18"
   tab.reload()
-  expect turn(tab) == "The Nursery · turn 1 of 18"
+  expect title(tab) == "The Nursery · turn 1 of 18"
 }
 
 // The turn at which a new tab opens.
 fn kept_turn() -> Text {
   tab = open_game()
-  shown = turn(tab)
+  shown = title(tab)
   tab.close()
   shown
 }
@@ -232,7 +221,7 @@ test "two tabs go on with their own races, and the one that the player last acte
   (first, second) = (open_third_turn(), open_game())
   choose(second, :teeth)
   leave(second)
-  expect kept_turn() == "The Teeth · turn 1 of 18" and turn(first) == "The Nursery · turn 3 of 18"
+  expect kept_turn() == "The Teeth · turn 1 of 18" and title(first) == "The Nursery · turn 3 of 18"
 
   // The first tab's rival trims last, since a hidden tab's gust waits. That doesn't count.
   click(first, 3, 6)
@@ -242,11 +231,12 @@ test "two tabs go on with their own races, and the one that the player last acte
   wait_for_turn(second)
   first.show()
   wait_for_turn(first)
-  expect turn(first) == "The Nursery · turn 4 of 18" and turn(second) == "The Teeth · turn 2 of 18"
+  expect title(first) == "The Nursery · turn 4 of 18"
+    and title(second) == "The Teeth · turn 2 of 18"
   expect kept_turn() == "The Teeth · turn 2 of 18"
 
   first.click("Undo")
-  expect kept_turn() == "The Nursery · turn 3 of 18" and turn(second) == "The Teeth · turn 2 of 18"
+  expect kept_turn() == "The Nursery · turn 3 of 18" and title(second) == "The Teeth · turn 2 of 18"
 
   // The second U has nothing to undo, so it doesn't count either.
   second.press("u")
@@ -273,7 +263,7 @@ test "a race and a win that were kept before there was a chart room are still th
     == ["The Nursery · turn 3 of 18", "12 to go · 5 bubbles", "13 to go · 5 bubbles"]
   tab.click("Undo")
   tab.reload()
-  expect turn(tab) == "The Nursery · turn 2 of 18"
+  expect title(tab) == "The Nursery · turn 2 of 18"
   tab.click("Voyages")
   expect tab.has_text(css("button", showing: "The Teeth"), "Won in 9 turns")
 }

@@ -1,5 +1,5 @@
 import test_tabs { css }
-import ./helpers { open_game, violet_cells, wait_for_turn }
+import ./helpers { open_game, title, violet_cells, wait_for_turn }
 
 with test_tabs
 
@@ -10,7 +10,7 @@ test "the arrows aim, Enter adds and U undoes" {
   wait_for_turn(tab)
   expect violet_cells(tab) == [(5, 8), (4, 9), (5, 9), (6, 10)]
   tab.press("u")
-  expect tab.texts(css("#turn")) == ["The Nursery · turn 1 of 18"]
+  expect title(tab) == "The Nursery · turn 1 of 18"
 }
 
 test "holding Enter doesn't pop the bubble that it picked up, and Escape puts it back" {

@@ -1,7 +1,7 @@
 import test_tabs { css, wait }
 import ./helpers {
-  cells_colored, click, open_game, open_third_turn, pixel, point, sea, tap, touch, violet_cells,
-  wait_for_turn,
+  cells_colored, click, open_game, open_third_turn, pixel, point, sea, slide, tap, touch,
+  violet_cells, wait_for_turn,
 }
 
 with test_tabs
@@ -73,8 +73,7 @@ test "a finger can drag a bubble to a ring" {
   set_time_limit(3m)
   tab = open_game()
   touch(tab, 2, 9)
-  (x, y) = pixel(tab.bounding_box(sea()), 4, 10)
-  tab.finger_move(sea(), x, y)
+  slide(tab, 4, 10)
   tab.finger_up()
   wait_for_turn(tab)
   expect violet_cells(tab) == [(5, 8), (5, 9), (6, 10)]

@@ -1,9 +1,10 @@
-import test_tabs { BrowserTab, css }
-import ./helpers { choose, click, open_game, open_third_turn, tap, wait_for_turn, winning_turns }
+import test_tabs { css }
+import ./helpers {
+  choose, click, is_asking, open_game, open_third_turn, play, tap, title, wait_for_turn,
+  winning_turns,
+}
 
 with test_tabs
-
-fn is_asking(tab: BrowserTab) -> Bool { tab.is_visible("Leave this race?") }
 
 test "Restart and choosing a voyage ask before they end a race" {
   set_time_limit(3m)
@@ -18,15 +19,15 @@ test "Restart and choosing a voyage ask before they end a race" {
   tab.click("Keep sailing")
   expect tab.screen() == third_turn
   tab.click("Undo")
-  expect tab.texts(css("#turn")) == ["The Nursery · turn 2 of 18"]
+  expect title(tab) == "The Nursery · turn 2 of 18"
 
   choose(tab, :teeth)
   tab.click("Leave")
-  expect tab.texts(css("#turn")) == ["The Teeth · turn 1 of 18"]
+  expect title(tab) == "The Teeth · turn 1 of 18"
   tab.reload()
-  expect tab.texts(css("#turn")) == ["The Teeth · turn 1 of 18"]
+  expect title(tab) == "The Teeth · turn 1 of 18"
   choose(tab, :atoll)
-  expect not is_asking(tab) and tab.texts(css("#turn")) == ["The Atoll · turn 1 of 18"]
+  expect not is_asking(tab) and title(tab) == "The Atoll · turn 1 of 18"
 }
 
 test "Keep sailing is the default, and leaves a lined-up trim and the kept race as they were" {
@@ -58,24 +59,20 @@ test "a race is under way from the first trim's gust, until that trim is undone"
   tab.click("Restart")
   tab.click("Keep sailing")
   wait_for_turn(tab)
-  expect tab.texts(css("#turn")) == ["The Nursery · turn 2 of 18"]
+  expect title(tab) == "The Nursery · turn 2 of 18"
   tab.click("Undo")
   choose(tab, :teeth)
-  expect not is_asking(tab) and tab.texts(css("#turn")) == ["The Teeth · turn 1 of 18"]
+  expect not is_asking(tab) and title(tab) == "The Teeth · turn 1 of 18"
 }
 
 test "nothing is asked once the race is over" {
   set_time_limit(5m)
   tab = open_game()
-  for cells in winning_turns {
-    for (column, row) in cells { click(tab, column, row) }
-    wait_for_turn(tab)
-  }
-
+  play(tab, winning_turns)
   button = each("Race again", "Restart", "Next voyage")
   tab.click(button)
   voyage = if button == "Next voyage" { "The Teeth" } else { "The Nursery" }
-  expect not is_asking(tab) and tab.texts(css("#turn")) == ["{voyage} · turn 1 of 18"]
+  expect not is_asking(tab) and title(tab) == "{voyage} · turn 1 of 18"
 }
 
 test "a double click on a voyage doesn't answer the question that appears under it" {
@@ -95,5 +92,5 @@ test "a double click on a voyage doesn't answer the question that appears under 
     button.y + button.height - 5.0 - charts.y,
   )
   tab.double_click(css(".charts"))
-  expect is_asking(tab) and tab.texts(css("#turn")) == ["The Nursery · turn 3 of 18"]
+  expect is_asking(tab) and title(tab) == "The Nursery · turn 3 of 18"
 }

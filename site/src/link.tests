@@ -1,8 +1,8 @@
 import test_tabs { BrowserTab, css }
 import ./helpers {
   choose, click, draw_gate, expect_start_of_gate, first_forecast_in_fog, forecast, in_dialog,
-  open_game, open_new_room, open_room, open_third_turn, paint, title, verdict, wait_for_turn,
-  winds_in,
+  is_asking, open_game, open_new_room, open_room, open_third_turn, paint, title, verdict,
+  wait_for_turn, winds_in,
 }
 import ./rules/chart { cell_at }
 import ./rules/helpers as rules_helpers { gate, nursery_with, outermost }
@@ -20,8 +20,6 @@ const gates_link = "/#"
   + "AAABAAAAAAAAAwMAAAICAgIABgAAAAAAAAEAAAAAAAAAAAAAAgICAgYFAAAAAAAEAQAAAAAAAAAAAAICAgICAgAA"
   + "AAAAAAABAAAAAAAAAAAAAgICAgICAgAAAAAAAAEAAAAAAAACAgICAgICAgICAgICAgICAgICAgICAgICAgICAhuw"
   + "7t0I"
-
-fn is_asking(tab: BrowserTab) -> Bool { tab.is_visible("Leave this race?") }
 
 // A link is either followed from elsewhere, which loads the page, or pasted into its open tab.
 fn open_link(tab: BrowserTab, address: Str, is_pasted: Bool) {

@@ -1,7 +1,7 @@
 import test_tabs { BrowserTab, css }
 import ./helpers {
-  click, make_trim, open_game, open_new_room, open_room, paint, save_as, title, wait_for_turn,
-  win_nursery,
+  click, make_trim, open_game, open_new_room, open_room, paint, play, save_as, title, wait_for_turn,
+  winning_turns,
 }
 import ./rules/trim { Trim }
 
@@ -21,7 +21,8 @@ test "a win belongs to the cells, weather and rival, under any name, and not to 
   tab = open_new_room()
   tab.type("Name", " Home ")
   tab.click("Sail it")
-  win_nursery(tab)
+  wait_for_turn(tab)
+  play(tab, winning_turns)
   tab.click("Chart room")
   tab.click("Save")
   expect records(tab) == ["Home", "Won in 7 turns"]

@@ -1,12 +1,11 @@
 import test_tabs { css }
 import ./helpers {
-  choose, click, draw_gate, expect_start_of_gate, in_dialog, kept_cells, leave, make_trim,
-  open_game, open_new_room, open_room, open_third_turn, paint, title, verdict, wait_for_turn,
-  win_nursery, winds_in,
+  choose, click, draw_gate, expect_start_of_gate, in_dialog, kept_cells, kept_position, leave,
+  make_trim, open_game, open_new_room, open_room, open_third_turn, paint, play, play_any_trim,
+  title, verdict, wait_for_turn, winds_in, winning_turns,
 }
 import ./rules/sealed { unseal }
 import ./rules/survey { Survey }
-import ./rules/trim { Trim, allowed_trims }
 
 with test_tabs
 
@@ -19,7 +18,8 @@ test "the first draft is The Nursery, which is raced under the name that it's gi
   tab.type("Name", " Home ")
   tab.click("Sail it")
   expect title(tab) == "Home · turn 1 of 18"
-  win_nursery(tab)
+  wait_for_turn(tab)
+  play(tab, winning_turns)
   expect tab.is_visible("Dinner is yours!")
   expect tab.texts(css("section button")) == ["Race again", "Chart room"]
   tab.click("Chart room")
@@ -147,15 +147,8 @@ test "a copy of open water is its start, where the same trims give the same posi
   set_time_limit(5m)
   tab = open_game()
   choose(tab, :open_water)
-  var trims = List<Trim>()
-  for _ in 0..2 {
-    race = unseal(tab.stored(:local, "race") else "")?.race() else panic("the race is kept")
-    trims.push(allowed_trims(race.sea, :player)[0])
-    make_trim(tab, trims[trims.size - 1])
-    wait_for_turn(tab)
-  }
-
-  (third_turn, position) = (tab.screen(), unseal(tab.stored(:local, "race") else "")?.race())
+  trims = [play_any_trim(tab), play_any_trim(tab)]
+  (third_turn, position) = (tab.screen(), kept_position(tab))
   open_room(tab)
   tab.click("Copy this race")
   tab.click("Close")
@@ -170,8 +163,7 @@ test "a copy of open water is its start, where the same trims give the same posi
     wait_for_turn(tab)
   }
 
-  expect tab.screen() == third_turn
-    and unseal(tab.stored(:local, "race") else "")?.race() == position
+  expect tab.screen() == third_turn and kept_position(tab) == position
 }
 
 test "a copy of the open water that had 26 loose bubbles is ready to sail" {

@@ -1,23 +1,13 @@
 // A pinch is for zooming, so it changes neither the draft nor the race.
 import test_tabs { BrowserTab, css, wait }
 import ./helpers {
-  easel, in_dialog, kept_cells, open_game, open_room, pixel, sea, title, upright_phone,
+  easel, in_dialog, kept_cells, open_game, open_room, sea, slide, tap, title, touch, upright_phone,
   wait_for_turn,
 }
-import ./rules/helpers as rules_helpers { nursery_with }
+import ./rules/helpers as rules_helpers { nursery_with, plain_nursery }
 import ./rules/survey { Mark }
 
 with test_tabs
-
-fn land(tab: BrowserTab, canvas: Str, finger: Int, column: Int, row: Int) {
-  (x, y) = pixel(tab.bounding_box(canvas), column, row)
-  tab.finger_down(canvas, x, y, finger: finger)
-}
-
-fn slide(tab: BrowserTab, canvas: Str, finger: Int, column: Int, row: Int) {
-  (x, y) = pixel(tab.bounding_box(canvas), column, row)
-  tab.finger_move(canvas, x, y, finger: finger)
-}
 
 test "a pinch leaves the cell under its first finger alone, and one finger paints afterward" {
   set_time_limit(3m)
@@ -25,16 +15,15 @@ test "a pinch leaves the cell under its first finger alone, and one finger paint
   tab = open_game(upright_phone)
   open_room(tab)
   tab.tap(brush.label)
-  land(tab, easel(), 1, column, 6)
-  land(tab, easel(), 2, 20, 9)
-  slide(tab, easel(), 1, column - 3, 3)
-  slide(tab, easel(), 2, 22, 11)
+  touch(tab, column, 6, canvas: easel())
+  touch(tab, 20, 9, canvas: easel(), finger: 2)
+  slide(tab, column - 3, 3, canvas: easel())
+  slide(tab, 22, 11, canvas: easel(), finger: 2)
   for finger in [1, 2] { tab.finger_up(finger: finger) }
-  expect kept_cells(tab) == nursery_with(:water, []) and tab.is_disabled(in_dialog("Undo"))
+  expect kept_cells(tab) == plain_nursery() and tab.is_disabled(in_dialog("Undo"))
 
   wait(1s)
-  land(tab, easel(), 1, 8, 4)
-  tab.finger_up()
+  tap(tab, 8, 4, canvas: easel())
   expect kept_cells(tab) == nursery_with(brush, [(8, 4)])
 }
 
@@ -42,10 +31,10 @@ test "a pinch leaves the cell under its first finger alone, and one finger paint
 test "a pinch whose first finger slips doesn't move the bubble under its second" {
   set_time_limit(3m)
   tab = open_game(upright_phone)
-  land(tab, sea(), 1, 12, 3)
-  slide(tab, sea(), 1, 14, 3)
-  land(tab, sea(), 2, 2, 9)
-  slide(tab, sea(), 2, 4, 10)
+  touch(tab, 12, 3)
+  slide(tab, 14, 3)
+  touch(tab, 2, 9, finger: 2)
+  slide(tab, 4, 10, finger: 2)
   for finger in [1, 2] { tab.finger_up(finger: finger) }
   wait_for_turn(tab)
   expect title(tab) == "The Nursery · turn 1 of 18"
@@ -73,22 +62,26 @@ fn all_pinches() -> List<Pinch> {
 fn make_pinch(tab: BrowserTab, canvas: Str, heading: Str, pinch: Pinch) {
   for finger in [pinch.first, other(pinch.first)] {
     if finger == near {
-      land(tab, canvas, near, 2, 9)
+      touch(tab, 2, 9, canvas: canvas, finger: near)
     } else if pinch.is_far_off {
       tab.finger_down(heading, 5.0, 5.0, finger: far)
     } else {
-      land(tab, canvas, far, 14, 3)
+      touch(tab, 14, 3, canvas: canvas, finger: far)
     }
 
     if finger == pinch.first and pinch.first_slips {
-      if finger == near { slide(tab, canvas, near, 3, 10) } else { slide(tab, canvas, far, 16, 3) }
+      if finger == near {
+        slide(tab, 3, 10, canvas: canvas, finger: near)
+      } else {
+        slide(tab, 16, 3, canvas: canvas, finger: far)
+      }
     }
   }
 
   if pinch.spreader == near {
-    slide(tab, canvas, near, 4, 10)
+    slide(tab, 4, 10, canvas: canvas, finger: near)
   } else {
-    slide(tab, canvas, far, 22, 0)
+    slide(tab, 22, 0, canvas: canvas, finger: far)
   }
 
   for finger in [pinch.first_lifted, other(pinch.first_lifted)] { tab.finger_up(finger: finger) }
@@ -99,8 +92,7 @@ test "however two fingers pinch, and with any brush, the draft and its Undo are 
   set_time_limit(10m)
   tab = open_game(upright_phone)
   open_room(tab)
-  land(tab, easel(), 1, 8, 4)
-  tab.finger_up()
+  tap(tab, 8, 4, canvas: easel())
   for i, pinch in all_pinches() {
     tab.tap(Mark.all[i % Mark.all.size].label)
     make_pinch(tab, easel(), css("dialog h2"), pinch)
@@ -108,7 +100,7 @@ test "however two fingers pinch, and with any brush, the draft and its Undo are 
   }
 
   tab.tap(in_dialog("Undo"))
-  expect kept_cells(tab) == nursery_with(:water, []) and tab.is_disabled(in_dialog("Undo"))
+  expect kept_cells(tab) == plain_nursery() and tab.is_disabled(in_dialog("Undo"))
 }
 
 test "however two fingers pinch, the race is as it was" {
@@ -121,8 +113,8 @@ test "however two fingers pinch, the race is as it was" {
   }
 
   // The near finger does trim by itself.
-  land(tab, sea(), near, 2, 9)
-  slide(tab, sea(), near, 4, 10)
+  touch(tab, 2, 9, finger: near)
+  slide(tab, 4, 10, finger: near)
   tab.finger_up()
   expect tab.is_enabled("Undo")
 }

@@ -6,7 +6,7 @@ import ./helpers {
   open_game, open_room, paint, pixel, point_in_window, press_at, sideways_phone, title,
   upright_phone, verdict, wait_for_turn,
 }
-import ./rules/helpers as rules_helpers { nursery_with }
+import ./rules/helpers as rules_helpers { nursery_with, plain_nursery }
 
 with test_tabs
 
@@ -38,7 +38,7 @@ test "a double press on Replace or Cancel doesn't paint, and a later press does"
   open_room(tab)
   for _ in 0..2 { tab.click("Save") }
   _ = double_press(tab, device, button)
-  expect kept_cells(tab) == nursery_with(:water, []) and tab.is_disabled(in_dialog("Undo"))
+  expect kept_cells(tab) == plain_nursery() and tab.is_disabled(in_dialog("Undo"))
   expect verdict(tab) == "Saved. You'll find it in Voyages."
 
   box = tab.bounding_box(easel())
@@ -142,7 +142,7 @@ test "a press elsewhere, one after half a second, and a key all count after a di
     press_at(tab, device, (x, y))
     wait(pause)
     press_at(tab, device, (x + aside, y))
-    expect kept_cells(tab) != nursery_with(:water, [])
+    expect kept_cells(tab) != plain_nursery()
     tab.click(in_dialog("Undo"))
   }
 

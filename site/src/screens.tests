@@ -2,11 +2,11 @@
 import random
 import test_tabs { BoundingBox, BrowserTab, css, wait }
 import ./helpers {
-  Device, click, easel, finish_long_race, long_race, middle_of, open_game, open_room, pixel,
+  Device, easel, finish_long_race, long_race, middle_of, open_game, open_room, pixel, play,
   point_in_window, press_at, sea, sideways_phone, spots_on, tap, wait_for_turn, winning_turns,
 }
 import ./rules/own_lagoon { OwnLagoon }
-import ./rules/helpers as rules_helpers { nursery_with, outermost, random_positions }
+import ./rules/helpers as rules_helpers { outermost, plain_nursery, random_positions }
 import ./rules/journal { Journal }
 
 with test_tabs
@@ -56,13 +56,6 @@ fn hidden_at_finish(tab: BrowserTab, window: BoundingBox) -> List<Text> {
 
 fn is_beside(box: BoundingBox, card: BoundingBox, window: BoundingBox) -> Bool {
   is_within(box, window) and not box.overlaps(card)
-}
-
-fn play(tab: BrowserTab, turns: [List<(Int, Int)>]) {
-  for cells in turns {
-    for (column, row) in cells { click(tab, column, row) }
-    wait_for_turn(tab)
-  }
 }
 
 test "on a small phone held sideways, the result card leaves the finish in view" {
@@ -160,12 +153,7 @@ test "at any size, both lines are whole, and lining a trim up leaves the lagoon 
 
 test "at any size, the widest name leaves the race and its result card in view" {
   set_time_limit(5m)
-  lagoon = OwnLagoon {
-    name: outermost().name,
-    weather: 8,
-    rival: :dozy,
-    survey: nursery_with(:water, []),
-  }
+  lagoon = OwnLagoon { name: outermost().name, weather: 8, rival: :dozy, survey: plain_nursery() }
 
   renamed = Journal { ..long_race(18), voyage: none, lagoon }
   tab = open_game(Device { has_touch_screen: true }, race: renamed)

@@ -102,16 +102,18 @@ pub fn random_positions(voyage: Voyage, luck: Luck) -> List<(Journal, Race)> {
   positions
 }
 
+pub fn plain_nursery() -> Survey { Survey.of(Voyage.nursery.race(0).sea) }
+
 // The Nursery, with these columns and rows painted.
 pub fn nursery_with(brush: Mark, places: [(Int, Int)]) -> Survey {
-  var survey = Survey.of(Voyage.nursery.race(0).sea)
+  var survey = plain_nursery()
   for (column, row) in places { survey = survey.painted(cell_at(column, row), brush) }
   survey
 }
 
 // A lagoon that's near the limit of each fault, on one side of it or the other.
 pub fn random_survey(edit rng: random.Rng) -> Survey {
-  var survey = nursery_with(:water, [])
+  var survey = plain_nursery()
   land = rng.between(0, 45)
   for cell in all_cells() {
     survey =
@@ -148,7 +150,7 @@ pub fn gate() -> OwnLagoon {
 // A lagoon at every limit. It has the widest name, a snail and food in its corners, and 24 loose
 // bubbles that the rival's first trim can take in, which gives the longest search.
 pub fn outermost() -> OwnLagoon {
-  var survey = nursery_with(:water, [])
+  var survey = plain_nursery()
   for cell in all_cells() { survey = survey.painted(cell, :water) }
   strokes: List<(Mark, List<(Int, Int)>)> = [
     (:rivals_snail, [(0, 6)]),

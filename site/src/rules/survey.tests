@@ -1,10 +1,9 @@
 import ./chart { cell_at }
+import ./helpers { plain_nursery }
 import ./voyage { Voyage }
 
-fn nursery() -> Survey { Survey.of(Voyage.nursery.race(0).sea) }
-
 test "a survey has what each cell of a start holds" {
-  survey = nursery()
+  survey = plain_nursery()
   expect Mark.all.map(mark => survey.cells_with(mark).size) == [178, 1, 104, 7, 3, 1, 2, 1, 2]
   expect survey.cells_with(:players_bubble) == [cell_at(3, 8), cell_at(2, 9)]
   expect survey.at(cell_at(3, 3)) == :rivals_snail and survey.at(cell_at(12, 6)) == :reef
@@ -13,12 +12,12 @@ test "a survey has what each cell of a start holds" {
 
 test "no brush paints over a snail, or beyond the chart" {
   cell = each(cell_at(3, 9), cell_at(3, 3), cell_at(23, 6), cell_at(4, -1))
-  expect nursery().painted(cell, each(Mark.all)) == nursery()
+  expect plain_nursery().painted(cell, each(Mark.all)) == plain_nursery()
 }
 
 test "a snail's brush moves that snail onto anything else, and leaves water" {
   cell = each(cell_at(5, 9), cell_at(12, 6), cell_at(18, 6), cell_at(2, 3), cell_at(0, 0))
-  survey = nursery().painted(cell, :players_snail)
+  survey = plain_nursery().painted(cell, :players_snail)
   expect survey.cells_with(:players_snail) == [cell] and survey.at(cell_at(3, 9)) == :water
   expect survey.chart().ground(cell) == :water
 }
