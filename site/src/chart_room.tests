@@ -1,7 +1,7 @@
 import test_tabs { BrowserTab, css, wait }
 import ./helpers {
-  easel, in_dialog, kept_cells, open_game, open_new_room, open_room, open_third_turn, paint, pixel,
-  point, slide, tap, title, touch, verdict,
+  easel, in_dialog, kept_cells, open_new_room, open_room, open_third_turn, paint, pixel, point,
+  slide, tap, title, touch, verdict,
 }
 import ./rules/chart { cell_at }
 import ./rules/helpers as rules_helpers { nursery_with, plain_nursery }
@@ -189,21 +189,4 @@ test "a stroke shows as it's drawn, and becomes scenery when it ends" {
 test "nothing that's done at random in the room panics" {
   set_time_limit(5m)
   expect open_new_room().run_random_steps(60) succeeds
-}
-
-test "a double click that opens the room doesn't paint on the draft that appears under it" {
-  set_time_limit(3m)
-  tab = open_game()
-  tab.resize(1280, 800)
-  tab.click("Voyages")
-  wait(1s)
-  button = tab.bounding_box("Chart room")
-  tab.point_at("Chart room", 10.0, button.height - 3.0)
-  tab.double_click("Chart room")
-  expect tab.bounding_box(easel()).overlaps(button) and kept_cells(tab) == plain_nursery()
-
-  // One that begins on the draft does.
-  point(tab, 8, 4, canvas: easel())
-  tab.double_click(easel())
-  expect kept_cells(tab) == nursery_with(:reef, [(8, 4)])
 }

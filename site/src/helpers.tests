@@ -1,5 +1,6 @@
 // Steps for page tests. They name a cell by its column and row, as in a lagoon's sketch.
 import json
+import random
 import test_tabs { BoundingBox, BrowserTab, TestColor, becomes_true, css, open_blank_tab, wait }
 import ./rules/chart { column_of }
 import ./rules/draft { Draft }
@@ -31,6 +32,18 @@ pub data Device { width: Int = 960, height: Int = 600, has_touch_screen: Bool = 
 pub const desktop = Device { width: 1200, height: 750 }
 pub const upright_phone = Device { width: 390, height: 800, has_touch_screen: true }
 pub const sideways_phone = Device { width: 844, height: 390, has_touch_screen: true }
+
+// Both sides of each size at which the layout has changed, and then some at random.
+pub fn screen_sizes() -> List<(Int, Int)> {
+  var sizes = List<(Int, Int)>()
+  for width in [360, 640, 672, 673, 928, 929, 1920] {
+    for height in [360, 480, 481, 544, 545, 640, 1200] { sizes.push((width, height)) }
+  }
+
+  var rng = random.new(1)
+  for _ in 0..15 { sizes.push((rng.between(360, 1400), rng.between(360, 1000))) }
+  sizes.filter(((width, height)) => max(width, height) >= 640)
+}
 
 // Opens the page, and waits for the player's turn. The browser has already kept any `race`, and any
 // texts that are `stored` under these keys. Tabs share their storage unless their `browser`
@@ -104,18 +117,6 @@ pub fn press_at(tab: BrowserTab, device: Device, spot: (F64, F64)) {
 
 pub fn middle_of(box: BoundingBox) -> (F64, F64) {
   (box.x + box.width / 2.0, box.y + box.height / 2.0)
-}
-
-// The middle of a box, and a spot just inside each of its edges.
-pub fn spots_on(box: BoundingBox, inset: F64) -> List<(F64, F64)> {
-  (x, y) = middle_of(box)
-  [
-    (x, y),
-    (box.x + inset, y),
-    (box.x + box.width - inset, y),
-    (x, box.y + inset),
-    (x, box.y + box.height - inset),
-  ]
 }
 
 // Plays up to the player's third trim, when a bubble at (3, 6) would hook the rafts.

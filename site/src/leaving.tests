@@ -74,23 +74,3 @@ test "nothing is asked once the race is over" {
   voyage = if button == "Next voyage" { "The Teeth" } else { "The Nursery" }
   expect not is_asking(tab) and title(tab) == "{voyage} · turn 1 of 18"
 }
-
-test "a double click on a voyage doesn't answer the question that appears under it" {
-  set_time_limit(3m)
-  tab = open_third_turn()
-  tab.click("Restart")
-  wait_for_turn(tab)
-  button = tab.bounding_box("Leave")
-  tab.press("escape")
-
-  tab.click("Voyages")
-  wait_for_turn(tab)
-  charts = tab.bounding_box(css(".charts"))
-  tab.point_at(
-    css(".charts"),
-    button.x + button.width / 2.0 - charts.x,
-    button.y + button.height - 5.0 - charts.y,
-  )
-  tab.double_click(css(".charts"))
-  expect is_asking(tab) and title(tab) == "The Nursery · turn 3 of 18"
-}

@@ -2,9 +2,9 @@
 import random
 import test_tabs { BrowserTab, css, wait }
 import ./helpers {
-  Device, click, desktop, easel, finish_long_race, in_dialog, kept_cells, long_race, middle_of,
-  open_game, open_room, paint, pixel, point_in_window, press_at, sideways_phone, title,
-  upright_phone, verdict, wait_for_turn,
+  Device, click, desktop, easel, finish_long_race, in_dialog, is_asking, kept_cells, long_race,
+  middle_of, open_game, open_room, open_third_turn, paint, pixel, point, point_in_window, press_at,
+  sideways_phone, title, upright_phone, verdict, wait_for_turn,
 }
 import ./rules/helpers as rules_helpers { nursery_with, plain_nursery }
 
@@ -160,4 +160,41 @@ test "every quick press on Undo counts, though the first takes the result card a
   expect tab.is_visible("Race again")
   _ = double_press(tab, device, "Undo")
   expect title(tab) == "The Nursery · turn 17 of 18"
+}
+
+test "a double click that opens the room doesn't paint on the draft that appears under it" {
+  set_time_limit(3m)
+  tab = open_game()
+  tab.resize(1280, 800)
+  tab.click("Voyages")
+  wait(1s)
+  button = tab.bounding_box("Chart room")
+  tab.point_at("Chart room", 10.0, button.height - 3.0)
+  tab.double_click("Chart room")
+  expect tab.bounding_box(easel()).overlaps(button) and kept_cells(tab) == plain_nursery()
+
+  // One that begins on the draft does.
+  point(tab, 8, 4, canvas: easel())
+  tab.double_click(easel())
+  expect kept_cells(tab) == nursery_with(:reef, [(8, 4)])
+}
+
+test "a double click on a voyage doesn't answer the question that appears under it" {
+  set_time_limit(3m)
+  tab = open_third_turn()
+  tab.click("Restart")
+  wait_for_turn(tab)
+  button = tab.bounding_box("Leave")
+  tab.press("escape")
+
+  tab.click("Voyages")
+  wait_for_turn(tab)
+  charts = tab.bounding_box(css(".charts"))
+  tab.point_at(
+    css(".charts"),
+    button.x + button.width / 2.0 - charts.x,
+    button.y + button.height - 5.0 - charts.y,
+  )
+  tab.double_click(css(".charts"))
+  expect is_asking(tab) and title(tab) == "The Nursery · turn 3 of 18"
 }

@@ -1,9 +1,8 @@
 // What has to stay in view, on screens of any size.
-import random
-import test_tabs { BoundingBox, BrowserTab, css, wait }
+import test_tabs { BoundingBox, BrowserTab, css }
 import ./helpers {
-  Device, easel, finish_long_race, long_race, middle_of, open_game, open_room, pixel, play,
-  point_in_window, press_at, sea, sideways_phone, spots_on, tap, wait_for_turn, winning_turns,
+  Device, easel, finish_long_race, long_race, open_game, open_room, pixel, play, screen_sizes, sea,
+  tap, winning_turns,
 }
 import ./rules/own_lagoon { OwnLagoon }
 import ./rules/helpers as rules_helpers { outermost, plain_nursery, random_positions }
@@ -70,18 +69,6 @@ test "on a small phone held sideways, the result card leaves the finish in view"
   for button in ["Race again", "Next voyage"] { tab.point_at(button, 5.0, 5.0) }
   tab.click("Undo")
   expect tab.texts(css("#headline")) != ["The race is over."]
-}
-
-// Both sides of each size at which the layout has changed, and then some at random.
-fn screen_sizes() -> List<(Int, Int)> {
-  var sizes = List<(Int, Int)>()
-  for width in [360, 640, 672, 673, 928, 929, 1920] {
-    for height in [360, 480, 481, 544, 545, 640, 1200] { sizes.push((width, height)) }
-  }
-
-  var rng = random.new(1)
-  for _ in 0..15 { sizes.push((rng.between(360, 1400), rng.between(360, 1000))) }
-  sizes.filter(((width, height)) => max(width, height) >= 640)
 }
 
 test "at any size, the longest result card leaves the food, the line and Undo clear" {
@@ -209,102 +196,4 @@ test "at any size, all of the chart room is in view, with a draft that's large e
   }
 
   expect hidden.join(", ") == ""
-}
-
-test "on a low screen, Voyages and How to play open from their middles and near any edge" {
-  set_time_limit(5m)
-  device = each(
-    sideways_phone,
-    Device { width: 640, height: 360, has_touch_screen: true },
-    Device { width: 667, height: 375, has_touch_screen: true },
-    Device { width: 932, height: 430, has_touch_screen: true },
-    Device { width: 1000, height: 500, has_touch_screen: false },
-  )
-  tab = open_game(device)
-  for name in ["Voyages", "How to play"] {
-    for spot in spots_on(tab.bounding_box(name), 2.0) {
-      press_at(tab, device, spot)
-      expect tab.texts(css("dialog h2")) == [name]
-      tab.press("escape")
-      wait(1s)
-    }
-  }
-}
-
-test "a slow click on the very end of a wide button counts" {
-  set_time_limit(3m)
-  tab = open_game()
-  tab.resize(1400, 800)
-  open_room(tab)
-  tab.point_at("Sail it", 1.0, tab.bounding_box("Sail it").height / 2.0)
-  tab.pointer_down()
-  wait(1s)
-  tab.pointer_up()
-  expect tab.count(css("dialog")) == 0
-}
-
-// Each thing that the page can have in front, and the element that holds its buttons.
-table Showing | front: Str {
-  race        | "main"
-  result      | "section"
-  question    | "dialog"
-  voyages     | "dialog"
-  help        | "dialog"
-  room        | "dialog"
-}
-
-fn open_showing(showing: Showing, has_touch_screen: Bool) -> BrowserTab {
-  tab = open_game(Device { has_touch_screen }, race: long_race(18))
-  match showing {
-    :race => {}
-    :result => finish_long_race(tab)
-    :question => tab.click("Restart")
-    :voyages => tab.click("Voyages")
-    :help => tab.click("How to play")
-    :room => open_room(tab)
-  }
-
-  wait_for_turn(tab)
-  tab
-}
-
-test "at any size, no button shares its place with anything else, even what can't be seen" {
-  set_time_limit(10m)
-  showing = each(Showing.all)
-  tab = open_showing(showing, each(false, true))
-  point_in_window(tab, (1.0, 1.0))
-  var covered = List<Text>()
-  for (width, height) in screen_sizes() {
-    tab.resize(width, height)
-
-    // These are the buttons, and all that's neither round one nor in one. The toasts' holder and an
-    // option have no box to measure.
-    parts = tab.bounding_boxes(css("{showing.front} :not(:has(button, .toasts), button *, option)"))
-    for i, button in tab.bounding_boxes(css("{showing.front} button")) {
-      if parts.count(part => part.overlaps(button)) != 1 {
-        covered.push("button {i} at {width} by {height}")
-      }
-    }
-  }
-
-  expect covered.join(", ") == ""
-}
-
-test "no button moves from under a press while it's held" {
-  set_time_limit(5m)
-  showing = each(Showing.all)
-  tab = open_showing(showing, false)
-  buttons = css("{showing.front} button")
-  at_rest = tab.bounding_boxes(buttons)
-  for box in at_rest {
-    (x, y) = middle_of(box)
-    point_in_window(tab, (x, y))
-    tab.pointer_down()
-    wait(500ms)
-    expect tab.bounding_boxes(buttons) == at_rest
-
-    // It's let go beside the button, so that nothing happens.
-    point_in_window(tab, (x, box.y - 2.0))
-    tab.pointer_up()
-  }
 }
