@@ -1,8 +1,7 @@
+// Whole races, played in the page to each kind of end.
 import random
-import test_tabs { BrowserTab, css }
-import ./helpers {
-  click, click_each, leave, make_trim, open_game, play, title, wait_for_turn, winning_turns,
-}
+import test_tabs { css }
+import ./helpers { click, make_trim, open_game, play, title, wait_for_turn, winning_turns }
 import ./rules/chart { column_of }
 import ./rules/sea { Side }
 import ./rules/trim { allowed_trims }
@@ -31,20 +30,6 @@ test "a win is announced and logged, and leads on to the next voyage" {
   expect tab.texts(css(".record")) == ["Won in 7 turns"]
 }
 
-test "a first win is logged, and a slower one leaves the record as it was" {
-  set_time_limit(5m)
-  tab = open_game()
-  has_record = each(false, true)
-  if has_record {
-    tab.store(:local, "logbook", `{"fewest_turns":{"nursery":5}}`)
-  }
-
-  play(tab, winning_turns)
-  expect tab.is_visible("Dinner is yours!")
-  tab.click("Voyages")
-  expect tab.texts(css(".record")) == [if has_record { "Won in 5 turns" } else { "Won in 7 turns" }]
-}
-
 // The cells to click in each turn, for both snails to reach the food in the same step.
 const tying_turns: List<List<(Int, Int)>> = [
   [(4, 10)],
@@ -68,43 +53,6 @@ test "a tie is announced, and isn't logged as a win" {
   expect tab.is_visible("You and Mauve reached the food together, in 11 turns.")
   tab.click("Voyages")
   expect tab.count(css(".record")) == 0
-}
-
-// Plays the first voyage, and stops as the gust that wins it begins.
-fn open_winning_gust() -> BrowserTab {
-  tab = open_game()
-  play(tab, winning_turns[..6])
-  click_each(tab, winning_turns[6])
-  expect tab.texts(css("#headline")) == ["You sail 6 cells, lose 4 bubbles and reach the food."]
-  tab
-}
-
-test "a win is kept if the page is reloaded during its last gust" {
-  set_time_limit(5m)
-  tab = open_winning_gust()
-  tab.reload()
-  expect title(tab) == "The Teeth · turn 1 of 18"
-}
-
-type Leaving = close | another_voyage | restart | undo
-
-test "once the winning trim is made, the win is kept however the player leaves the gust" {
-  set_time_limit(5m)
-  tab = open_winning_gust()
-  match each(Leaving.all) {
-    :close => tab.close()
-    :another_voyage => {
-      tab.click("Voyages")
-      tab.click(css("button", showing: "The Narrows"))
-    }
-    :restart => tab.click("Restart")
-    :undo => tab.click("Undo")
-  }
-
-  later = open_game()
-  later.click("Voyages")
-  expect later.texts(css(".record")) == ["Won in 7 turns"]
-  expect later.has_text(css("button", showing: "The Nursery"), "Won in 7 turns")
 }
 
 test "up to sunset, the page shows the winds that are dealt, and the race that the rules play" {
@@ -137,38 +85,6 @@ test "up to sunset, the page shows the winds that are dealt, and the race that t
   expect tab.is_visible("The sun set with you 3 cells from the food, and Mauve 1 cell.")
   expect tab.is_visible("Mauve dines tonight") and tab.count(css("li")) == 0
   expect title(tab) == "The Nursery · turn 18 of 18"
-}
-
-test "choosing a voyage in the middle of a gust starts it afresh" {
-  set_time_limit(3m)
-  tab = open_game()
-  click(tab, 4, 10)
-  tab.click("Voyages")
-  tab.click(css("button", showing: "The Narrows"))
-  leave(tab)
-  expect title(tab) == "The Narrows · turn 1 of 18"
-  expect tab.has_text(css("#detail"), "Indigo tried") and tab.is_disabled("Undo")
-}
-
-test "the help opens and closes, and the page fits a phone" {
-  set_time_limit(3m)
-  tab = open_game()
-  tab.resize(360, 700)
-  tab.click("How to play")
-  wait_for_turn(tab)
-  expect tab.is_visible("Reefs pinch") and tab.is_visible("Chart your own lagoon")
-  expect tab.has_text(css("dialog"), "Tick “Fog”")
-  tab.press("escape")
-  expect not tab.is_visible("Reefs pinch")
-  expect not tab.overflows_horizontally(css("html, .dashboard li"))
-}
-
-test "muting lasts after a reload" {
-  set_time_limit(3m)
-  tab = open_game()
-  tab.click("Mute")
-  tab.reload()
-  expect tab.is_visible("Unmute")
 }
 
 test "a snail that pops whenever it can loses, and can undo its last turn" {

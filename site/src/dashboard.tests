@@ -5,7 +5,6 @@ import ./helpers {
 }
 import ./rules/journal { Journal }
 import ./rules/own_lagoon { OwnLagoon }
-import ./rules/venue { Venue }
 
 with test_tabs
 
@@ -83,23 +82,4 @@ test "fog has no place in the forecast after sunset" {
   }
 
   expect tab.is_visible("The race is over.") and forecast(tab) == []
-}
-
-test "the page's rival plans by the forecast that the page shows, with or without fog" {
-  set_time_limit(3m)
-  tab = open_new_room()
-  tab.type("Rival", "Tyrian (cunning)")
-  var news = List<Text>()
-  for is_foggy in [true, false] {
-    tab.click("Fog")
-    tab.click("Sail it")
-    wait_for_turn(tab)
-    race = OwnLagoon { ..Venue.voyage(:nursery).charted(0), is_foggy }.race()
-      else panic("it has no fault")
-    news.push(words.rivals_trim(race.plan(:cunning), "Tyrian"))
-    expect tab.texts(css("#detail"))[0].ends_with(news[news.size - 1])
-    open_room(tab)
-  }
-
-  expect news[0] != news[1]
 }

@@ -1,7 +1,11 @@
 import test_tabs { BrowserTab, css }
-import ./helpers { click, open_game, open_third_turn, point, tap, wait_for_turn }
+import ./helpers { click, open_game, open_third_turn, point, tap, title, wait_for_turn }
 import ./rules/chart { cell_at, column_of }
+import ./rules/helpers as rules_helpers { gate, nursery_with }
 import ./rules/hex { Cell }
+import ./rules/own_lagoon { OwnLagoon }
+import ./rules/packed { pack }
+import ./rules/survey { Mark }
 import ./rules/trim { allowed_trims }
 import ./rules/voyage { Voyage }
 
@@ -116,4 +120,19 @@ test "Undo and Restart bring back the first turn, even in the middle of a gust" 
       expect tab.screen() == first_turn
     }
   }
+}
+
+test "a snail that starts with no room to trim can drift" {
+  set_time_limit(3m)
+  var survey = nursery_with(:water, [(3, 8), (2, 9), (2, 3), (3, 4)])
+  strokes: List<(Mark, Int, Int)> = [
+    (:players_snail, 0, 0), (:rivals_snail, 1, 0), (:water, 2, 0), (:water, 3, 0), (:water, 4, 0),
+  ]
+  for (brush, column, row) in strokes { survey = survey.painted(cell_at(column, row), brush) }
+  tab = open_game()
+  tab.visit("/#{pack(OwnLagoon { ..gate(), survey })}")
+  wait_for_turn(tab)
+  tab.click("Drift")
+  tab.reload()
+  expect title(tab) == "Gate · turn 2 of 18"
 }

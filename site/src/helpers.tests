@@ -323,3 +323,6 @@ pub fn save_as(tab: BrowserTab, name: Str) {
   tab.type("Name", name)
   tab.click("Save")
 }
+
+// The turn, and then how the player and the rival stand.
+pub fn position(tab: BrowserTab) -> List<Text> { tab.texts(css("#turn, .standing span")) }

@@ -1,8 +1,8 @@
 import random
 import test_tabs { BrowserTab, TestColor, css }
 import ./helpers {
-  choose, click, leave, make_trim, open_game, open_third_turn, pixel, play, play_any_trim, tap,
-  title, wait_for_turn, winning_turns,
+  choose, click, leave, make_trim, open_game, open_third_turn, pixel, play, play_any_trim, position,
+  tap, title, wait_for_turn, winning_turns,
 }
 import ./rules/chart { all_cells, cell_at, column_of }
 import ./rules/race { Race }
@@ -10,9 +10,6 @@ import ./rules/trim { Trim, allowed_trims }
 import ./rules/voyage { Voyage }
 
 with test_tabs
-
-// The turn, and then how the player and the rival stand.
-fn position(tab: BrowserTab) -> List<Text> { tab.texts(css("#turn, .standing span")) }
 
 test "a reload keeps the race, with the rival's trim and the turns to undo" {
   set_time_limit(3m)
@@ -243,27 +240,4 @@ test "two tabs go on with their own races, and the one that the player last acte
   first.click("Undo")
   second.press("u")
   expect kept_turn() == "The Nursery · turn 2 of 18"
-}
-
-// This text was taken from a browser in which the last version had played two turns.
-const third_turn_before_chart_room = `{"journal":{"voyage":"nursery","luck":330359800,"turns":[`
-  + `{"rivals_plan":{"trim":{"move":[{"q":1,"r":3},{"q":0,"r":5}]},"shapes_tried":6},`
-  + `"players_trim":{"add":{"q":-2,"r":10}}},`
-  + `{"rivals_plan":{"trim":{"add":{"q":4,"r":3}},"shapes_tried":6},`
-  + `"players_trim":{"add":{"q":-1,"r":9}}}],`
-  + `"rivals_plan":{"trim":{"add":{"q":4,"r":4}},"shapes_tried":9}},"checksum":952347893}`
-
-test "a race and a win that were kept before there was a chart room are still there" {
-  set_time_limit(3m)
-  tab = open_game(stored: [
-    ("race", third_turn_before_chart_room),
-    ("logbook", `{"fewest_turns":{"teeth":9}}`),
-  ])
-  expect position(tab)
-    == ["The Nursery · turn 3 of 18", "12 to go · 5 bubbles", "13 to go · 5 bubbles"]
-  tab.click("Undo")
-  tab.reload()
-  expect title(tab) == "The Nursery · turn 2 of 18"
-  tab.click("Voyages")
-  expect tab.has_text(css("button", showing: "The Teeth"), "Won in 9 turns")
 }

@@ -1,6 +1,7 @@
+// When "Leave this race?" is asked, and what each answer does.
 import test_tabs { css }
 import ./helpers {
-  choose, click, is_asking, open_game, open_third_turn, play, tap, title, wait_for_turn,
+  choose, click, is_asking, open_game, open_room, open_third_turn, play, tap, title, wait_for_turn,
   winning_turns,
 }
 
@@ -73,4 +74,14 @@ test "nothing is asked once the race is over" {
   tab.click(button)
   voyage = if button == "Next voyage" { "The Teeth" } else { "The Nursery" }
   expect not is_asking(tab) and title(tab) == "{voyage} · turn 1 of 18"
+}
+
+test "Sail it asks before it ends a race" {
+  set_time_limit(3m)
+  tab = open_third_turn()
+  third_turn = tab.screen()
+  open_room(tab)
+  tab.click("Sail it")
+  tab.click("Keep sailing")
+  expect tab.screen() == third_turn
 }

@@ -5,8 +5,7 @@ import ./helpers {
   wait_for_turn, winds_in,
 }
 import ./rules/chart { cell_at }
-import ./rules/helpers as rules_helpers { gate, nursery_with, outermost }
-import ./rules/survey { Mark }
+import ./rules/helpers as rules_helpers { gate, outermost }
 
 with test_tabs
 
@@ -158,18 +157,4 @@ test "a lagoon at every limit is linked, raced against the deepest rival and rel
   tab.reload()
   expect title(tab) == "{outermost().name} · turn 2 of 18"
   expect tab.texts(css(".standing span"))[1].ends_with("{bubbles} bubbles")
-}
-
-test "a snail that starts with no room to trim can drift" {
-  set_time_limit(3m)
-  var survey = nursery_with(:water, [(3, 8), (2, 9), (2, 3), (3, 4)])
-  strokes: List<(Mark, Int, Int)> = [
-    (:players_snail, 0, 0), (:rivals_snail, 1, 0), (:water, 2, 0), (:water, 3, 0), (:water, 4, 0),
-  ]
-  for (brush, column, row) in strokes { survey = survey.painted(cell_at(column, row), brush) }
-  tab = open_game()
-  open_link(tab, "/#{pack(OwnLagoon { ..gate(), survey })}", true)
-  tab.click("Drift")
-  tab.reload()
-  expect title(tab) == "Gate · turn 2 of 18"
 }

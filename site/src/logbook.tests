@@ -1,11 +1,62 @@
 import test_tabs { BrowserTab, css }
 import ./helpers {
-  click, make_trim, open_game, open_new_room, open_room, paint, play, save_as, title, wait_for_turn,
-  winning_turns,
+  click, click_each, make_trim, open_game, open_new_room, open_room, paint, play, save_as, title,
+  wait_for_turn, winning_turns,
 }
 import ./rules/trim { Trim }
 
 with test_tabs
+
+test "a first win is logged, and a slower one leaves the record as it was" {
+  set_time_limit(5m)
+  tab = open_game()
+  has_record = each(false, true)
+  if has_record {
+    tab.store(:local, "logbook", `{"fewest_turns":{"nursery":5}}`)
+  }
+
+  play(tab, winning_turns)
+  expect tab.is_visible("Dinner is yours!")
+  tab.click("Voyages")
+  expect tab.texts(css(".record")) == [if has_record { "Won in 5 turns" } else { "Won in 7 turns" }]
+}
+
+// Plays the first voyage, and stops as the gust that wins it begins.
+fn open_winning_gust() -> BrowserTab {
+  tab = open_game()
+  play(tab, winning_turns[..6])
+  click_each(tab, winning_turns[6])
+  expect tab.texts(css("#headline")) == ["You sail 6 cells, lose 4 bubbles and reach the food."]
+  tab
+}
+
+test "a win is kept if the page is reloaded during its last gust" {
+  set_time_limit(5m)
+  tab = open_winning_gust()
+  tab.reload()
+  expect title(tab) == "The Teeth · turn 1 of 18"
+}
+
+type Leaving = close | another_voyage | restart | undo
+
+test "once the winning trim is made, the win is kept however the player leaves the gust" {
+  set_time_limit(5m)
+  tab = open_winning_gust()
+  match each(Leaving.all) {
+    :close => tab.close()
+    :another_voyage => {
+      tab.click("Voyages")
+      tab.click(css("button", showing: "The Narrows"))
+    }
+    :restart => tab.click("Restart")
+    :undo => tab.click("Undo")
+  }
+
+  later = open_game()
+  later.click("Voyages")
+  expect later.texts(css(".record")) == ["Won in 7 turns"]
+  expect later.has_text(css("button", showing: "The Nursery"), "Won in 7 turns")
+}
 
 // Goes from the chart room to Voyages and back, for the name and the record of each that has one.
 fn records(tab: BrowserTab) -> List<Text> {

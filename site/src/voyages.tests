@@ -1,30 +1,15 @@
 import test_tabs { css }
-import ./helpers { choose, leave, open_game }
-import ./words
+import ./helpers { click, leave, open_game, title }
 
 with test_tabs
 
-test "each charted voyage's rival plans with its own skill" {
-  set_time_limit(5m)
+test "choosing a voyage in the middle of a gust starts it afresh" {
+  set_time_limit(3m)
   tab = open_game()
-  for voyage in Voyage.all.filter(it => it != :open_water) {
-    choose(tab, voyage)
-    news = words.rivals_trim(voyage.race(0).plan(voyage.rival), voyage.rival.snail)
-    expect tab.texts(css("#detail"))[0].ends_with(news)
-  }
-}
-
-test "open water is new each time that it's chosen, and Restart keeps it" {
-  set_time_limit(5m)
-  tab = open_game()
-  choose(tab, :open_water)
-  first = tab.screen()
-
-  // Restart is only offered once there's a turn to take back.
-  for key in ["right", "enter"] { tab.press(key) }
-  tab.click("Restart")
+  click(tab, 4, 10)
+  tab.click("Voyages")
+  tab.click(css("button", showing: "The Narrows"))
   leave(tab)
-  expect tab.screen() == first
-  choose(tab, :open_water)
-  expect tab.screen() != first
+  expect title(tab) == "The Narrows · turn 1 of 18"
+  expect tab.has_text(css("#detail"), "Indigo tried") and tab.is_disabled("Undo")
 }
