@@ -24,7 +24,7 @@ test "the first draft is The Nursery, which is raced under the name that it's gi
   expect tab.value("Name") == " Home "
 }
 
-test "Gate is raced, undone, restarted and reloaded like any other, whatever is drawn meanwhile" {
+test "a drawn lagoon is raced, undone, restarted and reloaded, whatever is drawn meanwhile" {
   set_time_limit(5m)
   tab = open_new_room()
   draw_gate(tab)

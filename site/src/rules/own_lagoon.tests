@@ -6,7 +6,7 @@ import ./sealed { seal, unseal }
 import ./trim { Trim, allowed_trims }
 import ./wind { Wind }
 
-test "Gate begins as the ticket says" {
+test "a lagoon's weather number, rival and reefs set its first winds, trim and distances" {
   var race = gate().race() else panic("it has no fault")
   expect race.forecast() == [
     Wind { heading: :north_east, force: :breeze },

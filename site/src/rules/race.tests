@@ -124,7 +124,7 @@ test "a voyage of random trims goes as in the model, and lasts up to 18 turns" (
   expect_same_as_model(voyage.race(luck), 18, edit rng)
 }
 
-test "so does a short race in a crowded sea, whatever the winds and the fog" (
+test "a short race in a crowded sea goes as in the model, whatever the winds and the fog" (
   seed: Int,
   winds: [Wind; 4],
   is_foggy: Bool,

@@ -132,7 +132,10 @@ test "in any sea and turn, a keen rival takes a win, and else stops a loss if it
   expect fortune(after_plan(sea, forecast, :keen), forecast) == best
 }
 
-test "so it does in fog" (seed: Int, wind: Wind) {
+test "in fog too, a keen rival takes a win, and else stops a loss if it can" (
+  seed: Int,
+  wind: Wind,
+) {
   set_time_limit(2m)
   var rng = random.new(seed)
   sea = random_sea(edit rng, :rich)
