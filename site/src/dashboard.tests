@@ -1,7 +1,7 @@
 import test_tabs { css }
 import ./helpers {
-  click, first_forecast_in_fog, forecast, long_race, open_game, open_new_room, open_room,
-  play_any_trim, point, title, wait_for_turn,
+  click, first_forecast_in_fog, forecast, headline_of, long_race, open_game, open_new_room,
+  open_room, play_any_trim, point, title, wait_for_turn,
 }
 import ./rules/journal { Journal }
 import ./rules/own_lagoon { OwnLagoon }
@@ -48,7 +48,7 @@ test "a race in fog shows one wind at a time, whatever then happens to the draft
   expect forecast(tab) == first_forecast_in_fog
   point(tab, 4, 10)
   expect tab.texts(css(".push")) == ["3 wide → 2 cells"]
-  expect tab.texts(css("#headline")) == ["Add it, and you sail 2 cells."]
+  expect headline_of(tab) == "Add it, and you sail 2 cells."
 
   // The next wind stays hidden while the gust plays.
   click(tab, 4, 10)

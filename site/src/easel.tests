@@ -1,8 +1,8 @@
 // Painting on the draft, by mouse, finger and keys.
 import test_tabs { BrowserTab, css, wait }
 import ./helpers {
-  easel, in_dialog, kept_cells, open_new_room, open_room, open_third_turn, paint, pixel, point,
-  slide, tap, title, touch,
+  Device, desktop, easel, in_dialog, kept_cells, open_game, open_new_room, open_room,
+  open_third_turn, paint, pixel, point, slide, tap, title, touch,
 }
 import ./rules/chart { cell_at }
 import ./rules/helpers as rules_helpers { nursery_with, plain_nursery }
@@ -88,4 +88,39 @@ test "a stroke shows as it's drawn, and becomes scenery when it ends" {
   expect is_sandy(tab, easel(), 8, 4) and not is_sandy(tab, scenery, 8, 4)
   tab.pointer_up()
   expect is_sandy(tab, scenery, 8, 4) and not is_sandy(tab, easel(), 8, 4)
+}
+
+test "the right button paints nothing" {
+  set_time_limit(3m)
+  tab = open_game(desktop)
+  open_room(tab)
+  point(tab, 8, 4, canvas: easel())
+  tab.right_click(easel())
+  expect kept_cells(tab) == plain_nursery() and tab.is_disabled(in_dialog("Undo"))
+}
+
+// What a screen reader is told about the cell that these keys aim at, with the mouse off the draft.
+fn aimed_by(tab: BrowserTab, keys: [Text]) -> List<Text> {
+  tab.hover(css("dialog h2"))
+  for key in keys { tab.press(key) }
+  tab.texts(css("#aim"))
+}
+
+test "a screen reader is told when the aim is on a fault, and the aim stops at the chart's edge" {
+  set_time_limit(3m)
+  tab = open_game(desktop)
+  open_room(tab)
+  paint(tab, :food, [(2, 8)])
+  expect aimed_by(tab, ["up", "left"]) == ["Column 2, row 8: Food, at fault"]
+  expect aimed_by(tab, List.filled(5, "left")) == ["Column 0, row 8: Shore"]
+}
+
+test "the arrows turn with a draft that stands on end" {
+  set_time_limit(3m)
+  tab = open_game(Device { width: 390, height: 800 })
+  open_room(tab)
+  draft = tab.bounding_box(easel())
+  expect draft.height > draft.width
+  expect aimed_by(tab, ["up"]) == ["Column 4, row 9: Water"]
+  expect aimed_by(tab, ["right"]) == ["Column 4, row 10: Water"]
 }

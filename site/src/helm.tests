@@ -1,5 +1,8 @@
 import test_tabs { BrowserTab, css }
-import ./helpers { click, open_game, open_third_turn, point, tap, title, wait_for_turn }
+import ./helpers {
+  click, desktop, headline_of, open_game, open_room, open_third_turn, paint, play, point, tap,
+  title, wait_for_turn,
+}
 import ./rules/chart { cell_at, column_of }
 import ./rules/helpers as rules_helpers { gate, nursery_with }
 import ./rules/hex { Cell }
@@ -15,9 +18,9 @@ test "a tap says what a trim would do, and the button then makes it" {
   set_time_limit(3m)
   tab = open_game()
   tap(tab, 4, 10)
-  expect tab.texts(css("#headline")) == ["Add it, and you sail 2 cells."]
+  expect headline_of(tab) == "Add it, and you sail 2 cells."
   tab.click("Add it")
-  expect tab.texts(css("#headline")) == ["You sail 2 cells."]
+  expect headline_of(tab) == "You sail 2 cells."
 
   // The raft is three lanes wide for the next breeze too.
   wait_for_turn(tab)
@@ -31,7 +34,7 @@ test "the headline follows a ring that's pointed at or tapped, and the line belo
     "Mauve tried 9 shapes and added a bubble. As you are, you'd sail 1 cell and collect 1 bubble."
   expect tab.texts(css("#detail")) == [detail]
   if each(true, false) { point(tab, 5, 9) } else { tap(tab, 5, 9) }
-  expect tab.texts(css("#headline")) == ["Add it, and you sail 2 cells and collect 1 bubble."]
+  expect headline_of(tab) == "Add it, and you sail 2 cells and collect 1 bubble."
   expect tab.texts(css("#detail")) == [detail]
 }
 
@@ -43,13 +46,13 @@ test "the headline counts the bubbles that a trim itself sets loose or joins on"
 
   // This ring touches a loose bubble.
   point(tab, 6, 6)
-  expect tab.texts(css("#headline")) == ["Add it, and you sail 2 cells and collect 1 bubble."]
+  expect headline_of(tab) == "Add it, and you sail 2 cells and collect 1 bubble."
 
   // Another bubble hangs from this one, and Mauve sails off with it.
   click(tab, 4, 7)
-  expect tab.texts(css("#headline")) == ["Pop it, and you sail 1 cell and lose 1 bubble."]
+  expect headline_of(tab) == "Pop it, and you sail 1 cell and lose 1 bubble."
   click(tab, 4, 7)
-  expect tab.texts(css("#headline")) == ["You sail 1 cell and lose 1 bubble."]
+  expect headline_of(tab) == "You sail 1 cell and lose 1 bubble."
   wait_for_turn(tab)
   expect tab.texts(css(".player span")) == ["12 to go · 2 bubbles"]
 }
@@ -97,8 +100,8 @@ test "whatever is lined up, the line below says what the wind would do with no t
   for trim in allowed_trims(race.sea, :player) {
     line_up(tab, trim, input, race.sea.player.snail())
     trimmed = race.preview(trim) else panic("the trim is allowed")
-    expect tab.texts(css("#headline"))
-      == ["{verb(trim)} it, and you {words.players_passage(race.sea, trimmed, "Mauve")}."]
+    expect headline_of(tab)
+      == "{verb(trim)} it, and you {words.players_passage(race.sea, trimmed, "Mauve")}."
     expect tab.texts(css("#detail"))[0]
       .ends_with("As you are, you'd sail 1 cell and collect 1 bubble.")
     tab.press("escape")
@@ -135,4 +138,18 @@ test "a snail that starts with no room to trim can drift" {
   tab.click("Drift")
   tab.reload()
   expect title(tab) == "Gate · turn 2 of 18"
+}
+
+test "a full raft is told to move or pop a bubble, and a click beside it adds nothing" {
+  set_time_limit(3m)
+  tab = open_game(desktop)
+  open_room(tab)
+  paint(tab, :players_bubble, [(4, 9), (5, 9), (6, 9)])
+  tab.click("Sail it")
+  wait_for_turn(tab)
+  expect tab.texts(css(".player span")) == ["15 to go · 6 bubbles"]
+  expect headline_of(tab) == "Your raft is full. Pick up a bubble to move or pop it."
+  play(tab, [[(7, 9)]])
+  expect tab.texts(css(".player span")) == ["15 to go · 6 bubbles"]
+  expect title(tab) == "The Nursery · turn 1 of 18"
 }

@@ -264,6 +264,16 @@ pub fn paint(tab: BrowserTab, brush: Mark, cells: [(Int, Int)]) {
   tab.pointer_up()
 }
 
+// Sails The Nursery with the player's snail alone in this cell, and the Reef brush chosen.
+pub fn sail_from(tab: BrowserTab, column: Int, row: Int) {
+  open_room(tab)
+  paint(tab, :players_snail, [(column, row)])
+  for cell in [(2, 9), (3, 8)] { paint(tab, :water, [cell]) }
+  tab.click("Reef")
+  tab.click("Sail it")
+  wait_for_turn(tab)
+}
+
 pub fn kept_cells(tab: BrowserTab) -> Survey {
   text = tab.stored(:local, "draft") else return plain_nursery()
   json.decode<Draft>(text).survey
@@ -278,6 +288,12 @@ pub fn draw_gate(tab: BrowserTab) {
   tab.type("Name", "Gate")
   tab.type("Rival", "Lilac (keen)")
   tab.type("Weather", "10")
+}
+
+// The first of the two lines below the lagoon.
+pub fn headline_of(tab: BrowserTab) -> Text {
+  [only] = tab.texts(css("#headline")) else panic("the page has one headline")
+  only
 }
 
 // The race's name and turn, as in "The Nursery · turn 1 of 18".

@@ -1,8 +1,8 @@
 import random
 import test_tabs { BrowserTab, TestColor, css }
 import ./helpers {
-  choose, click, leave, make_trim, open_game, open_third_turn, pixel, play, play_any_trim, position,
-  tap, title, wait_for_turn, winning_turns,
+  choose, click, headline_of, leave, make_trim, open_game, open_third_turn, pixel, play,
+  play_any_trim, position, tap, title, wait_for_turn, winning_turns,
 }
 import ./rules/chart { all_cells, cell_at, column_of }
 import ./rules/race { Race }
@@ -36,7 +36,7 @@ test "a trim counts even if the page is reloaded during its gust" {
   set_time_limit(3m)
   tab = open_third_turn()
   click(tab, 3, 6)
-  expect tab.texts(css("#headline")) == ["You sail 1 cell and collect 1 bubble."]
+  expect headline_of(tab) == "You sail 1 cell and collect 1 bubble."
   tab.reload()
   wait_for_turn(tab)
   expect position(tab)

@@ -1,5 +1,5 @@
 import test_tabs { css }
-import ./helpers { open_game, title, violet_cells, wait_for_turn }
+import ./helpers { headline_of, open_game, title, violet_cells, wait_for_turn }
 
 with test_tabs
 
@@ -23,7 +23,7 @@ test "holding Enter doesn't pop the bubble that it picked up, and Escape puts it
   tab.key_down("enter")
   tab.key_repeat("enter")
   tab.key_up("enter")
-  expect tab.texts(css("#headline")) == ["Pop it, and you sail 1 cell."]
+  expect headline_of(tab) == "Pop it, and you sail 1 cell."
   tab.press("escape")
   expect tab.has_text(css("#headline"), "Choose a ring to add")
 }

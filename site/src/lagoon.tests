@@ -1,7 +1,7 @@
 import test_tabs { css, wait }
 import ./helpers {
-  cells_colored, click, open_game, open_third_turn, pixel, point, sea, slide, tap, touch,
-  violet_cells, wait_for_turn,
+  cells_colored, click, desktop, headline_of, open_game, open_third_turn, pixel, point, sea, slide,
+  tap, title, touch, violet_cells, wait_for_turn,
 }
 
 with test_tabs
@@ -88,7 +88,7 @@ test "a finger that rests on a ring doesn't move the bubble that another picks u
   tab.finger_move(sea(), x + 2.0, y, finger: 2)
   tab.finger_up()
   tab.finger_up(finger: 2)
-  expect tab.texts(css("#headline")) == ["Pop it, and you sail 1 cell."]
+  expect headline_of(tab) == "Pop it, and you sail 1 cell."
 }
 
 test "two fingers that each touch a cell of their own never make a trim, whichever trembles" {
@@ -143,9 +143,22 @@ test "hooked rafts are previewed as sailing together, and then do" {
   arrived: List<(Int, Int)> = [(4, 6), (6, 6), (7, 6), (4, 7), (5, 7), (6, 7), (6, 8)]
   point(tab, 3, 6)
   wait(1s)
-  expect tab.texts(css("#headline")) == ["Add it, and you sail 1 cell and collect 1 bubble."]
+  expect headline_of(tab) == "Add it, and you sail 1 cell and collect 1 bubble."
   click(tab, 3, 6)
   wait_for_turn(tab)
   expect violet_cells(tab) == arrived
   expect tab.texts(css(".standing")) == ["You 11 to go · 7 bubbles", "Mauve 12 to go · 6 bubbles"]
+}
+
+test "the right button puts a held bubble back, even on a ring" {
+  set_time_limit(3m)
+  tab = open_game(desktop)
+  click(tab, 2, 9)
+  point(tab, 12, 3)
+  expect headline_of(tab) == "Choose a ring to move this bubble to."
+  point(tab, 4, 10)
+  tab.right_click(sea())
+  wait_for_turn(tab)
+  expect title(tab) == "The Nursery · turn 1 of 18"
+  expect headline_of(tab) == "Choose a ring to add a bubble, or pick one up to move or pop it."
 }

@@ -1,8 +1,8 @@
 import test_tabs { BrowserTab, css }
 import ./helpers {
-  choose, click, draw_gate, expect_start_of_gate, first_forecast_in_fog, forecast, in_dialog,
-  is_asking, open_game, open_new_room, open_room, open_third_turn, paint, title, verdict,
-  wait_for_turn, winds_in,
+  choose, click, desktop, draw_gate, expect_start_of_gate, first_forecast_in_fog, forecast,
+  in_dialog, is_asking, open_game, open_new_room, open_room, open_third_turn, paint, play, title,
+  verdict, wait_for_turn, winds_in, winning_turns,
 }
 import ./rules/chart { cell_at }
 import ./rules/helpers as rules_helpers { gate, outermost }
@@ -157,4 +157,19 @@ test "a lagoon at every limit is linked, raced against the deepest rival and rel
   tab.reload()
   expect title(tab) == "{outermost().name} · turn 2 of 18"
   expect tab.texts(css(".standing span"))[1].ends_with("{bubbles} bubbles")
+}
+
+test "a win from a link doesn't count for The Nursery, even if the link is an unchanged copy" {
+  set_time_limit(5m)
+  sender = open_game(desktop)
+  open_room(sender)
+  friend = open_game(desktop, browser: "friend")
+  open_link(friend, copied_link(sender), false)
+  play(friend, winning_turns)
+  expect friend.is_visible("You reached the food in 7 turns, with Mauve 10 cells away.")
+  expect friend.texts(css("section button")) == ["Race again", "Chart room"]
+  friend.click("Voyages")
+  expect friend.is_visible("Your shelf 0 of 12") and friend.count(css(".record")) == 0
+  friend.reload()
+  expect title(friend) == "The Nursery · turn 1 of 18"
 }

@@ -1,7 +1,7 @@
 import test_tabs { BrowserTab, css }
 import ./helpers {
-  click, click_each, make_trim, open_game, open_new_room, open_room, paint, play, save_as, title,
-  wait_for_turn, winning_turns,
+  click, click_each, desktop, headline_of, make_trim, open_game, open_new_room, open_room, paint,
+  play, sail_from, save_as, title, wait_for_turn, winning_turns,
 }
 import ./rules/trim { Trim }
 
@@ -26,7 +26,7 @@ fn open_winning_gust() -> BrowserTab {
   tab = open_game()
   play(tab, winning_turns[..6])
   click_each(tab, winning_turns[6])
-  expect tab.texts(css("#headline")) == ["You sail 6 cells, lose 4 bubbles and reach the food."]
+  expect headline_of(tab) == "You sail 6 cells, lose 4 bubbles and reach the food."
   tab
 }
 
@@ -156,4 +156,16 @@ test "a win in open water goes with a copy that's saved afterward" {
   save_as(tab, "Lucky")
   record = "Won in {journal.turns.size + 1} turns"
   expect records(tab) == ["Open Water", record, "Lucky", record]
+}
+
+test "a win that the browser has no room for is still announced, with a notice that it isn't saved" {
+  set_time_limit(3m)
+  tab = open_game(desktop)
+  sail_from(tab, 16, 6)
+  tab.set_storage_full(true)
+  play(tab, [[(16, 5)]])
+  notice = "Your changes couldn't be saved on this device."
+  expect tab.is_visible("Dinner is yours!") and tab.is_visible(notice)
+  tab.click("Dismiss")
+  expect not tab.is_visible(notice)
 }

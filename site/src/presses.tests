@@ -3,8 +3,8 @@ import random
 import test_tabs { BrowserTab, css, wait }
 import ./helpers {
   Device, click, desktop, easel, finish_long_race, in_dialog, is_asking, kept_cells, long_race,
-  middle_of, open_game, open_room, open_third_turn, paint, pixel, point, point_in_window, press_at,
-  sideways_phone, title, upright_phone, verdict, wait_for_turn,
+  middle_of, open_game, open_room, open_third_turn, pixel, point, point_in_window, press_at,
+  sail_from, sideways_phone, title, upright_phone, verdict, wait_for_turn,
 }
 import ./rules/helpers as rules_helpers { nursery_with, plain_nursery }
 
@@ -19,16 +19,6 @@ fn double_press(tab: BrowserTab, device: Device, button: Str) -> (F64, F64) {
   press_at(tab, device, spot)
   wait(1s)
   spot
-}
-
-// Sails The Nursery with the player's snail alone in this cell, and the Reef brush chosen.
-fn sail_from(tab: BrowserTab, column: Int, row: Int) {
-  open_room(tab)
-  paint(tab, :players_snail, [(column, row)])
-  for cell in [(2, 9), (3, 8)] { paint(tab, :water, [cell]) }
-  tab.click("Reef")
-  tab.click("Sail it")
-  wait_for_turn(tab)
 }
 
 test "a double press on Replace or Cancel doesn't paint, and a later press does" {

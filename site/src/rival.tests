@@ -1,6 +1,6 @@
 // The page asks the right rival for its trims, and gives it the right forecast.
 import test_tabs { css }
-import ./helpers { choose, open_game, open_new_room, open_room, wait_for_turn }
+import ./helpers { choose, headline_of, open_game, open_new_room, open_room, wait_for_turn }
 import ./rules/own_lagoon { OwnLagoon }
 import ./rules/venue { Venue }
 import ./rules/voyage { Voyage }
@@ -51,7 +51,7 @@ test "a rival that's still thinking doesn't answer for another in the same posit
   tab.click(css("button", showing: "The Nursery"))
   tab.click("Voyages")
   tab.click("Chart room")
-  expect tab.texts(css("#headline")) == ["Mauve is reading the forecast…"]
+  expect headline_of(tab) == "Mauve is reading the forecast…"
   tab.click("Sail it")
   wait_for_turn(tab)
   expect tab.texts(css("#detail")) == lilacs_answer

@@ -1,8 +1,8 @@
 // What has to stay in view, on screens of any size.
 import test_tabs { BoundingBox, BrowserTab, css }
 import ./helpers {
-  Device, easel, finish_long_race, long_race, open_game, open_room, pixel, play, screen_sizes, sea,
-  tap, winning_turns,
+  Device, easel, finish_long_race, headline_of, long_race, open_game, open_room, pixel, play,
+  screen_sizes, sea, tap, winning_turns,
 }
 import ./rules/own_lagoon { OwnLagoon }
 import ./rules/helpers as rules_helpers { outermost, plain_nursery, random_positions }
@@ -68,7 +68,7 @@ test "on a small phone held sideways, the result card leaves the finish in view"
   expect hidden_at_finish(tab, window_of(640, 360)) == []
   for button in ["Race again", "Next voyage"] { tab.point_at(button, 5.0, 5.0) }
   tab.click("Undo")
-  expect tab.texts(css("#headline")) != ["The race is over."]
+  expect headline_of(tab) != "The race is over."
 }
 
 test "at any size, the longest result card leaves the food, the line and Undo clear" {

@@ -1,6 +1,6 @@
 import test_tabs { BrowserTab, css, wait }
 import ./helpers {
-  click, draw_gate, expect_start_of_gate, in_dialog, open_game, open_new_room, open_room,
+  click, desktop, draw_gate, expect_start_of_gate, in_dialog, open_game, open_new_room, open_room,
   open_third_turn, paint, save_as, title, verdict, wait_for_turn,
 }
 import ./rules/chart { cell_at }
@@ -138,4 +138,18 @@ test "with no room in the browser, the room says so, and loses neither the draft
   tab.click("Save")
   home = unpack(tab.stored(:local, key_for("Home")) else "") else panic("it's saved")
   expect verdict(tab) == saved and home.survey.at(cell_at(8, 4)) == :reef
+}
+
+test "names that differ in case are two lagoons, and the shelf is in order of character codes" {
+  set_time_limit(3m)
+  tab = open_game(desktop)
+  open_room(tab)
+  for name in ["home", "Lagoon 2", "Home", "Lagoon 10"] {
+    save_as(tab, name)
+    expect verdict(tab) == saved and tab.count(css("dialog.confirm")) == 0
+  }
+
+  tab.reload()
+  tab.click("Voyages")
+  expect tab.is_visible("4 of 12") and names(tab) == ["Home", "Lagoon 10", "Lagoon 2", "home"]
 }
