@@ -1,9 +1,8 @@
 // The draft's canvases, and painting on them.
 import browser
 import widgets/shortcuts { Command, Listener }
+import ./arrows { Arrow, aiming_commands }
 import ./drawing
-import ./hand { nudged }
-import ./keys { east_and_south }
 import ./picture/layout { Point, Screen }
 import ./picture/marks
 import ./picture/pen { Pen, screen_of }
@@ -16,15 +15,11 @@ import ./rules/survey { Mark }
 // What's drawing a stroke: a pointer, which was last at this point, or a key that's held down.
 type Painter = pointer(id: Int, at: Point) | key
 
-pub type Order = aim(right: Int, down: Int) | choose(Mark) | undo
+pub type Order = aim(Arrow) | choose(Mark) | undo
 
-pub live commands: List<Command<Order>> = [
-  Command { id: Order.aim(-1, 0), label: "Aim left", keys: "left" },
-  Command { id: Order.aim(1, 0), label: "Aim right", keys: "right" },
-  Command { id: Order.aim(0, -1), label: "Aim up", keys: "up" },
-  Command { id: Order.aim(0, 1), label: "Aim down", keys: "down" },
-  Command { id: Order.undo, label: "Undo", keys: "u" },
-] + Mark.all.map(mark => Command { id: Order.choose(mark), label: mark.label, keys: key_for(mark) })
+pub live commands: List<Command<Order>> = aiming_commands(arrow => Order.aim(arrow))
+  + [Command { id: Order.undo, label: "Undo", keys: "u" }]
+  + Mark.all.map(mark => Command { id: Order.choose(mark), label: mark.label, keys: key_for(mark) })
 
 var painter: Painter? = none
 var aim: Cell? = none
@@ -82,15 +77,14 @@ fn key_for(mark: Mark) -> shortcuts.Keys { "{Int(mark) + 1}" }
 // These keys work anywhere in the room but its fields.
 pub fn press_key(event: KeyEvent) {
   match @listener.press(event, @commands) else return {
-    :aim(right, down) => move_aim(right, down)
+    :aim(arrow) => move_aim(arrow)
     :choose(mark) => drawing.choose_brush(mark)
     :undo => drawing.undo()
   }
 }
 
-fn move_aim(right: Int, down: Int) {
-  (east, south) = east_and_south(right, down)
-  cell = nudged(@aim else drawing.draft.survey.cells_with(:players_snail)[0], east, south)
+fn move_aim(arrow: Arrow) {
+  cell = arrow.next_to(@aim else drawing.draft.survey.cells_with(:players_snail)[0])
   @aim = cell
   if @painter == :key { drawing.paint([cell]) }
   Window.focus("draft")

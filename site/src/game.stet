@@ -165,8 +165,6 @@ fn go_to(journal: Journal) {
 
 pub fn aim_at(cell: Cell?) { @hand.aim_at(cell) }
 
-pub fn nudge(east: Int, south: Int) { @hand.nudge(east, south, @race.sea) }
-
 pub fn press_on(cell: Cell) {
   if @phase == :players_trim { @hand.press_on(cell, @race.sea) }
 }

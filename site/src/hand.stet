@@ -1,5 +1,4 @@
 // Turns what the player points at and presses into trims.
-import ./rules/chart { cell_at, column_of, columns, rows }
 import ./rules/hex { Cell }
 import ./rules/sea { Sea }
 import ./rules/trim { Trim, allowed_trims }
@@ -38,16 +37,6 @@ pub fn Hand.berths(self, sea: Sea) -> List<Cell> {
 }
 
 pub fn Hand.aim_at(edit self, cell: Cell?) { @aim = cell }
-
-// Moves the aim by columns and rows, starting from the snail.
-pub fn Hand.nudge(edit self, east: Int, south: Int, sea: Sea) {
-  @aim = nudged(@aim else sea.player.snail(), east, south)
-}
-
-// An aim stops at the edge of the chart.
-pub fn nudged(from: Cell, east: Int, south: Int) -> Cell {
-  cell_at((column_of(from) + east).clamp(0, columns - 1), (from.r + south).clamp(0, rows - 1))
-}
 
 fn Hand.let_go(edit self) {
   @held = none

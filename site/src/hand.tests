@@ -1,3 +1,4 @@
+import ./rules/chart { cell_at }
 import ./rules/sketch { sea_from }
 
 fn at(column: Int) -> Cell { cell_at(column, 0) }

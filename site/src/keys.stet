@@ -1,14 +1,11 @@
 // The keys that work anywhere on the page.
 import widgets/shortcuts { Command, Listener }
+import ./arrows { Arrow, aiming_commands }
 import ./game
 
-pub type Order = aim(right: Int, down: Int) | put_back | undo
+pub type Order = aim(Arrow) | put_back | undo
 
-pub live commands: List<Command<Order>> = [
-  Command { id: Order.aim(-1, 0), label: "Aim left", keys: "left" },
-  Command { id: Order.aim(1, 0), label: "Aim right", keys: "right" },
-  Command { id: Order.aim(0, -1), label: "Aim up", keys: "up" },
-  Command { id: Order.aim(0, 1), label: "Aim down", keys: "down" },
+pub live commands: List<Command<Order>> = aiming_commands(arrow => Order.aim(arrow)) + [
   Command { id: Order.put_back, label: "Put a bubble back", keys: "escape" },
   Command { id: Order.undo, label: "Undo", keys: "u" },
 ]
@@ -18,20 +15,14 @@ var listener = Listener()
 pub fn press(event: KeyEvent) {
   order = @listener.press(event, @commands) else return
   match order {
-    :aim(right, down) => aim(right, down)
+    :aim(arrow) => move_aim(arrow)
     :put_back => game.cancel()
     :undo => game.undo()
   }
 }
 
-// On a tall screen a lagoon stands on end.
-pub fn east_and_south(right: Int, down: Int) -> (Int, Int) {
-  if Window.matches_media("(orientation: portrait)") { (-down, right) } else { (right, down) }
-}
-
-fn aim(right: Int, down: Int) {
-  (east, south) = east_and_south(right, down)
-  game.nudge(east, south)
+fn move_aim(arrow: Arrow) {
+  game.aim_at(arrow.next_to(game.hand.aim else game.race.sea.player.snail()))
 
   // Enter then goes to the lagoon, and not to whichever button was last pressed.
   Window.focus("sea")
