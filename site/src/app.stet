@@ -9,9 +9,10 @@ import ./finish { Finish }
 import ./game
 import ./helm { Helm }
 import ./help { Help }
-import ./keys
 import ./lagoon { Lagoon }
+import ./lagoon_input
 import ./link
+import ./presses
 import ./rules/journal { Journal }
 import ./rules/own_lagoon { OwnLagoon }
 import ./rules/race { Race }
@@ -47,6 +48,8 @@ var panel: Panel? = none
 
 live turn = game.race.turns_played + (if game.race.is_over() { 0 } else { 1 })
 
+task guard_presses { presses.drop_strays() }
+
 // A link that's pasted into an open tab changes its address without loading the page again.
 task follow_links {
   restart on router.fragment()
@@ -58,7 +61,7 @@ task follow_links {
 }
 
 view Page() {
-  <main class="dark" on.keydown={keys.press(event)}>
+  <main class="dark" on.keydown={lagoon_input.run_command(event)}>
     <header>
       <hgroup>
         <h1>"Rafts of Bubbles"</h1>

@@ -4,6 +4,7 @@ import icons { Icon }
 import widgets/dialog
 import ./drawing
 import ./easel { Easel }
+import ./easel_input
 import ./game
 import ./link
 import ./particulars { Particulars }
@@ -51,7 +52,7 @@ pub view ChartRoom(on.close) {
   <dialog.Dialog
     class="room"
     aria-label="Chart room"
-    on.keydown={easel.press_key(event)}
+    on.keydown={easel_input.run_command(event)}
     on.close={on.close()}
   >
     <header>

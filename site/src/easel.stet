@@ -1,29 +1,13 @@
-// The draft's canvases, and painting on them.
+// The draft's canvases, and the loop that redraws them.
 import browser
-import widgets/shortcuts { Command, Listener }
-import ./arrows { Arrow, aiming_commands }
 import ./drawing
-import ./picture/layout { Point, Screen }
+import ./easel_input as input
 import ./picture/marks
 import ./picture/pen { Pen, screen_of }
 import ./picture/scenery
-import ./presses
+import ./pointers
 import ./rules/chart { column_of }
 import ./rules/hex { Cell }
-import ./rules/survey { Mark }
-
-// What's drawing a stroke: a pointer, which was last at this point, or a key that's held down.
-type Painter = pointer(id: Int, at: Point) | key
-
-pub type Order = aim(Arrow) | choose(Mark) | undo
-
-pub live commands: List<Command<Order>> = aiming_commands(arrow => Order.aim(arrow))
-  + [Command { id: Order.undo, label: "Undo", keys: "u" }]
-  + Mark.all.map(mark => Command { id: Order.choose(mark), label: mark.label, keys: key_for(mark) })
-
-var painter: Painter? = none
-var aim: Cell? = none
-var listener = Listener()
 
 // The scenery is too slow to follow a brush, so it's only repainted once a stroke has ended.
 live settled = drawing.stroke_start else drawing.draft.survey
@@ -31,10 +15,13 @@ live chart = Frozen.of(@settled.chart())
 
 pub view Easel() {
   task give_way_to_pinch {
-    run while presses.has_second_finger
+    run while pointers.has_second_finger
 
-    cancel()
+    input.cancel()
   }
+
+  // The room may have been closed in the middle of a stroke.
+  task end_old_stroke { input.end_stroke() }
 
   <div class="easel">
     <div class="sheet">
@@ -49,19 +36,19 @@ pub view Easel() {
         autofocus
         aria-label="The draft"
         on.mount={await keep_drawn(element)}
-        on.pointerdown={press(event)}
-        on.pointermove={follow(event)}
-        on.pointerup={if @painter is some(:pointer(id, _)) and id == event.id { lift() }}
-        on.pointercancel={cancel()}
-        on.pointerleave={@aim = none}
-        on.keydown.enter.prevent={press_by_key(event)}
-        on.keydown.space.prevent={press_by_key(event)}
-        on.keyup={if event.key is "Enter" | " " { lift_key() }}
-        on.blur={lift_key()}
+        on.pointerdown={input.press(event)}
+        on.pointermove={input.follow(event)}
+        on.pointerup={input.lift(event)}
+        on.pointercancel={input.cancel()}
+        on.pointerleave={input.leave()}
+        on.keydown.enter.prevent={input.press_by_key(event)}
+        on.keydown.space.prevent={input.press_by_key(event)}
+        on.keyup={if event.key is "Enter" | " " { input.lift_key() }}
+        on.blur={input.lift_key()}
       ></canvas>
     </div>
     <p id="aim" class="sr-only" aria-live="polite">
-      if @aim is some(cell) { {describe(cell)} }
+      if input.aim is some(cell) { {describe(cell)} }
     </p>
   </div>
 }
@@ -72,70 +59,9 @@ fn describe(cell: Cell) -> Text {
     + if is_blamed { ", at fault" } else { "" }
 }
 
-fn key_for(mark: Mark) -> shortcuts.Keys { "{Int(mark) + 1}" }
-
-// These keys work anywhere in the room but its fields.
-pub fn press_key(event: KeyEvent) {
-  match @listener.press(event, @commands) else return {
-    :aim(arrow) => move_aim(arrow)
-    :choose(mark) => drawing.choose_brush(mark)
-    :undo => drawing.undo()
-  }
-}
-
-fn move_aim(arrow: Arrow) {
-  cell = arrow.next_to(@aim else drawing.draft.survey.cells_with(:players_snail)[0])
-  @aim = cell
-  if @painter == :key { drawing.paint([cell]) }
-  Window.focus("draft")
-}
-
-fn press_by_key(event: KeyEvent) {
-  if event.repeat { return }
-  cell = @aim else return
-  @painter = Painter.key
-  drawing.begin_stroke()
-  drawing.paint([cell])
-}
-
-fn lift_key() {
-  if @painter == :key { lift() }
-}
-
-fn screen_for(event: PointerEvent) -> Screen { Screen { width: event.width, height: event.height } }
-
-fn press(event: PointerEvent) {
-  if event.button != 0 or presses.has_second_finger { return }
-  @painter = Painter.pointer(event.id, Point { x: event.x, y: event.y })
-  drawing.begin_stroke()
-  follow(event)
-}
-
-fn follow(event: PointerEvent) {
-  @aim = screen_for(event).cell_under(event.x, event.y)
-  if @painter is some(:pointer(id, last)) and id == event.id {
-    at = Point { x: event.x, y: event.y }
-    drawing.paint(screen_for(event).cells_along(last, at))
-    @painter = Painter.pointer(id, at)
-  }
-}
-
-fn lift() {
-  @painter = none
-  drawing.end_stroke()
-}
-
-// The touch has become a pinch, or was interrupted, so it wasn't meant to paint.
-fn cancel() {
-  @painter = none
-  drawing.cancel_stroke()
-}
-
 fn keep_drawn(canvas: HTMLCanvasElement) {
-  // The room may have been closed in the middle of a stroke.
-  lift()
   loop {
-    (draft, under, cell, screen) = (drawing.draft, @settled, @aim, screen_of(canvas))
+    (draft, under, cell, screen) = (drawing.draft, @settled, input.aim, screen_of(canvas))
     if Pen.on_blank(canvas) is some(pen) {
       marks.draw_wet_paint(pen, under, draft.survey)
       marks.draw_shore_cells(pen, draft.survey)
@@ -144,7 +70,7 @@ fn keep_drawn(canvas: HTMLCanvasElement) {
       if cell is some(aimed) { marks.draw_aim(pen, aimed) }
     }
 
-    while (draft, under, cell, screen) == (drawing.draft, @settled, @aim, screen_of(canvas)) {
+    while (draft, under, cell, screen) == (drawing.draft, @settled, input.aim, screen_of(canvas)) {
       _ = await Window.next_frame()
     }
   }

@@ -2,9 +2,9 @@
 import browser
 import widgets/dialog
 import widgets/shortcuts
-import ./easel
+import ./easel_input
 import ./hand { Hand }
-import ./keys
+import ./lagoon_input
 import ./lessons { Lesson, lessons }
 import ./picture/guides { Guides }
 import ./picture/layout { origin }
@@ -53,14 +53,14 @@ pub view Help(on.close) {
     <details>
       <summary>"Keys"</summary>
       <p>"Enter or Space does what a click would, on the cell that you're aiming at."</p>
-      <shortcuts.Sheet commands={keys.commands}/>
+      <shortcuts.Sheet commands={lagoon_input.commands}/>
     </details>
     <details>
       <summary>"Keys in the chart room"</summary>
       <p>
         "Enter or Space paints the cell that you're aiming at. Hold it as you aim, to draw a stroke."
       </p>
-      <shortcuts.Sheet commands={easel.commands}/>
+      <shortcuts.Sheet commands={easel_input.commands}/>
     </details>
   </dialog.Dialog>
 }

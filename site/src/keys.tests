@@ -1,3 +1,4 @@
+// Playing a race by the keys.
 import test_tabs { css }
 import ./helpers { headline_of, open_game, title, violet_cells, wait_for_turn }
 

@@ -1,22 +1,14 @@
-// The canvases, and the loop that redraws them.
+// The race's canvases, and the loop that redraws them.
 import browser
 import ./game
+import ./lagoon_input as input
 import ./picture/guides { Guides }
-import ./picture/layout { Point, Screen }
-import ./picture/splashes
-import ./presses
-import ./replay { Replay }
-import ./rules/hex { Cell }
 import ./picture/pen { Pen }
 import ./picture/scene { Scene }
 import ./picture/scenery
+import ./picture/splashes
+import ./replay { Replay }
 import ./rules/passage { Leg, Passage }
-
-// A press has to move this many pixels to become a drag, or a shaky tap would move a bubble.
-const shake = 8.0
-
-var pressed_at: Point? = none
-var pressed_by: Int? = none
 
 live is_pointing =
   game.lined_up is not none or (game.hand.aim is some(aim) and game.race.sea.player.has_on_rim(aim))
@@ -32,61 +24,19 @@ pub view Lagoon() {
       id="sea"
       role="application"
       tabindex="0"
-      on.keydown.enter.prevent={press_by_key(event)}
-      on.keydown.space.prevent={press_by_key(event)}
       aria-label="The lagoon"
       aria-busy={game.phase is :sailing | :rivals_trim}
       class.pointing={@is_pointing}
       on.mount={await animate(element)}
-      on.pointermove={follow(event)}
-      on.pointerdown={press(event)}
-      on.pointerup={lift(event)}
-      on.pointercancel={game.cancel()}
-      on.pointerleave={if can_hover(event) { game.aim_at(none) }}
+      on.pointerdown={input.press(event)}
+      on.pointermove={input.follow(event)}
+      on.pointerup={input.lift(event)}
+      on.pointercancel={input.cancel()}
+      on.pointerleave={input.leave(event)}
+      on.keydown.enter.prevent={input.press_by_key(event)}
+      on.keydown.space.prevent={input.press_by_key(event)}
     ></canvas>
   </div>
-}
-
-fn cell_under(event: PointerEvent) -> Cell? {
-  Screen { width: event.width, height: event.height }.cell_under(event.x, event.y)
-}
-
-fn can_hover(event: PointerEvent) -> Bool { not event.touch and not event.pen }
-
-// There's just one hand, so of several fingers only the latest to land can aim or choose.
-fn is_earlier_finger(event: PointerEvent) -> Bool { event.touch and @pressed_by != event.id }
-
-fn follow(event: PointerEvent) {
-  if is_earlier_finger(event) { return }
-  if @pressed_at is some(start) and start.distance_to(Point { x: event.x, y: event.y }) < shake {
-    return
-  }
-
-  @pressed_at = none
-  game.aim_at(cell_under(event))
-}
-
-fn press(event: PointerEvent) {
-  @pressed_at = Point { x: event.x, y: event.y }
-  @pressed_by = event.id
-  cell = cell_under(event) else return game.cancel()
-  if event.button != 0 { return game.cancel() }
-  if can_hover(event) { game.aim_at(cell) }
-  game.press_on(cell)
-}
-
-fn lift(event: PointerEvent) {
-  if is_earlier_finger(event) { return }
-
-  // A drag with another finger on the screen is half of a pinch.
-  if presses.has_second_finger and @pressed_at is none { game.cancel() } else { game.release() }
-}
-
-// A key that's held down would pick a bubble up, and then pop it.
-fn press_by_key(event: KeyEvent) {
-  if event.repeat { return }
-  game.press_on(game.hand.aim else return)
-  game.release()
 }
 
 fn animate(canvas: HTMLCanvasElement) {

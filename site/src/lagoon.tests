@@ -1,3 +1,4 @@
+// Trimming by mouse or by one finger, and what the lagoon then shows.
 import test_tabs { css, wait }
 import ./helpers {
   cells_colored, click, desktop, headline_of, open_game, open_third_turn, pixel, point, sea, slide,
@@ -77,43 +78,6 @@ test "a finger can drag a bubble to a ring" {
   tab.finger_up()
   wait_for_turn(tab)
   expect violet_cells(tab) == [(5, 8), (5, 9), (6, 10)]
-}
-
-test "a finger that rests on a ring doesn't move the bubble that another picks up" {
-  set_time_limit(3m)
-  tab = open_game()
-  (x, y) = pixel(tab.bounding_box(sea()), 4, 10)
-  tab.finger_down(sea(), x, y, finger: 2)
-  touch(tab, 2, 9)
-  tab.finger_move(sea(), x + 2.0, y, finger: 2)
-  tab.finger_up()
-  tab.finger_up(finger: 2)
-  expect headline_of(tab) == "Pop it, and you sail 1 cell."
-}
-
-test "two fingers that each touch a cell of their own never make a trim, whichever trembles" {
-  set_time_limit(5m)
-  tab = open_game()
-  box = tab.bounding_box(sea())
-
-  // These are a bubble, a ring and open water.
-  spots = [pixel(box, 2, 9), pixel(box, 4, 10), pixel(box, 12, 3)]
-  (trembling, lifts) = (each(0, 1), each([0, 1], [1, 0]))
-  for first in spots {
-    for second in spots.filter(spot => spot != first) {
-      touches = [first, second]
-      for i, (x, y) in touches { tab.finger_down(sea(), x, y, finger: i + 1) }
-      (x, y) = touches[trembling]
-      tab.finger_move(sea(), x + 2.0, y, finger: trembling + 1)
-      for i in lifts { tab.finger_up(finger: i + 1) }
-      expect tab.is_disabled("Undo")
-      tab.press("escape")
-    }
-  }
-
-  // One finger still plays afterward.
-  for _ in 0..2 { tap(tab, 4, 10) }
-  expect tab.is_enabled("Undo")
 }
 
 test "the shadow of a lined-up raft lies where it then sails to" {

@@ -1,4 +1,4 @@
-// What a press means, given the others round it. This hears each one before the rest of the page.
+// Drops the second half of a double press, if the first put something else under it.
 import browser
 import ./picture/layout { Point }
 
@@ -10,14 +10,11 @@ const same_spot = 24.0
 // Where a press was let go, and what was there before the page acted on it.
 data Release { at: Point, over: Element, expired_at: F64? = none }
 
-// Whether a second finger has landed, anywhere on the screen, since the first did. The browser
-// cancels the fingers of most pinches, but only once they spread, and not if the first has slipped.
-pub var has_second_finger = false
-
 var last_release: Release? = none
 var is_dropping = false
 
-task listen {
+// For as long as the task that calls this runs, it hears each press before the rest of the page.
+pub fn drop_strays() {
   window.on_pointerdown(event => begin(event), capture: true)
   window.on_pointerup(event => release(event), capture: true)
   window.on_mousedown(event => drop_if_stray(event), capture: true)
@@ -44,7 +41,6 @@ fn is_stray(event: browser.PointerEvent) -> Bool {
 }
 
 fn begin(event: browser.PointerEvent) {
-  @has_second_finger = not event.is_primary
   @is_dropping = is_stray(event)
   if @is_dropping { event.stop_propagation() }
 }

@@ -1,13 +1,50 @@
-// A pinch is for zooming, so it changes neither the draft nor the race.
+// Of several fingers only the latest counts, and a pinch changes neither the draft nor the race.
 import test_tabs { BrowserTab, css, wait }
 import ./helpers {
-  easel, in_dialog, kept_cells, open_game, open_room, sea, slide, tap, title, touch, upright_phone,
-  wait_for_turn,
+  easel, headline_of, in_dialog, kept_cells, open_game, open_room, pixel, sea, slide, tap, title,
+  touch, upright_phone, wait_for_turn,
 }
 import ./rules/helpers as rules_helpers { nursery_with, plain_nursery }
 import ./rules/survey { Mark }
 
 with test_tabs
+
+test "a finger that rests on a ring doesn't move the bubble that another picks up" {
+  set_time_limit(3m)
+  tab = open_game()
+  (x, y) = pixel(tab.bounding_box(sea()), 4, 10)
+  tab.finger_down(sea(), x, y, finger: 2)
+  touch(tab, 2, 9)
+  tab.finger_move(sea(), x + 2.0, y, finger: 2)
+  tab.finger_up()
+  tab.finger_up(finger: 2)
+  expect headline_of(tab) == "Pop it, and you sail 1 cell."
+}
+
+test "two fingers that each touch a cell of their own never make a trim, whichever trembles" {
+  set_time_limit(5m)
+  tab = open_game()
+  box = tab.bounding_box(sea())
+
+  // These are a bubble, a ring and open water.
+  spots = [pixel(box, 2, 9), pixel(box, 4, 10), pixel(box, 12, 3)]
+  (trembling, lifts) = (each(0, 1), each([0, 1], [1, 0]))
+  for first in spots {
+    for second in spots.filter(spot => spot != first) {
+      touches = [first, second]
+      for i, (x, y) in touches { tab.finger_down(sea(), x, y, finger: i + 1) }
+      (x, y) = touches[trembling]
+      tab.finger_move(sea(), x + 2.0, y, finger: trembling + 1)
+      for i in lifts { tab.finger_up(finger: i + 1) }
+      expect tab.is_disabled("Undo")
+      tab.press("escape")
+    }
+  }
+
+  // One finger still plays afterward.
+  for _ in 0..2 { tap(tab, 4, 10) }
+  expect tab.is_enabled("Undo")
+}
 
 test "a pinch leaves the cell under its first finger alone, and one finger paints afterward" {
   set_time_limit(3m)
