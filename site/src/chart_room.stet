@@ -57,12 +57,7 @@ pub view ChartRoom(on.close) {
   >
     <header>
       <h2>"Chart room"</h2>
-      <button
-        class="ghost"
-        disabled={not drawing.can_undo}
-        data-allow-double-press=""
-        on.click={drawing.undo()}
-      >
+      <button class="ghost" disabled={not drawing.can_undo} on.click={drawing.undo()}>
         <Icon name={icons.undo_2}/><span class="roomy">"Undo"</span>
       </button>
       <button class="ghost" on.click={drawing.replace(Draft.of(game.start()))}>

@@ -3,7 +3,7 @@ import random
 import test_tabs { BrowserTab, css, wait }
 import ./helpers {
   Device, click, desktop, easel, finish_long_race, in_dialog, is_asking, kept_cells, long_race,
-  middle_of, open_game, open_room, open_third_turn, pixel, point, point_in_window, press_at,
+  middle_of, open_game, open_room, open_third_turn, paint, pixel, point, point_in_window, press_at,
   sail_from, sideways_phone, title, upright_phone, verdict, wait_for_turn,
 }
 import ./rules/helpers as rules_helpers { nursery_with, plain_nursery }
@@ -150,6 +150,21 @@ test "every quick press on Undo counts, though the first takes the result card a
   expect tab.is_visible("Race again")
   _ = double_press(tab, device, "Undo")
   expect title(tab) == "The Nursery · turn 17 of 18"
+}
+
+test "every quick press on the chart room's Undo counts" {
+  set_time_limit(3m)
+  device = each(desktop, upright_phone, sideways_phone)
+  tab = open_game(device)
+  open_room(tab)
+  for column in [8, 9, 10] { paint(tab, :food, [(column, 4)]) }
+  tab.click("Copy this race")
+  _ = double_press(tab, device, in_dialog("Undo"))
+  expect kept_cells(tab) == nursery_with(:food, [(8, 4), (9, 4)])
+
+  // The browser counts these two as a double click.
+  tab.double_click(in_dialog("Undo"))
+  expect kept_cells(tab) == plain_nursery()
 }
 
 test "a double click that opens the room doesn't paint on the draft that appears under it" {
