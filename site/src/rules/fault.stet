@@ -2,8 +2,7 @@
 import ./chart { column_of, columns }
 import ./hex { Cell }
 import ./raft { Raft }
-import ./sea { Sea, Side }
-import ./survey { Survey, bubble_of, snail_of }
+import ./survey { Survey }
 import ./trim { full_raft }
 
 // The result card keeps clear of these columns.
@@ -24,17 +23,6 @@ pub table Fault | words: Str {
 // A fault, and the cells to blame for it.
 pub data Finding { fault: Fault, cells: List<Cell> = [] }
 
-// The sea that a survey shows, without any bubble that has strayed from its raft.
-pub fn sea_in(survey: Survey) -> Sea {
-  (player, rival) = (raft_in(survey, :player), raft_in(survey, :rival))
-  Sea.of(survey.chart(), player, rival, survey.cells_with(:loose_bubble))
-    else panic("each cell has just one mark")
-}
-
-fn raft_in(survey: Survey, side: Side) -> Raft {
-  Raft(survey.cells_with(snail_of(side))[0], survey.cells_with(bubble_of(side)))
-}
-
 // The first fault in a lagoon's cells.
 pub fn fault_in(survey: Survey) -> Finding? {
   food = survey.cells_with(:food)
@@ -42,7 +30,7 @@ pub fn fault_in(survey: Survey) -> Finding? {
   early = food.filter(cell => column_of(cell) < columns - food_columns)
   if not early.is_empty() { return Finding { fault: :early_food, cells: early } }
 
-  sea = sea_in(survey)
+  sea = survey.sea()
   strays = survey.cells_with(:players_bubble).filter(cell => not sea.player.has(cell))
     + survey.cells_with(:rivals_bubble).filter(cell => not sea.rival.has(cell))
   if not strays.is_empty() { return Finding { fault: :stray_bubble, cells: strays } }

@@ -17,7 +17,7 @@ test "a voyage's start comes back from its survey, with its bubbles in the same 
   luck: Int,
 ) {
   sea = voyage.race(luck).sea
-  expect sea_in(Survey.of(sea)) == sea and fault_in(Survey.of(sea)) is none
+  expect Survey.of(sea).sea() == sea and fault_in(Survey.of(sea)) is none
 }
 
 test "there has to be food, and column 17 is the first for it" {

@@ -2,7 +2,7 @@
 import json { Json }
 import unicode
 import ./chart { column_of }
-import ./fault { fault_in, sea_in }
+import ./fault { fault_in }
 import ./hex { Cell }
 import ./race { Race }
 import ./sea { Side }
@@ -57,7 +57,7 @@ pub fn OwnLagoon.race(self) -> Race? {
   }
 
   if fault_in(@survey) is not none { return none }
-  Race(sea_in(@survey), weather.winds(@weather, turns_to_sunset), is_foggy: @is_foggy)
+  Race(@survey.sea(), weather.winds(@weather, turns_to_sunset), is_foggy: @is_foggy)
 }
 
 // In fog, a race has the same start and all of the same winds.

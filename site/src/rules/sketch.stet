@@ -1,32 +1,31 @@
-// Reads a sea from a picture in text, which has a word of one character for each cell.
-//
-//     P  the player's snail    p  one of its bubbles    o  a loose bubble    *  food
-//     R  the rival's snail     r  one of its bubbles    #  reef    ~  shore  .  water
-import ./chart { Chart, Ground, cell_at }
-import ./hex { Cell }
-import ./raft { Raft }
+// Reads a lagoon from a picture in text, which has a word of one character for each cell.
+import ./chart { cell_at, columns, index_of, rows }
 import ./sea { Sea }
+import ./survey { Mark, Survey }
 
-table ground_of(mark: u8) -> Ground {
-  '~'  => :shore
-  '#'  => :reef
+table mark_for(letter: u8) -> Mark {
+  'P'  => :players_snail
+  'p'  => :players_bubble
+  'R'  => :rivals_snail
+  'r'  => :rivals_bubble
+  'o'  => :loose_bubble
   '*'  => :food
+  '#'  => :reef
+  '~'  => :shore
   else => :water
 }
 
-// Sketches are part of the program, so a bad one panics.
-pub fn sea_from(sketch: Str) -> Sea {
-  var marks = Map<Cell, u8>()
+// All that a sketch leaves out is shore. Sketches are part of the program, so a bad one panics.
+pub fn survey_from(sketch: Str) -> Survey {
+  var marks = List.filled(columns * rows, Mark.shore)
   for row, line in sketch.lines() {
-    for column, word in line.words().list() { marks[cell_at(column, row)] = word[0] }
+    for column, word in line.words().list() {
+      index = index_of(cell_at(column, row)) else panic("a sketch fits on the chart")
+      marks[index] = mark_for(word[0])
+    }
   }
 
-  grounds = Chart(cell => ground_of(marks.get(cell) else '~'))
-  player = Raft(marked(marks, 'P')[0], marked(marks, 'p'))
-  rival = Raft(marked(marks, 'R')[0], marked(marks, 'r'))
-  Sea.of(grounds, player, rival, marked(marks, 'o')) else panic("each cell has just one mark")
+  Survey { marks }
 }
 
-fn marked(marks: Map<Cell, u8>, mark: u8) -> List<Cell> {
-  marks.keys().filter(cell => marks.get(cell) == mark)
-}
+pub fn sea_from(sketch: Str) -> Sea { survey_from(sketch).sea() }

@@ -1,6 +1,7 @@
 // What each cell of a lagoon holds before its race begins.
 import ./chart { Chart, Ground, all_cells, columns, index_of, rows }
 import ./hex { Cell }
+import ./raft { Raft }
 import ./sea { Sea, Side }
 
 // Links hold each mark's position here, so a new one has to go last.
@@ -70,6 +71,16 @@ pub fn Survey.cells_with(self, mark: Mark) -> List<Cell> {
 }
 
 pub fn Survey.chart(self) -> Chart { Chart(cell => @at(cell).ground) }
+
+// The sea in which a race here begins, without any bubble that has strayed from its raft.
+pub fn Survey.sea(self) -> Sea {
+  Sea.of(@chart(), @raft(:player), @raft(:rival), @cells_with(:loose_bubble))
+    else panic("each cell has just one mark")
+}
+
+fn Survey.raft(self, side: Side) -> Raft {
+  Raft(@cells_with(snail_of(side))[0], @cells_with(bubble_of(side)))
+}
 
 // Nothing paints over a snail, and a snail's brush moves that snail, leaving water.
 pub fn Survey.painted(self, cell: Cell, brush: Mark) -> Survey {
