@@ -4,8 +4,8 @@ import ./helpers {
   choose, kept_cells, kept_position, leave, make_trim, open_game, open_room, play_any_trim, title,
   verdict, wait_for_turn,
 }
+import ./rules/helpers as rules_helpers { survey_of }
 import ./rules/sealed { unseal }
-import ./rules/survey { Survey }
 
 with test_tabs
 
@@ -56,5 +56,5 @@ test "a copy of the open water that had 26 loose bubbles is ready to sail" {
   tab.click("Copy this race")
   expect verdict(tab) == "It's ready to sail." and tab.value("Weather") == "33161"
   start = unseal(kept)?.race() else panic("the race can go on")
-  expect kept_cells(tab) == Survey.of(start.sea)
+  expect kept_cells(tab) == survey_of(start.sea)
 }

@@ -111,7 +111,7 @@ view Record(turns: Int?) {
 fn paint_chart(canvas: HTMLCanvasElement, voyage: Voyage) {
   // The canvas has no size until its dialog has opened.
   _ = await Window.next_frame()
-  if Pen.on_blank(canvas) is some(pen) { scenery.paint(pen, voyage.race(0).sea.chart) }
+  if Pen.on_blank(canvas) is some(pen) { scenery.paint(pen, voyage.survey(0).chart()) }
 }
 
 // Two of the player's lagoons may differ only in their bubbles, so this shows those too.

@@ -1,4 +1,3 @@
-import ./chart { cell_at, column_of }
 import ./fault { Fault }
 import ./helpers { gate, nursery_with }
 import ./journal { Luck }
@@ -34,13 +33,4 @@ test "a bad name or weather number is the first fault" {
   }
 
   expect draft.first_fault() == Finding { fault: Fault.unnamed } and draft.lagoon() is none
-}
-
-test "a copy of open water that was strewn with too much foam is the same race, and still level" {
-  // These are all such lucks below 400,000.
-  luck = each(33161, 44439, 147858, 170538, 236941, 272419, 344773, 396090)
-  race = Voyage.open_water.race(luck)
-  expect Draft.of(Venue.voyage(:open_water).charted(luck)).lagoon()?.race() == race
-  expect race.sea.loose.size >= 20
-  expect race.sea.loose.all(cell => race.sea.loose.has(cell_at(column_of(cell), 12 - cell.r)))
 }

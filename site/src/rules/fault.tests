@@ -2,7 +2,6 @@ import random
 import ./chart { cell_at }
 import ./helpers { nursery_with, random_survey }
 import ./survey { Mark }
-import ./voyage { Voyage }
 
 // A column and a row.
 type Place = (Int, Int)
@@ -10,14 +9,6 @@ type Place = (Int, Int)
 fn found(survey: Survey) -> (Fault, List<Place>)? {
   finding = try fault_in(survey)
   (finding.fault, finding.cells.map(cell => (column_of(cell), cell.r)).sorted())
-}
-
-test "a voyage's start comes back from its survey, with its bubbles in the same order" (
-  voyage: Voyage,
-  luck: Int,
-) {
-  sea = voyage.race(luck).sea
-  expect Survey.of(sea).sea() == sea and fault_in(Survey.of(sea)) is none
 }
 
 test "there has to be food, and column 17 is the first for it" {

@@ -102,7 +102,28 @@ pub fn random_positions(voyage: Voyage, luck: Luck) -> List<(Journal, Race)> {
   positions
 }
 
-pub fn plain_nursery() -> Survey { Survey.of(Voyage.nursery.race(0).sea) }
+// What each cell of a sea holds. This is for the start of a race, since a bubble may later be
+// hiding food.
+pub fn survey_of(sea: Sea) -> Survey {
+  Survey { marks: all_cells().map(cell => mark_in(sea, cell)) }
+}
+
+fn mark_in(sea: Sea, cell: Cell) -> Mark {
+  for side in Side.all {
+    if sea.raft(side).snail() == cell { return snail_of(side) }
+    if sea.raft(side).has(cell) { return bubble_of(side) }
+  }
+
+  if sea.loose.has(cell) { return :loose_bubble }
+  match sea.chart.ground(cell) {
+    :water => :water
+    :food => :food
+    :reef => :reef
+    :shore => :shore
+  }
+}
+
+pub fn plain_nursery() -> Survey { Voyage.nursery.survey(0) }
 
 // The Nursery, with these columns and rows painted.
 pub fn nursery_with(brush: Mark, places: [(Int, Int)]) -> Survey {

@@ -1,6 +1,6 @@
 import random
 import ./chart { cell_at }
-import ./helpers { gate, random_survey }
+import ./helpers { gate, random_survey, survey_of }
 import ./journal { Journal }
 import ./sealed { seal, unseal }
 import ./trim { Trim, allowed_trims }
@@ -42,7 +42,7 @@ test "any lagoon with no fault can be raced to its end, and is kept at every tur
   while lagoon.race() is none { lagoon.survey = random_survey(edit rng) }
 
   var journal = Journal(:own(lagoon), 0), race = lagoon.race() else panic("it has no fault")
-  expect not race.is_over() and Survey.of(race.sea) == lagoon.survey
+  expect not race.is_over() and survey_of(race.sea) == lagoon.survey
   while not race.is_over() {
     expect unseal(seal(journal)) == journal
     plan = race.plan(lagoon.rival)

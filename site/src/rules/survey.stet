@@ -36,26 +36,6 @@ pub type Marks = List<Mark>
 // A survey may have faults, since it's also what the player draws on.
 pub data Survey { marks: Marks }
 
-// This is for the start of a race. Later on, a bubble may be hiding food.
-pub fn Survey.of(sea: Sea) -> Survey {
-  Survey { marks: all_cells().map(cell => mark_in(sea, cell)) }
-}
-
-fn mark_in(sea: Sea, cell: Cell) -> Mark {
-  for side in Side.all {
-    if sea.raft(side).snail() == cell { return snail_of(side) }
-    if sea.raft(side).has(cell) { return bubble_of(side) }
-  }
-
-  if sea.loose.has(cell) { return :loose_bubble }
-  match sea.chart.ground(cell) {
-    :water => :water
-    :food => :food
-    :reef => :reef
-    :shore => :shore
-  }
-}
-
 // All that lies beyond the chart is shore.
 pub fn Survey.at(self, cell: Cell) -> Mark {
   index = index_of(cell) else return :shore

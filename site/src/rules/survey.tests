@@ -1,5 +1,6 @@
 import ./chart { cell_at }
-import ./helpers { plain_nursery }
+import ./fault { fault_in }
+import ./helpers { plain_nursery, survey_of }
 import ./voyage { Voyage }
 
 test "a survey has what each cell of a start holds" {
@@ -20,4 +21,13 @@ test "a snail's brush moves that snail onto anything else, and leaves water" {
   survey = plain_nursery().painted(cell, :players_snail)
   expect survey.cells_with(:players_snail) == [cell] and survey.at(cell_at(3, 9)) == :water
   expect survey.chart().ground(cell) == :water
+}
+
+test "a voyage's start comes back from its survey, with its bubbles in the same order" (
+  voyage: Voyage,
+  luck: Int,
+) {
+  sea = voyage.race(luck).sea
+  expect survey_of(sea) == voyage.survey(luck)
+  expect survey_of(sea).sea() == sea and fault_in(survey_of(sea)) is none
 }

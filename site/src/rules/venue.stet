@@ -2,7 +2,6 @@
 import ./own_lagoon { OwnLagoon, WeatherNumber }
 import ./race { Race }
 import ./search { Skill }
-import ./survey { Survey }
 import ./voyage { Voyage }
 
 pub type Venue = voyage(Voyage) | own(OwnLagoon)
@@ -36,7 +35,7 @@ pub fn Venue.charted(self, luck: WeatherNumber) -> OwnLagoon {
       name: voyage.title,
       weather: voyage.weather_number(luck),
       rival: voyage.rival,
-      survey: Survey.of(voyage.race(luck).sea),
+      survey: voyage.survey(luck),
     }
     :own(lagoon) => lagoon
   }

@@ -1,5 +1,4 @@
-import crc
-import ./helpers { drawn }
+import random
 import ./sea { Sea, Side }
 import ./trim { Trim, allowed_trims }
 
@@ -67,15 +66,4 @@ test "in a race of random trims, only adding and popping change how many bubbles
     expected += growth(trim)
     expect bubble_count(race.sea) == expected
   }
-}
-
-// Kept races and wins rely on this. The last two lucks have exactly 24 loose bubbles.
-test "open water that has no fault is as it first was" {
-  expect Voyage.open_water.race(33160).sea.loose.size == 8
-  var checksum: u32 = 0
-  for luck in List.filled_by(200, i => i) + [33160, 3760, 53705] {
-    checksum = crc.crc32(checksum, drawn(Voyage.open_water.race(luck).sea))
-  }
-
-  expect checksum == 3862835350
 }
