@@ -15,9 +15,9 @@ import ./link
 import ./presses
 import ./rules/journal { Journal }
 import ./rules/own_lagoon { OwnLagoon }
-import ./rules/race { Race }
+import ./rules/race { Race, turns_to_sunset }
 import ./rules/search
-import ./rules/voyage { Voyage, turns_to_sunset }
+import ./rules/voyage { Voyage }
 import ./voyages { Voyages }
 import ./shelf
 import ./sound

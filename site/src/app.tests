@@ -58,7 +58,7 @@ test "a tie is announced, and isn't logged as a win" {
 test "up to sunset, the page shows the winds that are dealt, and the race that the rules play" {
   set_time_limit(5m)
   tab = open_game()
-  winds = weather.winds(Voyage.nursery.weather_seed, 18)
+  winds = weather.winds(Voyage.nursery.weather_number(0), 18)
 
   // These random trims happen to keep both snails from the food.
   var rng = random.new(60)

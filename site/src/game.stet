@@ -6,12 +6,13 @@ import ./kept_race
 import ./logbook
 import ./replay { Replay }
 import ./rules/hex { Cell }
-import ./rules/journal { Journal, kinds_of_luck }
+import ./rules/journal { Journal }
 import ./rules/own_lagoon { OwnLagoon }
 import ./rules/passage { Passage }
 import ./rules/race { Race }
 import ./rules/trim { Trim, allowed_trims }
 import ./rules/venue { Venue }
+import ./rules/weather { kinds_of_weather }
 import ./sound
 
 pub type Phase = rivals_trim | players_trim | sailing | finished
@@ -59,7 +60,7 @@ pub live untrimmed_outlook: Passage? = if @race.is_over() {
 // What this turn's wind would do with the trim that's lined up, or else with the rafts as they are.
 pub live outlook = look_ahead()
 
-fn new_journal(venue: Venue) -> Journal { Journal(venue, Random.below(kinds_of_luck)) }
+fn new_journal(venue: Venue) -> Journal { Journal(venue, Random.below(kinds_of_weather)) }
 
 fn first_journal() -> Journal {
   first = new_journal(:voyage(logbook.first_not_won()))

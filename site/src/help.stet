@@ -12,7 +12,7 @@ import ./picture/pen { Pen }
 import ./picture/scene { Scene }
 import ./picture/scenery
 import ./rules/passage { Leg }
-import ./rules/voyage { turns_to_sunset }
+import ./rules/race { turns_to_sunset }
 import ./shelf
 
 pub view Help(on.close) {

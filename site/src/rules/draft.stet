@@ -2,9 +2,10 @@
 import json { Json }
 import unicode
 import ./fault { Finding, fault_in }
-import ./own_lagoon { Name, OwnLagoon, WeatherNumber }
+import ./own_lagoon { Name, OwnLagoon }
 import ./search { Skill }
 import ./survey { Survey }
+import ./weather { WeatherNumber }
 
 // The name and the weather are just as they were typed.
 pub data Draft { name: Text, weather: Text, rival: Skill, survey: Survey, is_foggy: Bool = false }

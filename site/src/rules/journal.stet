@@ -8,10 +8,10 @@ import ./search { Plan }
 import ./trim { Trim }
 import ./venue { Venue }
 import ./voyage { Voyage }
+import ./weather { WeatherNumber }
 
-pub const kinds_of_luck = 1_000_000_000
-
-pub type Luck = Int where 0 <= it < kinds_of_luck
+// Open Water's luck is also its weather number, which a copy of it has to be able to hold.
+pub type Luck = WeatherNumber
 
 // The rival's plans are written down too, since a whole race of them takes too long to think again.
 pub data Turn { rivals_plan: Plan, players_trim: Trim? }

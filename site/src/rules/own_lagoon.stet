@@ -8,13 +8,10 @@ import ./race { Race }
 import ./sea { Side }
 import ./search { Skill }
 import ./survey { Survey, bubble_of }
-import ./voyage { turns_to_sunset }
-import ./weather
+import ./weather { WeatherNumber }
 
 pub type Name = Text
   where 1 <= it.char_count() <= 24 and unicode.trim(it) == it and not it.has('\n')
-
-pub type WeatherNumber = Int where 0 <= it <= 999_999_999
 
 pub data OwnLagoon {
   name: Name,
@@ -57,7 +54,7 @@ pub fn OwnLagoon.race(self) -> Race? {
   }
 
   if fault_in(@survey) is not none { return none }
-  Race(@survey.sea(), weather.winds(@weather, turns_to_sunset), is_foggy: @is_foggy)
+  Race.at_start(@survey, @weather, is_foggy: @is_foggy)
 }
 
 // In fog, a race has the same start and all of the same winds.

@@ -3,9 +3,10 @@ import bytes { Bytes }
 import codec
 import crc
 import ./fault { fault_in }
-import ./own_lagoon { Name, OwnLagoon, WeatherNumber }
+import ./own_lagoon { Name, OwnLagoon }
 import ./search { Skill }
 import ./survey { Mark, Marks, Survey }
+import ./weather { WeatherNumber }
 
 // Each mark is its position in `Mark.all`, which makes a link a third as long.
 data Contents { name: Name, weather: WeatherNumber, rival: Skill, marks: List<u8> }

@@ -2,8 +2,12 @@
 import ./passage { Passage }
 import ./sea { Sea, Side }
 import ./search { Plan, Skill }
+import ./survey { Survey }
 import ./trim { Trim, allowed_trims, is_playable }
+import ./weather
 import ./wind { Wind }
+
+pub const turns_to_sunset = 18
 
 const forecast_places = 3
 
@@ -26,6 +30,11 @@ pub type Race {
 // The sun sets when the winds run out.
 pub fn Race.new(take sea: Sea, take winds: List<Wind>, is_foggy: Bool = false) -> Race {
   Race { sea, winds, is_foggy }
+}
+
+// A voyage and a lagoon of the player's own both begin like this.
+pub fn Race.at_start(survey: Survey, weather_number: Int, is_foggy: Bool = false) -> Race {
+  Race(survey.sea(), weather.winds(weather_number, turns_to_sunset), is_foggy: is_foggy)
 }
 
 // This turn's wind, and those that can be seen to follow it.

@@ -1,8 +1,9 @@
 // Where a race is sailed.
-import ./own_lagoon { OwnLagoon, WeatherNumber }
+import ./own_lagoon { OwnLagoon }
 import ./race { Race }
 import ./search { Skill }
 import ./voyage { Voyage }
+import ./weather { WeatherNumber }
 
 pub type Venue = voyage(Voyage) | own(OwnLagoon)
 

@@ -4,17 +4,15 @@ import ./race { Race }
 import ./search { Skill }
 import ./sketch { survey_from }
 import ./survey { Survey }
-import ./weather
+import ./weather { WeatherNumber }
 
-pub const turns_to_sunset = 18
-
-pub table Voyage | title: Str    | rival: Skill | weather_seed: Int | blurb: Str {
-  nursery        | "The Nursery" | :dozy        | 8                 | "A short run, with one rock to miss."
-  teeth          | "The Teeth"   | :keen        | 10                | "Scattered coral bites at a wide sail."
-  narrows        | "The Narrows" | :canny       | 6                 | "One gap, and you both want it."
-  atoll          | "The Atoll"   | :canny       | 12                | "Go round the ring, or raid it for foam."
-  crown          | "The Crown"   | :cunning     | 2                 | "The food lies behind a gate of reefs."
-  open_water     | "Open Water"  | :cunning     | 0                 | "New reefs and new weather every time."
+pub table Voyage | title: Str    | rival: Skill | fixed_weather: WeatherNumber? | blurb: Str {
+  nursery        | "The Nursery" | :dozy        | 8                             | "A short run, with one rock to miss."
+  teeth          | "The Teeth"   | :keen        | 10                            | "Scattered coral bites at a wide sail."
+  narrows        | "The Narrows" | :canny       | 6                             | "One gap, and you both want it."
+  atoll          | "The Atoll"   | :canny       | 12                            | "Go round the ring, or raid it for foam."
+  crown          | "The Crown"   | :cunning     | 2                             | "The food lies behind a gate of reefs."
+  open_water     | "Open Water"  | :cunning     | none                          | "New reefs and new weather every time."
 }
 
 const nursery: Str = embed "lagoons/nursery.txt"
@@ -39,12 +37,10 @@ pub fn Voyage.race(self, luck: Int) -> Race {
   // No luck brings more loose bubbles than the chart room allows in a copy.
   claim if self == :open_water { result.sea.loose.size <= 24 }
 
-  Race(@survey(luck).sea(), weather.winds(@weather_number(luck), turns_to_sunset))
+  Race.at_start(@survey(luck), @weather_number(luck))
 }
 
-pub fn Voyage.weather_number(self, luck: Int) -> Int {
-  if self == :open_water { luck } else { @weather_seed }
-}
+pub fn Voyage.weather_number(self, luck: Int) -> Int { @fixed_weather else luck }
 
 // Open water is last, and follows itself.
 pub fn Voyage.next(self) -> Voyage { Voyage.all.get(Int(self) + 1) else self }

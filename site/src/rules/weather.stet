@@ -3,6 +3,11 @@ import random { Rng }
 import ./hex { Heading }
 import ./wind { Force, Wind }
 
+pub const kinds_of_weather = 1_000_000_000
+
+// Each of these always brings the same winds.
+pub type WeatherNumber = Int where 0 <= it < kinds_of_weather
+
 const headwinds: List<Heading> = [:north_west, :west, :south_west]
 
 pub fn winds(seed: Int, count: Size) -> List<Wind> {
