@@ -49,8 +49,11 @@ pub fn all_cells() -> List<Cell> {
     if index_of(cell) is some(i) { result[i] == cell }
   }
 
-  List.filled_by(columns * rows, i => cell_at(i % columns, i / columns))
+  List.filled_by(columns * rows, i => cell_of(i))
 }
+
+// The cell at this position in `all_cells`.
+pub fn cell_of(index: Int) -> Cell { cell_at(index % columns, index / columns) }
 
 // A cell's position in `all_cells`.
 pub fn index_of(cell: Cell) -> Int? {

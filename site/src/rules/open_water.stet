@@ -15,7 +15,11 @@ const reef_chance = 0.09
 const foam_chance = 0.04
 
 // Kept races and wins hold only the luck, so each luck has to go on giving the same lagoon.
-pub fn survey(luck: Int) -> Survey { thinned(strewn(survey_from(bare_sketch), luck)) }
+pub fn survey(luck: Int) -> Survey {
+  claim result.cells_with(:loose_bubble).size <= 24
+
+  thinned(strewn(survey_from(bare_sketch), luck))
+}
 
 fn strewn(bare: Survey, luck: Int) -> Survey {
   var marks: List<Mark> = copy bare.marks
@@ -44,10 +48,11 @@ fn strewn(bare: Survey, luck: Int) -> Survey {
 fn thinned(foamy: Survey) -> Survey {
   claim if foamy.cells_with(:loose_bubble).size <= 24 { result == foamy }
 
+  foam = foamy.cells_with(:loose_bubble)
   var cleared = copy foamy, column = columns
   while cleared.cells_with(:loose_bubble).size > most_loose {
     column -= 1
-    for cell in foamy.cells_with(:loose_bubble) {
+    for cell in foam {
       if column_of(cell) == column { cleared = cleared.painted(cell, :water) }
     }
   }

@@ -34,6 +34,8 @@ pub fn Race.new(take sea: Sea, take winds: List<Wind>, is_foggy: Bool = false) -
 
 // A voyage and a lagoon of the player's own both begin like this.
 pub fn Race.at_start(survey: Survey, weather_number: Int, is_foggy: Bool = false) -> Race {
+  claim result.sea.loose == survey.cells_with(:loose_bubble)
+
   Race(survey.sea(), weather.winds(weather_number, turns_to_sunset), is_foggy: is_foggy)
 }
 

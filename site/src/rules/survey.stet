@@ -1,5 +1,5 @@
 // What each cell of a lagoon holds before its race begins.
-import ./chart { Chart, Ground, all_cells, columns, index_of, rows }
+import ./chart { Chart, Ground, cell_of, columns, index_of, rows }
 import ./hex { Cell }
 import ./raft { Raft }
 import ./sea { Sea, Side }
@@ -47,7 +47,16 @@ pub fn Survey.cells_with(self, mark: Mark) -> List<Cell> {
     result.has(cell) == (index_of(cell) is not none and @at(cell) == mark)
   }
 
-  all_cells().filter(cell => @at(cell) == mark)
+  var found = List<Cell>()
+  for index, held in @marks {
+    invariant every cell: Cell {
+      found.has(cell) == (index_of(cell) is some(i) and i < index and @marks[i] == mark)
+    }
+
+    if held == mark { found.push(cell_of(index)) }
+  }
+
+  found
 }
 
 pub fn Survey.chart(self) -> Chart { Chart(cell => @at(cell).ground) }
