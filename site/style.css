@@ -11,8 +11,12 @@
   --secondary: light-dark(#eef, #0f2b47);
   --accent: light-dark(#eef, #0f2b47);
   --muted: light-dark(#eef, #0f2b47);
+  --card-highlight: #17436b;
   --player: #cdb6ff;
   --rival: #ffc670;
+
+  /* These are the width and height in picture/layout.stet. */
+  --lagoon-shape: 24 / 12.4;
 }
 
 main {
@@ -42,6 +46,26 @@ button:active { scale: none }
   flex: 1;
   place-items: center;
   container-type: size;
+}
+
+/* The race's canvases, or the draft's, one over the other and as large as fits in their container. */
+.lagoon {
+  position: relative;
+  width: min(100cqw, 100cqh * var(--lagoon-shape));
+  aspect-ratio: var(--lagoon-shape);
+}
+
+.lagoon canvas {
+  position: absolute;
+  inset: 0;
+  width: 100%;
+  height: 100%;
+  touch-action: pinch-zoom;
+}
+
+/* On a tall screen they stand on end. */
+@media (orientation: portrait) {
+  .lagoon { --lagoon-shape: 12.4 / 24 }
 }
 
 main > header {

@@ -64,10 +64,10 @@ h2 {
   white-space: normal;
 }
 
-.brushes button:hover { background: #17436b }
+.brushes button:hover { background: var(--card-highlight) }
 
 .brushes button[aria-pressed="true"] {
-  background: #17436b;
+  background: var(--card-highlight);
   box-shadow: inset 0 0 0 2px var(--player);
 }
 

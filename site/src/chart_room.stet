@@ -9,7 +9,7 @@ import ./game
 import ./link
 import ./particulars { Particulars }
 import ./picture/marks
-import ./picture/pen { Pen }
+import ./picture/pen { paint_once }
 import ./rules/draft { Draft }
 import ./rules/survey { Mark }
 import ./shelf
@@ -73,7 +73,10 @@ pub view ChartRoom(on.close) {
           aria-pressed={if mark == drawing.brush { "true" } else { "false" }}
           on.click={drawing.choose_brush(mark)}
         >
-          <canvas aria-hidden="true" on.mount={await paint_sample(element, mark)}></canvas>
+          <canvas
+            aria-hidden="true"
+            on.mount={await paint_once(element, pen => marks.draw_sample(pen, mark))}
+          ></canvas>
           {mark.label}
         </button>
       }
@@ -110,10 +113,4 @@ pub view ChartRoom(on.close) {
       </button>
     </div>
   </dialog.Dialog>
-}
-
-fn paint_sample(canvas: HTMLCanvasElement, mark: Mark) {
-  // The canvas has no size until its dialog has opened.
-  _ = await Window.next_frame()
-  if Pen.on_blank(canvas) is some(pen) { marks.draw_sample(pen, mark) }
 }

@@ -39,7 +39,7 @@ li {
 }
 
 li:first-child {
-  background: #17436b;
+  background: var(--card-highlight);
   box-shadow: inset 0 0 0 1.5px #8fdcf5;
 }
 

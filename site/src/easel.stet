@@ -24,7 +24,7 @@ pub view Easel() {
   task end_old_stroke { input.end_stroke() }
 
   <div class="easel">
-    <div class="sheet">
+    <div class="lagoon">
       <canvas
         aria-hidden="true"
         on.mount={await scenery.keep_painted(element, () => @chart)}

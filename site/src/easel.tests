@@ -81,7 +81,7 @@ fn is_sandy(tab: BrowserTab, canvas: Str, column: Int, row: Int) -> Bool {
 test "a stroke shows as it's drawn, and becomes scenery when it ends" {
   set_time_limit(3m)
   tab = open_new_room()
-  scenery = css(".sheet canvas:first-child")
+  scenery = css(".easel canvas:first-child")
   tab.click("Shore")
   point(tab, 8, 4, canvas: easel())
   tab.pointer_down()

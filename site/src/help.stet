@@ -8,7 +8,7 @@ import ./lagoon_input
 import ./lessons { Lesson, lessons }
 import ./picture/guides { Guides }
 import ./picture/layout { origin }
-import ./picture/pen { Pen }
+import ./picture/pen { Pen, paint_once }
 import ./picture/scene { Scene }
 import ./picture/scenery
 import ./rules/passage { Leg }
@@ -29,7 +29,10 @@ pub view Help(on.close) {
     <div class="lessons">
       for lesson in lessons {
         <article>
-          <canvas aria-hidden="true" on.mount={await illustrate(element, lesson)}></canvas>
+          <canvas
+            aria-hidden="true"
+            on.mount={await paint_once(element, pen => illustrate(pen, lesson))}
+          ></canvas>
           <h3>{lesson.title}</h3>
           <p>{lesson.words}</p>
         </article>
@@ -65,12 +68,8 @@ pub view Help(on.close) {
   </dialog.Dialog>
 }
 
-fn illustrate(canvas: HTMLCanvasElement, lesson: Lesson) {
+fn illustrate(pen: Pen, lesson: Lesson) {
   passage = lesson.passage()
-
-  // The canvas has no size until its dialog has opened.
-  _ = await Window.next_frame()
-  pen = Pen.on_blank(canvas) else return
   guides = Guides { sea: passage.start, hand: Hand(), outlook: passage, time: 0.0 }
   pen.at(origin, size: 2.5, draw: () => {
     guides.draw_under_rafts(pen)

@@ -19,12 +19,12 @@
   white-space: normal;
 }
 
-.chart:hover { background: #17436b }
+.chart:hover { background: var(--card-highlight) }
 .chart[aria-current="true"] { box-shadow: 0 0 0 2px var(--player) }
 
 canvas {
   width: 100%;
-  aspect-ratio: 24 / 12.4;
+  aspect-ratio: var(--lagoon-shape);
   margin-bottom: 0.3rem;
   border-radius: 8px;
 }

@@ -7,7 +7,7 @@ import ./drawing
 import ./game
 import ./logbook
 import ./picture/marks
-import ./picture/pen { Pen }
+import ./picture/pen { Pen, paint_once }
 import ./picture/scenery
 import ./rules/draft { Draft }
 import ./rules/packed { pack }
@@ -34,7 +34,12 @@ pub view Voyages(on.chart, on.close) {
             on.close()
           }
         >
-          <canvas aria-hidden="true" on.mount={await paint_chart(element, voyage)}></canvas>
+          <canvas
+            aria-hidden="true"
+            on.mount={
+              await paint_once(element, pen => scenery.paint(pen, voyage.survey(0).chart()))
+            }
+          ></canvas>
           <strong>{voyage.title}</strong>
           <span class="rival">"Against {voyage.rival.name} {voyage.rival.snail}"</span>
           <small>{voyage.blurb}</small>
@@ -75,7 +80,7 @@ view Shelf(on.chart, on.close) {
           <canvas
             aria-hidden="true"
             key={pack(lagoon)}
-            on.mount={await paint_survey(element, lagoon.survey)}
+            on.mount={await paint_once(element, pen => paint_survey(pen, lagoon.survey))}
           ></canvas>
           <strong>{lagoon.name}</strong>
           <span class="rival">
@@ -108,16 +113,8 @@ view Record(turns: Int?) {
   }
 }
 
-fn paint_chart(canvas: HTMLCanvasElement, voyage: Voyage) {
-  // The canvas has no size until its dialog has opened.
-  _ = await Window.next_frame()
-  if Pen.on_blank(canvas) is some(pen) { scenery.paint(pen, voyage.survey(0).chart()) }
-}
-
 // Two of the player's lagoons may differ only in their bubbles, so this shows those too.
-fn paint_survey(canvas: HTMLCanvasElement, survey: Survey) {
-  _ = await Window.next_frame()
-  pen = Pen.on_blank(canvas) else return
+fn paint_survey(pen: Pen, survey: Survey) {
   scenery.paint(pen, survey.chart())
   marks.draw_survey(pen, survey)
 }

@@ -15,7 +15,17 @@ pub fn tint_of(side: Side) -> Tint {
   if side == :player { :violet } else { :amber }
 }
 
-pub fn draw_bubble(pen: Pen, at: Point, radius: F64, tint: Tint) {
+// A raft's bubbles overlap a little, so that they read as one shape.
+pub fn draw_rafts_bubble(pen: Pen, at: Point, side: Side) {
+  draw_bubble(pen, at, 0.52, tint_of(side))
+}
+
+// One that the player holds has that side's tint.
+pub fn draw_loose_bubble(pen: Pen, at: Point, tint: Tint = :clear) {
+  draw_bubble(pen, at, 0.36, tint)
+}
+
+fn draw_bubble(pen: Pen, at: Point, radius: F64, tint: Tint) {
   pen.at(at, size: radius, draw: () => {
     pen.glow(origin, 1.0, tint.middle, tint.edge)
     pen.stroke(tint.line, 0.06)

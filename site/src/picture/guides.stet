@@ -5,7 +5,7 @@ import ../hand { Hand }
 import ../rules/passage { Passage }
 import ../rules/sea { Sea, Side }
 import ../rules/wind { Sail }
-import ./creatures { draw_bubble, tint_of }
+import ./creatures { draw_loose_bubble, tint_of }
 import ./layout { Point, angle, center, lane_width }
 import ./pen { Pen }
 
@@ -89,12 +89,12 @@ fn Guides.draw_hand(self, pen: Pen) {
     pen.ring(
       center(held),
       0.48,
-      if trim is some(:pop(_)) { danger } else { "#e6d9ff" },
+      if trim is some(:pop(_)) { danger } else { tint_of(:player).line },
       0.05,
       is_dashed: true,
     )
     if trim is not some(:move(_, _)) {
-      draw_bubble(pen, center(@hand.aim else held), 0.36, :violet)
+      draw_loose_bubble(pen, center(@hand.aim else held), tint: tint_of(:player))
     }
   }
 

@@ -1,8 +1,9 @@
 // Draws what a survey has afloat, and the chart room's marks on it.
 import ../rules/chart { Chart, Ground, all_cells, cell_at }
 import ../rules/hex { Cell }
+import ../rules/sea { Side }
 import ../rules/survey { Mark, Survey }
-import ./creatures { draw_blue_button, draw_bubble, draw_snail }
+import ./creatures { draw_blue_button, draw_loose_bubble, draw_rafts_bubble, draw_snail, tint_of }
 import ./guides { danger }
 import ./layout { Point, center, origin }
 import ./pen { Pen }
@@ -17,14 +18,15 @@ fn draw_mark(pen: Pen, at: Point, mark: Mark) {
   match mark {
     :water | :reef | :shore => {}
     :food => draw_blue_button(pen, at, 0.0)
-    :loose_bubble => draw_bubble(pen, at, 0.36, :clear)
-    :players_bubble | :players_snail => draw_bubble(pen, at, 0.52, :violet)
-    :rivals_bubble | :rivals_snail => draw_bubble(pen, at, 0.52, :amber)
+    :loose_bubble => draw_loose_bubble(pen, at)
+    :players_bubble | :players_snail => draw_rafts_mark(pen, at, mark, :player)
+    :rivals_bubble | :rivals_snail => draw_rafts_mark(pen, at, mark, :rival)
   }
+}
 
-  if mark.is_snail() {
-    draw_snail(pen, at, if mark == :players_snail { :violet } else { :amber }, 0.0)
-  }
+fn draw_rafts_mark(pen: Pen, at: Point, mark: Mark, side: Side) {
+  draw_rafts_bubble(pen, at, side)
+  if mark.is_snail() { draw_snail(pen, at, tint_of(side), 0.0) }
 }
 
 table paint_for(ground: Ground) -> Str {

@@ -37,6 +37,13 @@ pub fn Pen.on_blank(canvas: HTMLCanvasElement) -> Pen? {
   Pen { context, screen }
 }
 
+// Paints a small picture that never changes.
+pub fn paint_once(canvas: HTMLCanvasElement, paint: fn(Pen)) {
+  // The canvas has no size until its dialog has opened.
+  _ = await Window.next_frame()
+  if Pen.on_blank(canvas) is some(pen) { paint(pen) }
+}
+
 // Calls `draw` with the origin moved to `point`.
 pub fn Pen.at(
   self,

@@ -3,7 +3,7 @@ import random
 import ../rules/passage { Leg }
 import ../rules/sea { Sea, Side }
 import ../rules/wind { Wind }
-import ./creatures { draw_blue_button, draw_bubble, draw_snail, tint_of }
+import ./creatures { draw_blue_button, draw_loose_bubble, draw_rafts_bubble, draw_snail, tint_of }
 import ./layout { Point, angle, center }
 import ./pen { Pen }
 import ./scenery { centers_of }
@@ -14,7 +14,7 @@ pub data Scene { leg: Leg, progress: F64 = 1.0, wind: Wind?, time: F64 }
 
 pub fn Scene.draw(self, pen: Pen) {
   for food in centers_of(@sea().chart, :food) { draw_blue_button(pen, food, @time) }
-  for bubble in @sea().loose { draw_bubble(pen, @bobbing(center(bubble)), 0.36, :clear) }
+  for bubble in @sea().loose { draw_loose_bubble(pen, @bobbing(center(bubble))) }
   for side in Side.all { @draw_raft(pen, side) }
   if @wind is some(wind) { @draw_streaks(pen, wind) }
 }
@@ -35,7 +35,7 @@ fn Scene.draw_raft(self, pen: Pen, side: Side) {
   pen.at(from.toward(to, surge(@progress)), () => {
     pen.circles(offsets.map(offset => offset.along(1.1, 0.17)), 0.54)
     pen.fill("#02142a55")
-    for offset in offsets { draw_bubble(pen, offset, 0.52, tint_of(side)) }
+    for offset in offsets { draw_rafts_bubble(pen, offset, side) }
     draw_snail(pen, offsets[0], tint_of(side), @time + F64(Int(side)) * 2.0)
   })
 }
