@@ -60,7 +60,7 @@ pub view ChartRoom(on.close) {
       <button class="ghost" disabled={not drawing.can_undo} on.click={drawing.undo()}>
         <Icon name={icons.undo_2}/><span class="roomy">"Undo"</span>
       </button>
-      <button class="ghost" on.click={drawing.replace(Draft.of(game.start()))}>
+      <button class="ghost" on.click={drawing.replace(Draft.of(game.starting_lagoon()))}>
         "Copy this race"
       </button>
       <button class="ghost" on.click={on.close()}>"Close"</button>

@@ -7,9 +7,9 @@ import ./rules/survey { Mark, Survey }
 import ./rules/venue { Venue }
 
 // What Undo would bring back. A stroke has only cells, so that a name typed since then stays.
-type Step = stroke(Survey) | replacement(Draft)
+type UndoEntry = stroke(Survey) | replacement(Draft)
 
-var steps = List<Step>()
+var undo_entries = List<UndoEntry>()
 
 // The cells as they were when the stroke that's being drawn began.
 pub var stroke_start: Survey? = none
@@ -20,22 +20,22 @@ live kept = storage.slot(
   "draft",
   Draft.of(Venue.voyage(:nursery).charted(0)),
   shows_notice: false,
-  on.outside_change: forget_steps(),
+  on.outside_change: forget_undo_entries(),
 )
 
 pub live draft = @kept.value
 pub live finding = @draft.first_fault()
 pub live lagoon = @draft.lagoon()
 pub live is_unkept = @kept.has_failed
-pub live can_undo = not @steps.is_empty()
+pub live can_undo = not @undo_entries.is_empty()
 
 // Undo mustn't erase what another tab has drawn.
-fn forget_steps() {
-  @steps = []
+fn forget_undo_entries() {
+  @undo_entries = []
   @stroke_start = none
 }
 
-fn show(survey: Survey) {
+fn store_cells(survey: Survey) {
   if survey != @draft.survey { @kept.set(Draft { ..@draft, survey }) }
 }
 
@@ -72,27 +72,27 @@ pub fn paint(cells: [Cell]) {
     }
   }
 
-  show(survey)
+  store_cells(survey)
 }
 
 pub fn end_stroke() {
   start = @stroke_start.take() else return
-  if start != @draft.survey { @steps.push(:stroke(start)) }
+  if start != @draft.survey { @undo_entries.push(:stroke(start)) }
 }
 
-pub fn cancel_stroke() { show(@stroke_start.take() else return) }
+pub fn cancel_stroke() { store_cells(@stroke_start.take() else return) }
 
 pub fn replace(with_draft: Draft) {
   end_stroke()
   if with_draft == @draft { return }
-  @steps.push(:replacement(@draft))
+  @undo_entries.push(:replacement(@draft))
   @kept.set(with_draft)
 }
 
 pub fn undo() {
   end_stroke()
-  match @steps.pop() else return {
-    :stroke(survey) => show(survey)
+  match @undo_entries.pop() else return {
+    :stroke(survey) => store_cells(survey)
     :replacement(earlier) => @kept.set(earlier)
   }
 }

@@ -126,7 +126,8 @@ pub fn sail(trim: Trim?) {
   @hand = Hand()
 }
 
-pub fn start() -> OwnLagoon { @venue.charted(@journal.luck) }
+// The lagoon as it was when this race began.
+pub fn starting_lagoon() -> OwnLagoon { @venue.charted(@journal.luck) }
 
 pub fn undo() { go_to(@journal.undone() else return) }
 

@@ -302,7 +302,7 @@ pub fn title(tab: BrowserTab) -> Text {
   only
 }
 
-// The three winds in a list, as in "Breeze To the east".
+// Each wind in a list, as in "Breeze To the east". For a forecast with fog in it, use `forecast`.
 pub fn winds_in(tab: BrowserTab, list: Str) -> List<Text> {
   forces = tab.texts(css("[aria-label='{list}'] strong"))
   List.filled_by(forces.size, i => {

@@ -54,7 +54,7 @@ test "a trim that's only lined up isn't kept" {
   expect tab.screen() == third_turn
 }
 
-type Step = trim | undo | restart | choose
+type Deed = trim | undo | restart | choose
 
 // The race as the player finds it, once the rival has trimmed.
 fn after_rival(take race: Race, voyage: Voyage) -> Race {
@@ -67,14 +67,14 @@ test "whatever the player does, a page that's reloaded goes on like one that nev
   var rng = random.new(each(1, 2))
   (reloaded, untouched) = (open_game(), open_game(browser: "another"))
   tabs = [reloaded, untouched]
-  var steps = List.filled(6, Step.trim) + [Step.undo, :undo, :restart, :choose]
-  rng.shuffle(edit steps)
+  var deeds = List.filled(6, Deed.trim) + [Deed.undo, :undo, :restart, :choose]
+  rng.shuffle(edit deeds)
 
   // The turns so far, from which to pick trims that are allowed.
   var voyage = Voyage.nursery
   var turns: List<Race> = [after_rival(voyage.race(0), voyage)]
-  for step in [Step.trim] + steps {
-    match step {
+  for deed in [Deed.trim] + deeds {
+    match deed {
       :trim => {
         var race = copy turns[turns.size - 1]
         trim = rng.choice(allowed_trims(race.sea, :player)) else panic("the player has room")

@@ -74,4 +74,4 @@ pub fn Chart.distance_to_food(self, cell: Cell) -> Int {
   @distances[index]
 }
 
-pub fn Chart.has_way(self, cell: Cell) -> Bool { @distance_to_food(cell) < unreachable }
+pub fn Chart.can_reach_food(self, cell: Cell) -> Bool { @distance_to_food(cell) < unreachable }

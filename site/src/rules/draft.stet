@@ -28,7 +28,10 @@ pub fn Draft.weather_number(self) -> WeatherNumber? {
 }
 
 pub fn Draft.first_fault(self) -> Finding? {
-  if @trimmed_name() is none or @weather_number() is none { return Finding { fault: :unnamed } }
+  if @trimmed_name() is none or @weather_number() is none {
+    return Finding { fault: :bad_name_or_weather }
+  }
+
   fault_in(@survey)
 }
 

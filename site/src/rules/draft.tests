@@ -32,5 +32,6 @@ test "a bad name or weather number is the first fault" {
     draft.weather = each("", "1000000000", "-1", "+1", "1.5", "1e3", "9".repeat(30))
   }
 
-  expect draft.first_fault() == Finding { fault: Fault.unnamed } and draft.lagoon() is none
+  expect draft.first_fault() == Finding { fault: Fault.bad_name_or_weather }
+    and draft.lagoon() is none
 }

@@ -9,15 +9,15 @@ import ./trim { full_raft }
 const food_columns = 6
 pub const most_loose = 24
 
-pub table Fault | words: Str {
-  unnamed       | "It needs a name and a weather number."
-  no_food       | "There's no food."
-  early_food    | "Food belongs in the last six columns."
-  stray_bubble  | "Every bubble of a raft must join its snail."
-  large_raft    | "A raft starts with six bubbles at most."
-  much_foam     | "There can be 24 loose bubbles at most."
-  touching_foam | "A loose bubble can't start against a raft."
-  no_way        | "Each snail needs a way to the food."
+pub table Fault       | words: Str {
+  bad_name_or_weather | "It needs a name and a weather number."
+  no_food             | "There's no food."
+  early_food          | "Food belongs in the last six columns."
+  stray_bubble        | "Every bubble of a raft must join its snail."
+  large_raft          | "A raft starts with six bubbles at most."
+  much_foam           | "There can be 24 loose bubbles at most."
+  touching_foam       | "A loose bubble can't start against a raft."
+  no_way              | "Each snail needs a way to the food."
 }
 
 // A fault, and the cells to blame for it.
@@ -41,7 +41,8 @@ pub fn fault_in(survey: Survey) -> Finding? {
   touching = sea.loose.filter(cell => sea.player.touches(cell) or sea.rival.touches(cell))
   if not touching.is_empty() { return Finding { fault: :touching_foam, cells: touching } }
 
-  cut_off = [sea.player.snail(), sea.rival.snail()].filter(cell => not sea.chart.has_way(cell))
+  cut_off =
+    [sea.player.snail(), sea.rival.snail()].filter(cell => not sea.chart.can_reach_food(cell))
   if not cut_off.is_empty() { return Finding { fault: :no_way, cells: cut_off } }
   none
 }

@@ -33,7 +33,7 @@ pub fn OwnLagoon.race(self) -> Race? {
   claim if result is some(race) {
     every side: Side {
       race.sea.raft(side).size() <= 6
-        and race.sea.chart.has_way(race.sea.raft(side).snail())
+        and race.sea.chart.can_reach_food(race.sea.raft(side).snail())
         and every bubble in race.sea.loose { not race.sea.raft(side).touches(bubble) }
     }
   }

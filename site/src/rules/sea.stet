@@ -189,7 +189,7 @@ fn Sea.foam(self, side: Side) -> List<Cell> {
 }
 
 // Whether its snail is free, and the other raft is clear of all that could go with it.
-pub spec fn Sea.has_way(self, side: Side, heading: Heading) -> Bool {
+pub spec fn Sea.has_clear_step(self, side: Side, heading: Heading) -> Bool {
   not is_snagged(@chart, @foam(side), @raft(side).snail(), heading)
     and every bubble in @foam(side) { not @raft(side.other()).has(bubble.toward(heading)) }
 }
@@ -240,9 +240,9 @@ pub fn Sea.step(edit self, side: Side, heading: Heading) -> Step {
   }
 
   // In clear water a raft doesn't run aground, and once it has gone, the other can follow.
-  claim if old @has_way(side, heading) { result == :moved }
+  claim if old @has_clear_step(side, heading) { result == :moved }
   claim if not old @is_jammed(heading) {
-    result == :blocked or (result == :moved and @has_way(side.other(), heading))
+    result == :blocked or (result == :moved and @has_clear_step(side.other(), heading))
   }
 
   spec start = self
