@@ -1,278 +1,282 @@
 # Rafts of Bubbles
 
-A turn-based race between two violet sea snails, drawn on a canvas. Reshape your raft to catch the
-wind, shove your rival, steal the bubbles that the reefs pinch off, and get to the food first. There
-are five charted voyages, open water that's new each time, four rivals, and a chart room in which to
-draw lagoons of your own.
+Rafts of Bubbles is a puzzle game that you play in a browser, against the computer. You are a sea snail
+that drifts under a raft of bubbles, and you're racing another snail across a lagoon to a patch of food.
+You can't swim. All that you can do is change your raft's shape, one bubble a turn, so that the wind
+takes you where you want to go.
 
-It's written in Stet, whose pages are experimental. It has been tried only in Chromium.
+A **voyage** is one of the six races that come with the game, each with its own lagoon and rival. Five
+are the same every time, and the sixth, Open Water, is always new. You can also draw lagoons of your
+own in the **chart room**, and send them to friends.
 
-    stet run --watch    # serves it at http://127.0.0.1:8080
-    stet test           # needs Node 22.15 or later, and Chromium
-    stet prove
+## Starting the game
 
-## Playing
+You need Stet, and Node 22.15 or later. Run this in the project's folder, and then open
+http://127.0.0.1:8080 in a browser.
 
-Each turn the rival changes one bubble on its raft's rim, you change one on yours, and the wind
-blows. Click a ring to **add** a bubble. Click or drag one of your own to **move** it, or click it
-twice to **pop** it. Pointing shows where both rafts would end up. With a finger, the first tap shows
-that and the second confirms it, and of several fingers only the latest counts. The arrow keys and Enter
-work too, and U undoes a turn. The line below the lagoon counts the bubbles that you'd lose or collect,
-by the trim or by the wind. From the second turn on, "As you are" says what the wind would do with no
-trim, whatever you have lined up, and it stays while you hold a bubble.
+    stet run --watch
 
-- **Sail.** A gale pushes a raft a cell for each lane of wind that it covers. A breeze gives one cell
-  fewer, and light air two fewer. A sail is counted once, as the gust begins, whatever the raft loses or
-  collects on the way. Each five winds have one gale, two breezes and two light airs, and the fifth
-  blows away from the food.
-- **Rudder.** With at least two more lanes on one side of the snail than on the other, the first step
-  veers to that side.
-- **Reefs** and the shore pinch off the bubbles that hit them, and any that hung from those. A raft
-  runs aground if the snail itself is held up.
-- **Loose bubbles** stay put, and join a raft that touches them when it trims, steps or comes to rest.
-  Coming to rest doesn't collect one that was pinched off in the same turn, and the rival gets a piece
-  that both come to rest against.
-- **Shoves.** A raft with more bubbles pushes the other along, and otherwise it's blocked. A veering
-  raft tries its own step before it's shoved. The rival gets a cell that both are heading for. You can
-  only add bubbles while you have fewer than six.
-- **Hooks.** Two rafts are hooked for a heading when each is in the way of the other's step that way,
-  counting the loose bubbles that the step would take along. If both have a step that way at the same
-  moment, both take it, whatever their sizes. If only one has, and it has more bubbles, it shoves, and
-  both go one cell. Otherwise it's blocked. As with any shove, the other raft first tries any step
-  that it has another way. Loose bubbles come along, and the rival gets a piece that both touch.
-- **Jams.** If a reef or the shore would hold up any bubble of either hooked raft, even through loose
-  ones, they don't take that step together. Each tries it alone, by the rules for reefs and shoves.
-- **The finish.** The wind drops once a snail is on the food. A step that the other takes at the same
-  moment still counts, so two can tie. After 18 turns the nearer snail wins.
-- **The deeper rivals** weigh your answers to only their six most promising trims, so they can lose in a
-  turn when another would have stopped you.
-- You can't pass, unless you have no change to make.
+Stet's pages are experimental, and this one has been tried only in Chromium.
 
-A pinch only zooms. In a race, a finger that's dragged while another is on the screen makes no trim. In the
-chart room a second finger, wherever it lands, takes back what the first has painted, and nothing more is
-painted until all have lifted. The draft and its Undo are then as they were.
+## Playing a race
 
-When a press opens or closes a dialog, the chart room or the result card, or dismisses a notice, a second
-press on the same spot does nothing. That's within 24 pixels and 500 ms of where and when the first was let
-go, for a mouse and a finger alike. The time is longer only while the page is too busy to respond.
-Pressing a bubble, a ring or Undo twice still counts twice.
+In each turn your rival changes one bubble on its raft, you change one on yours, and then the wind
+blows. Such a change is called a **trim**, and there are three kinds.
 
-The browser keeps your quickest win on each voyage, with or without Undo, from the moment that you make
-the winning trim. If its storage is full, a notice says so, which can cover Undo until it's dismissed.
+- To **add** a bubble, click one of the rings round your raft.
+- To **move** a bubble, drag it to a ring, or click it and then the ring.
+- To **pop** a bubble, click it twice.
 
-On any screen from 360 by 640 or 640 by 360 upward:
+Before you click, pointing shows where both rafts would end up. On a touch screen, the first tap shows
+that and a second confirms it. You can also aim with the arrow keys, and press Enter in place of a
+click. Escape or the right button puts back a bubble that you've picked up, and Undo or U takes back
+a turn.
 
-- Both lines below the lagoon are whole, with no scrolling, and the lagoon doesn't move as they change.
-  Lines that are too long for their room are set in smaller type.
-- The result card leaves the food, "The race is over." and Undo clear.
-- All of the chart room is in view, with no scrolling.
-- Every button that you can see takes a press anywhere on it, unless a dialog or a notice is over it.
+### Your first turn
 
-## Leaving and coming back
+In a new browser, with a mouse and a window that's wider than it is tall, the first turn goes like this.
 
-- **The browser keeps the race,** and the page opens where you left it, with every turn to undo. A trim
-  counts from the moment that you make it, and so does an Undo. If you leave during a gust, you come back
-  to the end of it. A trim that's only lined up isn't kept.
-- **A finished race isn't kept,** from the moment of its last trim, unless you undo that. With no race
-  kept, the page opens at the first voyage that you haven't won. If that's open water, it's kept at once.
-- **A kept race is dropped whole** if it's damaged, or has a trim that the rules don't allow. Your wins
-  stay. The rival's trims are checked against the rules but aren't thought out again, which would be
-  slow. So someone who also forges the checksum can give it another trim that's allowed.
-- **If the browser can't store a race,** you can still play, and no older position is kept in its place.
-- **"Leave this race?"** is asked by Restart, by choosing any voyage or lagoon, by "Sail it" and by a
-  link, while the race has a trim of yours that isn't undone, and isn't over. It's over from the moment
-  of its last trim. "Keep sailing" is the default, and it and Escape go back to the race as it was.
-- **Two tabs** each go on with their own race. The one in which you last began a race, trimmed or undid
-  is kept, and opening or reloading a tab gives you that one. A tab doesn't ask before it replaces the
-  race that another has kept.
+1. The page opens at "The Nursery · turn 1 of 18". Your raft is the violet one at the lower left, and
+   the food is the green patch on the right. Under "You" it says "15 to go · 3 bubbles".
+2. Your rival, in the amber raft, goes first. The page says "Mauve tried 6 shapes and moved a bubble."
+3. The forecast above the lagoon begins with "Now Breeze", and its arrow points at the food. It says
+   "2 wide → 1 cell", because your raft covers two rows, which is enough for a breeze to push it one cell.
+4. Point at the ring that's just below your snail and to its right. The forecast changes to
+   "3 wide → 2 cells", and the line below the lagoon says "Add it, and you sail 2 cells."
+5. Click the ring. Both rafts sail, and turn 2 begins with you at "13 to go · 4 bubbles".
+
+Go on widening your raft for winds that blow toward the food, and narrow it for those that don't. When
+you've won, "Next voyage" leads on. You can also choose any race from "Voyages".
+
+## The main rules
+
+- **Winning.** The first snail on the food wins. If neither is there when the sun sets after turn 18,
+  the nearer one wins. Two that arrive together, or end equally near, tie.
+- **Rafts.** A raft is a snail's bubble and all those that are connected to it. It moves as one rigid
+  shape, a whole cell at a time, and never overlaps the other.
+- **Trims.** You have to trim in every turn, unless you have no trim to make. You can move or pop any
+  bubble on the rim but your snail's own, and you can add one only while you have fewer than six.
+- **The wind.** The forecast shows this turn's wind and the next two, and your rival sees just what you
+  do. Each five winds have one gale, two breezes and two light airs, and the fifth blows away from the food.
+- **The sail.** A lane is a line of cells that runs with the wind. A gale pushes a raft one cell for each
+  lane that it covers. A breeze pushes it one cell fewer, and light air two fewer.
+- **The rudder.** If a raft has at least two more lanes on one side of its snail than on the other, its
+  first step veers to that side.
+- **Reefs.** Reefs and the shore pinch off the bubbles that hit them, and any that hung from those. If
+  the snail itself is held up, the raft runs aground.
+- **Loose bubbles.** These stay where they are until a raft touches them, as it trims, steps or comes to
+  rest. They then join it, which is how a raft grows beyond six.
+- **Shoves.** A raft that runs into the other pushes it along if it has more bubbles, and is otherwise
+  blocked.
+- **Wins.** The browser keeps your quickest win on each voyage, with or without Undo.
+
+There are four rivals. From the weakest to the strongest, they are dozy Mauve, keen Lilac, canny Indigo
+and cunning Tyrian.
 
 ## The chart room
 
-It's reached from Voyages, and shows your draft, which is The Nursery at first. The browser keeps one
-draft, which all of its tabs share. Nothing that you draw, save, delete or open changes a race that's
-under way, unless you agree to leave it.
+Open the chart room from Voyages. It shows your **draft**, which is The Nursery at first, and which the
+browser keeps. Nothing that you do there changes a race that's under way, unless you agree to leave it.
 
-- **Painting.** Choose a brush, and click or drag with a mouse or a finger. Or aim with the arrow keys
-  and paint with Enter or Space, which you can hold for a stroke. 1 to 9 choose a brush, and U undoes. A
-  cell holds one thing, and nothing paints over a snail. A snail's brush moves that snail and leaves
-  water. Dragging it changes none of the cells that it only passes over.
-- **"Copy this race"** replaces the draft with the race's start, name, weather, fog and rival. An
-  unchanged copy of any voyage has no fault, and is the same race. So Open Water never has more than 24
-  loose bubbles: if more are strewn, the easternmost columns of them are cleared. A race that was kept in
-  such a lagoon before that rule goes on without them, or is dropped if one of its trims isn't allowed.
-- **Undo** takes back a whole stroke or copy. "Edit" on a saved lagoon is a copy, so it replaces the draft
-  without asking, and Undo brings that back. Ticking "Fog" is no step for Undo, and undoing a stroke leaves
-  the name, weather, fog and rival alone. A reload, or another tab's change to the draft, leaves nothing
-  to undo.
-- **A name** is one line of 1 to 24 characters once it's trimmed. Those are Unicode code points, so an
-  emoji that's made of several counts as several. **A weather number** is 0 to 999999999, in digits
-  alone, and always gives the same winds.
-- **Fog** belongs to a lagoon, as its weather does. It's off at first, and the six voyages never have it.
-  In fog the forecast has only this turn's wind, and the room only the first. "Next" and "Then" say
-  "Fog", up to sunset. The winds, and what they do to the rafts, are the same as without it. The rival is
-  in the fog too, so it plans by this turn's wind alone, and knows as you do whether the turn is the last.
-  With no next turn to look into, Tyrian plays there as Indigo does. You can still see the next wind by
-  sailing a turn and undoing it. Anything that was kept or linked before there was fog has none.
-- **Faults.** No lagoon with a fault can be raced, whether it's drawn, stored or linked. The room gives
-  the first of these, and disables "Sail it", "Save" and "Copy link".
+- **Painting.** Choose a brush, and click or drag with a mouse or a finger. You can also aim with the
+  arrow keys and paint with Enter or Space, which you can hold for a stroke. The keys 1 to 9 choose a brush.
+- **Copying.** "Copy this race" replaces the draft with the start of the race that you're in, and with its
+  name, weather, fog and rival. Undo or U takes back a whole stroke or copy.
+- **The name, rival and weather.** A name is one line of 1 to 24 characters. A weather number is from 0
+  to 999999999, and always brings the same winds.
+- **Fog.** In a lagoon with fog, you and your rival see only this turn's wind. The winds themselves, and
+  what they do to the rafts, are the same. Fog is off at first, and the voyages never have it.
+- **Sailing.** "Sail it" starts a race in its own copy of the lagoon, which is kept like any other race.
+  Its result card offers "Chart room" in place of "Next voyage".
+- **The shelf.** "Save" puts the lagoon on your shelf in Voyages, which holds 12. Deleting one asks first.
+  So does saving under a name that's there, which replaces that lagoon, even on a full shelf.
+- **Links.** "Copy link" gives you an address that gives everyone exactly the same race. The whole lagoon
+  comes after its `#`, so no server sees it.
 
-  | Fault | Cells that are marked |
-  |-|-|
-  | It needs a name and a weather number. | None |
-  | There's no food. | None |
-  | Food belongs in the last six columns. | The food that's further west |
-  | Every bubble of a raft must join its snail. | Those that don't, through their own side's bubbles |
-  | A raft starts with six bubbles at most. | All of that raft, whose snail counts too |
-  | There can be 24 loose bubbles at most. | All of them |
-  | A loose bubble can't start against a raft. | Those that touch one |
-  | Each snail needs a way to the food. | A snail that reefs and shore cut off |
+A lagoon with a **fault** can't be raced, whether it's drawn, stored or linked. The room gives the first
+of these that applies, and disables "Sail it", "Save" and "Copy link".
 
-- **Racing.** A race has its own copy of the lagoon, and is kept like any other. Its result card has
-  "Chart room" in place of "Next voyage". The rivals think longer about larger rafts, and where there's
-  much to collect. Tyrian has taken 18 seconds over a turn on a desktop, in a lagoon crowded with loose
-  bubbles, and that may not be the most.
-- **The shelf** holds 12 lagoons, which Voyages lists by the codes of their names' characters, as in
-  "Lagoon 10", "Lagoon 2", "Zed", "apple". Deleting asks first. So does saving under a name that's there,
-  which replaces that one, even on a full shelf. "Home" and "home" are two names.
-  The room says so if the browser can't store a lagoon, or the draft. A lagoon that's damaged is dropped
-  alone, and takes no place. Two tabs don't lose each other's saves.
-- **A win** belongs to those exact cells, weather, fog and rival, under any name, whenever you save them.
-  So a win on a voyage, or in open water, shows on an unchanged copy of it, and not on one in fog. A win in
-  a lagoon of your own, or from a link, never counts for a voyage.
-- **A link** holds the whole lagoon after its `#`, so no server sees it, and gives everyone exactly the
-  same race. Opening one leaves your draft and shelf alone, and takes it out of the address at once, so
-  a reload doesn't open it again. If it's damaged or has a fault, the page says "This link doesn't hold a
-  lagoon." and opens as usual.
+| Fault | The cells that are marked |
+|-|-|
+| It needs a name and a weather number. | None |
+| There's no food. | None |
+| Food belongs in the last six columns. | The food that's further west |
+| Every bubble of a raft must join its snail. | Those that don't, through their own side's bubbles |
+| A raft starts with six bubbles at most. | All of that raft, whose snail counts too |
+| There can be 24 loose bubbles at most. | All of them |
+| A loose bubble can't start against a raft. | Those that touch one |
+| Each snail needs a way to the food. | A snail that reefs and shore cut off |
 
-## What's proved
+## Finer points
 
-These hold whenever the code gives an answer, and nothing is proved about crashes. The proofs are mostly of
-the game's rules. It's only tested that the page applies them to the race that's on the screen and the trim
-that you chose, and that it shows the result.
+### When the wind blows
 
-- **Bubbles.** No two share a cell, and none is on a reef or the shore. Every bubble of a raft is
-  connected to its snail. No step or gust changes how many there are, and nor does moving one.
-- **A trim** adds, moves or pops just one bubble, and the raft is then all that's connected to its
-  snail. It never takes a snail's own bubble or one from outside the raft, or adds to a raft of six or
-  more. The list of trims, from which the rings and the rival's choices come, has exactly those that
-  are allowed. The rest of what's allowed, such as which bubbles are on the rim, is only tested.
-- **A course,** the steps that a wind gives a raft, has one for each lane that the raft spans, less one
-  in a breeze and two in light air. The first veers exactly when one side has at least two more lanes,
-  and to that side. The rest go with the wind.
-- **A step.** When a raft steps alone, its bubbles go one cell the same way, and the other raft stays
-  as it is. It runs aground exactly when its snail is snagged, which means held up by a reef or the
-  shore. If it moves, its snagged bubbles are left loose, and any other bubble goes if it touches one
-  that goes. With none snagged, nothing is left behind. A step that's refused changes nothing. Which
-  bubbles count as snagged, and when the other raft blocks a step, are only tested.
-- **A shared step.** All of both rafts' bubbles go one cell the same way. Each keeps its own and gains
-  only loose ones. Two rafts that have a step the same way at the same moment both take it, unless
-  they're jammed.
-- **A shove** moves the other raft one cell, and a raft that's no bigger never shoves. One that a
-  bigger raft tries moves both, unless they're jammed or a snail is feeding. When it tries, and what
-  counts as a jam, are only tested.
-- **A gust** gives the rafts the steps of their courses in order, and all of them unless a snail
-  feeds. A snail ends no further away than its course and the shoves that it gets, and there are no
-  more of those than steps in the other's course. After the moment in which a snail reaches the food,
-  nothing steps, shoves or is collected. The record that the page previews and plays has no gap from
-  start to end.
-- **Collecting** moves nothing, and takes every loose bubble that touches the raft, apart from some that
-  are set aside. That those are the ones pinched off in that turn is only tested.
-- **A race** takes a trim exactly when it isn't over, it's that snail's turn and the trim is allowed. A
-  snail can pass only if it has no trim to make. Nothing but the trims changes the sea before the wind
-  blows. The race ends when a snail feeds or the winds run out, and the nearer snail wins. Whether a
-  snail is on the food, and how far it is from it, are only tested.
-- **The rival** only plans trims that the race will take. The only winds that it's given are the forecast
-  of the race that it's asked about, and later winds make no difference to its plan. Its trim doesn't
-  change that forecast, and the winds then come as forecast.
-- **Fog.** A race is in fog, from start to end, exactly when its lagoon has fog, so never on a voyage.
-  Its forecast then has this turn's wind alone, and no later wind makes any difference to the rival's plan.
-  With or without fog, a lagoon has the same start and the same winds, and a trim in the same position leads
-  to the same gust.
-- **A kept race** is a journal of trims. The text that's written for an unfinished race reads back as
-  the same journal. Any text at all gives either nothing, or a journal that plays out to an unfinished
-  race, whose bubbles keep the rules above. Undo takes your last trim and the rival's answer out of a
-  journal, and nothing else. When the page stores and loads that text, and that damage to it is noticed,
-  are only tested.
-- **Leaving.** A race is under way exactly when you've played a turn and it isn't over. The code for
-  leaving such a race needs a yes from you. That Restart, Voyages, the chart room and links all use that
-  code, and what the question says, are only tested.
-- **Painting** a cell gives it the brush's mark, unless it has a snail. It changes no other cell, except
-  that a snail which moves leaves water. That each side still has one snail is checked every time.
-- **A lagoon of your own** can be raced exactly when no fault is found in its cells, and the page has no
-  way round that check. Such a lagoon has food painted, and only in the last six columns. Each raft starts
-  with all of its side's bubbles, and six at most. There are no more than 24 loose bubbles, and none
-  touches a raft. It's only tested that the race has its reefs, shore, food, snails and loose bubbles
-  where you painted them, that a snail which is cut off from the food is noticed, and that a good lagoon
-  has no fault. So are which fault comes first, and which cells are marked.
-- **Open Water** starts with 24 loose bubbles at most, whatever its luck, and none is cleared unless more
-  were strewn. That a copy of a voyage is the same race, and has no fault, is only tested.
-- **A link's text,** which is also what the shelf stores, reads back as the same name, cells, weather, fog
-  and rival if the lagoon has no fault. Any text at all gives either nothing, or a lagoon with no fault. Its
-  race has the same start and the same winds for everyone. Following a link stores nothing but the race.
-  That damage is noticed, that the text survives in an address, and that the page asks the lagoon's own
-  rival for its trims, are only tested.
-- **The shelf.** Deleting a lagoon needs a yes, and so does saving under a name that's there. It says that
-  it's full exactly when it has 12 and the name is new, and then stores nothing. It only reports a save
-  that the browser took. That it finds all of your lagoons, that saving or deleting one leaves the others
-  alone, and which one the question is about, are only tested.
-- **A win's signature,** the text that it's logged under, is never the same for lagoons that differ in a
-  cell, the weather, the fog or the rival. That wins are logged and looked up by it is only tested.
+- A sail is counted once, as the gust begins.
+- Coming to rest doesn't collect a bubble that was pinched off in the same turn.
+- The rival gets any cell or loose piece that both rafts would get at once.
+- A raft that has a step another way, as when it veers, tries that before it's shoved.
+- Two rafts are **hooked** if each is in the way of the other's step in one direction, counting the loose
+  bubbles that would come along. If both have that step at the same moment, both take it, whatever their
+  sizes. If only one has, it shoves both one cell or is blocked, as usual.
+- Hooked rafts are **jammed** if a reef or the shore would hold up any bubble of either, even through
+  loose ones. Each then tries the step alone.
+- The wind drops once a snail is on the food, but the other's step in that moment still counts.
 
-## What's only tested
+### The rivals
 
-site/src/rules/model.tests is a plain model of the game, which calls none of the program's rules. On
-random seas, with reefs, foam and food, the program is compared with it for:
+- Indigo and Tyrian weigh your answers to only their six most promising trims, so they can miss a block.
+- They think longer about larger rafts and more loose bubbles. Tyrian has taken 18 seconds over a turn,
+  and that may not be the most.
+- In fog the rival still knows whether a turn is the last, and Tyrian plays as Indigo does.
 
-- Every moment of a gust: what's snagged, blocked, pinched off and collected, when a shove is tried,
-  that only hooked rafts go as a pair, what happens in a jam, and who gets which loose bubbles.
-- Which trims are allowed, the distance to the food, and whole races of random trims, with their 18
-  turns.
-- The losses, gains and tracks that the page is given to show.
-- That the keen rival takes a win in this turn's wind, and else stops yours if it can, supposing that
-  you don't trim. That includes a win at sunset, and a turn in fog.
+### Leaving and coming back
 
-site/src/rules/fault.tests has a plain model of the faults, with which 600 random lagoons are compared for
-their first fault and its cells.
+- The browser keeps your race, and the page opens where you left it, with every turn to undo. With no race
+  kept, it opens at the first voyage that you haven't won. If that's Open Water, it's kept at once.
+- A trim counts from the moment that you make it, even one that wins or ends the race, and so does an Undo.
+  If you leave during a gust, you come back to its end. A trim that's only lined up isn't kept, and nor is a
+  finished race, unless you undo its last trim.
+- While a race has a trim of yours and isn't over, Restart, "Sail it", a link and choosing any race ask
+  "Leave this race?" The default is "Keep sailing", and it and Escape leave the race as it was.
+- Each tab goes on with its own race. The one in which you last began, trimmed or undid is kept, without a
+  question, and a new or reloaded tab gets that one. Tabs share the draft, and don't lose each other's saves.
+- If storage is full, you can still play, and no older position is kept instead. The room says if it can't
+  store the draft or a lagoon. For a win a notice says so, which can cover Undo until it's dismissed.
+- A kept race is dropped whole if it's damaged or has a trim that isn't allowed, and your wins stay. The
+  rival's trims aren't thought out again, so a forger can give it other legal ones. A damaged lagoon on
+  the shelf is dropped alone, and takes no place.
+- All that earlier versions kept or linked still opens, with no fog unless you chose it. An Open Water race
+  with over 24 loose bubbles loses the extra ones, and is dropped if a trim is then no longer allowed.
 
-These have tests of their own:
+### Lagoons of your own
 
-- That the deeper rivals take a win, block, and see your answer, and that the cunning one prefers a
-  sooner win, in a few positions. The dozy one may miss any of those.
-- That each charted voyage can be won, that open water is new and can be crossed, and the mix of winds.
-  That about 200 open waters are as they first were, and that those which lose foam stay even-handed.
-- That the bubbles which you're told you'd lose and collect add up to your raft's new size.
-- The page: that it shows the race's forecast in every turn of one race, its figures and sentences,
-  where it draws your raft and its preview, a win, a loss and a tie, the logbook, and play by mouse,
-  keys and one or two fingers.
-- That 32 ways of pinching leave the race, the draft and its Undo alone. That a second press does nothing
-  after the buttons that open or close something, by mouse and finger, at three screen sizes.
-- That a journal gives the race that was played, and that a page which is reloaded after each of some
-  random steps goes on like one that isn't. Also two tabs, full storage, and stored text that's cut
-  short, altered or junk.
-- The chart room: painting by mouse, finger and keys, Undo, names and weather numbers, and that a copy of
-  any voyage is the same race. That random lagoons with no fault can be raced to their end.
-- The shelf and links, with two tabs, two browsers, full storage and damaged text. That a race and a win
-  from before the chart room still open, and that one link is still made and opened as it first was.
-- Fog: the forecast up to sunset, the room's checkbox, copies and Undo, the shelf, links and wins. That the
-  rival doesn't take fog for sunset. That a race, a draft, a saved lagoon, wins and a link from before fog
-  still open, with text that the version before wrote.
-- The two lines, the result card, the lagoon's place and the chart room, at about sixty screen sizes, with
-  and without a touch screen. That nothing lies over a button at those sizes, and that none moves while
-  it's held.
+- A cell holds one thing, and nothing paints over a snail. A snail's brush moves that snail and leaves
+  water, without changing the cells that it's dragged over.
+- "Edit" on a saved lagoon is a copy too, so it replaces the draft without asking. Undo brings back the name,
+  weather, fog and rival only for a copy. A reload, or another tab's change, leaves nothing to undo.
+- An unchanged copy of any voyage has no fault, and is the same race. So if Open Water is strewn with over
+  24 loose bubbles, their easternmost columns are cleared.
+- A weather number has only digits. A name is trimmed, and counted in Unicode code points. "Home" and "home"
+  are two names, and the shelf is in order of those codes, as in "Lagoon 10", "Lagoon 2", "Zed", "apple".
+- In fog the room shows only the first wind, and the forecast's "Next" and "Then" say "Fog", up to sunset.
+  You can still see the next wind by sailing a turn and undoing it.
+- A win belongs to those exact cells, weather, fog and rival, under any name, whenever you save them. So a
+  voyage's win shows on an unchanged copy, but a win in your own or a linked lagoon never counts for a
+  voyage.
+- Opening a link leaves your draft and shelf alone, and clears it from the address, so a reload doesn't
+  open it again. If it's damaged or has a fault, the page says "This link doesn't hold a lagoon." and opens
+  as usual.
+
+### The screen and your presses
+
+- The first line below the lagoon counts the bubbles that you'd lose or collect, by trim or by wind. From
+  turn 2, the second says what the wind would do "As you are", whatever you hold or have lined up.
+- Of several fingers only the latest counts, and a pinch only zooms. In a race, a drag makes no trim while
+  another finger is down. In the chart room, a second finger anywhere takes back the stroke as if it had
+  never begun, and nothing is painted until all have lifted.
+- When a press opens or closes a dialog, the chart room or the result card, or dismisses a notice, a second
+  within 24 pixels and 500 ms of its release does nothing. That time is longer only while the page is too
+  busy to respond. Two presses on a bubble, a ring or Undo both count.
+- On any screen from 360 by 640 or 640 by 360 upward, the chart room and both lines are whole without
+  scrolling. Long lines get smaller type, so the lagoon doesn't move. The result card leaves the food, "The
+  race is over." and Undo clear. A button takes a press anywhere on it, unless a dialog or notice is over it.
+
+## What is proved
+
+`stet prove` proves these for every input, whenever the code gives an answer. It proves nothing about
+crashes, or about what the page shows. Where a sentence says "found", the finding is only tested.
+
+- **Bubbles.** No two share a cell, and none is on a reef or the shore. All of a raft is connected to its
+  snail. No step, gust or move changes how many there are.
+- **Trims.** A trim adds, moves or pops just one bubble, and the raft is then all that's connected to its
+  snail. It never takes a snail's own bubble or one from outside the raft, or adds to a raft of six or more.
+  The rings and the rival's choices come from a list of exactly the allowed trims.
+- **Sail and rudder.** A wind gives a raft a step for each lane that it spans, less one in a breeze and two
+  in light air. The first veers exactly when and where the rudder's rule says, and the rest go with the wind.
+- **Steps.** A raft moves rigidly by one cell, and a refused step changes nothing. Alone, it leaves the other
+  raft as it is, and runs aground exactly when its snail is found to be snagged. If it moves, its snagged
+  bubbles are left loose, any other goes if it touches one that goes, and with none snagged none is left. Two
+  rafts with the same step at once both take it unless they're found to be jammed. When they go as a pair,
+  each keeps its own bubbles and gains only loose ones.
+- **Shoves.** A shove moves the other raft one cell, and only a bigger raft shoves. When one tries, both
+  move, unless they're found to be jammed or a snail is feeding.
+- **Gusts.** The rafts get all of their steps, in order, until a snail feeds. After that nothing steps,
+  shoves or is collected. A snail goes no further than its steps and the shoves that it gets, which are no
+  more than the other's steps. Collecting moves nothing, and takes every touching bubble that isn't set
+  aside. The record of a gust has no gaps.
+- **Races.** A race takes a trim exactly when it isn't over, it's that snail's turn and the trim is allowed.
+  Only a snail with no trim can pass, and only the trims change the sea before the wind. It ends when a snail
+  is found on the food or the winds run out, and the one that's found nearer wins.
+- **Rivals.** A rival only plans trims that the race will take, and no wind beyond the forecast affects its
+  plan. Its trim doesn't change the forecast, and the winds then come as forecast.
+- **Fog.** A race has fog throughout exactly when its lagoon has, so never on a voyage, and its forecast then
+  has one wind. Fog changes neither the start, the winds nor the gust that a trim leads to.
+- **Kept races.** An unfinished race's text reads back as the same trims, and any text gives either nothing
+  or an unfinished race that keeps these rules. Undo removes only your last trim and the rival's answer. The
+  code for leaving a race needs a yes if you've played a turn and it isn't over.
+- **Painting.** A cell gets the brush's mark, unless it has a snail. No other cell changes, except that a
+  snail which moves leaves water.
+- **Faults.** A lagoon can be raced exactly when no fault is found in its cells, and the page has no way
+  round that check. It then has food painted, only in the last six columns. Each raft starts with all of its
+  side's bubbles, and six at most. There are 24 loose bubbles at most, and none touches a raft.
+- **Open Water.** It starts with 24 loose bubbles at most, and none is cleared unless more were strewn.
+- **Links.** The text for a link or the shelf reads back as the same lagoon, if that has no fault. Any text
+  gives either nothing or a lagoon with no fault, whose start and winds are the same for everyone. Following
+  a link stores nothing but the race.
+- **The shelf.** Deleting needs a yes, and so does saving under a name that's found there. It says that it's
+  full exactly when 12 are found and the name is new, and then stores nothing. It only reports a save that
+  the browser took.
+- **Wins.** Lagoons that differ in a cell, the weather, the fog or the rival never have the same signature,
+  which is the text that stands for a lagoon in the logbook.
+
+## What is only tested
+
+`stet test`, which needs Chromium, checks these on examples and on random inputs.
+
+- **Trims, steps, shoves and gusts** are compared with a plain model of the game. That covers the rim and the
+  rest of what's allowed, what's snagged, blocked, hooked, jammed or set aside, when a shove is tried, who
+  gets loose bubbles, and the losses and gains that you're told of.
+- **Races** are compared with it too, for their 18 turns, reaching the food and the distance to it. Other
+  tests check the mix of winds, and that the five fixed voyages can be won.
+- **Rivals.** On random seas, Lilac takes a win in this turn's wind, or else stops yours if it can and you
+  don't trim, even at sunset or in fog. In a few positions, the deeper two take a win, block, see your answer
+  and don't take fog for sunset, and Tyrian prefers a sooner win. Mauve may miss any of those.
+- **Kept races.** The page stores and loads them when it should, and notices damage. Two tabs, full storage
+  and earlier versions' data are tried. Every way of leaving a race asks, in the right words.
+- **Painting** keeps one snail for each side, which is also checked on every change. A race has its ground,
+  snails and loose bubbles where you painted them, and random lagoons can be raced to their end.
+- **Faults.** A second model checks 600 random lagoons for their first fault, or lack of one, and its cells.
+  That includes a snail that's cut off. A copy of a voyage has no fault, and is the same race.
+- **Open Water** is new each time and can be crossed. About 200 of its lagoons are pinned so that they can't
+  change, and those that lose foam stay even-handed.
+- **Links** survive in an address, damage to them is noticed, and one is pinned.
+- **The shelf** finds all of your lagoons, and asks about the right one. Saving or deleting one leaves the
+  others alone.
+- **Wins** are logged and looked up by their signatures.
+- **The page** applies the rules to the race on the screen and the trim that you chose, and asks the right
+  rival. Tests read back its forecast, sentences, results and your raft's place, and play the first turn
+  above. They race and paint by mouse, keys and fingers, and try 32 pinches, double presses at three screen
+  sizes, and the layout and buttons at about sixty.
 
 The rest of the picture was only checked by eye, and nobody has listened to the sounds.
 
 ## The code
 
-site/src/rules has the game, with no vars or views. Start with sea.stet, race.stet and search.stet.
-site/src/picture draws it, game.stet holds the page's state, and app.stet puts the views together.
-That state is a journal of trims (rules/journal.stet), from which every position is worked out, and
-which kept_race.stet stores. The chart room's rules start at rules/survey.stet and rules/fault.stet.
-drawing.stet holds the draft, and shelf.stet and link.stet carry lagoons as rules/packed.stet writes them.
-presses.stet hears every press first, notices a pinch, and drops the second half of a double press.
+It's all in site/src, where each file of tests is named for its subject.
 
-It uses Stet's look, dialogs, shortcuts and icons, and a toast for a bad link. It has no other toasts or
-tooltips, since they would cover the lagoon, and the line below it already says what's happening. It
-leaves out the undo history, since the journal that's kept already has every turn, and the chart room's
-Undo brings back only part of the draft for a stroke. The shelf doesn't use `storage.records`, which shows
-a save before it knows that the browser has taken it.
+- **The game** is in rules/, which has no vars or views. Start with sea.stet, race.stet and search.stet. Every
+  race begins from a survey of its cells (survey.stet), which is sketched, strewn at random or painted.
+- **The page's state** is in game.stet, as a journal of trims from which every position is worked out.
+  drawing.stet holds the draft.
+- **The views** are put together by app.stet, and picture/ draws their canvases.
+- **Input** goes to lagoon_input.stet and easel_input.stet, which share arrows.stet and pointers.stet.
+  presses.stet drops the second half of a double press.
+
+The tests' models and `pixel`, and spec functions such as `Cell.is_beside`, look like copies of the code on
+purpose. Keep them apart from what they check.
+
+The page uses Stet's look, dialogs, shortcuts and icons, and a toast for a bad link. It has no other toasts
+or tooltips, since they would cover the lagoon, and the line below it already says what's happening. It
+leaves out the undo history, since the journal already has every turn, and the chart room's Undo brings
+back only part of the draft for a stroke. The shelf doesn't use `storage.records`, which shows a save
+before it knows that the browser has taken it.

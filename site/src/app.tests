@@ -1,7 +1,10 @@
 // Whole races, played in the page to each kind of end.
 import random
 import test_tabs { css }
-import ./helpers { click, make_trim, open_game, play, title, wait_for_turn, winning_turns }
+import ./helpers {
+  click, desktop, forecast, headline_of, make_trim, open_game, play, point, title, wait_for_turn,
+  winning_turns,
+}
 import ./rules/chart { column_of }
 import ./rules/sea { Side }
 import ./rules/trim { allowed_trims }
@@ -10,6 +13,23 @@ import ./rules/weather
 import ./words
 
 with test_tabs
+
+test "the first turn goes as README.md shows it" {
+  set_time_limit(3m)
+  tab = open_game(desktop)
+  expect title(tab) == "The Nursery · turn 1 of 18"
+  expect tab.texts(css(".player")) == ["You 15 to go · 3 bubbles"]
+  expect tab.texts(css("#detail"))[0].ends_with("Mauve tried 6 shapes and moved a bubble.")
+  expect forecast(tab)[0] == "Now Breeze 2 wide → 1 cell, To the east"
+
+  // The snail is at (3, 9), and odd rows lie half a cell further east.
+  point(tab, 4, 10)
+  expect tab.texts(css(".push"))[0] == "3 wide → 2 cells"
+  expect headline_of(tab) == "Add it, and you sail 2 cells."
+  play(tab, [[(4, 10)]])
+  expect title(tab) == "The Nursery · turn 2 of 18"
+  expect tab.texts(css(".player")) == ["You 13 to go · 4 bubbles"]
+}
 
 test "a win is announced and logged, and leads on to the next voyage" {
   set_time_limit(5m)
@@ -65,10 +85,10 @@ test "up to sunset, the page shows the winds that are dealt, and the race that t
   var race = Voyage.nursery.race(0)
   for turn in 0..18 {
     expect race.trim_rival(race.plan(:dozy).trim)
-    forecast = winds[turn..min(turn + 3, 18)]
-    expect race.forecast() == forecast
-    expect tab.texts(css("li strong")) == forecast.map(wind => "{wind.force.label}")
-    for i, wind in forecast {
+    coming = winds[turn..min(turn + 3, 18)]
+    expect race.forecast() == coming
+    expect tab.texts(css("li strong")) == coming.map(wind => "{wind.force.label}")
+    for i, wind in coming {
       expect tab.name_of(css("li:nth-child({i + 1}) .vane")) == "To the {wind.heading.label}"
     }
 
